@@ -1,0 +1,50 @@
+// Who is calling, and which rows they may reach. A statement takes each table from one of these
+// functions, so a handler can't reach more than its caller may.
+
+import json { Json }
+import keys
+import sql { Row }
+import server/auth
+import server/http
+import server/tables
+import server/verbs
+
+// ## Callers
+
+// What a member does in the troupe. Anyone may also act. These are in order of rank, since the
+// library knows one by its number.
+pub type Job = actor | director | stage_manager
+pub Job is Json
+pub Job is Row
+
+pub type StageManager = verbs.HasRole<Text, 2>
+
+expect Int(Job.stage_manager) == 2
+
+// The first migration adds this member, a stage manager who signs in with ADMIN_TOKEN.
+pub const admin_id = 1
+
+data TokenOwner is Row { id: Int, job: Job }
+
+// The admin's token is a setting. Every other is stored, as its hash.
+pub fn sign_in(request: http.SignInRequest, admin_token: keys.Key) -> auth.SignIn<Text> {
+  proof = auth.verify_key("ADMIN_TOKEN", request.bearer(), admin_token) catch e {
+    return auth.key_unavailable(e)
+  }
+
+  if proof is not none {
+    return auth.by_proof_lookup(proof, _ => :found("{admin_id}", Int(Job.stage_manager)))
+  }
+
+  auth.by_hash(request.bearer(), hash => {
+    owner = Members.whole().find_by_token<TokenOwner>("token_hash", hash) else return :unknown
+    :found("{owner.id}", Int(owner.job))
+  })
+}
+
+// ## Tables
+
+pub type Members {}
+Members is tables.Shared { name = "member" }
+
+pub fn members_to_change(_: StageManager) -> sql.Writable<Members, sql.Everyone> { Members.rows() }
