@@ -5,7 +5,7 @@ import json { Json }
 import keys
 import sql { Row }
 import server/auth
-import server/http
+import server/http { Staff }
 import server/tables
 import server/verbs
 
@@ -17,6 +17,7 @@ pub type Job = actor | director | stage_manager
 pub Job is Json
 pub Job is Row
 
+// A handler's caller is a SignedIn, a Staff (a director or a stage manager), or this.
 pub type StageManager = verbs.HasRole<Text, 2>
 
 expect Int(Job.stage_manager) == 2
@@ -47,4 +48,5 @@ pub fn sign_in(request: http.SignInRequest, admin_token: keys.Key) -> auth.SignI
 pub type Members {}
 Members is tables.Shared { name = "member" }
 
+pub fn members(_: Staff<Text>) -> sql.Rows<Members> { Members.rows().read_only() }
 pub fn members_to_change(_: StageManager) -> sql.Writable<Members, sql.Everyone> { Members.rows() }

@@ -29,6 +29,11 @@ fn add_member(name: Str, job: Str = "actor") -> Reply {
   manager().post("/members", json.object().text("name", name).text("job", job).finish())
 }
 
+fn signed_in(name: Str, job: Str = "actor") -> TestClient {
+  id = add_member(name, job).int_at("id")
+  with_token(name, manager().post("/members/{id}/token", "").text_at("token"))
+}
+
 test "the stage manager adds members, each with a name of their own" {
   with_server(() => {
     expect add_member("Ada").body == `{"id":2,"name":"Ada","job":"actor"}`
@@ -45,5 +50,34 @@ test "members who are added at once can't pass the limit" {
   test_db.run(main, database.Migrations.steps, inserts: [fill], () => {
     statuses = tasks.map_index(3, i => add_member("Actor {i}").status())
     expect statuses.sorted() == [201, 409, 409]
+  })
+}
+
+test "a token ends when it's replaced, or its member is removed" {
+  with_server(() => {
+    dayo = signed_in("Dayo", "director")
+    expect dayo.get("/members").text_at("items.1.job") == "director"
+    again = with_token("Dayo", manager().post("/members/2/token", "").text_at("token"))
+    expect dayo.get("/members").status() == 401 and again.get("/members").status() == 200
+    expect manager().delete("/members/2").status() == 204
+    expect again.get("/members").status() == 401
+    expect manager().delete("/members/2").status() == 404
+  })
+}
+
+test "only a stage manager manages members, and nobody manages the admin" {
+  with_server(() => {
+    (ada, dayo) = (signed_in("Ada"), signed_in("Dayo", "director"))
+    expect ada.get("/members").status() == 403
+    for client in [ada, dayo] {
+      expect client.post("/members", `{"name":"Bayo","job":"actor"}`).status() == 403
+      expect client.post("/members/2/token", "").status() == 403
+      expect client.delete("/members/2").status() == 403
+    }
+
+    sade = signed_in("Sade", "stage_manager")
+    expect sade.post("/members/1/token", "").text_at("code") == "is_admin"
+    expect sade.delete("/members/1").text_at("code") == "is_admin"
+    expect sade.delete("/members/2").status() == 204
   })
 }

@@ -1,0 +1,37 @@
+// Whether roles 0 and 1 clash, given their change times, and each scene's seconds and roles.
+fn clash(
+  into_0: rules.Seconds,
+  into_1: rules.Seconds,
+  scenes: [(rules.Seconds, List<Int>)],
+) -> Bool {
+  clashes = of_play(Play {
+    roles: [Role { id: 0, change_seconds: into_0 }, Role { id: 1, change_seconds: into_1 }],
+    scenes: scenes.map(((seconds, ids)) => Scene { seconds, role_ids: Set.of(ids) }),
+  })
+
+  expect clashes[0][1] == clashes[1][0] and not clashes[0][0] and not clashes[1][1]
+  clashes[0][1]
+}
+
+test "roles in one scene clash, even with no costume to change" {
+  expect clash(0, 0, [(60, [0, 1])])
+}
+
+test "roles in neighboring scenes clash, unless the change takes no time" {
+  expect clash(0, 1, [(600, [0]), (600, [1])])
+  expect not clash(0, 0, [(600, [0]), (600, [1])])
+}
+
+test "the scenes in between add up, and exactly enough time will do" {
+  expect not clash(0, 90, [(600, [0]), (60, []), (30, []), (600, [1])])
+  expect clash(0, 91, [(600, [0]), (60, []), (30, []), (600, [1])])
+}
+
+test "the change that counts is into the later role, and changing back counts too" {
+  expect not clash(300, 60, [(600, [0]), (60, []), (600, [1])])
+  expect clash(300, 60, [(600, [0]), (60, []), (600, [1]), (299, []), (600, [0])])
+}
+
+test "the time runs from a role's last exit" {
+  expect clash(0, 90, [(10, [0]), (600, []), (10, [0]), (60, []), (10, [1])])
+}

@@ -1,0 +1,66 @@
+// What it means for a play to be cast. The claims in this folder are stated in these terms.
+//
+// A role is known by its position in the play, and an actor by their position among the day's
+// travelers. A cast is a list that has the actor of each role.
+
+pub type Seconds = Int where 0 <= it <= 86_400
+
+pub data Role {
+  id: Int,
+  change_seconds: Seconds,  // How long it takes to get into this role, from another.
+}
+
+// Scenes follow each other without a pause, so an interval is a scene with no roles.
+pub data Scene { seconds: Seconds, role_ids: Set<Int> }
+
+pub data Play { roles: List<Role>, scenes: List<Scene> }
+
+// Someone who is traveling that day, and the ids of the roles that they know.
+pub data Traveler { parts: Set<Int> }
+
+pub spec fn is_valid(play: Play, travelers: [Traveler], cast: [Size]) -> Bool {
+  is_covered(play, travelers, cast) and has_one_role_a_scene(play, cast) and has_time(play, cast)
+}
+
+// Every role gets exactly one actor, who knows it and is traveling.
+pub spec fn is_covered(play: Play, travelers: [Traveler], cast: [Size]) -> Bool {
+  cast.size == play.roles.size and every at, role in play.roles {
+    cast[at] < travelers.size and travelers[cast[at]].parts.has(role.id)
+  }
+}
+
+// No actor plays two roles in the same scene.
+pub spec fn has_one_role_a_scene(play: Play, cast: [Size]) -> Bool {
+  every_double(play, cast, (first, second) => not share_a_scene(play.scenes, first, second))
+}
+
+// The time between an actor's different roles is never shorter than the costume change.
+pub spec fn has_time(play: Play, cast: [Size]) -> Bool {
+  every_double(play, cast, (first, second) => has_time_to_change(play.scenes, first, second))
+}
+
+// Whether `holds` is true of every two roles that have the same actor, in both orders.
+pub spec fn every_double(play: Play, cast: [Size], holds: fn(Role, Role) -> Bool) -> Bool {
+  cast.size == play.roles.size and every a, first in play.roles {
+    every b, second in play.roles {
+      if a != b and cast[a] == cast[b] { holds(first, second) }
+    }
+  }
+}
+
+pub spec fn share_a_scene(scenes: [Scene], first: Role, second: Role) -> Bool {
+  any scene in scenes {
+    scene.role_ids.has(first.id) and scene.role_ids.has(second.id)
+  }
+}
+
+// From the end of any scene of `from` to the start of any later scene of `to`.
+pub spec fn has_time_to_change(scenes: [Scene], from: Role, to: Role) -> Bool {
+  every later in 0..scenes.size {
+    every earlier in 0..later {
+      if scenes[earlier].role_ids.has(from.id) and scenes[later].role_ids.has(to.id) {
+        scenes[earlier + 1..later].sum(scene => scene.seconds) >= to.change_seconds
+      }
+    }
+  }
+}
