@@ -1,8 +1,20 @@
 // Which of a play's roles can't have the same actor.
 import ./rules { Play, Role, Scene }
 
-// A row for each role, with a column for each role.
-pub type Clashes = List<List<Bool>>
+// `rows[a][b]` says that whoever plays a can't go on to play b. Two roles clash if that holds in
+// either direction.
+pub type Clashes { pub readonly rows: List<List<Bool>> }
+  claim every row in @rows { row.size == @rows.size }
+
+pub fn Clashes.has(self, a: Size, b: Size) -> Bool {
+  claim result == @between(a, b)
+
+  a != b and (@rows[a][b] or @rows[b][a])
+}
+
+pub spec fn Clashes.between(self, a: Size, b: Size) -> Bool {
+  a != b and a < @rows.size and b < @rows.size and (@rows[a][b] or @rows[b][a])
+}
 
 pub spec fn can_double(scenes: [Scene], first: Role, second: Role) -> Bool {
   not rules.share_a_scene(scenes, first, second)
@@ -11,25 +23,21 @@ pub spec fn can_double(scenes: [Scene], first: Role, second: Role) -> Bool {
 }
 
 pub fn of_play(play: Play) -> Clashes {
-  claim result.size == play.roles.size
-  claim every a, row in result {
-    row.size == play.roles.size and every b, does_clash in row {
-      does_clash == (a != b and not can_double(play.scenes, play.roles[a], play.roles[b]))
+  claim result.rows.size == play.roles.size
+  claim every a, first in play.roles {
+    every b, second in play.roles {
+      result.between(a, b) == (a != b and not can_double(play.scenes, first, second))
     }
   }
 
-  count = play.roles.size
-  List.filled_by(count, a => List.filled_by(count, b => {
-    a != b and do_clash(play.scenes, play.roles[a], play.roles[b])
-  }))
+  Clashes {
+    rows: play.roles.map(from => play.roles.map(to => cannot_follow(play.scenes, from, to))),
+  }
 }
 
-fn do_clash(scenes: [Scene], first: Role, second: Role) -> Bool {
-  claim result == not can_double(scenes, first, second)
-
-  scenes.any(scene => scene.role_ids.has(first.id) and scene.role_ids.has(second.id))
-    or is_rushed(scenes, first, second)
-    or is_rushed(scenes, second, first)
+fn cannot_follow(scenes: [Scene], from: Role, to: Role) -> Bool {
+  scenes.any(scene => scene.role_ids.has(from.id) and scene.role_ids.has(to.id))
+    or is_rushed(scenes, from, to)
 }
 
 // Whether `to` ever comes on too soon after `from` has gone off.

@@ -9,8 +9,8 @@ fn clash(
     scenes: scenes.map(((seconds, ids)) => Scene { seconds, role_ids: Set.of(ids) }),
   })
 
-  expect clashes[0][1] == clashes[1][0] and not clashes[0][0] and not clashes[1][1]
-  clashes[0][1]
+  expect clashes.has(0, 1) == clashes.has(1, 0) and not clashes.has(0, 0)
+  clashes.has(0, 1)
 }
 
 test "roles in one scene clash, even with no costume to change" {

@@ -1,0 +1,122 @@
+// Gives each role one of its possible actors, so that roles that clash get different ones.
+//
+// That's list coloring, which has no fast method for every case. So the search has a budget, and
+// says when it gave up. Any other answer is exact.
+import ./clashes { Clashes }
+
+// The actors who could play each role. The first is tried first.
+pub type Options = List<List<Size>>
+
+pub type Outcome =
+  | found(List<Size>)  // A cast.
+  | stuck(List<Size>)  // Roles that can't all be given an actor, whatever happens to the others.
+  | gave_up
+
+// Work is counted and not timed, so the same question always gets the same answer.
+pub data Budget { steps: Int }
+
+pub fn Budget.spend(edit self, steps: Size) {
+  if @steps > 0 { @steps -= steps }
+}
+
+pub fn Budget.is_spent(self) -> Bool { @steps <= 0 }
+
+// Whether `cast` will do as far as `roles` go.
+pub spec fn fits(clashes: Clashes, options: Options, roles: [Size], cast: [Size]) -> Bool {
+  cast.size == options.size
+    and every role in roles { role < options.size and options[role].has(cast[role]) }
+    and every a in roles {
+      every b in roles {
+        if clashes.between(a, b) { cast[a] != cast[b] }
+      }
+    }
+}
+
+pub spec fn is_hopeless(clashes: Clashes, options: Options, roles: [Size]) -> Bool {
+  every cast: List<Size> { not fits(clashes, options, roles, cast) }
+}
+
+// Casts the roles in `open`. What the cast has for any other role means nothing.
+pub fn solve(clashes: Clashes, options: Options, open: [Size], edit budget: Budget) -> Outcome {
+  proved require every role in open { role < options.size }
+  claim if result is :found(cast) { fits(clashes, options, open, cast) }
+  claim if result is :stuck(roles) {
+    every role in roles { open.has(role) } and is_hopeless(clashes, options, roles)
+  }
+
+  // Begin with the role that has the fewest actors, since a dead end shows there soonest.
+  role = open.min_by(each => (options[each].size, -open.count(other => clashes.has(each, other))))
+    else return :found(List.filled(options.size, 0))
+  rest = open.filter(each => each != role)
+
+  var untried = copy options[role]
+  var blamed: List<Size> = [role]
+  while untried.first() is some(first) {
+    invariant blamed.has(role) and every each in blamed { open.has(each) }
+    invariant every each in untried { options[role].has(each) }
+    invariant every cast: List<Size> {
+      if fits(clashes, options, blamed, cast) { untried.has(cast[role]) }
+    }
+
+    actor = copy first
+    if budget.is_spent() { return :gave_up }
+    budget.spend(open.size * open.size + options.sum(actors => actors.size + 20))
+
+    left = narrowed(clashes, options, role, actor)
+    match solve(clashes, left, rest, edit budget) {
+      :gave_up => return :gave_up
+      :found(others) => {
+        var cast = copy others
+        cast[role] = actor
+        return :found(cast)
+      }
+      :stuck(roles) => {
+        // If this choice took nothing from those roles, no other choice can help them.
+        if not roles.any(each => clashes.has(role, each) and options[each].has(actor)) {
+          return :stuck(roles)
+        }
+
+        wider = merged(blamed, roles)
+        prove every cast: List<Size> {
+          if fits(clashes, options, wider, cast) {
+            fits(clashes, options, blamed, cast) and cast[role] != actor
+          }
+        } by {
+          prove if cast[role] == actor { fits(clashes, left, roles, cast) }
+        }
+
+        blamed = wider
+        untried.retain(other => other != actor)
+      }
+    }
+  }
+
+  :stuck(blamed)
+}
+
+// The options that are left once `actor` has `role`.
+fn narrowed(clashes: Clashes, options: Options, role: Size, actor: Size) -> Options {
+  claim result.size == options.size
+  claim every at in 0..options.size {
+    every other: Size {
+      result[at].has(other)
+        == (options[at].has(other) and not (other == actor and clashes.between(role, at)))
+    }
+  }
+
+  List.filled_by(options.size, at => {
+    if clashes.has(role, at) {
+      options[at].filter(other => other != actor)
+    } else {
+      copy options[at]
+    }
+  })
+}
+
+fn merged(first: [Size], second: [Size]) -> List<Size> {
+  claim every role: Size { result.has(role) == (first.has(role) or second.has(role)) }
+
+  var both = copy first
+  both.append(second.filter(role => not first.has(role)))
+  both
+}

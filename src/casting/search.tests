@@ -1,0 +1,50 @@
+import ./rules { Play, Role, Scene }
+
+// A play with no costume changes, whose roles clash only if they're in one of these scenes.
+fn clashes_of(role_count: Size, scenes: [List<Int>]) -> Clashes {
+  clashes.of_play(Play {
+    roles: List.filled_by(role_count, id => Role { id, change_seconds: 0 }),
+    scenes: scenes.map(ids => Scene { seconds: 60, role_ids: Set.of(ids) }),
+  })
+}
+
+fn solved(options: Options, scenes: [List<Int>], steps: Int = 1_000_000) -> Outcome {
+  var budget = Budget { steps }
+  all: List<Size> = List.filled_by(options.size, role => role)
+  match solve(clashes_of(options.size, scenes), options, all, edit budget) {
+    :stuck(roles) => :stuck(roles.sorted())
+    other => other
+  }
+}
+
+test "one actor takes the roles that don't clash" {
+  expect solved([[0, 1], [0, 1], [0, 1]], [[0, 1], [2]]) == :found([0, 1, 0])
+}
+
+test "a choice that leads nowhere is taken back" {
+  expect solved([[0, 3], [0, 1], [0, 1]], [[0, 1, 2]]) == :found([3, 0, 1])
+}
+
+test "only the roles that are at fault are named" {
+  expect solved([[0], [1], [1], [2]], [[0, 1, 2, 3]]) == :stuck([1, 2])
+  expect solved([[0], []], [[0, 1]]) == :stuck([1])
+}
+
+test "forty free choices aren't tried again for a ring of five roles with two actors" {
+  var options: Options = [], scenes: List<List<Int>> = []
+  for group in 0..40 {
+    options.append([[2, 3], [4, 5], [6, 7], [8, 9]])
+    scenes.push(List.filled_by(4, i => group * 4 + i))
+  }
+
+  for i in 0..5 {
+    options.push([0, 1])
+    scenes.push([160 + i, 160 + (i + 1) % 5])
+  }
+
+  expect solved(options, scenes, 5_000_000) == :stuck([160, 161, 162, 163, 164])
+}
+
+test "running out of budget isn't taken for a dead end" {
+  expect solved([[0], [1]], [[0, 1]], 1) == :gave_up
+}
