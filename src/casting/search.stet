@@ -2,7 +2,10 @@
 //
 // That's list coloring, which has no fast method for every case. So the search has a budget, and
 // says when it gave up. Any other answer is exact.
+part search_proofs
+
 import ./clashes { Clashes }
+import ./shortage
 
 // The actors who could play each role. The first is tried first.
 pub type Options = List<List<Size>>
@@ -76,17 +79,14 @@ pub fn solve(clashes: Clashes, options: Options, open: [Size], edit budget: Budg
           return :stuck(roles)
         }
 
+        // Anyone who is like this actor would get stuck in the same way.
         wider = merged(blamed, roles)
-        prove every cast: List<Size> {
-          if fits(clashes, options, wider, cast) {
-            fits(clashes, options, blamed, cast) and cast[role] != actor
-          }
-        } by {
-          prove if cast[role] == actor { fits(clashes, left, roles, cast) }
-        }
-
+        proof rules_out(clashes, options, left, role, actor, roles, blamed, wider)
         blamed = wider
-        untried.retain(other => other != actor)
+        untried.retain(other => not are_alike(options, roles, actor, other))
+        if shortage.find(clashes, options, merged(blamed, open), edit budget) is some(short) {
+          return :stuck(short)
+        }
       }
     }
   }
@@ -111,6 +111,11 @@ fn narrowed(clashes: Clashes, options: Options, role: Size, actor: Size) -> Opti
       copy options[at]
     }
   })
+}
+
+// Whether two actors could trade places in any cast of these roles.
+fn are_alike(options: Options, roles: [Size], actor: Size, other: Size) -> Bool {
+  roles.all(role => options[role].has(actor) == options[role].has(other))
 }
 
 fn merged(first: [Size], second: [Size]) -> List<Size> {

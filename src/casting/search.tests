@@ -1,17 +1,18 @@
 import ./rules { Play, Role, Scene }
 
 // A play with no costume changes, whose roles clash only if they're in one of these scenes.
-fn clashes_of(role_count: Size, scenes: [List<Int>]) -> Clashes {
+fn clashes_of(role_count: Size, scenes: [List<Size>]) -> Clashes {
   clashes.of_play(Play {
     roles: List.filled_by(role_count, id => Role { id, change_seconds: 0 }),
-    scenes: scenes.map(ids => Scene { seconds: 60, role_ids: Set.of(ids) }),
+    scenes: scenes.map(ids => Scene { seconds: 60, role_ids: Set.of(ids.map(id => Int(id))) }),
   })
 }
 
-fn solved(options: Options, scenes: [List<Int>], steps: Int = 1_000_000) -> Outcome {
+fn up_to(count: Size) -> List<Size> { List.filled_by(count, n => n) }
+
+fn solved(options: Options, scenes: [List<Size>], steps: Int = 1_000_000) -> Outcome {
   var budget = Budget { steps }
-  all: List<Size> = List.filled_by(options.size, role => role)
-  match solve(clashes_of(options.size, scenes), options, all, edit budget) {
+  match solve(clashes_of(options.size, scenes), options, up_to(options.size), edit budget) {
     :stuck(roles) => :stuck(roles.sorted())
     other => other
   }
@@ -31,7 +32,7 @@ test "only the roles that are at fault are named" {
 }
 
 test "forty free choices aren't tried again for a ring of five roles with two actors" {
-  var options: Options = [], scenes: List<List<Int>> = []
+  var options: Options = [], scenes: List<List<Size>> = []
   for group in 0..40 {
     options.append([[2, 3], [4, 5], [6, 7], [8, 9]])
     scenes.push(List.filled_by(4, i => group * 4 + i))
@@ -47,4 +48,23 @@ test "forty free choices aren't tried again for a ring of five roles with two ac
 
 test "running out of budget isn't taken for a dead end" {
   expect solved([[0], [1]], [[0, 1]], 1) == :gave_up
+}
+
+test "a crowd of 30 with 29 actors, no two alike, is seen to be short" {
+  options: Options = List.filled_by(30, role => up_to(29).filter(actor => actor != role))
+  expect solved(options, [up_to(30)], 20_000_000) is :stuck(roles) and roles.size == 30
+}
+
+// Each ring needs three actors, though no three of its roles all clash, and no actor can be in two
+// rings. So it takes 12, and no crowd has more than 8.
+test "actors who know the same parts aren't tried in every order" {
+  var scenes: List<List<Size>> = []
+  for a in 0..20 {
+    for b in 0..a {
+      if a / 5 != b / 5 or a - b == 1 or a - b == 4 { scenes.push([a, b]) }
+    }
+  }
+
+  expect solved(List.filled(20, up_to(11)), scenes, 50_000_000) is :stuck(_)
+  expect solved(List.filled(20, up_to(12)), scenes, 50_000_000) is :found(_)
 }

@@ -1,0 +1,86 @@
+// Finds roles that all clash with each other, and have too few actors between them. Trying actors
+// one by one would take billions of steps to see that fifteen roles can't be played by fourteen.
+import ./clashes { Clashes }
+import ./search { Budget, Options }
+
+// Looks among `candidates`, favoring the early ones. It may miss a shortage, but never invents one.
+pub fn find(
+  clashes: Clashes,
+  options: Options,
+  candidates: [Size],
+  edit budget: Budget,
+) -> List<Size>? {
+  claim if result is some(roles) {
+    every role in roles { candidates.has(role) } and search.is_hopeless(clashes, options, roles)
+  }
+
+  var crowd = List<Size>()
+  for role in candidates {
+    if crowd.all(other => clashes.has(role, other)) { crowd.push(role) }
+  }
+
+  budget.spend(candidates.size * crowd.size)
+  roles = try unmatched(options, crowd, edit budget)
+  if not roles.all(role => candidates.has(role)) or not is_short(clashes, options, roles) {
+    panic("the roles that a matching gets stuck on are always short of actors")
+  }
+
+  roles
+}
+
+fn is_short(clashes: Clashes, options: Options, roles: [Size]) -> Bool {
+  claim if result { search.is_hopeless(clashes, options, roles) }
+
+  for i, role in roles {
+    if not roles[..i].all(other => clashes.has(role, other)) { return false }
+  }
+
+  var actors = Set<Size>()
+  for role in roles { actors.extend(options[role]) }
+
+  prove every cast: List<Size> {
+    if search.fits(clashes, options, roles, cast) { roles.size <= actors.size }
+  } by {
+    pigeonhole(roles, role => cast.get(role) else 0, actors.keys())
+  }
+
+  actors.size < roles.size
+}
+
+// Gives each role of the crowd an actor of its own, by augmenting paths. If some role can't have
+// one, returns it with the roles that hold the actors it could reach.
+fn unmatched(options: Options, crowd: [Size], edit budget: Budget) -> List<Size>? {
+  var holders = Map<Size, Size>()
+  for role in crowd {
+    var asked = Set<Size>()
+    is_placed = place(options, role, edit holders, edit asked)
+    for each in asked { budget.spend(20 * options[each].size) }
+    if not is_placed { return asked.keys() }
+  }
+
+  none
+}
+
+// Finds an actor for `role`, asking the roles that hold its actors to take others if need be.
+fn place(
+  options: Options,
+  role: Size,
+  edit holders: Map<Size, Size>,
+  edit asked: Set<Size>,
+) -> Bool {
+  asked.add(role)
+  if options[role].first_where(actor => not holders.has(actor)) is some(free) {
+    holders[free] = role
+    return true
+  }
+
+  for actor in options[role] {
+    holder = copy (holders.get(actor) else panic("none of these actors is free"))
+    if not asked.has(holder) and place(options, holder, edit holders, edit asked) {
+      holders[actor] = role
+      return true
+    }
+  }
+
+  false
+}
