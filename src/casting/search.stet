@@ -39,8 +39,26 @@ pub spec fn is_hopeless(clashes: Clashes, options: Options, roles: [Size]) -> Bo
   every cast: List<Size> { not fits(clashes, options, roles, cast) }
 }
 
+pub fn solve_all(clashes: Clashes, options: Options, edit budget: Budget) -> Outcome {
+  claim if result is :found(cast) { fits(clashes, options, up_to(options.size), cast) }
+  claim if result is :stuck(roles) {
+    every role in roles { role < options.size } and is_hopeless(clashes, options, roles)
+  }
+
+  roles = up_to(options.size)
+  unknown = roles.filter(role => options[role].is_empty())
+  if not unknown.is_empty() { return :stuck(unknown) }
+  solve(clashes, options, roles, edit budget)
+}
+
+pub fn up_to(count: Size) -> List<Size> {
+  claim every n: Size { result.has(n) == (n < count) }
+
+  List.filled_by(count, n => n)
+}
+
 // Casts the roles in `open`. What the cast has for any other role means nothing.
-pub fn solve(clashes: Clashes, options: Options, open: [Size], edit budget: Budget) -> Outcome {
+fn solve(clashes: Clashes, options: Options, open: [Size], edit budget: Budget) -> Outcome {
   proved require every role in open { role < options.size }
   claim if result is :found(cast) { fits(clashes, options, open, cast) }
   claim if result is :stuck(roles) {

@@ -8,11 +8,9 @@ fn clashes_of(role_count: Size, scenes: [List<Size>]) -> Clashes {
   })
 }
 
-fn up_to(count: Size) -> List<Size> { List.filled_by(count, n => n) }
-
 fn solved(options: Options, scenes: [List<Size>], steps: Int = 1_000_000) -> Outcome {
   var budget = Budget { steps }
-  match solve(clashes_of(options.size, scenes), options, up_to(options.size), edit budget) {
+  match solve_all(clashes_of(options.size, scenes), options, edit budget) {
     :stuck(roles) => :stuck(roles.sorted())
     other => other
   }
@@ -28,7 +26,7 @@ test "a choice that leads nowhere is taken back" {
 
 test "only the roles that are at fault are named" {
   expect solved([[0], [1], [1], [2]], [[0, 1, 2, 3]]) == :stuck([1, 2])
-  expect solved([[0], []], [[0, 1]]) == :stuck([1])
+  expect solved([[0], [], []], [[0, 1]]) == :stuck([1, 2])
 }
 
 test "forty free choices aren't tried again for a ring of five roles with two actors" {

@@ -1,0 +1,112 @@
+import random
+import ./rules { Role, Scene }
+
+const plenty = 100_000_000
+
+// ## A model
+// This is written from the spec's words, and shares nothing with the code. It follows each actor
+// through the evening.
+
+fn obeys_spec(play: Play, travelers: [Traveler], cast: [Size]) -> Bool {
+  if cast.size != play.roles.size { return false }
+  for at, role in play.roles {
+    if not (travelers.get(cast[at]) is some(actor) and actor.parts.has(role.id)) { return false }
+  }
+
+  for actor in 0..travelers.size {
+    var clock = 0, wearing: Int? = none, went_off = 0
+    for scene in play.scenes {
+      for at, role in play.roles {
+        if cast[at] != actor or not scene.role_ids.has(role.id) { continue }
+
+        if wearing is some(id) and id != role.id and clock - went_off < role.change_seconds {
+          return false
+        }
+
+        wearing = role.id
+        went_off = clock + scene.seconds
+      }
+
+      clock += scene.seconds
+    }
+  }
+
+  play.scenes.all(scene => {
+    var on_stage = List<Size>()
+    for at, role in play.roles {
+      if scene.role_ids.has(role.id) { on_stage.push(cast[at]) }
+    }
+
+    Set.of(on_stage).size == on_stage.size
+  })
+}
+
+fn valid_casts(play: Play, travelers: [Traveler]) -> List<List<Size>> {
+  var casts: List<List<Size>> = [[]]
+  for role in play.roles {
+    var longer = List<List<Size>>()
+    for actor, traveler in travelers {
+      if traveler.parts.has(role.id) { longer.append(casts.map(cast => cast + [actor])) }
+    }
+
+    casts = longer
+  }
+
+  casts.filter(cast => obeys_spec(play, travelers, cast))
+}
+
+// Times are multiples of 30 seconds, so that a change often has exactly the time that it needs.
+fn random_play(edit rng: random.Rng, role_count: Size, scene_count: Size, percent_on: Int) -> Play {
+  var play = Play { roles: [], scenes: [] }
+  for at in 0..role_count {
+    play.roles.push(Role { id: 500 - at, change_seconds: 30 * rng.below(4) })
+  }
+
+  for _ in 0..scene_count {
+    play.scenes.push(Scene {
+      seconds: 30 * rng.below(4),
+      role_ids: some_ids(edit rng, play, percent_on),
+    })
+  }
+
+  play
+}
+
+fn random_travelers(
+  edit rng: random.Rng,
+  play: Play,
+  count: Size,
+  percent_known: Int,
+) -> List<Traveler> {
+  var travelers = List<Traveler>()
+  for _ in 0..count {
+    travelers.push(Traveler { parts: some_ids(edit rng, play, percent_known) })
+  }
+
+  travelers
+}
+
+fn some_ids(edit rng: random.Rng, play: Play, percent: Int) -> Set<Int> {
+  var ids = Set<Int>()
+  for role in play.roles {
+    if rng.below(100) < percent { ids.add(role.id) }
+  }
+
+  ids
+}
+
+test "small plays are cast just when trying every cast finds one" (seed: u64) {
+  var rng = random.new(seed)
+  play = random_play(edit rng, 1 + rng.below(6), rng.below(7), 30)
+  travelers = random_travelers(edit rng, play, rng.below(5), 65)
+  casts = valid_casts(play, travelers)
+  match cast_play(play, travelers, plenty) {
+    :goes_on(cast) => expect casts.has(cast)
+    :blocked(roles) => {
+      expect casts.is_empty()
+      alone = Play { roles: roles.map(at => play.roles[at]), scenes: play.scenes }
+      expect valid_casts(alone, travelers).is_empty()
+    }
+    :undecided => expect false
+  }
+}
