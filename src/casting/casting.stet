@@ -1,17 +1,40 @@
 // Casts one play from one day's travelers.
 import ./clashes { Clashes }
+import ./rescues { Rescues }
 import ./rules { Play, Traveler }
 import ./search { Budget, Options }
 
 pub type Casting =
   | goes_on(List<Size>)  // The cast.
-  | blocked(List<Size>)  // Roles that the travelers can't cover between them.
-  | undecided            // The search ran out of steps.
+  | blocked(Blocked)
+  | undecided  // The search ran out of steps.
 
+pub data Blocked {
+  roles: List<Size>,  // The travelers can't cover these between them.
+  rescues: Rescues,
+}
+
+// Deciding whether the play can go on may take `steps`, and what follows may take as many again.
 pub fn cast_play(play: Play, travelers: [Traveler], steps: Int) -> Casting {
   claim if result is :goes_on(cast) { rules.is_valid(play, travelers, cast) }
   claim if result is :blocked(_) {
     every cast: List<Size> { not rules.is_valid(play, travelers, cast) }
+  }
+
+  claim if result is :blocked(blocked) {
+    every rescue in blocked.rescues.found {
+      rules.is_valid_once_learned(play, travelers, rescue.cast, rescue.role)
+    }
+  }
+
+  claim if result is :blocked(blocked) and blocked.rescues.is_complete {
+    every cast: List<Size> {
+      every role in 0..play.roles.size {
+        if rules.is_valid_once_learned(play, travelers, cast, role) {
+          rescues.lists(blocked.rescues.found, role, cast[role])
+        }
+      }
+    }
   }
 
   conflicts = clashes.of_play(play)
@@ -19,7 +42,10 @@ pub fn cast_play(play: Play, travelers: [Traveler], steps: Int) -> Casting {
   var budget = Budget { steps }
   match search.solve_all(conflicts, options, edit budget) {
     :found(cast) => :goes_on(cast)
-    :stuck(roles) => :blocked(roles)
+    :stuck(roles) => :blocked(Blocked {
+      roles,
+      rescues: rescues.find(conflicts, options, roles, travelers.size, steps),
+    })
     :gave_up => :undecided
   }
 }

@@ -102,11 +102,50 @@ test "small plays are cast just when trying every cast finds one" (seed: u64) {
   casts = valid_casts(play, travelers)
   match cast_play(play, travelers, plenty) {
     :goes_on(cast) => expect casts.has(cast)
-    :blocked(roles) => {
+    :blocked(blocked) => {
       expect casts.is_empty()
-      alone = Play { roles: roles.map(at => play.roles[at]), scenes: play.scenes }
+      alone = Play { roles: blocked.roles.map(at => play.roles[at]), scenes: play.scenes }
       expect valid_casts(alone, travelers).is_empty()
     }
     :undecided => expect false
+  }
+}
+
+fn taught(travelers: [Traveler], actor: Size, role: Role) -> List<Traveler> {
+  var after = copy travelers
+  after[actor].parts.add(role.id)
+  after
+}
+
+test "the rescues are just the parts that would get a small play cast" (seed: u64) {
+  var rng = random.new(seed)
+  play = random_play(edit rng, 1 + rng.below(5), rng.below(6), 35)
+  travelers = random_travelers(edit rng, play, rng.below(5), 45)
+  :blocked(blocked) = cast_play(play, travelers, plenty) else return
+
+  var expected = List<(Size, Size)>()
+  for at, role in play.roles {
+    for actor in 0..travelers.size {
+      if not valid_casts(play, taught(travelers, actor, role)).is_empty() {
+        expected.push((at, actor))
+      }
+    }
+  }
+
+  expect blocked.rescues.is_complete
+  expect blocked.rescues.found.map(rescue => (rescue.role, rescue.actor())).sorted() == expected
+}
+
+test "with few steps, an answer is right or says that it's unfinished" (seed: u64) {
+  var rng = random.new(seed)
+  play = random_play(edit rng, 5, 4, 35)
+  travelers = random_travelers(edit rng, play, 4, 55)
+  match (cast_play(play, travelers, rng.below(2_000)), cast_play(play, travelers, plenty)) {
+    (:undecided, _) => {}
+    (:goes_on(cast), _) => expect obeys_spec(play, travelers, cast)
+    (:blocked(hurried), :blocked(full)) => {
+      expect not hurried.rescues.is_complete or hurried.rescues == full.rescues
+    }
+    else => expect false
   }
 }

@@ -29,6 +29,21 @@ pub spec fn is_covered(play: Play, travelers: [Traveler], cast: [Size]) -> Bool 
   }
 }
 
+// The cast would be valid if the traveler who has the role at `learned` knew it.
+pub spec fn is_valid_once_learned(
+  play: Play,
+  travelers: [Traveler],
+  cast: [Size],
+  learned: Size,
+) -> Bool {
+  has_one_role_a_scene(play, cast)
+    and has_time(play, cast)
+    and learned < cast.size
+    and every at, role in play.roles {
+      cast[at] < travelers.size and (at == learned or travelers[cast[at]].parts.has(role.id))
+    }
+}
+
 // No actor plays two roles in the same scene.
 pub spec fn has_one_role_a_scene(play: Play, cast: [Size]) -> Bool {
   every_double(play, cast, (first, second) => not share_a_scene(play.scenes, first, second))
