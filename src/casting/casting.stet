@@ -1,5 +1,6 @@
 // Casts one play from one day's travelers.
 import ./clashes { Clashes }
+import ./doubling
 import ./rescues { Rescues }
 import ./rules { Play, Traveler }
 import ./search { Budget, Options }
@@ -14,7 +15,7 @@ pub data Blocked {
   rescues: Rescues,
 }
 
-// Deciding whether the play can go on may take `steps`, and what follows may take as many again.
+// Deciding whether the play can go on may take `steps`, and finding its rescues as many again.
 pub fn cast_play(play: Play, travelers: [Traveler], steps: Int) -> Casting {
   claim if result is :goes_on(cast) { rules.is_valid(play, travelers, cast) }
   claim if result is :blocked(_) {
@@ -41,7 +42,7 @@ pub fn cast_play(play: Play, travelers: [Traveler], steps: Int) -> Casting {
   options = options_for(play, travelers)
   var budget = Budget { steps }
   match search.solve_all(conflicts, options, edit budget) {
-    :found(cast) => :goes_on(cast)
+    :found(cast) => :goes_on(doubling.smallest_cast(conflicts, options, cast))
     :stuck(roles) => :blocked(Blocked {
       roles,
       rescues: rescues.find(conflicts, options, roles, travelers.size, steps),

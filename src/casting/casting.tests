@@ -149,3 +149,18 @@ test "with few steps, an answer is right or says that it's unfinished" (seed: u6
     else => expect false
   }
 }
+
+test "a small play's cast has the fewest actors that any could" (seed: u64) {
+  var rng = random.new(seed)
+  play = random_play(edit rng, 3 + rng.below(4), rng.below(6), 20)
+  travelers = random_travelers(edit rng, play, 3 + rng.below(4), 50)
+  :goes_on(cast) = cast_play(play, travelers, plenty) else return
+  expect Set.of(cast).size == valid_casts(play, travelers).map(each => Set.of(each).size).min()
+}
+
+test "the actor who knows the most is left out, if two others can cover the play" {
+  play = Play { roles: List.filled_by(6, id => Role { id, change_seconds: 0 }), scenes: [] }
+  parts: List<List<Int>> = [[0, 1, 3, 4], [0, 1, 2], [3, 4, 5]]
+  travelers = parts.map(ids => Traveler { parts: Set.of(ids) })
+  expect cast_play(play, travelers, plenty) == :goes_on([1, 1, 1, 2, 2, 2])
+}

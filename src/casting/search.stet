@@ -22,6 +22,11 @@ pub fn Budget.spend(edit self, steps: Size) {
   if @steps > 0 { @steps -= steps }
 }
 
+// Pays for making one copy of `options`.
+pub fn Budget.spend_on(edit self, options: Options) {
+  @spend(options.sum(actors => actors.size + 20))
+}
+
 pub fn Budget.is_spent(self) -> Bool { @steps <= 0 }
 
 // Whether `cast` will do as far as `roles` go.
@@ -35,12 +40,22 @@ pub spec fn fits(clashes: Clashes, options: Options, roles: [Size], cast: [Size]
     }
 }
 
+pub spec fn fits_all(clashes: Clashes, options: Options, cast: [Size]) -> Bool {
+  cast.size == options.size
+    and every role, actors in options { actors.has(cast[role]) }
+    and every a in 0..cast.size {
+      every b in 0..cast.size {
+        if clashes.between(a, b) { cast[a] != cast[b] }
+      }
+    }
+}
+
 pub spec fn is_hopeless(clashes: Clashes, options: Options, roles: [Size]) -> Bool {
   every cast: List<Size> { not fits(clashes, options, roles, cast) }
 }
 
 pub fn solve_all(clashes: Clashes, options: Options, edit budget: Budget) -> Outcome {
-  claim if result is :found(cast) { fits(clashes, options, up_to(options.size), cast) }
+  claim if result is :found(cast) { fits_all(clashes, options, cast) }
   claim if result is :stuck(roles) {
     every role in roles { role < options.size } and is_hopeless(clashes, options, roles)
   }
@@ -81,7 +96,8 @@ fn solve(clashes: Clashes, options: Options, open: [Size], edit budget: Budget) 
 
     actor = copy first
     if budget.is_spent() { return :gave_up }
-    budget.spend(open.size * open.size + options.sum(actors => actors.size + 20))
+    budget.spend(open.size * open.size)
+    budget.spend_on(options)
 
     left = narrowed(clashes, options, role, actor)
     match solve(clashes, left, rest, edit budget) {

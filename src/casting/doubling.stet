@@ -1,0 +1,58 @@
+// Doubles roles, so that a cast needs as few actors as it can.
+import ./clashes { Clashes }
+import ./search { Budget, Options }
+
+// This is fixed, so that a play's cast doesn't depend on how long the search for a first one may
+// take.
+const steps = 20_000_000
+
+// Returns a cast with the fewest actors, or the best that was found within `steps`.
+pub fn smallest_cast(clashes: Clashes, options: Options, first: [Size]) -> List<Size> {
+  proved require search.fits_all(clashes, options, first)
+  claim search.fits_all(clashes, options, result)
+
+  var best = copy first, budget = Budget { steps }
+
+  // Start with those who are already in the cast. That's quick, and gives the full search a lower
+  // number to beat.
+  in_cast = options.map(actors => actors.filter(actor => first.has(actor)))
+  shrink(clashes, in_cast, first, [], edit best, edit budget)
+  shrink(clashes, options, copy best, [], edit best, edit budget)
+  best
+}
+
+// Looks for a cast that's smaller than `best`, among those that use all of the `kept` actors. To be
+// smaller than `cast` it has to leave out one of its actors, so each is left out in turn.
+fn shrink(
+  clashes: Clashes,
+  options: Options,
+  cast: [Size],
+  take kept: List<Size>,
+  edit best: List<Size>,
+  edit budget: Budget,
+) {
+  claim best == old best or search.fits_all(clashes, options, best)
+
+  for actor in actors_of(cast) {
+    invariant best == old best or search.fits_all(clashes, options, best)
+
+    if budget.is_spent() or kept.size >= actor_count(best) { return }
+    if kept.has(actor) { continue }
+
+    budget.spend_on(options)
+    without = options.map(actors => actors.filter(other => other != actor))
+    if search.solve_all(clashes, without, edit budget) is :found(other) {
+      if actor_count(other) < actor_count(best) { best = other }
+      shrink(clashes, without, other, copy kept, edit best, edit budget)
+    }
+
+    kept.push(actor)
+  }
+}
+
+// Those with the fewest roles come first, as they're the easiest to do without.
+fn actors_of(cast: [Size]) -> List<Size> {
+  Set.of(cast).keys().sorted_by(actor => cast.count(each => each == actor))
+}
+
+fn actor_count(cast: [Size]) -> Size { Set.of(cast).size }
