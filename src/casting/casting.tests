@@ -164,3 +164,25 @@ test "the actor who knows the most is left out, if two others can cover the play
   travelers = parts.map(ids => Traveler { parts: Set.of(ids) })
   expect cast_play(play, travelers, plenty) == :goes_on([1, 1, 1, 2, 2, 2])
 }
+
+fn is_finished(casting: Casting) -> Bool {
+  match casting {
+    :goes_on(_) => true
+    :blocked(blocked) => blocked.rescues.is_complete
+    :undecided => false
+  }
+}
+
+test "plays of 30 roles are decided quickly, with all of their rescues" {
+  set_time_limit(120s)
+  var rng = random.new(2027)
+  play = random_play(edit rng, 30, 20, each(10, 30))
+  travelers = random_travelers(edit rng, play, each(8, 14, 20), each(15, 60))
+  expect is_finished(cast_play(play, travelers, 20_000_000))
+}
+
+test "a crowded play of 100 roles, with too few travelers, is decided quickly" {
+  var rng = random.new(2027)
+  play = random_play(edit rng, 100, 100, 40)
+  expect is_finished(cast_play(play, random_travelers(edit rng, play, 90, 90), 20_000_000))
+}
