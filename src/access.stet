@@ -50,3 +50,32 @@ Members is tables.Shared { name = "member" }
 
 pub fn members(_: Staff<Text>) -> sql.Rows<Members> { Members.rows().read_only() }
 pub fn members_to_change(_: StageManager) -> sql.Writable<Members, sql.Everyone> { Members.rows() }
+
+// Every member may read the plays.
+
+pub type Plays {}
+Plays is tables.Shared { name = "play" }
+
+pub fn plays() -> sql.Rows<Plays> { Plays.rows().read_only() }
+pub fn plays_to_change(_: StageManager) -> sql.Writable<Plays, sql.Everyone> { Plays.rows() }
+
+pub type Roles {}
+Roles is tables.Shared { name = "role" }
+
+pub fn roles() -> sql.Rows<Roles> { Roles.rows().read_only() }
+pub fn roles_to_change(_: StageManager) -> sql.Writable<Roles, sql.Everyone> { Roles.rows() }
+
+pub type Scenes {}
+Scenes is tables.Shared { name = "scene" }
+
+pub fn scenes() -> sql.Rows<Scenes> { Scenes.rows().read_only() }
+pub fn scenes_to_change(_: StageManager) -> sql.Writable<Scenes, sql.Everyone> { Scenes.rows() }
+
+pub type Appearances {}
+Appearances is tables.Shared { name = "appearance" }
+
+pub fn appearances() -> sql.Rows<Appearances> { Appearances.rows().read_only() }
+
+pub fn appearances_to_change(_: StageManager) -> sql.Writable<Appearances, sql.Everyone> {
+  Appearances.rows()
+}

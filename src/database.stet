@@ -20,5 +20,36 @@ pub Migrations is db.Schema {
         insert into member (name, name_key, job) values ('admin', 'admin', 'stage_manager')
         """,
     ),
+    db.step(
+      "create_play",
+      """
+        create table play (
+          id bigserial primary key,
+          title text not null,
+          title_key text not null unique);
+        create table role (
+          id bigserial primary key,
+          play_id bigint not null references play on delete cascade,
+          position int not null,
+          name text not null,
+          languages text[] not null,
+          change_seconds int not null check (change_seconds between 0 and 86400),
+          unique (play_id, id));
+        create table scene (
+          play_id bigint not null references play on delete cascade,
+          position int not null,
+          name text not null,
+          seconds int not null check (seconds between 0 and 86400),
+          primary key (play_id, position));
+        create table appearance (
+          play_id bigint not null,
+          scene_position int not null,
+          role_id bigint not null,
+          primary key (play_id, scene_position, role_id),
+          foreign key (play_id, scene_position) references scene on delete cascade,
+          foreign key (play_id, role_id) references role (play_id, id) on delete cascade);
+        create index appearance_by_role on appearance (role_id)
+        """,
+    ),
   ]
 }

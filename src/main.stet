@@ -12,12 +12,14 @@ import server/http
 import ./access { Job }
 import ./database
 import ./members
+import ./plays
 
 fn add_routes(edit router: http.Router<Text>) {
   // Whatever a POST adds has a unique name, so a repeat is refused without a key.
   router.ignore_idempotency_keys()
 
   members.add_routes(edit router)
+  plays.add_routes(edit router)
   router.health("/healthz", () => true)
 }
 

@@ -81,3 +81,56 @@ test "only a stage manager manages members, and nobody manages the admin" {
     expect sade.delete("/members/2").status() == 204
   })
 }
+
+// ## Plays
+
+// The Drummer (role 3) goes off two minutes before Baroka (role 4) comes on.
+const lion: Str = `
+  {"title":"The Lion and the Jewel","roles":[
+  {"name":"Sidi","languages":["English"],"change_seconds":60},
+  {"name":"Lakunle","languages":["English"],"change_seconds":60},
+  {"name":"Drummer","languages":[],"change_seconds":30},
+  {"name":"Baroka","languages":["English","Yoruba"],"change_seconds":120}],"scenes":[
+  {"name":"Morning","seconds":900,"roles":["Sidi","Lakunle","Drummer"]},
+  {"name":"Noon","seconds":120,"roles":["Lakunle"]},
+  {"name":"Night","seconds":900,"roles":["baroka","Sidi"]}]}
+  `
+
+test "a play reads back as it was recorded, until it's removed" {
+  with_server(() => {
+    (added, ada) = (manager().post("/plays", lion), signed_in("Ada"))
+    expect added.status() == 201 and ada.get("/plays/1").body == added.body
+    expect added.json_at("roles.3")
+      == `{"id":4,"name":"Baroka","languages":["English","Yoruba"],"change_seconds":120}`
+    expect added.json_at("scenes.2") == `{"name":"Night","seconds":900,"roles":["Sidi","Baroka"]}`
+    expect ada.get("/plays").json_at("items") == `[{"id":1,"title":"The Lion and the Jewel"}]`
+
+    expect manager().delete("/plays/1").status() == 204
+    expect ada.get("/plays/1").status() == 404 and manager().delete("/plays/1").status() == 404
+  })
+}
+
+test "a play with a slip in it is refused, and says where" {
+  with_server(() => {
+    expect manager().post("/plays", lion.replace("baroka", "Bale")).text_at("field")
+      == "scenes[2].roles[0]"
+    expect manager().post("/plays", lion.replace(":30", ":-1")).text_at("field")
+      == "roles[2].change_seconds"
+    expect manager().get("/plays").int_at("items.size") == 0
+
+    expect manager().post("/plays", lion).status() == 201
+    expect manager().post("/plays", lion.replace("Lion", "LION")).text_at("code") == "title_taken"
+  })
+}
+
+test "only a stage manager changes the plays" {
+  with_server(() => {
+    _ = manager().post("/plays", lion)
+    for client in [signed_in("Ada"), signed_in("Dayo", "director")] {
+      expect client.post("/plays", lion).status() == 403
+      expect client.delete("/plays/1").status() == 403
+    }
+
+    expect anonymous().get("/plays/1").status() == 401
+  })
+}

@@ -1,0 +1,142 @@
+// The stage manager records the plays, and every member can read them.
+import error
+import json { Json }
+import sql { Row }
+import server/db { Page, Tx }
+import server/http { Created, SignedIn }
+import server/owned
+import server/row
+import server/verbs { Verbs }
+import ./access { StageManager }
+import ./casting/rules { Seconds }
+import ./name
+import ./script { Script }
+
+pub fn add_routes(edit router: http.Router<Text>) {
+  router.read("GET /plays", list_plays)
+  router.query("GET /plays/:id", show_play)
+  router.change("DELETE /plays/:id", remove_play)
+
+  // This is room for a hundred roles in each of a hundred scenes.
+  router.with(http.Options { max_body: 2_000_000, cpu: 2s }, group => {
+    group.change("POST /plays", add_play)
+  })
+}
+
+const max_plays = 500
+
+// ## Reading
+
+pub data Heading is Json, Row { id: Int, title: Text }
+pub data Role is Json, Row { id: Int, name: Text, languages: List<Text>, change_seconds: Seconds }
+pub data Scene is Row { name: Text, seconds: Seconds, role_ids: Set<Int> }
+pub data Play { id: Int, title: Text, roles: List<Role>, scenes: List<Scene> }
+
+pub fn find(edit tx: Tx, id: Int) -> Play {
+  load(edit tx, error.found(tx.find<Heading>(access.plays(), id)))
+}
+
+pub fn load(edit tx: Tx, heading: Heading) -> Play {
+  id = heading.id
+  roles = tx.all<Role>("select * from {access.roles()} where play_id = {id} order by position")
+  scenes = tx.all<Scene>("""
+    select name, seconds, array(
+      select role_id from {access.appearances()}
+      where appearance.play_id = scene.play_id and appearance.scene_position = scene.position
+    ) as role_ids
+    from {access.scenes()} where play_id = {id} order by position
+    """)
+  Play { id, title: heading.title, roles, scenes }
+}
+
+data PlayView is Json { id: Int, title: Text, roles: List<Role>, scenes: List<SceneView> }
+data SceneView is Json { name: Text, seconds: Int, roles: List<Text> }
+
+fn Play.view(self) -> PlayView {
+  scenes = @scenes.map(scene => SceneView {
+    name: scene.name,
+    seconds: scene.seconds,
+    roles: @roles.filter(role => scene.role_ids.has(role.id)).map(role => role.name),
+  })
+
+  PlayView { id: @id, title: @title, roles: @roles, scenes }
+}
+
+fn list_plays(_: SignedIn<Text>, paging: owned.Wanted<100>) -> Page<Heading> {
+  db.page<Heading>(access.plays(), "id", paging.page())
+}
+
+fn show_play(_: SignedIn<Text>, edit tx: Tx, id: Int) -> PlayView { find(edit tx, id).view() }
+
+// ## Writing
+
+fn add_play(manager: StageManager, edit tx: Tx, new: Script) -> Created<PlayView> {
+  appearances = new.appearances()
+  plays = access.plays_to_change(manager)
+  if row.required(tx.one<Int>("select count(*) from {plays}")) >= max_plays {
+    fail error.conflict("The troupe has as many plays as it may.", code: "too_many_plays")
+  }
+
+  id = tx.execute_one<Int>("""
+    insert into {plays} (title, title_key) values ({new.title}, {name.key(new.title)})
+    on conflict (title_key) do nothing returning id
+    """)
+    else fail title_taken()
+
+  var role_ids = List<Int>()
+  for position, role in new.roles {
+    role_ids.push(add_role(manager, edit tx, id, position, role))
+  }
+
+  add_scenes(manager, edit tx, id, new.scenes, appearances, role_ids)
+  Created(find(edit tx, id).view())
+}
+
+fn title_taken() -> error.Error {
+  error.conflict("Another play has that title.", code: "title_taken")
+}
+
+fn add_role(
+  manager: StageManager,
+  edit tx: Tx,
+  play_id: Int,
+  position: Int,
+  role: script.Role,
+) -> Int {
+  row.required(tx.execute_one<Int>("""
+    insert into {access.roles_to_change(manager)} (play_id, position, name, languages, change_seconds)
+    values ({play_id}, {position}, {role.name}, {role.languages}::text[], {role.change_seconds})
+    returning id
+    """))
+}
+
+data NewScene is Row { play_id: Int, position: Int, name: Text, seconds: Int }
+data NewAppearance is Row { play_id: Int, scene_position: Int, role_id: Int }
+
+fn add_scenes(
+  manager: StageManager,
+  edit tx: Tx,
+  play_id: Int,
+  scenes: [script.Scene],
+  appearances: [Set<Size>],
+  role_ids: [Int],
+) {
+  var new_scenes = List<NewScene>(), new_appearances = List<NewAppearance>()
+  for position, scene in scenes {
+    new_scenes.push(NewScene { play_id, position, name: scene.name, seconds: scene.seconds })
+    for role in appearances[position] {
+      new_appearances.push(NewAppearance {
+        play_id,
+        scene_position: position,
+        role_id: role_ids[role],
+      })
+    }
+  }
+
+  _ = tx.insert_all(access.scenes_to_change(manager), new_scenes)
+  _ = tx.insert_all(access.appearances_to_change(manager), new_appearances)
+}
+
+fn remove_play(manager: StageManager, edit tx: Tx, id: Int) {
+  tx.must_change("delete from {access.plays_to_change(manager)} where id = {id}")
+}
