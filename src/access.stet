@@ -5,7 +5,7 @@ import json { Json }
 import keys
 import sql { Row }
 import server/auth
-import server/http { Staff }
+import server/http { SignedIn, Staff }
 import server/tables
 import server/verbs
 
@@ -78,4 +78,26 @@ pub fn appearances() -> sql.Rows<Appearances> { Appearances.rows().read_only() }
 
 pub fn appearances_to_change(_: StageManager) -> sql.Writable<Appearances, sql.Everyone> {
   Appearances.rows()
+}
+
+// A member's reports are their own to change. Staff can only read them.
+
+pub type Parts {}
+
+Parts is tables.OfMember {
+  name = "part"
+  member_column = "member_id"
+}
+
+pub fn own_parts(me: SignedIn<Text>) -> sql.Writable<Parts> { Parts.writable(me.owner()) }
+
+pub type TravelDates {}
+
+TravelDates is tables.OfMember {
+  name = "travel_date"
+  member_column = "member_id"
+}
+
+pub fn own_dates(me: SignedIn<Text>) -> sql.Writable<TravelDates> {
+  TravelDates.writable(me.owner())
 }

@@ -51,5 +51,20 @@ pub Migrations is db.Schema {
         create index appearance_by_role on appearance (role_id)
         """,
     ),
+    db.step(
+      "create_reports",
+      """
+        create table part (
+          member_id bigint not null references member on delete cascade,
+          role_id bigint not null references role on delete cascade,
+          primary key (member_id, role_id));
+        create index part_by_role on part (role_id, member_id);
+        create table travel_date (
+          member_id bigint not null references member on delete cascade,
+          day date not null,
+          primary key (member_id, day));
+        create index travel_date_by_day on travel_date (day, member_id)
+        """,
+    ),
   ]
 }
