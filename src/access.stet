@@ -91,6 +91,8 @@ Parts is tables.OfMember {
 
 pub fn own_parts(me: SignedIn<Text>) -> sql.Writable<Parts> { Parts.writable(me.owner()) }
 
+pub fn parts_for_manager(_: StageManager) -> sql.Rows<Parts> { Parts.whole().shared().read_only() }
+
 pub type TravelDates {}
 
 TravelDates is tables.OfMember {

@@ -128,6 +128,7 @@ test "only a stage manager changes the plays" {
     _ = manager().post("/plays", lion)
     for client in [signed_in("Ada"), signed_in("Dayo", "director")] {
       expect client.post("/plays", lion).status() == 403
+      expect client.put("/plays/1", lion).status() == 403
       expect client.delete("/plays/1").status() == 403
     }
 
@@ -182,5 +183,62 @@ test "one actor's reports are apart from another's" {
 
     expect ada.get("/me/parts").int_at("items.size") == 1
     expect ada.get("/me/dates").int_at("items.size") == 1
+  })
+}
+
+// ## Editing a play
+
+test "an edit keeps the parts that actors know, and a role with its id can be renamed" {
+  with_server(() => {
+    added = manager().post("/plays", lion)
+    ada = signed_in("Ada")
+    reports(ada, [4], [])
+    expect manager().put("/plays/1", lion).body == added.body
+
+    edited = added.body.replace("Baroka", "The Bale").replace("900", "800").replace("Lion", "Cat")
+    expect manager().put("/plays/1", edited).body == edited
+    expect ada.get("/me/parts").text_at("items.0.role") == "The Bale"
+  })
+}
+
+test "a role that an actor knows is only cut with consent" {
+  with_server(() => {
+    added = manager().post("/plays", lion)
+    ada = signed_in("Ada")
+    reports(ada, [1, 3], [])
+    renamed = lion.replace("Drummer", "Dancer")
+    expect manager().put("/plays/1", renamed).text_at("code") == "role_is_known"
+    expect manager().get("/plays/1").body == added.body
+
+    expect manager().put("/plays/1?forget_parts=true", renamed).int_at("roles.2.id") == 5
+    expect ada.get("/me/parts").int_at("items.size") == 1
+  })
+}
+
+test "an edit can't take another play's title or roles" {
+  with_server(() => {
+    first = manager().post("/plays", lion)
+    _ = manager().post("/plays", lion.replace("Lion", "Cat"))
+    expect manager().put("/plays/2", lion).text_at("code") == "title_taken"
+    expect manager().put("/plays/2", first.body).text_at("field") == "id"
+    expect manager()
+        .put("/plays/2", first.body.replace(`{"id":1,"title"`, `{"title"`))
+        .text_at("field")
+      == "roles[0].id"
+    expect manager().put("/plays/3", lion).status() == 404
+  })
+}
+
+test "if a part is reported just as its role is cut, one of them is refused" {
+  with_server(() => {
+    _ = manager().post("/plays", lion)
+    ada = signed_in("Ada")
+    statuses = simulate(only: [], () => tasks.map_index(2, i => {
+      if i == 0 { return ada.put("/me/parts/3", "").status() }
+      manager().put("/plays/1", lion.replace("Drummer", "Dancer")).status()
+    }))
+
+    expect statuses == [204, 409] or statuses == [404, 200]
+    expect ada.get("/me/parts").int_at("items.size") == if statuses[0] == 204 { 1 } else { 0 }
   })
 }

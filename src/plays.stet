@@ -20,6 +20,7 @@ pub fn add_routes(edit router: http.Router<Text>) {
   // This is room for a hundred roles in each of a hundred scenes.
   router.with(http.Options { max_body: 2_000_000, cpu: 2s }, group => {
     group.change("POST /plays", add_play)
+    group.change("PUT /plays/:id", replace_play)
   })
 }
 
@@ -72,6 +73,7 @@ fn show_play(_: SignedIn<Text>, edit tx: Tx, id: Int) -> PlayView { find(edit tx
 
 fn add_play(manager: StageManager, edit tx: Tx, new: Script) -> Created<PlayView> {
   appearances = new.appearances()
+  kept_ids = new.kept_ids(none, [])
   plays = access.plays_to_change(manager)
   if row.required(tx.one<Int>("select count(*) from {plays}")) >= max_plays {
     fail error.conflict("The troupe has as many plays as it may.", code: "too_many_plays")
@@ -83,31 +85,91 @@ fn add_play(manager: StageManager, edit tx: Tx, new: Script) -> Created<PlayView
     """)
     else fail title_taken()
 
-  var role_ids = List<Int>()
-  for position, role in new.roles {
-    role_ids.push(add_role(manager, edit tx, id, position, role))
-  }
-
+  role_ids = save_roles(manager, edit tx, id, new.roles, kept_ids)
   add_scenes(manager, edit tx, id, new.scenes, appearances, role_ids)
   Created(find(edit tx, id).view())
+}
+
+data Consent is http.Query { forget_parts: Bool = false }
+
+fn replace_play(
+  manager: StageManager,
+  edit tx: Tx,
+  id: Int,
+  consent: Consent,
+  new: Script,
+) -> PlayView {
+  saved = find(edit tx, id).roles
+  appearances = new.appearances()
+  kept_ids = new.kept_ids(id, saved.map(role => script.SavedRole { id: role.id, name: role.name }))
+
+  plays = access.plays_to_change(manager)
+  key = name.key(new.title)
+  if tx.one<Int>("select id from {plays} where title_key = {key} and id <> {id}") is not none {
+    fail title_taken()
+  }
+
+  tx.execute("update {plays} set title = {new.title}, title_key = {key} where id = {id}")
+  tx.execute("delete from {access.scenes_to_change(manager)} where play_id = {id}")
+  cut_roles(
+    manager,
+    edit tx,
+    saved.map(role => role.id).filter(each => not kept_ids.has(each)),
+    consent,
+  )
+  role_ids = save_roles(manager, edit tx, id, new.roles, kept_ids)
+  add_scenes(manager, edit tx, id, new.scenes, appearances, role_ids)
+  find(edit tx, id).view()
+}
+
+// A role that's renamed without its id looks like one that was cut, so this asks before it forgets
+// who knows one.
+fn cut_roles(manager: StageManager, edit tx: Tx, ids: [Int], consent: Consent) {
+  parts = access.parts_for_manager(manager)
+  if not consent.forget_parts
+      and tx.one<Int>("select role_id from {parts} where role_id = any({ids}) limit 1")
+        is some(id) {
+    fail error.conflict(
+      "An actor knows role {id}. To rename it, send its id. To cut it, add ?forget_parts=true.",
+      code: "role_is_known",
+    )
+  }
+
+  tx.execute("delete from {access.roles_to_change(manager)} where id = any({ids})")
 }
 
 fn title_taken() -> error.Error {
   error.conflict("Another play has that title.", code: "title_taken")
 }
 
-fn add_role(
+// Returns each role's id.
+fn save_roles(
   manager: StageManager,
   edit tx: Tx,
   play_id: Int,
-  position: Int,
-  role: script.Role,
-) -> Int {
-  row.required(tx.execute_one<Int>("""
-    insert into {access.roles_to_change(manager)} (play_id, position, name, languages, change_seconds)
-    values ({play_id}, {position}, {role.name}, {role.languages}::text[], {role.change_seconds})
-    returning id
-    """))
+  new: [script.Role],
+  kept_ids: [Int?],
+) -> List<Int> {
+  roles = access.roles_to_change(manager)
+  var ids = List<Int>()
+  for position, role in new {
+    if kept_ids[position] is some(id) {
+      tx.execute("""
+        update {roles} set position = {position}, name = {role.name},
+          languages = {role.languages}::text[], change_seconds = {role.change_seconds}
+        where id = {id}
+        """)
+      ids.push(id)
+    } else {
+      ids.push(row.required(tx.execute_one<Int>("""
+        insert into {roles} (play_id, position, name, languages, change_seconds)
+        values ({play_id}, {position}, {role.name}, {role.languages}::text[], {role.change_seconds})
+        returning id
+        """)))
+    }
+  }
+
+  ids
 }
 
 data NewScene is Row { play_id: Int, position: Int, name: Text, seconds: Int }

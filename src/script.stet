@@ -4,8 +4,9 @@ import json { Json }
 import ./casting/rules { Seconds }
 import ./name { Name }
 
-pub data Script is Json { title: Name, roles: Roles, scenes: Scenes }
-pub data Role is Json { name: Name, languages: Languages, change_seconds: Seconds }
+// The ids are those of a play that was read, so that it can be edited and sent back.
+pub data Script is Json { id: Int? = none, title: Name, roles: Roles, scenes: Scenes }
+pub data Role is Json { id: Int? = none, name: Name, languages: Languages, change_seconds: Seconds }
 pub data Scene is Json { name: Name, seconds: Seconds, roles: List<Name> }
 
 type Roles = List<Role> where 1 <= it.size <= 100
@@ -45,6 +46,30 @@ pub fn Script.appearances(self) -> List<Set<Size>> {
   }
 
   appearances
+}
+
+pub data SavedRole { id: Int, name: Text }
+
+// Returns the id that each role keeps, or none for a new role. Actors' parts go by those ids. A
+// role that gives no id continues the saved one of its name, unless another role has asked for
+// that.
+pub fn Script.kept_ids(self, play_id: Int?, saved: [SavedRole]) -> List<Int?> {
+  if @id is not none and @id != play_id { fail invalid("id", "This isn't the play's id.") }
+
+  var asked_for = Set<Int>()
+  for at, role in @roles {
+    id = role.id else continue
+    field = "roles[{at}].id"
+    if not saved.any(each => each.id == id) { fail invalid(field, "The play has no such role.") }
+    if not asked_for.add(id) { fail invalid(field, "Another role has this id.") }
+  }
+
+  var by_name = Map<Text, Int>()
+  for role in saved {
+    if not asked_for.has(role.id) { by_name[name.key(role.name)] = role.id }
+  }
+
+  @roles.map(role => role.id else by_name.get(name.key(role.name)))
 }
 
 fn invalid(field: Str, take reason: error.Sentence) -> error.Error {
