@@ -51,7 +51,13 @@ Members is tables.Shared { name = "member" }
 pub fn members(_: Staff<Text>) -> sql.Rows<Members> { Members.rows().read_only() }
 pub fn members_to_change(_: StageManager) -> sql.Writable<Members, sql.Everyone> { Members.rows() }
 
-// Every member may read the plays.
+// Every member may read the stops and the plays.
+
+pub type Stops {}
+Stops is tables.Shared { name = "stop" }
+
+pub fn stops() -> sql.Rows<Stops> { Stops.rows().read_only() }
+pub fn stops_to_change(_: StageManager) -> sql.Writable<Stops, sql.Everyone> { Stops.rows() }
 
 pub type Plays {}
 Plays is tables.Shared { name = "play" }

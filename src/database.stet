@@ -66,5 +66,16 @@ pub Migrations is db.Schema {
         create index travel_date_by_day on travel_date (day, member_id)
         """,
     ),
+    db.step(
+      "create_stop",
+      """
+        create table stop (
+          id bigserial primary key,
+          place text not null,
+          place_key text not null,
+          day date not null,
+          unique (day, place_key))
+        """,
+    ),
   ]
 }

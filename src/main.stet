@@ -12,6 +12,7 @@ import server/http
 import ./access { Job }
 import ./database
 import ./members
+import ./stops
 import ./reports
 import ./plays
 
@@ -22,6 +23,7 @@ fn add_routes(edit router: http.Router<Text>) {
   members.add_routes(edit router)
   plays.add_routes(edit router)
   reports.add_routes(edit router)
+  stops.add_routes(edit router)
   router.health("/healthz", () => true)
 }
 

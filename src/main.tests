@@ -242,3 +242,40 @@ test "if a part is reported just as its role is cut, one of them is refused" {
     expect ada.get("/me/parts").int_at("items.size") == if statuses[0] == 204 { 1 } else { 0 }
   })
 }
+
+// ## Stops
+
+fn stop_at(place: Str, day: Str) -> Text {
+  json.object().text("place", place).text("day", day).finish()
+}
+
+fn add_stop(place: Str, day: Str) -> Reply { manager().post("/stops", stop_at(place, day)) }
+
+test "stops are listed by day, and can be moved or removed" {
+  with_server(() => {
+    expect add_stop("Kano", "2027-03-13").body == `{"id":1,"place":"Kano","day":"2027-03-13"}`
+    _ = add_stop("Enugu", "2027-03-06")
+    expect add_stop("KANO", "2027-03-13").text_at("code") == "stop_exists"
+    expect manager().put("/stops/2", stop_at("Kano", "2027-03-13")).text_at("code") == "stop_exists"
+
+    ada = signed_in("Ada")
+    expect ada.get("/stops").text_at("items.0.place") == "Enugu"
+    expect ada.get("/stops?from=2027-03-13").int_at("items.size") == 1
+    expect manager().put("/stops/2", stop_at("Enugu", "2027-03-20")).status() == 200
+    expect ada.get("/stops").text_at("items.0.place") == "Kano"
+    expect manager().delete("/stops/1").status() == 204
+    expect manager().put("/stops/1", stop_at("Enugu", "2027-03-20")).status() == 404
+    expect ada.get("/stops").int_at("items.size") == 1
+  })
+}
+
+test "only a stage manager changes the stops" {
+  with_server(() => {
+    _ = add_stop("Kano", "2027-03-13")
+    for client in [signed_in("Ada"), signed_in("Dayo", "director")] {
+      expect client.post("/stops", stop_at("Jos", "2027-03-20")).status() == 403
+      expect client.put("/stops/1", stop_at("Jos", "2027-03-20")).status() == 403
+      expect client.delete("/stops/1").status() == 403
+    }
+  })
+}

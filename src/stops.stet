@@ -1,0 +1,68 @@
+// The stage manager records where the troupe goes, and on which day.
+import error
+import json { Json }
+import sql { Row }
+import time { Date }
+import server/db { Page, Tx }
+import server/http { Created, SignedIn }
+import server/owned
+import server/row
+import server/verbs { Verbs }
+import ./access { StageManager }
+import ./name { Name }
+
+pub fn add_routes(edit router: http.Router<Text>) {
+  router.read("GET /stops", list_stops)
+  router.change("POST /stops", add_stop)
+  router.change("PUT /stops/:id", move_stop)
+  router.change("DELETE /stops/:id", remove_stop)
+}
+
+const max_stops = 10_000
+
+pub data Stop is Json, Row { id: Int, place: Text, day: Date }
+data NewStop is Json { place: Name, day: Date }
+data Filter is http.Query { from: Date? = none }
+
+fn list_stops(_: SignedIn<Text>, filter: Filter, paging: owned.Wanted<100>) -> Page<Stop> {
+  var stops = access.stops()
+  if filter.from is some(day) { stops = stops.where("day >= {day}") }
+  db.page<Stop>(stops, "day, id", paging.page())
+}
+
+fn add_stop(manager: StageManager, edit tx: Tx, new: NewStop) -> Created<Stop> {
+  stops = access.stops_to_change(manager)
+  if row.required(tx.one<Int>("select count(*) from {stops}")) >= max_stops {
+    fail error.conflict("The troupe has as many stops as it may.", code: "too_many_stops")
+  }
+
+  Created(
+    tx.execute_one<Stop>("""
+      insert into {stops} (place, place_key, day)
+      values ({new.place}, {name.key(new.place)}, {new.day})
+      on conflict (day, place_key) do nothing returning *
+      """)
+      else fail stop_exists()
+  )
+}
+
+fn move_stop(manager: StageManager, edit tx: Tx, id: Int, new: NewStop) -> Stop {
+  stops = access.stops_to_change(manager)
+  _ = error.found(tx.find<Stop>(stops, id))
+  key = name.key(new.place)
+  same = tx.one<Int>("select id from {stops} where day = {new.day} and place_key = {key}")
+  if same is some(other) and other != id { fail stop_exists() }
+
+  row.required(tx.execute_one<Stop>("""
+    update {stops} set place = {new.place}, place_key = {key}, day = {new.day}
+    where id = {id} returning *
+    """))
+}
+
+fn stop_exists() -> error.Error {
+  error.conflict("There's already a stop at that place on that day.", code: "stop_exists")
+}
+
+fn remove_stop(manager: StageManager, edit tx: Tx, id: Int) {
+  tx.must_change("delete from {access.stops_to_change(manager)} where id = {id}")
+}
