@@ -97,6 +97,7 @@ Parts is tables.OfMember {
 
 pub fn own_parts(me: SignedIn<Text>) -> sql.Writable<Parts> { Parts.writable(me.owner()) }
 
+pub fn parts(staff: Staff<Text>) -> sql.Rows<Parts> { Parts.whole().for_staff(staff).read_only() }
 pub fn parts_for_manager(_: StageManager) -> sql.Rows<Parts> { Parts.whole().shared().read_only() }
 
 pub type TravelDates {}
@@ -108,4 +109,8 @@ TravelDates is tables.OfMember {
 
 pub fn own_dates(me: SignedIn<Text>) -> sql.Writable<TravelDates> {
   TravelDates.writable(me.owner())
+}
+
+pub fn travel_dates(staff: Staff<Text>) -> sql.Rows<TravelDates> {
+  TravelDates.whole().for_staff(staff).read_only()
 }

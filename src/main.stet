@@ -12,6 +12,7 @@ import server/http
 import ./access { Job }
 import ./database
 import ./members
+import ./director
 import ./stops
 import ./reports
 import ./plays
@@ -24,6 +25,7 @@ fn add_routes(edit router: http.Router<Text>) {
   plays.add_routes(edit router)
   reports.add_routes(edit router)
   stops.add_routes(edit router)
+  director.add_routes(edit router)
   router.health("/healthz", () => true)
 }
 

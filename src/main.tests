@@ -279,3 +279,108 @@ test "only a stage manager changes the stops" {
     }
   })
 }
+
+// ## Casting
+
+const saturday: Str = "2027-03-06"
+
+// Ada (member 2) knows Sidi, Bayo knows Lakunle, and Chidi knows the Drummer and Baroka. All three
+// travel to stop 1.
+fn set_up_troupe() -> List<TestClient> {
+  _ = manager().post("/plays", lion)
+  _ = add_stop("Enugu", saturday)
+  actors = ["Ada", "Bayo", "Chidi"].map(each => signed_in(each))
+  reports(actors[0], [1], [saturday])
+  reports(actors[1], [2], [saturday])
+  reports(actors[2], [3, 4], [saturday])
+  actors
+}
+
+// A list of the reply's roles and actors, as in "Sidi: Ada".
+fn pairs(reply: Reply, path: Str) -> List<Text> {
+  List.filled_by(reply.int_at("{path}.size"), i => {
+    "{reply.text_at("{path}.{i}.role.name")}: {reply.text_at("{path}.{i}.actor.name")}"
+  })
+}
+
+test "the director sees a play cast, with a role doubled when there's just time to change" {
+  with_server(() => {
+    _ = set_up_troupe()
+    dayo = signed_in("Dayo", "director")
+    lineup = dayo.get("/stops/1/plays")
+    expect lineup.int_at("travelers.size") == 3 and lineup.text_at("items.0.status") == "can_go_on"
+    expect pairs(lineup, "items.0.cast")
+      == ["Sidi: Ada", "Lakunle: Bayo", "Drummer: Chidi", "Baroka: Chidi"]
+    expect dayo.get("/stops/1/plays/1").body == lineup.json_at("items.0")
+  })
+}
+
+test "one second too few blocks the play, and a rescue that's learned gets it on" {
+  with_server(() => {
+    actors = set_up_troupe()
+    _ = manager().put("/plays/1", lion.replace(`"change_seconds":120`, `"change_seconds":121`))
+    blocked = manager().get("/stops/1/plays/1")
+    expect blocked.text_at("status") == "cannot_go_on" and blocked.int_at("rescues.size") == 0
+    expect blocked.json_at("blocked_roles.1")
+      == `{"role":{"id":4,"name":"Baroka"},"known_by":[{"id":4,"name":"Chidi"}]}`
+
+    // Dayo has no language on record, so the silent part comes first.
+    dayo = signed_in("Dayo")
+    reports(dayo, [], [saturday])
+    rescued = manager().get("/stops/1/plays/1")
+    expect pairs(rescued, "rescues") == ["Drummer: Dayo", "Baroka: Dayo"]
+    expect rescued.json_at("rescues.1.new_languages") == `["English","Yoruba"]`
+    expect rescued.json_at("has_all_rescues") == "true"
+
+    reports(dayo, [4], [])
+    expect pairs(manager().get("/stops/1/plays/1"), "cast").has("Baroka: Dayo")
+    expect actors[0].get("/stops/1/plays/1").status() == 403
+    expect actors[0].get("/stops/1/plays").status() == 403
+  })
+}
+
+test "a language counts as known from a part in another play" {
+  with_server(() => {
+    actors = set_up_troupe()
+    _ = manager().post("/plays", lion.replace("Lion", "Cat").replace("Yoruba", "YORUBA"))
+    _ = actors[2].delete("/me/parts/4")
+    expect manager().get("/stops/1/plays/1").int_at("rescues.0.new_languages.size") == 2
+    reports(actors[2], [8], [])
+    expect manager().get("/stops/1/plays/1").json_at("rescues.0.new_languages") == "[]"
+  })
+}
+
+test "only those who travel on the stop's own day are cast" {
+  with_server(() => {
+    actors = set_up_troupe()
+    _ = add_stop("Onitsha", "2027-03-07")
+    for actor in actors[..2] { reports(actor, [], ["2027-03-07"]) }
+    expect manager().get("/stops/2/plays/1").text_at("status") == "cannot_go_on"
+    reports(actors[2], [], ["2027-03-07"])
+    expect manager().get("/stops/2/plays/1").text_at("status") == "can_go_on"
+
+    _ = actors[0].delete("/me/dates/2027-03-07")
+    expect manager().get("/stops/2/plays/1").text_at("status") == "cannot_go_on"
+    expect manager().get("/stops/1/plays/1").text_at("status") == "can_go_on"
+    _ = manager().delete("/members/3")
+    expect manager().get("/stops/1/plays/1").text_at("blocked_roles.0.role.name") == "Lakunle"
+    expect manager().get("/stops/3/plays").status() == 404
+    expect manager().get("/stops/1/plays/2").status() == 404
+  })
+}
+
+// Each version can be cast, but a shorter one's scenes can't be with a longer one's costume change.
+test "a casting never sees half of an edit" {
+  with_server(() => {
+    _ = set_up_troupe()
+    longer = lion.replace("120", "300")
+    shorter = lion.replace("120", "30")
+    next = each(longer, shorter)
+    replies = simulate(only: [], () => tasks.map_index(3, i => {
+      if i == 0 { manager().put("/plays/1", next) } else { manager().get("/stops/1/plays/1") }
+    }))
+
+    expect replies[0].status() == 200
+    expect replies[1..].all(reply => reply.text_at("status") == "can_go_on")
+  })
+}

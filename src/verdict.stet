@@ -1,0 +1,81 @@
+// What the director is told about one play at one stop, with names in place of positions.
+import format
+import json { Json }
+import sql { Row }
+import ./casting/casting
+import ./casting/rules
+import ./name
+import ./plays { Play }
+
+// `languages` are those of all the parts that they know, in any play.
+pub data Traveler is Row { id: Int, name: Text, parts: Set<Int>, languages: List<Text> }
+
+pub data Named { id: Int, name: Text }
+pub Named is Json
+
+pub data Verdict { play_id: Int, title: Text, outcome: format.Flat<Outcome> }
+pub Verdict is Json
+
+pub type Outcome = can_go_on(Staged) | cannot_go_on(Blocked) | undecided
+pub Outcome is Json { tag = :member("status") }
+
+pub data Staged { cast: List<Part> }
+pub data Part { role: Named, actor: Named }
+
+pub data Blocked { blocked_roles: List<BlockedRole>, rescues: List<Rescue>, has_all_rescues: Bool }
+pub data BlockedRole { role: Named, known_by: List<Named> }
+pub data Rescue { role: Named, actor: Named, new_languages: List<Text> }
+
+pub fn of_play(play: Play, travelers: [Traveler], steps: Int) -> Verdict {
+  timed = rules.Play {
+    roles: play.roles.map(role => rules.Role { id: role.id, change_seconds: role.change_seconds }),
+    scenes: play.scenes.map(scene => rules.Scene {
+      seconds: scene.seconds,
+      role_ids: scene.role_ids,
+    }),
+  }
+
+  company = travelers.map(traveler => rules.Traveler { parts: traveler.parts })
+  outcome: Outcome = match casting.cast_play(timed, company, steps) {
+    :goes_on(cast) => :can_go_on(staged(play, travelers, cast))
+    :blocked(blocked) => :cannot_go_on(explained(play, travelers, blocked))
+    :undecided => :undecided
+  }
+
+  Verdict { play_id: play.id, title: play.title, outcome: format.Flat(outcome) }
+}
+
+fn staged(play: Play, travelers: [Traveler], cast: [Size]) -> Staged {
+  Staged {
+    cast: List.filled_by(cast.size, at => Part {
+      role: named(play.roles[at]),
+      actor: travelers[cast[at]].named(),
+    }),
+  }
+}
+
+fn explained(play: Play, travelers: [Traveler], blocked: casting.Blocked) -> Blocked {
+  blocked_roles = blocked.roles.sorted().map(at => {
+    role = play.roles[at]
+    known_by =
+      travelers.filter_map(each => if each.parts.has(role.id) { each.named() } else { none })
+    BlockedRole { role: named(role), known_by }
+  })
+
+  spoken = travelers.map(traveler => Set.of(traveler.languages.map(name.key)))
+  rescues = blocked.rescues.found.map(rescue => {
+    role = play.roles[rescue.role]
+    new_languages = role.languages.filter(each => not spoken[rescue.actor()].has(name.key(each)))
+    Rescue { role: named(role), actor: travelers[rescue.actor()].named(), new_languages }
+  })
+
+  Blocked {
+    blocked_roles,
+    rescues: rescues.sorted_by(each => (each.new_languages.size, each.role.id, each.actor.id)),
+    has_all_rescues: blocked.rescues.is_complete,
+  }
+}
+
+fn named(role: plays.Role) -> Named { Named { id: role.id, name: role.name } }
+
+pub fn Traveler.named(self) -> Named { Named { id: @id, name: @name } }
