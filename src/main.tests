@@ -3,6 +3,7 @@ import json
 import keys { FakeKeys }
 import sql
 import tasks
+import server/access_test { Customer }
 import server/db { Schema }
 import server/scenarios { Reply, TestClient, anonymous, as_user }
 import server/test_db
@@ -383,4 +384,72 @@ test "a casting never sees half of an edit" {
     expect replies[0].status() == 200
     expect replies[1..].all(reply => reply.text_at("status") == "can_go_on")
   })
+}
+
+// ## Limits, faults and access
+
+test "at a quota, what's new is refused and what's there can be repeated" {
+  fill: sql.Sql = """
+    insert into play (title, title_key) select n, n from generate_series(1, 500) n;
+    insert into role (play_id, position, name, languages, change_seconds)
+      select 1 + n % 500, n, n, array[]::text[], 0 from generate_series(1, 1001) n;
+    insert into part select 1, n from generate_series(1, 1000) n;
+    insert into travel_date select 1, date '2030-01-01' + n from generate_series(0, 4999) n;
+    insert into stop (place, place_key, day) select n, n, '2030-01-01' from generate_series(1, 10000) n
+    """
+  test_db.run(main, database.Migrations.steps, inserts: [fill], () => {
+    expect manager().post("/plays", lion).text_at("code") == "too_many_plays"
+    expect add_stop("Kano", saturday).text_at("code") == "too_many_stops"
+    expect manager().put("/me/parts/1001", "").text_at("code") == "too_many_parts"
+    expect manager().put("/me/dates/{saturday}", "").text_at("code") == "too_many_dates"
+    reports(manager(), [1000], ["2030-01-01"])
+  })
+}
+
+test "whatever fails during an edit, the play is whole and its parts are kept" {
+  set_time_limit(120s)
+  with_server(() => {
+    before = manager().post("/plays", lion).body
+    reports(manager(), [4], [])
+    after = before.replace("120", "300")
+    reply = simulate(() => manager().put("/plays/1", after))
+
+    saved = manager().get("/plays/1").body
+    expect saved == after or (saved == before and reply.end is not :status(200))
+    expect manager().get("/me/parts").int_at("items.size") == 1
+  })
+}
+
+fn with_play(scene: fn()) {
+  with_server(() => {
+    _ = manager().post("/plays", lion)
+    _ = add_stop("Enugu", saturday)
+    scene()
+  })
+}
+
+fn set_up_actor(name: Str) -> Customer {
+  actor = signed_in(name)
+  reports(actor, [1, 2], [saturday, "2027-03-07"])
+  for path in ["/me/parts", "/me/dates"] {
+    _ = actor.get("{path}?after={actor.get("{path}?limit=1").text_at("next")}")
+  }
+
+  Customer {
+    people: [actor],
+    staff: [manager()],
+    staff_only: ["/members/*", "/stops/:stop_id/plays/*"],
+  }
+}
+
+// This finds each route by itself, and fails if one actor can see or change another's reports.
+test "each route keeps actors apart" {
+  set_time_limit(5m)
+  access_test.run(with_play, set_up_actor, [
+    :shared("/plays/*"),
+    :shared("/stops"),
+    :shared("/stops/:id"),
+    :shared_input("PUT /me/parts/:role_id", "role_id"),
+    :shared_input("DELETE /me/parts/:role_id", "role_id"),
+  ])
 }

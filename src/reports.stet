@@ -20,6 +20,7 @@ pub fn add_routes(edit router: http.Router<Text>) {
   router.change("DELETE /me/dates/:day", remove_date)
 }
 
+const max_parts = 1_000
 const max_dates = 5_000
 
 type Paging = owned.Wanted<500>
@@ -38,8 +39,14 @@ fn list_parts(me: SignedIn<Text>, paging: Paging) -> Page<Part> {
 
 fn add_part(me: SignedIn<Text>, edit tx: Tx, role_id: Int) {
   _ = error.found(tx.one<Int>("select id from {access.roles()} where id = {role_id}"))
+  parts = access.own_parts(me)
+  others = row.required(tx.one<Int>("select count(*) from {parts} where role_id <> {role_id}"))
+  if others >= max_parts {
+    fail error.conflict("You have as many parts as you may.", code: "too_many_parts")
+  }
+
   tx.execute("""
-    insert into {access.own_parts(me)} (role_id) values ({role_id})
+    insert into {parts} (role_id) values ({role_id})
     on conflict (member_id, role_id) do nothing
     """)
 }
