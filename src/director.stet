@@ -17,7 +17,7 @@ pub fn add_routes(edit router: http.Router<Text>) {
   })
 }
 
-// A step takes up to about 5 ns. These keep the hardest page, or play, to a few seconds.
+// A step takes up to about 10 ns. These keep the hardest page, or play, to a few seconds.
 const steps_in_a_page = 20_000_000
 const steps_alone = 400_000_000
 
@@ -58,9 +58,10 @@ fn travelers_to(staff: Staff<Text>, edit tx: Tx, stop: Stop) -> List<Traveler> {
     select id, name,
       array(select part.role_id from {parts} where part.member_id = member.id) as parts,
       array(
-        select distinct unnest(role.languages)
-        from {parts} join {access.roles()} on role.id = part.role_id
-        where part.member_id = member.id
+        select distinct unnest(known.languages) from (
+          select distinct role.languages from {parts} join {access.roles()} on role.id = part.role_id
+          where part.member_id = member.id
+        ) known
       ) as languages
     from {access.members(staff)}
     where id in (select member_id from {access.travel_dates(staff)} where day = {stop.day})

@@ -1,0 +1,59 @@
+#!/usr/bin/env python3
+"""Casts a full page of the largest plays from the largest troupe, and prints how long it takes."""
+import os
+import random
+import subprocess
+import time
+
+from service import call, running
+
+rng = random.Random(2027)
+NAMES = [f"{n:03}".ljust(100, "x") for n in range(100)]
+
+
+def largest_play(title, roles_a_scene):
+    languages = NAMES[:10]
+    roles = [{"name": name, "languages": languages, "change_seconds": rng.randint(0, 240)} for name in NAMES]
+    scenes = [
+        {"name": name, "seconds": rng.randint(60, 460), "roles": sorted({name, *rng.sample(NAMES, roles_a_scene)})}
+        for name in NAMES
+    ]
+    return {"title": title, "roles": roles, "scenes": scenes}
+
+
+def timed(method, path, body=None):
+    start = time.monotonic()
+    reply = call(method, path, body)
+    print(f"{method} {path}: {time.monotonic() - start:.2f} s")
+    return reply
+
+
+with running():
+    crowded = timed("POST", "/plays", largest_play("Everyone in every scene", 100))
+    assert timed("PUT", "/plays/1", crowded) == crowded
+    for n in range(19):
+        call("POST", "/plays", largest_play(f"Play {n}", 5))
+    for day in ["2027-03-06", "2027-03-13"]:
+        call("POST", "/stops", {"place": "Lagos", "day": day})
+
+    # Each member knows about half of the 2,000 roles. Everyone goes to the first stop. The second
+    # gets so few that the plays are on the edge of possible, which is the hardest to decide.
+    fill = """
+      insert into member (name, name_key, job) select n, n, 'actor' from generate_series(2, 200) n;
+      insert into part select member.id, known.id from member, lateral (
+        select id from role order by md5(member.id || '/' || role.id) limit 1000) known;
+      insert into travel_date select id, '2027-03-06' from member;
+      insert into travel_date select id, '2027-03-13' from member where id <= 26;
+      analyze member, play, role, scene, appearance, part, travel_date
+    """
+    subprocess.run(["psql", os.environ["DATABASE_URL"], "-qc", fill], check=True)
+
+    everyone = timed("GET", "/stops/1/plays")
+    assert [verdict["status"] for verdict in everyone["items"]] == ["can_go_on"] * 20
+    assert len({part["actor"]["id"] for part in everyone["items"][0]["cast"]}) == 100
+
+    few = timed("GET", "/stops/2/plays")["items"]
+    print([verdict["status"] for verdict in few])
+    assert few[0]["status"] == "cannot_go_on" and few[0]["has_all_rescues"]
+    undecided = next(verdict for verdict in few if verdict["status"] == "undecided")
+    print(timed("GET", f"/stops/2/plays/{undecided['play_id']}")["status"])
