@@ -34,8 +34,6 @@ fn shrink(
   claim best == old best or search.fits_all(clashes, options, best)
 
   for actor in actors_of(cast) {
-    invariant best == old best or search.fits_all(clashes, options, best)
-
     if budget.is_spent() or kept.size >= actor_count(best) { return }
     if kept.has(actor) { continue }
 

@@ -58,10 +58,6 @@ pub fn find(
 
   var budget = Budget { steps }, found = List<Rescue>()
   for at, role in stuck {
-    invariant every rescue in found {
-      fits_once_learned(clashes, options, actor_count, rescue.cast, rescue.role)
-    }
-
     invariant every cast: List<Size> {
       every done in stuck[..at] {
         if fits_once_learned(clashes, options, actor_count, cast, done)
@@ -105,15 +101,9 @@ fn learners_of(
   var offered = copy options, found = List<Rescue>()
   offered[role] = search.up_to(actor_count).filter(actor => not options[role].has(actor))
   loop {
-    invariant offered.size == options.size
-    invariant every other in 0..options.size { other == role or offered[other] == options[other] }
     invariant every actor in offered[role] { actor < actor_count }
     invariant every actor in 0..actor_count {
       options[role].has(actor) or offered[role].has(actor) or lists(found, role, actor)
-    }
-
-    invariant every rescue in found {
-      fits_once_learned(clashes, options, actor_count, rescue.cast, rescue.role)
     }
 
     match search.solve_all(clashes, offered, edit budget) {

@@ -21,21 +21,8 @@ proof fn rules_out(
       fits(clashes, options, blamed, cast) and not are_alike(options, roles, actor, cast[role])
     }
   } by {
-    fits_fewer(clashes, options, wider, blamed, cast)
-    fits_fewer(clashes, options, wider, roles, cast)
     alike_fails_too(clashes, options, left, role, actor, roles, cast)
   }
-}
-
-proof fn fits_fewer(
-  clashes: Clashes,
-  options: Options,
-  many: [Size],
-  few: [Size],
-  cast: List<Size>,
-) {
-  require fits(clashes, options, many, cast), every role in few { many.has(role) }
-  claim fits(clashes, options, few, cast)
 }
 
 // If the two were alike, swapping them throughout the cast would cast `roles` from what's `left`.
