@@ -41,6 +41,8 @@ fn shrink(
     without = options.map(actors => actors.filter(other => other != actor))
     if search.solve_all(clashes, without, edit budget) is :found(other) {
       if actor_count(other) < actor_count(best) { best = other }
+
+      // allow(may-not-terminate): each call has one actor fewer.
       shrink(clashes, without, other, copy kept, edit best, edit budget)
     }
 

@@ -107,6 +107,8 @@ fn solve(clashes: Clashes, options: Options, open: [Size], edit budget: Budget) 
     budget.spend_on(options)
 
     left = narrowed(clashes, options, role, actor)
+
+    // allow(may-not-terminate): each call has one role fewer.
     match solve(clashes, left, rest, edit budget) {
       :gave_up => return :gave_up
       :found(others) => {

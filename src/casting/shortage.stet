@@ -76,6 +76,8 @@ fn place(
 
   for actor in options[role] {
     holder = copy (holders.get(actor) else panic("none of these actors is free"))
+
+    // allow(may-not-terminate): no role is asked twice.
     if not asked.has(holder) and place(options, holder, edit holders, edit asked) {
       holders[actor] = role
       return true
