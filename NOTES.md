@@ -18,3 +18,20 @@
    without saying so.
 6. Only the stage manager changes plays, stops and members, and nobody reports for someone else.
 7. Editing a play never silently loses a part that an actor has reported.
+
+## Other rules
+- Each play is cast by itself, so two plays at one stop may use the same actors, and two stops on one
+  day have the same travelers.
+- The director and the stage managers can report parts and dates too, and are cast like anyone else.
+- An actor's first role needs no change time, and nor does coming back on in the same role.
+- A rescue is only offered to someone who is already traveling that day, and only for a play that's
+  known not to be castable. It may move other actors to other parts that they know.
+- The same records always give the same cast, but any change to them may give a different one.
+- Names are the same if they differ only in case, or in how an accented letter was typed. Accents
+  count, so "Ọba" isn't "Oba". Members' names, plays' titles, a play's roles and a day's places are
+  each unique, so a POST that's repeated gets 409.
+- Every role has to be in a scene, and a scene may only list the play's own roles, once each.
+- Reporting a part or a date twice, or taking back one that isn't there, succeeds.
+- Removing a member or a play removes the reports that go with it. The admin can't be removed, or
+  given a second token.
+- Past dates and stops are accepted, and stay until someone removes them.

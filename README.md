@@ -1,3 +1,102 @@
 # Casting the Touring Company
 
-An HTTP service, on Postgres, that finds which plays a touring troupe can stage at each stop.
+An HTTP service, on Postgres, that finds which plays a touring troupe can stage at each stop. The
+stage manager records the plays and the stops, and actors report the parts they know and the dates
+they can travel. The director then sees a cast for each play that can go on, with roles doubled
+wherever scenes and costume changes allow. For a play that can't, they see which roles are in the
+way, and each single role that a traveler could learn to rescue it.
+
+## Running it
+Postgres 14 or later has to be installed. This builds the server, and runs it on a development
+database:
+
+    export ADMIN_TOKEN=$(openssl rand -hex 16)
+    stet run
+
+For production, `stet release` builds it into out/. It reads `ADMIN_TOKEN`, `DATABASE_URL`, `HOST`
+(127.0.0.1), `PORT` (8080) and `HOSTS` (the names that it answers to), and creates its own tables.
+
+In another shell that has the same `ADMIN_TOKEN`, on an empty database:
+
+```sh
+api() { token=$1 method=$2 route=$3; shift 3
+  curl -s -X "$method" "127.0.0.1:8080$route" -H "Authorization: Bearer $token" "$@"; }
+
+api $ADMIN_TOKEN POST /stops --json '{"place": "Enugu", "day": "2027-03-06"}'
+api $ADMIN_TOKEN POST /plays --json '{"title": "The Drummer and the King",
+  "roles": [{"name": "Drummer", "languages": ["Pidgin"], "change_seconds": 30},
+            {"name": "King", "languages": ["Yoruba"], "change_seconds": 120}],
+  "scenes": [{"name": "The market", "seconds": 600, "roles": ["Drummer"]},
+             {"name": "Interval", "seconds": 120, "roles": []},
+             {"name": "The palace", "seconds": 900, "roles": ["King"]}]}'
+api $ADMIN_TOKEN POST /members --json '{"name": "Ada", "job": "actor"}'
+ADA=$(api $ADMIN_TOKEN POST /members/2/token | cut -d'"' -f4)
+
+api $ADA PUT /me/dates/2027-03-06
+api $ADA PUT /me/parts/1
+api $ADMIN_TOKEN GET /stops/1/plays   # cannot_go_on, but Ada could learn the King
+api $ADA PUT /me/parts/2
+api $ADMIN_TOKEN GET /stops/1/plays   # can_go_on, with Ada in both roles
+```
+
+Scenes follow each other without a pause, so record an interval as a scene with no roles. A role's
+`change_seconds` is the time that it takes to get into that role from another.
+
+## Routes
+Each takes a bearer token. A member's `job` is `actor`, `director` or `stage_manager`, and *staff*
+are the last two. `ADMIN_TOKEN` signs in a stage manager.
+
+| Route | Who | What |
+|-|-|-|
+| `GET /members` | Staff | Lists the members |
+| `POST /members`, `DELETE /members/:id` | Stage manager | Adds `{name, job}`, or removes a member |
+| `POST /members/:id/token` | Stage manager | Makes a token, and ends the member's last one |
+| `GET /plays`, `GET /plays/:id` | Any member | Lists the plays, or shows one with its roles' ids |
+| `POST /plays`, `PUT` or `DELETE /plays/:id` | Stage manager | Adds, replaces or removes a play |
+| `GET /stops?from=2027-03-01` | Any member | Lists the stops by day. `from` is optional |
+| `POST /stops`, `PUT` or `DELETE /stops/:id` | Stage manager | Adds, moves or removes `{place, day}` |
+| `GET /me/parts`, `PUT` or `DELETE /me/parts/:role_id` | Any member | The parts that they know |
+| `GET /me/dates`, `PUT` or `DELETE /me/dates/:day` | Any member | The days that they can travel |
+| `GET /stops/:id/plays` | Staff | The stop's travelers, and a verdict on each play |
+| `GET /stops/:id/plays/:play_id` | Staff | One verdict, searching up to 20 times as long |
+
+A list is `{items, next}`, and takes `?limit=` and `?after=NEXT`. An error is `{error, code, field}`,
+with the last two where they apply. `GET /healthz` needs no token.
+
+To edit a play, read it, change it and `PUT` it back. A role keeps its actors if it keeps its `id`,
+or has none and keeps its name. Cutting a role that someone knows gets 409, unless you add
+`?forget_parts=true`.
+
+| A verdict's `status` | Comes with |
+|-|-|
+| `can_go_on` | `cast`, which has each `role` and its `actor` |
+| `cannot_go_on` | `blocked_roles`, which the travelers can't cover between them, though other roles may be short too. `rescues`, each a `role`, an `actor` and the `new_languages` that none of their parts has, fewest first. `has_all_rescues`, which is false if the search for them ran out |
+| `undecided` | Nothing. The search ran out, and asking for that one play may settle it |
+
+No method casts every play quickly, so the search has a limit. On random plays, it always finished
+with 30 roles, and sometimes ran out with 60 or more when there were barely enough travelers.
+
+A troupe may have 200 members, 500 plays and 10,000 stops, and a member 1,000 parts and 5,000 dates.
+A play may have 100 roles, 100 scenes, 10 languages to a role and 2 MB of JSON. A name has up to 100
+characters, and a time up to a day. At those sizes a page of 20 verdicts takes about 5 seconds.
+
+## What's proved, and what's tested
+These are **proved** of `cast_play` in src/casting/, for any play and any list of travelers:
+- A cast gives every role exactly one of the travelers, who knows it.
+- No actor in a cast has two roles in the same scene.
+- The time between an actor's different roles is never shorter than the costume change.
+- If it says that a play can't go on, then no cast keeps those three rules.
+- Each rescue has a cast that would keep them, once that actor has learned that one role.
+- If it says that it has all the rescues, then none is missing.
+
+One shortcut, which finds a crowd with too few actors, has its answer **checked on every call**. A
+wrong one would fail the request.
+
+The rest is **only tested**:
+- That the search finishes, and doesn't just say `undecided` or that rescues may be missing.
+- That a cast has the fewest actors. Small plays are compared with trying every cast. A larger one
+  gets the smallest cast that's found within a limit.
+- Finding who is traveling that day, reading the play from the database, and turning the answer into
+  a reply, including its blocked roles and languages. test/tour.py compares the running server's
+  casts and rescues with trying every cast.
+- Who may do what, the quotas, and that an edit keeps actors' parts, even with races and crashes.
