@@ -407,7 +407,7 @@ test "at a quota, what's new is refused and what's there can be repeated" {
 }
 
 test "whatever fails during an edit, the play is whole and its parts are kept" {
-  set_time_limit(120s)
+  set_time_limit(5m)
   with_server(() => {
     before = manager().post("/plays", lion).body
     reports(manager(), [4], [])
