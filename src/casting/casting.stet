@@ -23,6 +23,11 @@ pub fn cast_play(play: Play, travelers: [Traveler], steps: Int) -> Casting {
   }
 
   claim if result is :blocked(blocked) {
+    search.are_roles(blocked.roles, play.roles.size)
+      and every cast: List<Size> { not rules.covers(play, travelers, cast, blocked.roles) }
+  }
+
+  claim if result is :blocked(blocked) {
     every rescue in blocked.rescues.found {
       rules.is_valid_once_learned(play, travelers, rescue.cast, rescue.role)
     }

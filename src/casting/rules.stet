@@ -44,6 +44,24 @@ pub spec fn is_valid_once_learned(
     }
 }
 
+// The cast keeps all three rules among these `roles`, whatever it does with the others.
+pub spec fn covers(play: Play, travelers: [Traveler], cast: [Size], roles: [Size]) -> Bool {
+  cast.size == play.roles.size
+    and every at in roles {
+      at < cast.size
+        and cast[at] < travelers.size
+        and travelers[cast[at]].parts.has(play.roles[at].id)
+    }
+    and every a in roles {
+      every b in roles {
+        if a != b and cast[a] == cast[b] {
+          not share_a_scene(play.scenes, play.roles[a], play.roles[b])
+            and has_time_to_change(play.scenes, play.roles[a], play.roles[b])
+        }
+      }
+    }
+}
+
 // No actor plays two roles in the same scene.
 pub spec fn has_one_role_a_scene(play: Play, cast: [Size]) -> Bool {
   every_double(play, cast, (first, second) => not share_a_scene(play.scenes, first, second))

@@ -54,10 +54,15 @@ pub spec fn is_hopeless(clashes: Clashes, options: Options, roles: [Size]) -> Bo
   every cast: List<Size> { not fits(clashes, options, roles, cast) }
 }
 
+// Whether each of these is one of a play's `count` roles, and none is there twice.
+pub spec fn are_roles(roles: [Size], count: Int) -> Bool {
+  roles.all_distinct(role => role) and every role in roles { role < count }
+}
+
 pub fn solve_all(clashes: Clashes, options: Options, edit budget: Budget) -> Outcome {
   claim if result is :found(cast) { fits_all(clashes, options, cast) }
   claim if result is :stuck(roles) {
-    every role in roles { role < options.size } and is_hopeless(clashes, options, roles)
+    are_roles(roles, options.size) and is_hopeless(clashes, options, roles)
   }
 
   roles = up_to(options.size)
@@ -75,6 +80,7 @@ pub fn solve_all(clashes: Clashes, options: Options, edit budget: Budget) -> Out
 
 pub fn up_to(count: Size) -> List<Size> {
   claim every n: Size { result.has(n) == (n < count) }
+  claim result.size == count and are_roles(result, count)
 
   List.filled_by(count, n => n)
 }
@@ -87,6 +93,8 @@ fn solve(clashes: Clashes, options: Options, open: [Size], edit budget: Budget) 
     every role in roles { open.has(role) } and is_hopeless(clashes, options, roles)
   }
 
+  claim if result is :stuck(roles) { are_roles(roles, options.size) }
+
   // Begin with the role that has the fewest actors, since a dead end shows there soonest.
   role = open.min_by(each => (options[each].size, -open.count(other => clashes.has(each, other))))
     else return :found(List.filled(options.size, 0))
@@ -96,6 +104,7 @@ fn solve(clashes: Clashes, options: Options, open: [Size], edit budget: Budget) 
   var blamed: List<Size> = [role]
   while untried.first() is some(first) {
     invariant blamed.has(role) and every each in blamed { open.has(each) }
+    invariant are_roles(blamed, options.size)
     invariant every each in untried { options[role].has(each) }
     invariant every cast: List<Size> {
       if fits(clashes, options, blamed, cast) { untried.has(cast[role]) }
@@ -163,6 +172,9 @@ fn are_alike(options: Options, roles: [Size], actor: Size, other: Size) -> Bool 
 
 fn merged(first: [Size], second: [Size]) -> List<Size> {
   claim every role: Size { result.has(role) == (first.has(role) or second.has(role)) }
+  claim if first.all_distinct(role => role) and second.all_distinct(role => role) {
+    result.all_distinct(role => role)
+  }
 
   var both = copy first
   both.append(second.filter(role => not first.has(role)))

@@ -14,6 +14,8 @@ pub fn find(
     every role in roles { candidates.has(role) } and search.is_hopeless(clashes, options, roles)
   }
 
+  claim if result is some(roles) { roles.all_distinct(role => role) }
+
   var crowd = List<Size>()
   for role in candidates {
     if crowd.all(other => clashes.has(role, other)) { crowd.push(role) }
