@@ -33,6 +33,7 @@ pub fn cast_play(play: Play, travelers: [Traveler], steps: Int) -> Casting {
     }
   }
 
+  claim if result is :blocked(blocked) { rescues.has_no_repeats(blocked.rescues.found) }
   claim if result is :blocked(blocked) and blocked.rescues.is_complete {
     every cast: List<Size> {
       every role in 0..play.roles.size {

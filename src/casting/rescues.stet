@@ -13,6 +13,10 @@ pub spec fn lists(found: [Rescue], role: Size, actor: Size) -> Bool {
   any rescue in found { rescue.role == role and rescue.actor() == actor }
 }
 
+pub spec fn has_no_repeats(found: [Rescue]) -> Bool {
+  found.all_distinct(rescue => (rescue.role, rescue.actor()))
+}
+
 // Whether the cast fits, given that anyone may play `learned`.
 pub spec fn fits_once_learned(
   clashes: Clashes,
@@ -40,8 +44,9 @@ pub fn find(
   actor_count: Size,
   steps: Int,
 ) -> Rescues {
-  proved require every role in stuck { role < options.size }
+  proved require search.are_roles(stuck, options.size)
   proved require search.is_hopeless(clashes, options, stuck)
+  claim has_no_repeats(result.found)
   claim every rescue in result.found {
     fits_once_learned(clashes, options, actor_count, rescue.cast, rescue.role)
   }
@@ -58,6 +63,7 @@ pub fn find(
 
   var budget = Budget { steps }, found = List<Rescue>()
   for at, role in stuck {
+    invariant has_no_repeats(found) and every rescue in found { stuck[..at].has(rescue.role) }
     invariant every cast: List<Size> {
       every done in stuck[..at] {
         if fits_once_learned(clashes, options, actor_count, cast, done)
@@ -85,6 +91,7 @@ fn learners_of(
   edit budget: Budget,
 ) -> Rescues {
   proved require role < options.size
+  claim has_no_repeats(result.found) and every rescue in result.found { rescue.role == role }
   claim every rescue in result.found {
     fits_once_learned(clashes, options, actor_count, rescue.cast, rescue.role)
   }
@@ -101,6 +108,11 @@ fn learners_of(
   var offered = copy options, found = List<Rescue>()
   offered[role] = search.up_to(actor_count).filter(actor => not options[role].has(actor))
   loop {
+    invariant has_no_repeats(found)
+    invariant every rescue in found {
+      rescue.role == role and not offered[role].has(rescue.actor())
+    }
+
     invariant every actor in offered[role] { actor < actor_count }
     invariant every actor in 0..actor_count {
       options[role].has(actor) or offered[role].has(actor) or lists(found, role, actor)
