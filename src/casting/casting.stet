@@ -1,6 +1,7 @@
 // Casts one play from one day's travelers.
 import ./clashes { Clashes }
 import ./doubling
+import ./effort
 import ./rescues { Rescues }
 import ./rules { Play, Traveler }
 import ./search { Budget, Options }
@@ -44,6 +45,18 @@ pub fn cast_play(play: Play, travelers: [Traveler], steps: Int) -> Casting {
     }
   }
 
+  // It only gives up if it was given too few steps for a play of this size.
+  claim every choices: Size {
+    if rules.is_known_by_at_most(play, travelers, choices)
+        and steps > effort.to_decide(play.roles.size, choices) {
+      result is not :undecided
+    }
+  }
+
+  claim if steps >= 20_000_000 and rules.is_small(play, travelers) { result is not :undecided } by {
+    effort.small_plays_are_quick(play.roles.size)
+  }
+
   conflicts = clashes.of_play(play)
   options = options_for(play, travelers)
   var budget = Budget { steps }
@@ -64,6 +77,10 @@ fn options_for(play: Play, travelers: [Traveler]) -> Options {
     every actor: Size {
       result[at].has(actor) == (actor < travelers.size and travelers[actor].parts.has(role.id))
     }
+  }
+
+  claim every at, role in play.roles {
+    result[at].size == travelers.count(traveler => traveler.parts.has(role.id))
   }
 
   known = travelers.map(traveler => play.roles.count(role => traveler.parts.has(role.id)))

@@ -5,6 +5,7 @@
 part search_proofs
 
 import ./clashes { Clashes }
+import ./effort
 import ./shortage
 
 // The actors who could play each role. The first is tried first.
@@ -24,6 +25,10 @@ pub fn Budget.spend(edit self, steps: Size) {
 
 // Pays for making one copy of `options`.
 pub fn Budget.spend_on(edit self, options: Options) {
+  claim every choices: Size {
+    if effort.has_at_most(options, choices) { old @steps - @steps <= options.size * (choices + 20) }
+  }
+
   @spend(options.sum(actors => actors.size + 20))
 }
 
@@ -65,6 +70,13 @@ pub fn solve_all(clashes: Clashes, options: Options, edit budget: Budget) -> Out
     are_roles(roles, options.size) and is_hopeless(clashes, options, roles)
   }
 
+  claim if result is :gave_up { budget.is_spent() }
+  claim every choices: Size {
+    if effort.has_at_most(options, choices) {
+      old budget.steps - budget.steps <= effort.to_decide(options.size, choices)
+    }
+  }
+
   roles = up_to(options.size)
   unknown = roles.filter(role => options[role].is_empty())
   if not unknown.is_empty() { return :stuck(unknown) }
@@ -87,19 +99,28 @@ pub fn up_to(count: Size) -> List<Size> {
 
 // Casts the roles in `open`. What the cast has for any other role means nothing.
 fn solve(clashes: Clashes, options: Options, open: [Size], edit budget: Budget) -> Outcome {
-  proved require every role in open { role < options.size }
+  proved require are_roles(open, options.size)
   claim if result is :found(cast) { fits(clashes, options, open, cast) }
   claim if result is :stuck(roles) {
     every role in roles { open.has(role) } and is_hopeless(clashes, options, roles)
   }
 
   claim if result is :stuck(roles) { are_roles(roles, options.size) }
+  claim if result is :gave_up { budget.is_spent() }
+  claim every choices: Size {
+    if effort.has_at_most(options, choices) {
+      old budget.steps - budget.steps <= effort.to_search(open.size, options.size, choices)
+    }
+  }
 
   // Begin with the role that has the fewest actors, since a dead end shows there soonest.
   role = open.min_by(each => (options[each].size, -open.count(other => clashes.has(each, other))))
     else return :found(List.filled(options.size, 0))
   rest = open.filter(each => each != role)
 
+  prove open.size <= options.size by { pigeonhole_in_range(open, each => each, 0, options.size) }
+  prove rest.size == open.size - 1
+  spec var tries = 0
   var untried = copy options[role]
   var blamed: List<Size> = [role]
   while untried.first() is some(first) {
@@ -110,12 +131,27 @@ fn solve(clashes: Clashes, options: Options, open: [Size], edit budget: Budget) 
       if fits(clashes, options, blamed, cast) { untried.has(cast[role]) }
     }
 
+    invariant 0 <= tries <= options[role].size - untried.size
+    invariant every choices: Size {
+      if effort.has_at_most(options, choices) {
+        old budget.steps - budget.steps
+            <= effort.to_search_some(tries, open.size, options.size, choices)
+          and old budget.steps - budget.steps <= effort.to_search(open.size, options.size, choices)
+      }
+    }
+
+    proof effort.each_try_adds_up(tries, open.size, options.size)
+    spec tries += 1
     actor = copy first
     if budget.is_spent() { return :gave_up }
+    prove open.size * open.size <= options.size * options.size
     budget.spend(open.size * open.size)
     budget.spend_on(options)
 
     left = narrowed(clashes, options, role, actor)
+    prove every choices: Size {
+      if effort.has_at_most(options, choices) { effort.has_at_most(left, choices) }
+    }
 
     // allow(may-not-terminate): each call has one role fewer.
     match solve(clashes, left, rest, edit budget) {
@@ -136,7 +172,12 @@ fn solve(clashes: Clashes, options: Options, open: [Size], edit budget: Budget) 
         proof rules_out(clashes, options, left, role, actor, roles, blamed, wider)
         blamed = wider
         untried.retain(other => not are_alike(options, roles, actor, other))
-        if shortage.find(clashes, options, merged(blamed, open), edit budget) is some(short) {
+        suspects = merged(blamed, open)
+        prove suspects.size <= options.size by {
+          pigeonhole_in_range(suspects, each => each, 0, options.size)
+        }
+
+        if shortage.find(clashes, options, suspects, edit budget) is some(short) {
           return :stuck(short)
         }
       }
@@ -155,6 +196,8 @@ fn narrowed(clashes: Clashes, options: Options, role: Size, actor: Size) -> Opti
         == (options[at].has(other) and not (other == actor and clashes.between(role, at)))
     }
   }
+
+  claim every at in 0..options.size { result[at].size <= options[at].size }
 
   List.filled_by(options.size, at => {
     if clashes.has(role, at) {

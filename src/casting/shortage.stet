@@ -1,6 +1,7 @@
 // Finds roles that all clash with each other, and have too few actors between them. Trying actors
 // one by one would take billions of steps to see that fifteen roles can't be played by fourteen.
 import ./clashes { Clashes }
+import ./effort
 import ./search { Budget, Options }
 
 // Looks among `candidates`, favoring the early ones. It may miss a shortage, but never invents one.
@@ -15,9 +16,16 @@ pub fn find(
   }
 
   claim if result is some(roles) { roles.all_distinct(role => role) }
+  claim every choices: Size {
+    if effort.has_at_most(options, choices) and candidates.size <= options.size {
+      old budget.steps - budget.steps <= effort.to_find_shortage(options.size, choices)
+    }
+  }
 
   var crowd = List<Size>()
-  for role in candidates {
+  for at, role in candidates {
+    invariant crowd.size <= at
+
     if crowd.all(other => clashes.has(role, other)) { crowd.push(role) }
   }
 
@@ -52,15 +60,49 @@ fn is_short(clashes: Clashes, options: Options, roles: [Size]) -> Bool {
 // Gives each role of the crowd an actor of its own, by augmenting paths. If some role can't have
 // one, returns it with the roles that hold the actors it could reach.
 fn unmatched(options: Options, crowd: [Size], edit budget: Budget) -> List<Size>? {
+  claim every choices: Size {
+    if effort.has_at_most(options, choices) {
+      old budget.steps - budget.steps <= crowd.size * effort.to_place(options.size, choices)
+    }
+  }
+
   var holders = Map<Size, Size>()
-  for role in crowd {
+  for at, role in crowd {
+    invariant every choices: Size {
+      if effort.has_at_most(options, choices) {
+        old budget.steps - budget.steps <= at * effort.to_place(options.size, choices)
+      }
+    }
+
     var asked = Set<Size>()
     is_placed = place(options, role, edit holders, edit asked)
-    for each in asked { budget.spend(20 * options[each].size) }
+    pay_for_asking(options, asked.keys(), edit budget)
     if not is_placed { return asked.keys() }
   }
 
   none
+}
+
+fn pay_for_asking(options: Options, asked: [Size], edit budget: Budget) {
+  proved require asked.all_distinct(role => role)
+  claim every choices: Size {
+    if effort.has_at_most(options, choices) {
+      old budget.steps - budget.steps <= effort.to_place(options.size, choices)
+    }
+  }
+
+  for at, role in asked {
+    invariant every each in asked[..at] { each < options.size }
+    invariant every choices: Size {
+      if effort.has_at_most(options, choices) {
+        old budget.steps - budget.steps <= at * (20 * choices)
+      }
+    }
+
+    budget.spend(20 * options[role].size)
+  }
+
+  proof pigeonhole_in_range(asked, role => role, 0, options.size)
 }
 
 // Finds an actor for `role`, asking the roles that hold its actors to take others if need be.
