@@ -57,6 +57,11 @@ pub fn cast_play(play: Play, travelers: [Traveler], steps: Int) -> Casting {
     effort.small_plays_are_quick(play.roles.size)
   }
 
+  claim if result is :blocked(blocked)
+      and steps > effort.to_list_rescues(play.roles.size, travelers.size) {
+    blocked.rescues.is_complete
+  }
+
   conflicts = clashes.of_play(play)
   options = options_for(play, travelers)
   var budget = Budget { steps }

@@ -53,7 +53,20 @@ pub proof fn each_try_adds_up(tries: Int, open: Int, roles: Int) {
 }
 
 pub spec fn to_decide(roles: Int, choices: Int) -> Int {
+  opaque
+
+  claim if roles >= 0 and choices >= 0 { result >= 0 }
+
   roles * roles + to_find_shortage(roles, choices) + to_search(roles, roles, choices)
+}
+
+// A role takes a search for each traveler who could learn it, and one more that finds nobody.
+pub spec fn to_list_learners(roles: Int, travelers: Int) -> Int {
+  (travelers + 1) * to_decide(roles, travelers)
+}
+
+pub spec fn to_list_rescues(roles: Int, travelers: Int) -> Int {
+  roles * to_list_learners(roles, travelers)
 }
 
 // What those bounds come to, for the fewest steps that a route allows.

@@ -1,5 +1,6 @@
 // Finds each single role that one traveler could learn, so that a blocked play can go on.
 import ./clashes { Clashes }
+import ./effort
 import ./search { Budget, Options }
 
 // The cast shows that it works.
@@ -61,8 +62,18 @@ pub fn find(
     }
   }
 
+  claim if effort.has_at_most(options, actor_count)
+      and steps > effort.to_list_rescues(options.size, actor_count) {
+    result.is_complete
+  }
+
+  prove stuck.size <= options.size by { pigeonhole_in_range(stuck, role => role, 0, options.size) }
   var budget = Budget { steps }, found = List<Rescue>()
   for at, role in stuck {
+    invariant if effort.has_at_most(options, actor_count) {
+      steps - budget.steps <= at * effort.to_list_learners(options.size, actor_count)
+    }
+
     invariant has_no_repeats(found) and every rescue in found { stuck[..at].has(rescue.role) }
     invariant every cast: List<Size> {
       every done in stuck[..at] {
@@ -105,9 +116,21 @@ fn learners_of(
     }
   }
 
+  claim result.is_complete or budget.is_spent()
+  claim if effort.has_at_most(options, actor_count) {
+    old budget.steps - budget.steps <= effort.to_list_learners(options.size, actor_count)
+  }
+
   var offered = copy options, found = List<Rescue>()
   offered[role] = search.up_to(actor_count).filter(actor => not options[role].has(actor))
   loop {
+    invariant found.size + offered[role].size <= actor_count
+    invariant if effort.has_at_most(options, actor_count) {
+      effort.has_at_most(offered, actor_count)
+        and old budget.steps - budget.steps
+          <= found.size * effort.to_decide(options.size, actor_count)
+    }
+
     invariant has_no_repeats(found)
     invariant every rescue in found {
       rescue.role == role and not offered[role].has(rescue.actor())
