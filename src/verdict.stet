@@ -1,4 +1,6 @@
 // What the director is told about one play at one stop, with names in place of positions.
+part verdict_proofs
+
 import format
 import json { Json }
 import sql { Row }
@@ -6,6 +8,7 @@ import ./casting/casting
 import ./casting/rules
 import ./name
 import ./plays { Play }
+import ./promises
 
 // `languages` are those of all the parts that they know, in any play.
 pub data Traveler is Row { id: Int, name: Text, parts: Set<Int>, languages: List<Text> }
@@ -27,6 +30,12 @@ pub data BlockedRole { role: Named, known_by: List<Named> }
 pub data Rescue { role: Named, actor: Named, new_languages: List<Text> }
 
 pub fn of_play(play: Play, travelers: [Traveler], steps: Int) -> Verdict {
+  require has_unique_ids(play, travelers)
+  claim result.play_id == play.id and result.title == play.title
+  claim if result.outcome.value is :can_go_on(staged) {
+    promises.is_staged(play, travelers, staged.cast)
+  }
+
   timed = rules.Play {
     roles: play.roles.map(role => rules.Role { id: role.id, change_seconds: role.change_seconds }),
     scenes: play.scenes.map(scene => rules.Scene {
@@ -36,6 +45,7 @@ pub fn of_play(play: Play, travelers: [Traveler], steps: Int) -> Verdict {
   }
 
   company = travelers.map(traveler => rules.Traveler { parts: traveler.parts })
+  proof same_doubles(play, timed)
   outcome: Outcome = match casting.cast_play(timed, company, steps) {
     :goes_on(cast) => :can_go_on(staged(play, travelers, cast))
     :blocked(blocked) => :cannot_go_on(explained(play, travelers, blocked))
@@ -43,6 +53,23 @@ pub fn of_play(play: Play, travelers: [Traveler], steps: Int) -> Verdict {
   }
 
   Verdict { play_id: play.id, title: play.title, outcome: format.Flat(outcome) }
+}
+
+// They're primary keys, so only a slip in a query could repeat one.
+fn has_unique_ids(play: Play, travelers: [Traveler]) -> Bool {
+  claim result == promises.has_unique_ids(play, travelers)
+
+  are_distinct(play.roles.map(role => role.id)) and are_distinct(travelers.map(each => each.id))
+}
+
+fn are_distinct(ids: [Int]) -> Bool {
+  claim result == ids.all_distinct(id => id)
+
+  for at, id in ids {
+    if ids[..at].has(id) { return false }
+  }
+
+  true
 }
 
 fn staged(play: Play, travelers: [Traveler], cast: [Size]) -> Staged {

@@ -1,0 +1,59 @@
+// What a verdict promises the director, in the terms that they read it in: the play as it's saved,
+// and the ids and names in the reply.
+//
+// This says the spec's rules again on purpose. casting/rules.stet is about a copy of the play, and
+// about positions, so a slip in making that copy or in reading the answer back wouldn't show there.
+// Here a cast is a list that has the member id of each role's actor.
+import ./plays { Play, Role, Scene }
+import ./verdict { Named, Part, Traveler }
+
+pub spec fn has_unique_ids(play: Play, travelers: [Traveler]) -> Bool {
+  play.roles.all_distinct(role => role.id) and travelers.all_distinct(traveler => traveler.id)
+}
+
+// ## The three rules
+
+pub spec fn is_valid(play: Play, travelers: [Traveler], actors: [Int]) -> Bool {
+  actors.size == play.roles.size
+    and every at, role in play.roles { knows(travelers, actors[at], role) }
+    and every a, first in play.roles {
+      every b, second in play.roles {
+        if a != b and actors[a] == actors[b] { can_follow(play.scenes, first, second) }
+      }
+    }
+}
+
+pub spec fn knows(travelers: [Traveler], actor: Int, role: Role) -> Bool {
+  any traveler in travelers { traveler.id == actor and traveler.parts.has(role.id) }
+}
+
+// The two are never in one scene, and there's always time to change from the one into the other.
+pub spec fn can_follow(scenes: [Scene], from: Role, to: Role) -> Bool {
+  every later, scene in scenes {
+    if scene.role_ids.has(to.id) {
+      not scene.role_ids.has(from.id) and every earlier in 0..later {
+        if scenes[earlier].role_ids.has(from.id) {
+          scenes[earlier + 1..later].sum(between => between.seconds) >= to.change_seconds
+        }
+      }
+    }
+  }
+}
+
+// ## A play that can go on
+
+// The cast lists the play's roles in order, under the right names, and keeps the rules.
+pub spec fn is_staged(play: Play, travelers: [Traveler], cast: [Part]) -> Bool {
+  is_valid(play, travelers, cast.map(part => part.actor.id)) and every at, part in cast {
+    names_role(part.role, play.roles[at])
+      and any traveler in travelers { names_actor(part.actor, traveler) }
+  }
+}
+
+pub spec fn names_role(named: Named, role: Role) -> Bool {
+  named.id == role.id and named.name == role.name
+}
+
+pub spec fn names_actor(named: Named, traveler: Traveler) -> Bool {
+  named.id == traveler.id and named.name == traveler.name
+}
