@@ -5,7 +5,7 @@
 // about positions, so a slip in making that copy or in reading the answer back wouldn't show there.
 // Here a cast is a list that has the member id of each role's actor.
 import ./plays { Play, Role, Scene }
-import ./verdict { Named, Part, Traveler }
+import ./verdict { BlockedRole, Named, Part, Traveler }
 
 pub spec fn has_unique_ids(play: Play, travelers: [Traveler]) -> Bool {
   play.roles.all_distinct(role => role.id) and travelers.all_distinct(traveler => traveler.id)
@@ -49,6 +49,52 @@ pub spec fn is_staged(play: Play, travelers: [Traveler], cast: [Part]) -> Bool {
       and any traveler in travelers { names_actor(part.actor, traveler) }
   }
 }
+
+// ## A play that can't
+
+// The cast keeps the rules among the blocked roles, whatever it does with the others.
+pub spec fn covers(
+  play: Play,
+  travelers: [Traveler],
+  actors: [Int],
+  blocked: [BlockedRole],
+) -> Bool {
+  actors.size == play.roles.size
+    and every at, role in play.roles {
+      if is_listed(blocked, role) { knows(travelers, actors[at], role) }
+    }
+    and every a, first in play.roles {
+      every b, second in play.roles {
+        if a != b
+            and actors[a] == actors[b]
+            and is_listed(blocked, first)
+            and is_listed(blocked, second) {
+          can_follow(play.scenes, first, second)
+        }
+      }
+    }
+}
+
+pub spec fn is_listed(blocked: [BlockedRole], role: Role) -> Bool {
+  any each in blocked { each.role.id == role.id }
+}
+
+// It's one of the play's roles, with just the travelers who know it.
+pub spec fn is_described(play: Play, travelers: [Traveler], blocked: BlockedRole) -> Bool {
+  any role in play.roles { names_role(blocked.role, role) }
+    and every named in blocked.known_by {
+      any traveler in travelers {
+        names_actor(named, traveler) and traveler.parts.has(blocked.role.id)
+      }
+    }
+    and every traveler in travelers {
+      if traveler.parts.has(blocked.role.id) {
+        any named in blocked.known_by { names_actor(named, traveler) }
+      }
+    }
+}
+
+// ## Names
 
 pub spec fn names_role(named: Named, role: Role) -> Bool {
   named.id == role.id and named.name == role.name

@@ -6,6 +6,7 @@ import json { Json }
 import sql { Row }
 import ./casting/casting
 import ./casting/rules
+import ./casting/search
 import ./name
 import ./plays { Play }
 import ./promises
@@ -36,6 +37,21 @@ pub fn of_play(play: Play, travelers: [Traveler], steps: Int) -> Verdict {
     promises.is_staged(play, travelers, staged.cast)
   }
 
+  claim if result.outcome.value is :cannot_go_on(_) {
+    every actors: List<Int> { not promises.is_valid(play, travelers, actors) }
+  }
+
+  claim if result.outcome.value is :cannot_go_on(blocked) {
+    every actors: List<Int> {
+      not promises.covers(play, travelers, actors, blocked.blocked_roles)
+    }
+  }
+
+  claim if result.outcome.value is :cannot_go_on(blocked) {
+    blocked.blocked_roles.all_distinct(each => each.role.id)
+      and every each in blocked.blocked_roles { promises.is_described(play, travelers, each) }
+  }
+
   timed = rules.Play {
     roles: play.roles.map(role => rules.Role { id: role.id, change_seconds: role.change_seconds }),
     scenes: play.scenes.map(scene => rules.Scene {
@@ -48,7 +64,11 @@ pub fn of_play(play: Play, travelers: [Traveler], steps: Int) -> Verdict {
   proof same_doubles(play, timed)
   outcome: Outcome = match casting.cast_play(timed, company, steps) {
     :goes_on(cast) => :can_go_on(staged(play, travelers, cast))
-    :blocked(blocked) => :cannot_go_on(explained(play, travelers, blocked))
+    :blocked(blocked) => {
+      explanation = explained(play, travelers, blocked)
+      proof stays_blocked(play, travelers, timed, company, blocked.roles, explanation.blocked_roles)
+      :cannot_go_on(explanation)
+    }
     :undecided => :undecided
   }
 
@@ -82,12 +102,8 @@ fn staged(play: Play, travelers: [Traveler], cast: [Size]) -> Staged {
 }
 
 fn explained(play: Play, travelers: [Traveler], blocked: casting.Blocked) -> Blocked {
-  blocked_roles = blocked.roles.sorted().map(at => {
-    role = play.roles[at]
-    known_by =
-      travelers.filter_map(each => if each.parts.has(role.id) { each.named() } else { none })
-    BlockedRole { role: named(role), known_by }
-  })
+  proved require promises.has_unique_ids(play, travelers),
+    search.are_roles(blocked.roles, play.roles.size)
 
   spoken = travelers.map(traveler => Set.of(traveler.languages.map(name.key)))
   rescues = blocked.rescues.found.map(rescue => {
@@ -97,10 +113,25 @@ fn explained(play: Play, travelers: [Traveler], blocked: casting.Blocked) -> Blo
   })
 
   Blocked {
-    blocked_roles,
+    blocked_roles: blocked_roles(play, travelers, blocked.roles),
     rescues: rescues.sorted_by(each => (each.new_languages.size, each.role.id, each.actor.id)),
     has_all_rescues: blocked.rescues.is_complete,
   }
+}
+
+fn blocked_roles(play: Play, travelers: [Traveler], positions: [Size]) -> List<BlockedRole> {
+  proved require promises.has_unique_ids(play, travelers),
+    search.are_roles(positions, play.roles.size)
+  claim every at in positions { promises.is_listed(result, play.roles[at]) }
+  claim result.all_distinct(each => each.role.id)
+  claim every each in result { promises.is_described(play, travelers, each) }
+
+  positions.sorted().map(at => {
+    role = play.roles[at]
+    known_by =
+      travelers.filter_map(each => if each.parts.has(role.id) { each.named() } else { none })
+    BlockedRole { role: named(role), known_by }
+  })
 }
 
 fn named(role: plays.Role) -> Named { Named { id: role.id, name: role.name } }

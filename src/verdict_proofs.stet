@@ -30,3 +30,47 @@ proof fn same_doubles(play: Play, timed: rules.Play) {
     }
   }
 }
+
+spec fn is_company(travelers: [Traveler], company: [rules.Traveler]) -> Bool {
+  company.size == travelers.size <= 1 << 48
+    and every at, traveler in travelers { identical(company[at].parts, traveler.parts) }
+}
+
+// The same cast, with each actor's position among the travelers in place of their id.
+spec fn positions_of(travelers: [Traveler], actors: [Int]) -> [Size] {
+  opaque
+
+  require travelers.size <= 1 << 48
+  claim result.size == actors.size
+  claim every at, actor in actors {
+    if any traveler in travelers { traveler.id == actor } {
+      result[at] < travelers.size and travelers[result[at]].id == actor
+    }
+  }
+
+  actors.map(actor => travelers.find_where(traveler => traveler.id == actor) else 0)
+}
+
+proof fn stays_blocked(
+  play: Play,
+  travelers: [Traveler],
+  timed: rules.Play,
+  company: [rules.Traveler],
+  positions: [Size],
+  listed: [BlockedRole],
+) {
+  require promises.has_unique_ids(play, travelers),
+    is_copy(play, timed),
+    is_company(travelers, company)
+  require every at in positions {
+    at < play.roles.size and promises.is_listed(listed, play.roles[at])
+  }
+
+  require every cast: List<Size> { not rules.covers(timed, company, cast, positions) }
+  claim every actors: List<Int> { not promises.covers(play, travelers, actors, listed) } by {
+    same_doubles(play, timed)
+    prove if promises.covers(play, travelers, actors, listed) {
+      rules.covers(timed, company, positions_of(travelers, actors), positions)
+    }
+  }
+}
