@@ -5,7 +5,7 @@
 // about positions, so a slip in making that copy or in reading the answer back wouldn't show there.
 // Here a cast is a list that has the member id of each role's actor.
 import ./plays { Play, Role, Scene }
-import ./verdict { BlockedRole, Named, Part, Traveler }
+import ./verdict { BlockedRole, Named, Part, Rescue, Traveler }
 
 pub spec fn has_unique_ids(play: Play, travelers: [Traveler]) -> Bool {
   play.roles.all_distinct(role => role.id) and travelers.all_distinct(traveler => traveler.id)
@@ -16,11 +16,15 @@ pub spec fn has_unique_ids(play: Play, travelers: [Traveler]) -> Bool {
 pub spec fn is_valid(play: Play, travelers: [Traveler], actors: [Int]) -> Bool {
   actors.size == play.roles.size
     and every at, role in play.roles { knows(travelers, actors[at], role) }
-    and every a, first in play.roles {
-      every b, second in play.roles {
-        if a != b and actors[a] == actors[b] { can_follow(play.scenes, first, second) }
-      }
+    and doubles_safely(play, actors)
+}
+
+pub spec fn doubles_safely(play: Play, actors: [Int]) -> Bool {
+  actors.size == play.roles.size and every a, first in play.roles {
+    every b, second in play.roles {
+      if a != b and actors[a] == actors[b] { can_follow(play.scenes, first, second) }
     }
+  }
 }
 
 pub spec fn knows(travelers: [Traveler], actor: Int, role: Role) -> Bool {
@@ -92,6 +96,39 @@ pub spec fn is_described(play: Play, travelers: [Traveler], blocked: BlockedRole
         any named in blocked.known_by { names_actor(named, traveler) }
       }
     }
+}
+
+// ## Rescues
+
+// The cast would be valid if the traveler who has the role at `learned` knew it.
+pub spec fn is_valid_once_learned(
+  play: Play,
+  travelers: [Traveler],
+  actors: [Int],
+  learned: Int,
+) -> Bool {
+  doubles_safely(play, actors)
+    and 0 <= learned < actors.size
+    and any traveler in travelers { traveler.id == actors[learned] }
+    and every at, role in play.roles { at == learned or knows(travelers, actors[at], role) }
+}
+
+pub spec fn works(play: Play, travelers: [Traveler], rescue: Rescue) -> Bool {
+  any traveler in travelers { names_actor(rescue.actor, traveler) } and any at, role in play.roles {
+    names_role(rescue.role, role) and any actors: List<Int> {
+      is_valid_once_learned(play, travelers, actors, at) and actors[at] == rescue.actor.id
+    }
+  }
+}
+
+pub spec fn has_every_rescue(play: Play, travelers: [Traveler], rescues: [Rescue]) -> Bool {
+  every actors: List<Int> {
+    every at, role in play.roles {
+      if is_valid_once_learned(play, travelers, actors, at) {
+        any rescue in rescues { rescue.role.id == role.id and rescue.actor.id == actors[at] }
+      }
+    }
+  }
 }
 
 // ## Names

@@ -5,6 +5,7 @@ import format
 import json { Json }
 import sql { Row }
 import ./casting/casting
+import ./casting/rescues
 import ./casting/rules
 import ./casting/search
 import ./name
@@ -52,6 +53,18 @@ pub fn of_play(play: Play, travelers: [Traveler], steps: Int) -> Verdict {
       and every each in blocked.blocked_roles { promises.is_described(play, travelers, each) }
   }
 
+  claim if result.outcome.value is :cannot_go_on(blocked) {
+    every rescue in blocked.rescues { promises.works(play, travelers, rescue) }
+  }
+
+  claim if result.outcome.value is :cannot_go_on(blocked) and blocked.has_all_rescues {
+    promises.has_every_rescue(play, travelers, blocked.rescues)
+  }
+
+  claim if result.outcome.value is :cannot_go_on(blocked) {
+    blocked.rescues.all_distinct(rescue => (rescue.role.id, rescue.actor.id))
+  }
+
   timed = rules.Play {
     roles: play.roles.map(role => rules.Role { id: role.id, change_seconds: role.change_seconds }),
     scenes: play.scenes.map(scene => rules.Scene {
@@ -67,6 +80,12 @@ pub fn of_play(play: Play, travelers: [Traveler], steps: Int) -> Verdict {
     :blocked(blocked) => {
       explanation = explained(play, travelers, blocked)
       proof stays_blocked(play, travelers, timed, company, blocked.roles, explanation.blocked_roles)
+      proof rescues_work(
+        play, travelers, timed, company, blocked.rescues.found, explanation.rescues,
+      )
+      proof none_is_missing(
+        play, travelers, timed, company, blocked.rescues.found, explanation.rescues,
+      )
       :cannot_go_on(explanation)
     }
     :undecided => :undecided
@@ -105,18 +124,27 @@ fn explained(play: Play, travelers: [Traveler], blocked: casting.Blocked) -> Blo
   proved require promises.has_unique_ids(play, travelers),
     search.are_roles(blocked.roles, play.roles.size)
 
+  Blocked {
+    blocked_roles: blocked_roles(play, travelers, blocked.roles),
+    rescues: ranked_rescues(play, travelers, blocked.rescues.found),
+    has_all_rescues: blocked.rescues.is_complete,
+  }
+}
+
+fn ranked_rescues(play: Play, travelers: [Traveler], found: [rescues.Rescue]) -> List<Rescue> {
+  claim are_same_rescues(play, travelers, found, result)
+  claim if promises.has_unique_ids(play, travelers) and rescues.has_no_repeats(found) {
+    result.all_distinct(rescue => (rescue.role.id, rescue.actor.id))
+  }
+
   spoken = travelers.map(traveler => Set.of(traveler.languages.map(name.key)))
-  rescues = blocked.rescues.found.map(rescue => {
+  unranked = found.map(rescue => {
     role = play.roles[rescue.role]
     new_languages = role.languages.filter(each => not spoken[rescue.actor()].has(name.key(each)))
     Rescue { role: named(role), actor: travelers[rescue.actor()].named(), new_languages }
   })
 
-  Blocked {
-    blocked_roles: blocked_roles(play, travelers, blocked.roles),
-    rescues: rescues.sorted_by(each => (each.new_languages.size, each.role.id, each.actor.id)),
-    has_all_rescues: blocked.rescues.is_complete,
-  }
+  unranked.sorted_by(each => (each.new_languages.size, each.role.id, each.actor.id))
 }
 
 fn blocked_roles(play: Play, travelers: [Traveler], positions: [Size]) -> List<BlockedRole> {

@@ -74,3 +74,87 @@ proof fn stays_blocked(
     }
   }
 }
+
+spec fn is_same_rescue(
+  play: Play,
+  travelers: [Traveler],
+  found: rescues.Rescue,
+  listed: Rescue,
+) -> Bool {
+  found.role < play.roles.size
+    and promises.names_role(listed.role, play.roles[found.role])
+    and found.actor() < travelers.size
+    and promises.names_actor(listed.actor, travelers[found.actor()])
+}
+
+spec fn are_same_rescues(
+  play: Play,
+  travelers: [Traveler],
+  found: [rescues.Rescue],
+  listed: [Rescue],
+) -> Bool {
+  every each in found {
+    any rescue in listed { is_same_rescue(play, travelers, each, rescue) }
+  }
+    and every rescue in listed {
+      any each in found { is_same_rescue(play, travelers, each, rescue) }
+    }
+}
+
+proof fn rescues_work(
+  play: Play,
+  travelers: [Traveler],
+  timed: rules.Play,
+  company: [rules.Traveler],
+  found: [rescues.Rescue],
+  listed: [Rescue],
+) {
+  require promises.has_unique_ids(play, travelers),
+    is_copy(play, timed),
+    is_company(travelers, company)
+  require are_same_rescues(play, travelers, found, listed)
+  require every each in found {
+    rules.is_valid_once_learned(timed, company, each.cast, each.role)
+  }
+
+  claim every rescue in listed { promises.works(play, travelers, rescue) } by {
+    if found.first_where(each => is_same_rescue(play, travelers, each, rescue)) is some(each) {
+      same_doubles(play, timed)
+      actors = each.cast.map(at => travelers.get(at)?.id else 0)
+      prove promises.is_valid_once_learned(play, travelers, actors, each.role)
+      prove actors[each.role] == rescue.actor.id
+    }
+  }
+}
+
+proof fn none_is_missing(
+  play: Play,
+  travelers: [Traveler],
+  timed: rules.Play,
+  company: [rules.Traveler],
+  found: [rescues.Rescue],
+  listed: [Rescue],
+) {
+  require promises.has_unique_ids(play, travelers),
+    is_copy(play, timed),
+    is_company(travelers, company)
+  require are_same_rescues(play, travelers, found, listed)
+  claim if every cast: List<Size> {
+    every role in 0..timed.roles.size {
+      if rules.is_valid_once_learned(timed, company, cast, role) {
+        rescues.lists(found, role, cast[role])
+      }
+    }
+  } {
+    promises.has_every_rescue(play, travelers, listed)
+  }
+
+  same_doubles(play, timed)
+  prove every actors: List<Int> {
+    every at in 0..play.roles.size {
+      if promises.is_valid_once_learned(play, travelers, actors, at) {
+        rules.is_valid_once_learned(timed, company, positions_of(travelers, actors), at)
+      }
+    }
+  }
+}
