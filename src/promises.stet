@@ -131,6 +131,20 @@ pub spec fn has_every_rescue(play: Play, travelers: [Traveler], rescues: [Rescue
   }
 }
 
+// ## Plays that are always decided
+
+// So small that even trying every cast is quick.
+pub spec fn is_small(play: Play, travelers: [Traveler]) -> Bool {
+  (play.roles.size <= 10 and is_known_by_at_most(play, travelers, 2))
+    or (play.roles.size <= 7 and is_known_by_at_most(play, travelers, 3))
+}
+
+pub spec fn is_known_by_at_most(play: Play, travelers: [Traveler], limit: Int) -> Bool {
+  every role in play.roles {
+    travelers.count(traveler => traveler.parts.has(role.id)) <= limit
+  }
+}
+
 // ## Names
 
 pub spec fn names_role(named: Named, role: Role) -> Bool {

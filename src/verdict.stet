@@ -5,6 +5,7 @@ import format
 import json { Json }
 import sql { Row }
 import ./casting/casting
+import ./casting/effort
 import ./casting/rescues
 import ./casting/rules
 import ./casting/search
@@ -33,6 +34,7 @@ pub data Rescue { role: Named, actor: Named, new_languages: List<Text> }
 
 pub fn of_play(play: Play, travelers: [Traveler], steps: Int) -> Verdict {
   require has_unique_ids(play, travelers)
+  proved require steps >= 20_000_000
   claim result.play_id == play.id and result.title == play.title
   claim if result.outcome.value is :can_go_on(staged) {
     promises.is_staged(play, travelers, staged.cast)
@@ -65,6 +67,13 @@ pub fn of_play(play: Play, travelers: [Traveler], steps: Int) -> Verdict {
     blocked.rescues.all_distinct(rescue => (rescue.role.id, rescue.actor.id))
   }
 
+  claim if promises.is_small(play, travelers) { result.outcome.value is not :undecided }
+  claim if result.outcome.value is :cannot_go_on(blocked)
+      and play.roles.size <= 4
+      and travelers.size <= 4 {
+    blocked.has_all_rescues
+  }
+
   timed = rules.Play {
     roles: play.roles.map(role => rules.Role { id: role.id, change_seconds: role.change_seconds }),
     scenes: play.scenes.map(scene => rules.Scene {
@@ -75,6 +84,13 @@ pub fn of_play(play: Play, travelers: [Traveler], steps: Int) -> Verdict {
 
   company = travelers.map(traveler => rules.Traveler { parts: traveler.parts })
   proof same_doubles(play, timed)
+  proof effort.small_plays_are_quick(play.roles.size, travelers.size)
+  prove every limit: Size {
+    if promises.is_known_by_at_most(play, travelers, limit) {
+      rules.is_known_by_at_most(timed, company, limit)
+    }
+  }
+
   outcome: Outcome = match casting.cast_play(timed, company, steps) {
     :goes_on(cast) => :can_go_on(staged(play, travelers, cast))
     :blocked(blocked) => {

@@ -53,10 +53,6 @@ pub fn cast_play(play: Play, travelers: [Traveler], steps: Int) -> Casting {
     }
   }
 
-  claim if steps >= 20_000_000 and rules.is_small(play, travelers) { result is not :undecided } by {
-    effort.small_plays_are_quick(play.roles.size)
-  }
-
   claim if result is :blocked(blocked)
       and steps > effort.to_list_rescues(play.roles.size, travelers.size) {
     blocked.rescues.is_complete

@@ -68,12 +68,6 @@ pub spec fn is_known_by_at_most(play: Play, travelers: [Traveler], limit: Int) -
   }
 }
 
-// So small that even trying every cast is quick.
-pub spec fn is_small(play: Play, travelers: [Traveler]) -> Bool {
-  (play.roles.size <= 10 and is_known_by_at_most(play, travelers, 2))
-    or (play.roles.size <= 7 and is_known_by_at_most(play, travelers, 3))
-}
-
 // No actor plays two roles in the same scene.
 pub spec fn has_one_role_a_scene(play: Play, cast: [Size]) -> Bool {
   every_double(play, cast, (first, second) => not share_a_scene(play.scenes, first, second))
