@@ -26,6 +26,7 @@
 - An actor's first role needs no change time, and nor does coming back on in the same role.
 - A rescue is only offered to someone who is already traveling that day, and only for a play that's
   known not to be castable. It may move other actors to other parts that they know.
+- A language that a role lists twice is kept as it was sent, but counts once in a rescue.
 - The same records always give the same cast, but any change to them may give a different one.
 - Names are the same if they differ only in case, or in how an accented letter was typed. Accents
   count, so "Ọba" isn't "Oba". Members' names, plays' titles, a play's roles and a day's places are

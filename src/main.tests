@@ -351,6 +351,20 @@ test "a language counts as known from a part in another play" {
   })
 }
 
+test "a language that a role lists twice is only one to learn" {
+  with_server(() => {
+    _ = set_up_troupe()
+    twice = lion.replace(`["English","Yoruba"]`, `["Yoruba","YORUBA","Yoruba"]`)
+    rushed = twice.replace(`[]`, `["Hausa","Igbo"]`).replace(`_seconds":120`, `_seconds":121`)
+    expect manager().put("/plays/1", rushed).status() == 200
+    reports(signed_in("Dayo"), [], [saturday])
+
+    rescued = manager().get("/stops/1/plays/1")
+    expect pairs(rescued, "rescues") == ["Baroka: Dayo", "Drummer: Dayo"]
+    expect rescued.json_at("rescues.0.new_languages") == `["Yoruba"]`
+  })
+}
+
 test "only those who travel on the stop's own day are cast" {
   with_server(() => {
     actors = set_up_troupe()

@@ -156,11 +156,22 @@ fn ranked_rescues(play: Play, travelers: [Traveler], found: [rescues.Rescue]) ->
   spoken = travelers.map(traveler => Set.of(traveler.languages.map(name.key)))
   unranked = found.map(rescue => {
     role = play.roles[rescue.role]
-    new_languages = role.languages.filter(each => not spoken[rescue.actor()].has(name.key(each)))
+    new_languages = unspoken(role.languages, spoken[rescue.actor()])
     Rescue { role: named(role), actor: travelers[rescue.actor()].named(), new_languages }
   })
 
   unranked.sorted_by(each => (each.new_languages.size, each.role.id, each.actor.id))
+}
+
+// A role may list a language twice, perhaps in two spellings, but there's only one to learn.
+fn unspoken(languages: [Text], spoken_keys: Set<Text>) -> List<Text> {
+  var new = List<Text>(), keys = Set<Text>()
+  for language in languages {
+    key = name.key(language)
+    if not spoken_keys.has(key) and keys.add(key) { new.push(language) }
+  }
+
+  new
 }
 
 fn blocked_roles(play: Play, travelers: [Traveler], positions: [Size]) -> List<BlockedRole> {
