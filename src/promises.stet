@@ -4,6 +4,7 @@
 // This says the spec's rules again on purpose. casting/rules.stet is about a copy of the play, and
 // about positions, so a slip in making that copy or in reading the answer back wouldn't show there.
 // Here a cast is a list that has the member id of each role's actor.
+import ./name
 import ./plays { Play, Role, Scene }
 import ./verdict { BlockedRole, Named, Part, Rescue, Traveler }
 
@@ -127,6 +128,34 @@ pub spec fn has_every_rescue(play: Play, travelers: [Traveler], rescues: [Rescue
       if is_valid_once_learned(play, travelers, actors, at) {
         any rescue in rescues { rescue.role.id == role.id and rescue.actor.id == actors[at] }
       }
+    }
+  }
+}
+
+// The rescue lists those of its role's languages that are new to its actor, once each.
+pub spec fn has_its_languages(play: Play, travelers: [Traveler], rescue: Rescue) -> Bool {
+  any role in play.roles {
+    role.id == rescue.role.id and any traveler in travelers {
+      traveler.id == rescue.actor.id
+        and are_new(rescue.new_languages, role.languages, traveler.languages)
+    }
+  }
+}
+
+pub spec fn are_new(listed: [Text], needed: [Text], spoken: [Text]) -> Bool {
+  listed.all_distinct(language => name.key(language))
+    and every language in listed { needed.has(language) and not has_name(spoken, language) }
+    and every language in needed { has_name(spoken, language) or has_name(listed, language) }
+}
+
+pub spec fn has_name(names: [Text], wanted: Text) -> Bool {
+  any each in names { name.key(each) == name.key(wanted) }
+}
+
+pub spec fn has_easiest_first(rescues: [Rescue]) -> Bool {
+  every later, rescue in rescues {
+    every earlier in 0..later {
+      rescues[earlier].new_languages.size <= rescue.new_languages.size
     }
   }
 }
