@@ -13,11 +13,49 @@ type Roles = List<Role> where 1 <= it.size <= 100
 type Scenes = List<Scene> where 1 <= it.size <= 100
 type Languages = List<Name> where it.size <= 10
 
+// Each role has a name of its own and is in a scene, and a scene only lists those, once each.
+pub spec fn Script.has_no_slips(self) -> Bool {
+  @roles.all_distinct(role => name.key(role.name))
+    and every role in @roles {
+      any scene in @scenes { scene.lists(role) }
+    }
+    and every scene in @scenes { scene.is_drawn_from(@roles) }
+}
+
+spec fn Scene.lists(self, role: Role) -> Bool {
+  any each in @roles { name.key(each) == name.key(role.name) }
+}
+
+spec fn Scene.is_drawn_from(self, roles: [Role]) -> Bool {
+  @roles.all_distinct(each => name.key(each)) and every each in @roles {
+    any role in roles { name.key(each) == name.key(role.name) }
+  }
+}
+
+// Whether `on_stage` has the positions of the roles that this scene lists, and no others.
+spec fn Scene.has_on_stage(self, roles: [Role], on_stage: Set<Size>) -> Bool {
+  every position: Size {
+    on_stage.has(position) == (position < roles.size and @lists(roles[position]))
+  }
+}
+
 // Returns the positions of each scene's roles. It refuses a slip that could hide a clash, such as a
 // misspelled role or one that was left out of every scene.
 pub fn Script.appearances(self) -> List<Set<Size>> {
+  claim succeeds == @has_no_slips()
+  claim if succeeds {
+    result.size == @scenes.size
+      and every at, scene in @scenes { scene.has_on_stage(@roles, result[at]) }
+  }
+
   var positions = Map<Text, Size>()
   for at, role in @roles {
+    invariant every key, position in positions {
+      position < at and name.key(@roles[position].name) == key
+    }
+
+    invariant every i in 0..at { positions.get(name.key(@roles[i].name)) == i }
+
     key = name.key(role.name)
     if positions.has(key) {
       fail invalid("roles[{at}].name", "Another role has this name.")
@@ -28,8 +66,23 @@ pub fn Script.appearances(self) -> List<Set<Size>> {
 
   var appearances = List<Set<Size>>()
   for at, scene in @scenes {
+    invariant appearances.size == at
+    invariant every done in 0..at {
+      @scenes[done].is_drawn_from(@roles) and @scenes[done].has_on_stage(@roles, appearances[done])
+    }
+
     var on_stage = Set<Size>()
     for i, role_name in scene.roles {
+      invariant scene.roles[..i].all_distinct(each => name.key(each))
+      invariant every j in 0..i {
+        positions.get(name.key(scene.roles[j])) is some(position) and on_stage.has(position)
+      }
+
+      invariant every position in on_stage {
+        position < @roles.size
+          and any j in 0..i { name.key(scene.roles[j]) == name.key(@roles[position].name) }
+      }
+
       field = "scenes[{at}].roles[{i}]"
       position = positions.get(name.key(role_name))
         else fail invalid(field, "The play has no role with this name.")
@@ -40,7 +93,12 @@ pub fn Script.appearances(self) -> List<Set<Size>> {
   }
 
   for at in 0..@roles.size {
+    invariant every done in 0..at {
+      any scene in @scenes { scene.lists(@roles[done]) }
+    }
+
     if not appearances.any(on_stage => on_stage.has(at)) {
+      prove every i, scene in @scenes { not appearances[i].has(at) and not scene.lists(@roles[at]) }
       fail invalid("roles[{at}]", "This role isn't in any scene.")
     }
   }
