@@ -108,14 +108,66 @@ pub fn Script.appearances(self) -> List<Set<Size>> {
 
 pub data SavedRole { id: Int, name: Text }
 
+// Any id that it gives is this play's, or one of its roles' that no other role gives.
+spec fn Script.has_good_ids(self, play_id: Int?, saved: [SavedRole]) -> Bool {
+  (@id is none or @id == play_id) and every at, role in @roles {
+    if role.id is some(id) {
+      any each in saved { each.id == id } and every other in 0..at { @roles[other].id != id }
+    }
+  }
+}
+
+// It has the saved role's id, or has none and has its name.
+pub spec fn Role.matches(self, saved: SavedRole) -> Bool {
+  @id == saved.id or (@id is none and name.key(@name) == name.key(saved.name))
+}
+
 // Returns the id that each role keeps, or none for a new role. Actors' parts go by those ids. A
 // role that gives no id continues the saved one of its name, unless another role has asked for
 // that.
 pub fn Script.kept_ids(self, play_id: Int?, saved: [SavedRole]) -> List<Int?> {
+  claim succeeds == @has_good_ids(play_id, saved)
+
+  // Actors' parts never move to some other role.
+  claim if succeeds {
+    result.size == @roles.size and every at, role in @roles {
+      (role.id is none or result[at] == role.id)
+        and if result[at] is some(id) {
+          any each in saved { each.id == id and role.matches(each) }
+        }
+    }
+  }
+
+  // A role that's still in the script isn't cut.
+  claim if succeeds and saved.all_distinct(each => name.key(each.name)) {
+    every each in saved {
+      if any role in @roles { role.matches(each) } { result.has(each.id) }
+    }
+  }
+
+  // Two roles are never saved as one.
+  claim if succeeds
+      and @roles.all_distinct(role => name.key(role.name))
+      and saved.all_distinct(each => each.id) {
+    every at, id in result {
+      id is none or every other in 0..at { result[other] != id }
+    }
+  }
+
   if @id is not none and @id != play_id { fail invalid("id", "This isn't the play's id.") }
 
   var asked_for = Set<Int>()
   for at, role in @roles {
+    invariant every id: Int {
+      asked_for.has(id) == any done in 0..at { @roles[done].id == id }
+    }
+
+    invariant every done in 0..at {
+      if @roles[done].id is some(id) {
+        any each in saved { each.id == id } and every other in 0..done { @roles[other].id != id }
+      }
+    }
+
     id = role.id else continue
     field = "roles[{at}].id"
     if not saved.any(each => each.id == id) { fail invalid(field, "The play has no such role.") }
@@ -123,7 +175,16 @@ pub fn Script.kept_ids(self, play_id: Int?, saved: [SavedRole]) -> List<Int?> {
   }
 
   var by_name = Map<Text, Int>()
-  for role in saved {
+  for at, role in saved {
+    invariant every key, id in by_name {
+      not asked_for.has(id)
+        and any done in 0..at { saved[done].id == id and name.key(saved[done].name) == key }
+    }
+
+    invariant every done in 0..at {
+      asked_for.has(saved[done].id) or by_name.has(name.key(saved[done].name))
+    }
+
     if not asked_for.has(role.id) { by_name[name.key(role.name)] = role.id }
   }
 
