@@ -17,6 +17,11 @@ import ./stops
 import ./reports
 import ./plays
 
+// Deleting a role deletes the parts that actors have reported, so no new route may get around the
+// claims of replace_play.
+claim never uses access.roles_to_change except [plays.save_roles, plays.delete_roles]
+claim never uses plays.delete_roles except [plays.replace_play]
+
 fn add_routes(edit router: http.Router<Text>) {
   // Whatever a POST adds has a unique name, so a repeat is refused without a key.
   router.ignore_idempotency_keys()

@@ -99,6 +99,18 @@ fn replace_play(
   consent: Consent,
   new: Script,
 ) -> PlayView {
+  // A role is only deleted if the edit doesn't continue it, and then only with consent or after
+  // finding that nobody knows it.
+  claim before delete_roles(_, _, cut) {
+    any Script.kept_ids(edited, _, _) returned kept {
+      identical(edited, new) and every each in cut { not kept.has(each) }
+    }
+  }
+
+  claim before delete_roles(_, _, cut) {
+    consent.forget_parts or last first_known(_, _, cut) returned none
+  }
+
   saved = find(edit tx, id).roles
   appearances = new.appearances()
   kept_ids = new.kept_ids(id, saved.map(role => script.SavedRole { id: role.id, name: role.name }))
@@ -125,16 +137,24 @@ fn replace_play(
 // A role that's renamed without its id looks like one that was cut, so this asks before it forgets
 // who knows one.
 fn cut_roles(manager: StageManager, edit tx: Tx, ids: [Int], consent: Consent) {
-  parts = access.parts_for_manager(manager)
-  if not consent.forget_parts
-      and tx.one<Int>("select role_id from {parts} where role_id = any({ids}) limit 1")
-        is some(id) {
+  if not consent.forget_parts and first_known(manager, edit tx, ids) is some(id) {
     fail error.conflict(
       "An actor knows role {id}. To rename it, send its id. To cut it, add ?forget_parts=true.",
       code: "role_is_known",
     )
   }
 
+  delete_roles(manager, edit tx, ids)
+}
+
+// One of these roles that an actor has reported, if there is one.
+fn first_known(manager: StageManager, edit tx: Tx, ids: [Int]) -> Int? {
+  parts = access.parts_for_manager(manager)
+  tx.one<Int>("select role_id from {parts} where role_id = any({ids}) limit 1")
+}
+
+// The actors' reports of these roles go with them.
+fn delete_roles(manager: StageManager, edit tx: Tx, ids: [Int]) {
   tx.execute("delete from {access.roles_to_change(manager)} where id = any({ids})")
 }
 
