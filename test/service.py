@@ -4,6 +4,7 @@ import json
 import os
 import subprocess
 import time
+import urllib.error
 import urllib.request
 
 ADMIN = "the-admin-token-for-scripts"
@@ -19,6 +20,14 @@ def call(method, path, body=None, token=ADMIN):
     )
     with urllib.request.urlopen(request, timeout=60) as reply:
         return json.loads(reply.read() or "null")
+
+
+def refusal(method, path, body=None):
+    """Returns the status and the error's code, or None if the request was accepted."""
+    try:
+        call(method, path, body)
+    except urllib.error.HTTPError as error:
+        return error.code, json.load(error).get("code")
 
 
 def add_actor(name):

@@ -1,7 +1,9 @@
 #!/usr/bin/env python3
-"""Records a random tour, restarts the server, and compares each verdict with trying every cast.
+"""Records a random tour, edits it, restarts the server, and compares each verdict with trying every cast.
 
 It keeps its own copy of all that it records, and takes only ids from the server's replies."""
+import copy
+import itertools
 import os
 import random
 import unicodedata
@@ -9,7 +11,7 @@ from concurrent.futures import ThreadPoolExecutor
 
 import model
 from model import key
-from service import add_actor, call, running
+from service import add_actor, call, refusal, running
 
 rng = random.Random(int(os.environ.get("SEED", 2027)))
 DAYS = ["2027-03-06", "2027-03-07", "2027-03-13", "2027-03-20", "2027-03-27"]
@@ -39,6 +41,58 @@ def random_play(title):
     for role in roles:
         put_on_stage(role, scenes)
     return {"title": title, "roles": roles, "scenes": scenes}
+
+
+new_names = (f"Olòrì {n}" for n in itertools.count())
+
+
+def rename(role, name, scenes):
+    for scene in scenes:
+        scene["roles"] = [name if key(each) == key(role["name"]) else each for each in scene["roles"]]
+    role["name"] = name
+
+
+def random_edit(play):
+    """Returns an edited play, in which a role has an id just if it's meant to continue a saved one."""
+    edited = copy.deepcopy(play)
+    roles, scenes = edited["roles"], edited["scenes"]
+    free_names = [next(new_names)]
+    if len(roles) > 2 and rng.random() < 0.4:
+        cut = roles.pop(rng.randrange(len(roles)))
+        for scene in scenes:
+            scene["roles"] = [each for each in scene["roles"] if each != cut["name"]]
+        free_names.append(cut["name"])
+
+    # A role takes a new name or the cut one's, and then two roles trade names.
+    role = rng.choice(roles)
+    left_behind = role["name"]
+    rename(role, rng.choice(free_names), scenes)
+    if rng.random() < 0.3:
+        first, second = rng.sample(roles, 2)
+        names = first["name"], second["name"]
+        for each, name in [(first, "Nobody"), (second, names[0]), (first, names[1])]:
+            rename(each, name, scenes)
+
+    if len(roles) < 5 and rng.random() < 0.4:
+        roles.append(random_role(rng.choice([next(new_names), left_behind])))
+        put_on_stage(roles[-1], scenes)
+
+    role = rng.choice(roles)
+    role.update(random_role(respelled(role["name"])))
+    rng.choice(scenes)["seconds"] = 30 * rng.randint(0, 4)
+    rng.shuffle(roles)
+    rng.shuffle(scenes)
+    return edited
+
+
+def with_some_ids(edited, play):
+    """What to send for an edit. A role that has kept its name needn't give its id."""
+    script = copy.deepcopy(edited)
+    old_keys = {role["id"]: key(role["name"]) for role in play["roles"]}
+    for role in script["roles"]:
+        if old_keys.get(role.get("id")) == key(role["name"]) and rng.random() < 0.5:
+            del role["id"]
+    return script
 
 
 def as_saved(script, reply):
@@ -77,11 +131,60 @@ class Tour:
                 if who == actor:
                     call("PUT", f"/me/{kind}/{what}", token=self.tokens[actor])
 
+    def edit(self, play, seen):
+        """Returns the play as it's now saved."""
+        edited, path = random_edit(play), f"/plays/{play['id']}"
+        script = with_some_ids(edited, play)
+        old_ids = {role["id"] for role in self.roles()}
+        cut = {role["id"] for role in play["roles"]} - {role.get("id") for role in edited["roles"]}
+        forgotten = {(actor, role_id) for actor, role_id in self.parts if role_id in cut}
+        if forgotten:
+            assert refusal("PUT", path, script) == (409, "role_is_known")
+            assert call("GET", path) == play
+            if rng.random() < 0.3:
+                seen.add("an edit was refused")
+                return play
+
+        # Consent is only for the roles that are cut, so giving it for no reason has to be harmless.
+        consent = "?forget_parts=true" if forgotten or rng.random() < 0.3 else ""
+        saved = as_saved(edited, call("PUT", path + consent, script))
+        for meant, role in zip(edited["roles"], saved["roles"]):
+            assert role["id"] == meant["id"] if "id" in meant else role["id"] not in old_ids, (edited, saved)
+        if cut:
+            seen.add("parts were forgotten" if forgotten else "an unknown role was cut")
+        self.parts -= forgotten
+        return saved
+
+    def change(self, seen):
+        """Edits every play, changes some reports, moves a stop and removes a member."""
+        for at, play in enumerate(self.plays):
+            self.plays[at] = self.edit(play, seen)
+
+        role_ids = [role["id"] for role in self.roles()]
+        for actor, token in self.tokens.items():
+            for kind, reports, choices in [("parts", self.parts, role_ids), ("dates", self.dates, DAYS)]:
+                for what in rng.sample(choices, len(choices) // 5):
+                    call("DELETE" if (actor, what) in reports else "PUT", f"/me/{kind}/{what}", token=token)
+                    reports ^= {(actor, what)}
+
+        stop = rng.choice([*self.days])
+        self.days[stop] = rng.choice(DAYS)
+        call("PUT", f"/stops/{stop}", {"place": f"Town {stop}", "day": self.days[stop]})
+
+        actor = rng.choice([*self.names])
+        call("DELETE", f"/members/{actor}")
+        del self.names[actor], self.tokens[actor]
+        self.parts = {(who, role_id) for who, role_id in self.parts if who != actor}
+
     def languages_of(self, actor):
         return {key(each) for role in self.roles() if (actor, role["id"]) in self.parts for each in role["languages"]}
 
     def check(self, seen):
         """Returns every verdict, and adds the kinds of thing that they had to `seen`."""
+        for actor, token in self.tokens.items():
+            reported = [part["role_id"] for part in call("GET", "/me/parts?limit=500", token=token)["items"]]
+            assert reported == sorted(role_id for who, role_id in self.parts if who == actor)
+
         spoken = {actor: self.languages_of(actor) for actor in self.names}
         verdicts = []
         for stop, day in self.days.items():
@@ -101,9 +204,13 @@ seen = set()
 with running():
     tour = Tour()
     verdicts = tour.check(seen)
+    for _ in range(2):
+        tour.change(seen)
+        verdicts = tour.check(seen)
 
 with running():
     assert tour.check(seen) == verdicts
 
 expected = {"cast", "doubled", "an unknown role", "some roles clash", "lost", "rescued", "ranked by language"}
+expected |= {"an edit was refused", "parts were forgotten", "an unknown role was cut"}
 assert seen >= expected, expected - seen
