@@ -138,6 +138,12 @@ class Tour:
         old_ids = {role["id"] for role in self.roles()}
         cut = {role["id"] for role in play["roles"]} - {role.get("id") for role in edited["roles"]}
         forgotten = {(actor, role_id) for actor, role_id in self.parts if role_id in cut}
+        if rng.random() < 0.3:
+            for actor, role_id in forgotten:
+                call("DELETE", f"/me/parts/{role_id}", token=self.tokens[actor])
+            self.parts -= forgotten
+            forgotten = set()
+
         if forgotten:
             assert refusal("PUT", path, script) == (409, "role_is_known")
             assert call("GET", path) == play
