@@ -7,6 +7,7 @@ import server/access_test { Customer }
 import server/db { Schema }
 import server/scenarios { Reply, TestClient, anonymous, as_user }
 import server/test_db
+import server/two_worlds
 
 with scenarios
 
@@ -466,4 +467,33 @@ test "each route keeps actors apart" {
     :shared_input("PUT /me/parts/:role_id", "role_id"),
     :shared_input("DELETE /me/parts/:role_id", "role_id"),
   ])
+}
+
+// This runs with Ada's report and without it, and compares all that the outsiders are sent.
+test "an actor can't tell what another has reported" {
+  set_time_limit(5m)
+  path = each("/me/parts/1", "/me/dates/{saturday}")
+  two_worlds.run(with_play, worlds => {
+    (ada, bayo) = (signed_in("Ada"), signed_in("Bayo"))
+    reports(bayo, [2], ["2027-03-07"])
+    _ = worlds.secretly(owner: ada, outsiders: [bayo, anonymous()], () => ada.put(path, ""))
+    expect bayo.put(path, "").status() == 204 and bayo.delete(path).status() == 204
+  })
+}
+
+test "a token is shown once, and is never stored or logged" {
+  with_play(() => {
+    since = scenarios.checkpoint()
+    id = add_member("Adaeze", "director").int_at("id")
+    token = manager().post("/members/{id}/token", "").text_at("token")
+    ada = with_token("Adaeze", token)
+    reports(ada, [1], [saturday])
+    for path in ["/members", "/me/parts", "/stops/1/plays", "/stops/9/plays"] {
+      expect not ada.get(path).contains(token) and not manager().get(path).contains(token)
+    }
+
+    expect ada.delete("/members/{id}").status() == 403
+    expect since.places_reached("Adaeze").has(:peer("sql"))
+    expect since.places_reached(token) == [] and since.places_reached(admin_token) == []
+  })
 }
