@@ -60,8 +60,8 @@ are the last two. `ADMIN_TOKEN` signs in a stage manager.
 | `GET /stops/:id/plays` | Staff | The stop's travelers, and a verdict on each play |
 | `GET /stops/:id/plays/:play_id` | Staff | One verdict, searching up to 20 times as long |
 
-A list is `{items, next}`, and takes `?limit=` and `?after=NEXT`. An error is `{error, code, field}`,
-with the last two where they apply. `GET /healthz` needs no token.
+A list is `{items, next}`, and takes `?limit=` and `?after=NEXT`. Its last page has no `next`. An
+error is `{error, code, field}`, with the last two where they apply. `GET /healthz` needs no token.
 
 To edit a play, read it, change it and `PUT` it back. A role keeps its actors if it keeps its `id`,
 or has none and keeps its name. Cutting a role that someone knows gets 409, unless you add

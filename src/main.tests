@@ -271,6 +271,16 @@ test "stops are listed by day, and can be moved or removed" {
   })
 }
 
+test "a list has a `next` on every page but its last" {
+  with_server(() => {
+    for place in ["Kano", "Jos"] { _ = add_stop(place, "2027-03-13") }
+    next = manager().get("/stops?limit=1").text_at("next")
+    expect manager().get("/stops?limit=1&after={next}").body
+      == `{"items":[{"id":2,"place":"Jos","day":"2027-03-13"}]}`
+    expect manager().get("/plays").body == `{"items":[]}`
+  })
+}
+
 test "only a stage manager changes the stops" {
   with_server(() => {
     _ = add_stop("Kano", "2027-03-13")
