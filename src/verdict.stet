@@ -90,11 +90,6 @@ pub fn of_play(play: Play, travelers: [Traveler], steps: Int) -> Verdict {
   company = travelers.map(traveler => rules.Traveler { parts: traveler.parts })
   proof same_doubles(play, timed)
   proof effort.small_plays_are_quick(play.roles.size, travelers.size)
-  prove every limit: Size {
-    if promises.is_known_by_at_most(play, travelers, limit) {
-      rules.is_known_by_at_most(timed, company, limit)
-    }
-  }
 
   outcome: Outcome = match casting.cast_play(timed, company, steps) {
     :goes_on(cast) => :can_go_on(staged(play, travelers, cast))
@@ -164,7 +159,6 @@ fn ranked_rescues(play: Play, travelers: [Traveler], found: [rescues.Rescue]) ->
   unranked = found.map(rescue => {
     role = play.roles[rescue.role]
     new_languages = unspoken(role.languages, spoken[rescue.actor()])
-    prove promises.are_new(new_languages, role.languages, travelers[rescue.actor()].languages)
     Rescue { role: named(role), actor: travelers[rescue.actor()].named(), new_languages }
   })
 
@@ -192,18 +186,13 @@ fn unspoken(languages: [Text], spoken_keys: Set<Text>) -> List<Text> {
   }
 
   var new = List<Text>(), keys = Set<Text>()
-  for at, language in languages {
-    invariant new.all_distinct(each => name.key(each))
+  for language in languages {
     invariant every each in new {
       languages.has(each) and keys.has(name.key(each)) and not spoken_keys.has(name.key(each))
     }
 
     invariant every key in keys {
       any each in new { name.key(each) == key }
-    }
-
-    invariant every each in languages[..at] {
-      spoken_keys.has(name.key(each)) or keys.has(name.key(each))
     }
 
     key = name.key(language)

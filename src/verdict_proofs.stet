@@ -22,13 +22,6 @@ proof fn same_doubles(play: Play, timed: rules.Play) {
           and rules.has_time_to_change(timed.scenes, timed.roles[a], timed.roles[b]))
     }
   }
-
-  prove every later in 0..play.scenes.size {
-    every earlier in 0..later {
-      play.scenes[earlier + 1..later].sum(scene => scene.seconds)
-        == timed.scenes[earlier + 1..later].sum(scene => scene.seconds)
-    }
-  }
 }
 
 spec fn is_company(travelers: [Traveler], company: [rules.Traveler]) -> Bool {

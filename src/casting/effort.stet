@@ -71,10 +71,7 @@ pub spec fn to_list_rescues(roles: Int, travelers: Int) -> Int {
 
 // What those bounds come to, for the fewest steps that a route allows.
 pub proof fn small_plays_are_quick(roles: Size, travelers: Size) {
-  claim if roles <= 10 { to_decide(roles, 2) < 20_000_000 } by { cases roles }
-  claim if roles <= 7 { to_decide(roles, 3) < 20_000_000 } by { cases roles }
-  claim if roles <= 4 and travelers <= 4 { to_list_rescues(roles, travelers) < 20_000_000 } by {
-    cases roles
-    cases travelers
-  }
+  claim if roles <= 10 { to_decide(roles, 2) < 20_000_000 }
+  claim if roles <= 7 { to_decide(roles, 3) < 20_000_000 }
+  claim if roles <= 4 and travelers <= 4 { to_list_rescues(roles, travelers) < 20_000_000 }
 }

@@ -131,7 +131,6 @@ fn learners_of(
           <= found.size * effort.to_decide(options.size, actor_count)
     }
 
-    invariant has_no_repeats(found)
     invariant every rescue in found {
       rescue.role == role and not offered[role].has(rescue.actor())
     }

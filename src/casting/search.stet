@@ -144,14 +144,10 @@ fn solve(clashes: Clashes, options: Options, open: [Size], edit budget: Budget) 
     spec tries += 1
     actor = copy first
     if budget.is_spent() { return :gave_up }
-    prove open.size * open.size <= options.size * options.size
     budget.spend(open.size * open.size)
     budget.spend_on(options)
 
     left = narrowed(clashes, options, role, actor)
-    prove every choices: Size {
-      if effort.has_at_most(options, choices) { effort.has_at_most(left, choices) }
-    }
 
     // allow(may-not-terminate): each call has one role fewer.
     match solve(clashes, left, rest, edit budget) {

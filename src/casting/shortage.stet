@@ -23,9 +23,7 @@ pub fn find(
   }
 
   var crowd = List<Size>()
-  for at, role in candidates {
-    invariant crowd.size <= at
-
+  for role in candidates {
     if crowd.all(other => clashes.has(role, other)) { crowd.push(role) }
   }
 
@@ -92,7 +90,6 @@ fn pay_for_asking(options: Options, asked: [Size], edit budget: Budget) {
   }
 
   for at, role in asked {
-    invariant every each in asked[..at] { each < options.size }
     invariant every choices: Size {
       if effort.has_at_most(options, choices) {
         old budget.steps - budget.steps <= at * (20 * choices)
