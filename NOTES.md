@@ -18,6 +18,7 @@
    without saying so.
 6. Only the stage manager changes plays, stops and members, and nobody reports for someone else.
 7. Editing a play never silently loses a part that an actor has reported.
+8. An actor can't find out what another has reported, and a token is only ever shown once.
 
 ## Other rules
 - Each play is cast by itself, so two plays at one stop may use the same actors, and two stops on one
@@ -35,4 +36,6 @@
 - Reporting a part or a date twice, or taking back one that isn't there, succeeds.
 - Removing a member or a play removes the reports that go with it. The admin can't be removed, or
   given a second token.
+- A stage manager can make a token for any member but the admin, so they're trusted to hand it over
+  and not to report with it.
 - Past dates and stops are accepted, and stay until someone removes them.

@@ -81,22 +81,55 @@ A play may have 100 roles, 100 scenes, 10 languages to a role and 2 MB of JSON. 
 characters, and a time up to a day. At those sizes a page of 20 verdicts takes about 5 seconds.
 
 ## What's proved, and what's tested
-These are **proved** of `cast_play` in src/casting/, for any play and any list of travelers:
+The proofs are about calls that return. None sees what a SQL statement does, or the JSON that's sent.
+
+### Verdicts
+These are **proved** of `verdict.of_play`, which makes every verdict, for any play and travelers that
+it's given. src/promises.stet states them in the ids and names that the director reads.
 - A cast gives every role exactly one of the travelers, who knows it.
 - No actor in a cast has two roles in the same scene.
 - The time between an actor's different roles is never shorter than the costume change.
 - If it says that a play can't go on, then no cast keeps those three rules.
-- Each rescue has a cast that would keep them, once that actor has learned that one role.
-- If it says that it has all the rescues, then none is missing.
+- The travelers can't cover the blocked roles between them, even with the other roles left out. Each
+  is listed once, with just the travelers who know it.
+- Each rescue has a cast that would keep the rules, once that traveler has learned that one role.
+- No rescue is listed twice, and if it says that it has them all, then none is missing.
+- A rescue's `new_languages` are those of its role that the traveler doesn't have, once each, and the
+  rescues with the fewest come first.
+- A play is never `undecided` if it has up to 10 roles and at most 2 travelers know each, or up to 7
+  roles and at most 3 know each. With up to 4 roles and 4 travelers, it has all its rescues too. Those
+  sizes are small because they come from the search's worst case, in src/casting/effort.stet.
 
-One shortcut, which finds a crowd with too few actors, has its answer **checked on every call**. A
-wrong one would fail the request.
+Two things are **checked on every call**, and would fail the request if they were wrong: that no role
+or traveler was read twice, and the answer of a shortcut that finds a crowd with too few actors.
 
-The rest is **only tested**:
-- That the search finishes, and doesn't just say `undecided` or that rescues may be missing.
+These are **only tested**:
+- That the search finishes, and that a larger play is decided and gets all its rescues.
 - That a cast has the fewest actors. Small plays are compared with trying every cast. A larger one
   gets the smallest cast that's found within a limit.
-- Finding who is traveling that day, reading the play from the database, and turning the answer into
-  a reply, including its blocked roles and languages. test/tour.py compares the running server's
-  casts and rescues with trying every cast.
-- Who may do what, the quotas, and that an edit keeps actors' parts, even with races and crashes.
+- That the blocked roles leave out those that aren't at fault. They aren't always the fewest possible.
+- Reading the play, the day's travelers and their parts and languages, and sending the reply.
+
+### Recording and editing a play
+These are **proved**, in src/script.stet and src/plays.stet:
+- The check of a play's roles and scenes refuses it just when two roles have one name, a role is in no
+  scene, or a scene lists a role twice or one that the play lacks. Otherwise it finds exactly the roles
+  that each scene lists.
+- The check of its ids refuses it just when one isn't this play's, or two roles give the same.
+- A role only continues a saved one whose id it gives or, if it gives none, whose name it has. Provided
+  that no two saved roles, and no two new ones, have the same name, every saved role that's named in
+  one of those ways is continued, and by only one role.
+- An edit only asks to delete roles that it doesn't continue, and only with `forget_parts=true` or after
+  a query has found nobody who knows them.
+
+The statements that read, save, query and delete those rows are **only tested**, and so is an edit that
+races a report or meets a crash.
+
+### The rest
+Who may do what, the quotas, and keeping reports and tokens secret are **only tested**. So is which
+names count as the same, which the proofs above take as given.
+
+test/tour.py covers much of what lies between the proofs. It records and edits a random tour on the
+built server, and compares every verdict and every actor's parts with test/model.py, which tries every
+cast, and with its own records. To draw another tour, run
+`SEED=1 stet test --scripts --only tour.py --script-env SEED`.

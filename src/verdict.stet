@@ -34,7 +34,7 @@ pub data Rescue { role: Named, actor: Named, new_languages: List<Text> }
 
 pub fn of_play(play: Play, travelers: [Traveler], steps: Int) -> Verdict {
   require has_unique_ids(play, travelers)
-  proved require steps >= 20_000_000
+  proved require steps >= 20_000_000  // The claims about small plays need this many.
   claim result.play_id == play.id and result.title == play.title
   claim if result.outcome.value is :can_go_on(staged) {
     promises.is_staged(play, travelers, staged.cast)

@@ -1,3 +1,4 @@
+// Carries what casting/ proves, about positions in a copy of the play, over to promises.stet.
 part of verdict
 
 spec fn is_copy(play: Play, timed: rules.Play) -> Bool {
@@ -44,6 +45,7 @@ spec fn positions_of(travelers: [Traveler], actors: [Int]) -> [Size] {
   actors.map(actor => travelers.find_where(traveler => traveler.id == actor) else 0)
 }
 
+// A cast of the listed roles would also be one in the copy, which has none.
 proof fn stays_blocked(
   play: Play,
   travelers: [Traveler],
@@ -94,6 +96,7 @@ spec fn are_same_rescues(
     }
 }
 
+// The cast that the search found for a rescue is the one that shows it works.
 proof fn rescues_work(
   play: Play,
   travelers: [Traveler],
@@ -120,6 +123,7 @@ proof fn rescues_work(
   }
 }
 
+// Any rescue of the saved play is also one of the copy, so a complete search has found it.
 proof fn none_is_missing(
   play: Play,
   travelers: [Traveler],

@@ -120,6 +120,8 @@ fn solve(clashes: Clashes, options: Options, open: [Size], edit budget: Budget) 
 
   prove open.size <= options.size by { pigeonhole_in_range(open, each => each, 0, options.size) }
   prove rest.size == open.size - 1
+
+  // Each actor is tried at most once, which is what limits the steps.
   spec var tries = 0
   var untried = copy options[role]
   var blamed: List<Size> = [role]
