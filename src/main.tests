@@ -67,6 +67,33 @@ test "a token ends when it's replaced, or its member is removed" {
   })
 }
 
+// Sends a request whose body takes two seconds to arrive, and runs `meanwhile` halfway through. If
+// it took over three, the library would sign its caller in again.
+fn slowly(
+  client: TestClient,
+  method: Str,
+  path: Str,
+  body: Str,
+  meanwhile: fn() -> Reply,
+) -> Reply {
+  replies = tasks.map_index(2, i => {
+    if i == 0 { return client.with_slow_body(2s).call(method, path, body) }
+    scenarios.wait(1s)
+    meanwhile()
+  })
+
+  expect replies[1].status() < 300
+  replies[0]
+}
+
+test "a stage manager who is removed during a slow request doesn't get a token from it" {
+  with_server(() => {
+    (sade, tunde) = (signed_in("Sade", "stage_manager"), signed_in("Tunde", "stage_manager"))
+    reply = slowly(sade, "POST", "/members/3/token", "\{}", () => manager().delete("/members/2"))
+    expect reply.status() == 401 and tunde.get("/members").status() == 200
+  })
+}
+
 test "only a stage manager manages members, and nobody manages the admin" {
   with_server(() => {
     (ada, dayo) = (signed_in("Ada"), signed_in("Dayo", "director"))
