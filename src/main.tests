@@ -494,6 +494,24 @@ fn set_up_actor(name: Str) -> Customer {
   }
 }
 
+test "a request does nothing if its token ends while its body arrives" {
+  with_play(() => {
+    sade = signed_in("Sade", "stage_manager")
+    (method, path, body) = each(
+      ("POST", "/members", `{"name":"Bayo","job":"stage_manager"}`),
+      ("PUT", "/plays/1", lion),
+      ("DELETE", "/stops/1", "  "),
+      ("PUT", "/me/dates/2027-03-06", "  "),
+      ("GET", "/me/parts", "  "),
+      ("GET", "/plays/1", "  "),
+      ("GET", "/stops/1/plays", "  "),
+    )
+    (ending, of_what) = each(("DELETE", "/members/2"), ("POST", "/members/2/token"))
+    reply = slowly(sade, method, path, body, () => manager().call(ending, of_what, ""))
+    expect reply.status() == 401
+  })
+}
+
 // This finds each route by itself, and fails if one actor can see or change another's reports.
 test "each route keeps actors apart" {
   set_time_limit(5m)
