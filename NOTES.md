@@ -19,6 +19,7 @@
 6. Only the stage manager changes plays, stops and members, and nobody reports for someone else.
 7. Editing a play never silently loses a part that an actor has reported.
 8. An actor can't find out what another has reported, and a token is only ever shown once.
+9. A token that has ended does nothing more, even in a request that was still arriving.
 
 ## Other rules
 - Each play is cast by itself, so two plays at one stop may use the same actors, and two stops on one

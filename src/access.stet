@@ -1,11 +1,13 @@
 // Who is calling, and which rows they may reach. A statement takes each table from one of these
 // functions, so a handler can't reach more than its caller may.
 
+import error
 import json { Json }
 import keys
 import sql { Row }
 import server/auth
-import server/http { SignedIn, Staff }
+import server/db { Tx }
+import server/http { SignedIn }
 import server/tables
 import server/verbs
 
@@ -17,30 +19,80 @@ pub type Job = actor | director | stage_manager
 pub Job is Json
 pub Job is Row
 
-// A handler's caller is a SignedIn, a Staff (a director or a stage manager), or this.
-pub type StageManager = verbs.HasRole<Text, 2>
-
-expect Int(Job.stage_manager) == 2
-
 // The first migration adds this member, a stage manager who signs in with ADMIN_TOKEN.
 pub const admin_id = 1
+
+// Who a token belonged to when its request began. The admin's has no hash, and can't end.
+pub type Login { member_id: Int, token_hash: List<u8>? }
+
+fn Login.account(self) -> Text { "{@member_id}" }
 
 data TokenOwner is Row { id: Int, job: Job }
 
 // The admin's token is a setting. Every other is stored, as its hash.
-pub fn sign_in(request: http.SignInRequest, admin_token: keys.Key) -> auth.SignIn<Text> {
+pub fn sign_in(request: http.SignInRequest, admin_token: keys.Key) -> auth.SignIn<Login> {
   proof = auth.verify_key("ADMIN_TOKEN", request.bearer(), admin_token) catch e {
     return auth.key_unavailable(e)
   }
 
   if proof is not none {
-    return auth.by_proof_lookup(proof, _ => :found("{admin_id}", Int(Job.stage_manager)))
+    admin = Login { member_id: admin_id, token_hash: none }
+    return auth.by_proof_lookup_with_id(
+      proof,
+      _ => :found(admin, Int(Job.stage_manager)),
+      Login.account,
+    )
   }
 
-  auth.by_hash(request.bearer(), hash => {
-    owner = Members.whole().find_by_token<TokenOwner>("token_hash", hash) else return :unknown
-    :found("{owner.id}", Int(owner.job))
-  })
+  auth.by_hash_with_id(request.bearer(), find_login, Login.account)
+}
+
+fn find_login(take hash: [u8; 32]) -> auth.LookupResult<Login> {
+  owner = Members.whole().find_by_token<TokenOwner>("token_hash", hash) else return :unknown
+  :found(Login { member_id: owner.id, token_hash: copy hash[..] }, Int(owner.job))
+}
+
+// A token can be replaced, or its member removed, while a request's body is on its way.
+fn Login.confirm(self, edit tx: Tx) {
+  hash = @token_hash else return
+  if tx.one<Int>("select id from {Members.rows()} where token_hash = {hash}") is none {
+    fail error.new(401, "sign in to do this")
+  }
+}
+
+// A handler takes one of these three. Each confirms the token once the whole request has arrived,
+// and for a change, in the transaction that makes it.
+
+pub check AnyMember { by: SignedIn<Login> }
+
+pub AnyMember is verbs.Caller<Login> {
+  checks = ["current token"]
+  fn admit(take by: SignedIn<Login>, _: (), edit tx: Tx) -> AnyMember {
+    by.id.confirm(edit tx)
+    AnyMember { by }
+  }
+}
+
+// A director or a stage manager.
+pub check Staff { by: http.Staff<Login> }
+
+pub Staff is verbs.Caller<Login> {
+  checks = ["current token"]
+  fn admit(take by: http.Staff<Login>, _: (), edit tx: Tx) -> Staff {
+    by.id.confirm(edit tx)
+    Staff { by }
+  }
+}
+
+pub check StageManager { by: SignedIn<Login> }
+
+pub StageManager is verbs.Caller<Login> {
+  checks = ["current token"]
+  role = Int(Job.stage_manager)
+  fn admit(take by: SignedIn<Login>, _: (), edit tx: Tx) -> StageManager {
+    by.id.confirm(edit tx)
+    StageManager { by }
+  }
 }
 
 // ## Tables
@@ -48,7 +100,7 @@ pub fn sign_in(request: http.SignInRequest, admin_token: keys.Key) -> auth.SignI
 pub type Members {}
 Members is tables.Shared { name = "member" }
 
-pub fn members(_: Staff<Text>) -> sql.Rows<Members> { Members.rows().read_only() }
+pub fn members(_: Staff) -> sql.Rows<Members> { Members.rows().read_only() }
 pub fn members_to_change(_: StageManager) -> sql.Writable<Members, sql.Everyone> { Members.rows() }
 
 // Every member may read the stops and the plays.
@@ -95,9 +147,9 @@ Parts is tables.OfMember {
   member_column = "member_id"
 }
 
-pub fn own_parts(me: SignedIn<Text>) -> sql.Writable<Parts> { Parts.writable(me.owner()) }
+pub fn own_parts(me: AnyMember) -> sql.Writable<Parts> { Parts.writable(me.by.owner()) }
 
-pub fn parts(staff: Staff<Text>) -> sql.Rows<Parts> { Parts.whole().for_staff(staff).read_only() }
+pub fn parts(staff: Staff) -> sql.Rows<Parts> { Parts.whole().for_staff(staff.by).read_only() }
 pub fn parts_for_manager(_: StageManager) -> sql.Rows<Parts> { Parts.whole().shared().read_only() }
 
 pub type TravelDates {}
@@ -107,10 +159,8 @@ TravelDates is tables.OfMember {
   member_column = "member_id"
 }
 
-pub fn own_dates(me: SignedIn<Text>) -> sql.Writable<TravelDates> {
-  TravelDates.writable(me.owner())
-}
+pub fn own_dates(me: AnyMember) -> sql.Writable<TravelDates> { TravelDates.writable(me.by.owner()) }
 
-pub fn travel_dates(staff: Staff<Text>) -> sql.Rows<TravelDates> {
-  TravelDates.whole().for_staff(staff).read_only()
+pub fn travel_dates(staff: Staff) -> sql.Rows<TravelDates> {
+  TravelDates.whole().for_staff(staff.by).read_only()
 }

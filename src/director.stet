@@ -2,15 +2,15 @@
 import error
 import json { Json }
 import server/db { Tx }
-import server/http { Staff }
+import server/http
 import server/owned
 import server/verbs { Verbs }
-import ./access
+import ./access { Login, Staff }
 import ./plays
 import ./stops { Stop }
 import ./verdict { Named, Traveler, Verdict }
 
-pub fn add_routes(edit router: http.Router<Text>) {
+pub fn add_routes(edit router: http.Router<Login>) {
   router.with(http.Options { cpu: 2s }, group => {
     group.read("GET /stops/:stop_id/plays", cast_all)
     group.read("GET /stops/:stop_id/plays/:play_id", cast_one)
@@ -24,12 +24,7 @@ const steps_alone = 400_000_000
 data Lineup is Json { stop: Stop, travelers: List<Named>, items: List<Verdict>, next: Text? }
 
 // The rows are read at one moment, and the search runs after the connection has been given back.
-fn cast_all(
-  staff: Staff<Text>,
-  request: http.Request,
-  stop_id: Int,
-  paging: owned.Wanted<20>,
-) -> Lineup {
+fn cast_all(staff: Staff, request: http.Request, stop_id: Int, paging: owned.Wanted<20>) -> Lineup {
   (stop, travelers, repertoire, next) = db.snapshot(tx => {
     found = error.found(tx.find<Stop>(access.stops(), stop_id))
     page = tx.page<plays.Heading>(access.plays(), "id", paging.page())
@@ -43,7 +38,7 @@ fn cast_all(
   Lineup { stop, travelers: travelers.map(traveler => traveler.named()), items, next }
 }
 
-fn cast_one(staff: Staff<Text>, request: http.Request, stop_id: Int, play_id: Int) -> Verdict {
+fn cast_one(staff: Staff, request: http.Request, stop_id: Int, play_id: Int) -> Verdict {
   (play, travelers) = db.snapshot(tx => {
     stop = error.found(tx.find<Stop>(access.stops(), stop_id))
     (plays.find(edit tx, play_id), travelers_to(staff, edit tx, stop))
@@ -52,7 +47,7 @@ fn cast_one(staff: Staff<Text>, request: http.Request, stop_id: Int, play_id: In
   request.compute(() => verdict.of_play(play, travelers, steps_alone))
 }
 
-fn travelers_to(staff: Staff<Text>, edit tx: Tx, stop: Stop) -> List<Traveler> {
+fn travelers_to(staff: Staff, edit tx: Tx, stop: Stop) -> List<Traveler> {
   parts = access.parts(staff)
   tx.all<Traveler>("""
     select id, name,

@@ -9,7 +9,7 @@ import system
 import server/config
 import server/db { Db }
 import server/http
-import ./access { Job }
+import ./access { Job, Login }
 import ./database
 import ./members
 import ./director
@@ -22,7 +22,7 @@ import ./plays
 claim never uses access.roles_to_change except [plays.save_roles, plays.delete_roles]
 claim never uses plays.delete_roles except [plays.replace_play]
 
-fn add_routes(edit router: http.Router<Text>) {
+fn add_routes(edit router: http.Router<Login>) {
   // Whatever a POST adds has a unique name, so a repeat is refused without a key.
   router.ignore_idempotency_keys()
 

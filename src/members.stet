@@ -4,14 +4,14 @@ import json { Json }
 import sql { Row }
 import server/auth
 import server/db { Page, Tx }
-import server/http { Created, Staff }
+import server/http { Created }
 import server/owned
 import server/row
 import server/verbs { Verbs }
-import ./access { Job, StageManager }
+import ./access { Job, Login, Staff, StageManager }
 import ./name { Name }
 
-pub fn add_routes(edit router: http.Router<Text>) {
+pub fn add_routes(edit router: http.Router<Login>) {
   router.change("POST /members", add_member)
   router.read("GET /members", list_members)
   router.change("POST /members/:id/token", replace_token)
@@ -39,7 +39,7 @@ fn add_member(manager: StageManager, edit tx: Tx, new: NewMember) -> Created<Mem
   )
 }
 
-fn list_members(staff: Staff<Text>, paging: owned.Wanted<200>) -> Page<Member> {
+fn list_members(staff: Staff, paging: owned.Wanted<200>) -> Page<Member> {
   db.page<Member>(access.members(staff), "id", paging.page())
 }
 

@@ -3,16 +3,16 @@ import error
 import json { Json }
 import sql { Row }
 import server/db { Page, Tx }
-import server/http { Created, SignedIn }
+import server/http { Created }
 import server/owned
 import server/row
 import server/verbs { Verbs }
-import ./access { StageManager }
+import ./access { AnyMember, Login, StageManager }
 import ./casting/rules { Seconds }
 import ./name
 import ./script { Script }
 
-pub fn add_routes(edit router: http.Router<Text>) {
+pub fn add_routes(edit router: http.Router<Login>) {
   router.read("GET /plays", list_plays)
   router.query("GET /plays/:id", show_play)
   router.change("DELETE /plays/:id", remove_play)
@@ -63,11 +63,11 @@ fn Play.view(self) -> PlayView {
   PlayView { id: @id, title: @title, roles: @roles, scenes }
 }
 
-fn list_plays(_: SignedIn<Text>, paging: owned.Wanted<100>) -> Page<Heading> {
+fn list_plays(_: AnyMember, paging: owned.Wanted<100>) -> Page<Heading> {
   db.page<Heading>(access.plays(), "id", paging.page())
 }
 
-fn show_play(_: SignedIn<Text>, edit tx: Tx, id: Int) -> PlayView { find(edit tx, id).view() }
+fn show_play(_: AnyMember, edit tx: Tx, id: Int) -> PlayView { find(edit tx, id).view() }
 
 // ## Writing
 

@@ -5,13 +5,13 @@ import json { Json }
 import sql { Row }
 import time { Date }
 import server/db { Page, Tx }
-import server/http { SignedIn }
+import server/http
 import server/owned
 import server/row
 import server/verbs { Verbs }
-import ./access
+import ./access { AnyMember, Login }
 
-pub fn add_routes(edit router: http.Router<Text>) {
+pub fn add_routes(edit router: http.Router<Login>) {
   router.read("GET /me/parts", list_parts)
   router.change("PUT /me/parts/:role_id", add_part)
   router.change("DELETE /me/parts/:role_id", remove_part)
@@ -27,7 +27,7 @@ type Paging = owned.Wanted<500>
 
 data Part is Json, Row { role_id: Int, role: Text, play_id: Int, play: Text }
 
-fn list_parts(me: SignedIn<Text>, paging: Paging) -> Page<Part> {
+fn list_parts(me: AnyMember, paging: Paging) -> Page<Part> {
   parts: sql.Rows<Part> = """
     select part.role_id, role.name as role, role.play_id, play.title as play
     from {access.own_parts(me)}
@@ -37,7 +37,7 @@ fn list_parts(me: SignedIn<Text>, paging: Paging) -> Page<Part> {
   db.page<Part>(parts, "role_id", paging.page())
 }
 
-fn add_part(me: SignedIn<Text>, edit tx: Tx, role_id: Int) {
+fn add_part(me: AnyMember, edit tx: Tx, role_id: Int) {
   _ = error.found(tx.one<Int>("select id from {access.roles()} where id = {role_id}"))
   parts = access.own_parts(me)
   others = row.required(tx.one<Int>("select count(*) from {parts} where role_id <> {role_id}"))
@@ -51,17 +51,17 @@ fn add_part(me: SignedIn<Text>, edit tx: Tx, role_id: Int) {
     """)
 }
 
-fn remove_part(me: SignedIn<Text>, edit tx: Tx, role_id: Int) {
+fn remove_part(me: AnyMember, edit tx: Tx, role_id: Int) {
   tx.execute("delete from {access.own_parts(me)} where role_id = {role_id}")
 }
 
 data TravelDate is Json, Row { day: Date }
 
-fn list_dates(me: SignedIn<Text>, paging: Paging) -> Page<TravelDate> {
+fn list_dates(me: AnyMember, paging: Paging) -> Page<TravelDate> {
   db.page<TravelDate>(access.own_dates(me), "day", paging.page())
 }
 
-fn add_date(me: SignedIn<Text>, edit tx: Tx, day: Date) {
+fn add_date(me: AnyMember, edit tx: Tx, day: Date) {
   dates = access.own_dates(me)
   if row.required(tx.one<Int>("select count(*) from {dates} where day <> {day}")) >= max_dates {
     fail error.conflict("You have as many dates as you may.", code: "too_many_dates")
@@ -70,6 +70,6 @@ fn add_date(me: SignedIn<Text>, edit tx: Tx, day: Date) {
   tx.execute("insert into {dates} (day) values ({day}) on conflict (member_id, day) do nothing")
 }
 
-fn remove_date(me: SignedIn<Text>, edit tx: Tx, day: Date) {
+fn remove_date(me: AnyMember, edit tx: Tx, day: Date) {
   tx.execute("delete from {access.own_dates(me)} where day = {day}")
 }

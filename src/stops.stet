@@ -4,14 +4,14 @@ import json { Json }
 import sql { Row }
 import time { Date }
 import server/db { Page, Tx }
-import server/http { Created, SignedIn }
+import server/http { Created }
 import server/owned
 import server/row
 import server/verbs { Verbs }
-import ./access { StageManager }
+import ./access { AnyMember, Login, StageManager }
 import ./name { Name }
 
-pub fn add_routes(edit router: http.Router<Text>) {
+pub fn add_routes(edit router: http.Router<Login>) {
   router.read("GET /stops", list_stops)
   router.change("POST /stops", add_stop)
   router.change("PUT /stops/:id", move_stop)
@@ -24,7 +24,7 @@ pub data Stop is Json, Row { id: Int, place: Text, day: Date }
 data NewStop is Json { place: Name, day: Date }
 data Filter is http.Query { from: Date? = none }
 
-fn list_stops(_: SignedIn<Text>, filter: Filter, paging: owned.Wanted<100>) -> Page<Stop> {
+fn list_stops(_: AnyMember, filter: Filter, paging: owned.Wanted<100>) -> Page<Stop> {
   var stops = access.stops()
   if filter.from is some(day) { stops = stops.where("day >= {day}") }
   db.page<Stop>(stops, "day, id", paging.page())
