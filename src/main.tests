@@ -244,6 +244,17 @@ test "a role that an actor knows is only cut with consent" {
   })
 }
 
+test "the warning names a known role that's lost by a slip, beside the one that's meant to be cut" {
+  with_server(() => {
+    _ = manager().post("/plays", lion)
+    reports(signed_in("Ada"), [2, 3], [])
+    warning =
+      manager().put("/plays/1", lion.replace("Drummer", "Dancer").replace("Lakunle", "Lakunlé"))
+    expect warning.text_at("code") == "role_is_known"
+    expect warning.text_at("error").contains("2, 3")
+  })
+}
+
 test "an edit can't take another play's title or roles" {
   with_server(() => {
     first = manager().post("/plays", lion)
