@@ -23,11 +23,11 @@ def call(method, path, body=None, token=ADMIN):
 
 
 def refusal(method, path, body=None):
-    """Returns the status and the error's code, or None if the request was accepted."""
+    """Returns the status and the error's JSON, or None if the request was accepted."""
     try:
         call(method, path, body)
     except urllib.error.HTTPError as error:
-        return error.code, json.load(error).get("code")
+        return error.code, json.load(error)
 
 
 def add_actor(name):

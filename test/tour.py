@@ -6,6 +6,7 @@ import copy
 import itertools
 import os
 import random
+import re
 import unicodedata
 from concurrent.futures import ThreadPoolExecutor
 
@@ -57,7 +58,7 @@ def random_edit(play):
     edited = copy.deepcopy(play)
     roles, scenes = edited["roles"], edited["scenes"]
     free_names = [next(new_names)]
-    if len(roles) > 2 and rng.random() < 0.4:
+    while len(roles) > 2 and rng.random() < 0.5:
         cut = roles.pop(rng.randrange(len(roles)))
         for scene in scenes:
             scene["roles"] = [each for each in scene["roles"] if each != cut["name"]]
@@ -145,7 +146,14 @@ class Tour:
             forgotten = set()
 
         if forgotten:
-            assert refusal("PUT", path, script) == (409, "role_is_known")
+            status, warning = refusal("PUT", path, script)
+            assert (status, warning["code"]) == (409, "role_is_known")
+
+            # Whoever agrees to the warning has been told of all that they'll lose, and no more.
+            at_stake = sorted({role_id for _, role_id in forgotten})
+            assert [int(each) for each in re.findall(r"\d+", warning["error"])] == at_stake, (warning, at_stake)
+            if len(at_stake) > 1:
+                seen.add("several known roles were at stake")
             assert call("GET", path) == play
             if rng.random() < 0.3:
                 seen.add("an edit was refused")
@@ -219,4 +227,5 @@ with running():
 
 expected = {"cast", "doubled", "an unknown role", "some roles clash", "lost", "rescued", "ranked by language"}
 expected |= {"an edit was refused", "parts were forgotten", "an unknown role was cut"}
+expected |= {"several known roles were at stake"}
 assert seen >= expected, expected - seen
