@@ -64,8 +64,8 @@ A list is `{items, next}`, and takes `?limit=` and `?after=NEXT`. Its last page 
 error is `{error, code, field}`, with the last two where they apply. `GET /healthz` needs no token.
 
 To edit a play, read it, change it and `PUT` it back. A role keeps its actors if it keeps its `id`,
-or has none and keeps its name. Cutting a role that someone knows gets 409, unless you add
-`?forget_parts=true`.
+or has none and keeps its name. An edit that cuts roles that someone knows gets 409, which lists their
+ids. Add `?forget_parts=true` to cut them all.
 
 | A verdict's `status` | Comes with |
 |-|-|

@@ -108,7 +108,7 @@ fn replace_play(
   }
 
   claim before delete_roles(_, _, cut) {
-    consent.forget_parts or last first_known(_, _, cut) returned none
+    consent.forget_parts or (last known_among(_, _, cut) returned known and known.is_empty())
   }
 
   saved = find(edit tx, id).roles
@@ -137,20 +137,28 @@ fn replace_play(
 // A role that's renamed without its id looks like one that was cut, so this asks before it forgets
 // who knows one.
 fn cut_roles(manager: StageManager, edit tx: Tx, ids: [Int], consent: Consent) {
-  if not consent.forget_parts and first_known(manager, edit tx, ids) is some(id) {
-    fail error.conflict(
-      "An actor knows role {id}. To rename it, send its id. To cut it, add ?forget_parts=true.",
-      code: "role_is_known",
-    )
+  if not consent.forget_parts {
+    known = known_among(manager, edit tx, ids)
+    if not known.is_empty() { fail roles_are_known(known) }
   }
 
   delete_roles(manager, edit tx, ids)
 }
 
-// One of these roles that an actor has reported, if there is one.
-fn first_known(manager: StageManager, edit tx: Tx, ids: [Int]) -> Int? {
+// Those of these roles that an actor has reported.
+fn known_among(manager: StageManager, edit tx: Tx, ids: [Int]) -> List<Int> {
   parts = access.parts_for_manager(manager)
-  tx.one<Int>("select role_id from {parts} where role_id = any({ids}) limit 1")
+  tx.all<Int>("select distinct role_id from {parts} where role_id = any({ids}) order by role_id")
+}
+
+// Consent covers every role that an edit cuts, so this has to name them all.
+fn roles_are_known(ids: [Int]) -> error.Error {
+  var listed: error.Sentence = "{ids[0]}"
+  for id in ids[1..] { listed = "{listed}, {id}" }
+  error.conflict(
+    "This would cut roles that actors know: {listed}. To rename one, send its id. To cut them all, add ?forget_parts=true.",
+    code: "role_is_known",
+  )
 }
 
 // The actors' reports of these roles go with them.

@@ -1,11 +1,13 @@
 #!/usr/bin/env python3
 """Casts a full page of the largest plays from the largest troupe, and prints how long it takes."""
+import json
 import os
 import random
+import re
 import subprocess
 import time
 
-from service import call, running
+from service import call, refusal, running
 
 rng = random.Random(2027)
 NAMES = [f"{n:03}".ljust(100, "x") for n in range(100)]
@@ -47,6 +49,9 @@ with running():
       analyze member, play, role, scene, appearance, part, travel_date
     """
     subprocess.run(["psql", os.environ["DATABASE_URL"], "-qc", fill], check=True)
+
+    _, warning = refusal("PUT", "/plays/1", json.loads(json.dumps(largest_play("Renamed", 1)).replace("x", "y")))
+    assert re.findall(r"\d+", warning["error"]) == [str(role["id"]) for role in crowded["roles"]], warning
 
     everyone = timed("GET", "/stops/1/plays")
     assert [verdict["status"] for verdict in everyone["items"]] == ["can_go_on"] * 20
