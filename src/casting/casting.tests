@@ -186,3 +186,10 @@ test "a crowded play of 100 roles, with too few travelers, is decided quickly" {
   play = random_play(edit rng, 100, 100, 40)
   expect is_finished(cast_play(play, random_travelers(edit rng, play, 90, 90), 20_000_000))
 }
+
+// Eleven of this play's roles all clash with each other.
+test "a play of 20 roles that needs 11 actors is seen to be blocked with 10" {
+  var rng = random.new(43)
+  play = random_play(edit rng, 20, 12, 30)
+  expect cast_play(play, random_travelers(edit rng, play, 10, 80), 20_000_000) is :blocked(_)
+}
