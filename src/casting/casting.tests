@@ -193,3 +193,30 @@ test "a play of 20 roles that needs 11 actors is seen to be blocked with 10" {
   play = random_play(edit rng, 20, 12, 30)
   expect cast_play(play, random_travelers(edit rng, play, 10, 80), 20_000_000) is :blocked(_)
 }
+
+// The most of these roles that all need different actors, found by trying every way to pick them.
+fn most_apart(conflicts: clashes.Clashes, roles: [Size]) -> Int {
+  var most = 0
+  for at, role in roles {
+    if roles.size - at <= most { break }
+    others = roles[at + 1..].filter(other => conflicts.has(role, other))
+    most = max(most, 1 + most_apart(conflicts, others))
+  }
+
+  most
+}
+
+// The seeds are fixed, since the search isn't promised to finish on every play of these sizes.
+test "a play with more clashing roles than there are travelers is blocked, and has no rescue" {
+  set_time_limit(120s)
+  role_count = each(16, 22, 30)
+  percent_on = each(15, 30)
+  for seed in 0..50 {
+    var rng = random.new(seed)
+    play = random_play(edit rng, role_count, 12, percent_on)
+    needed = most_apart(clashes.of_play(play), search.up_to(role_count))
+    travelers = random_travelers(edit rng, play, needed - 1, 50 + rng.below(40))
+    expect cast_play(play, travelers, 20_000_000) is :blocked(blocked)
+      and blocked.rescues == Rescues { found: [], is_complete: true }
+  }
+}
