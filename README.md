@@ -73,8 +73,9 @@ ids. Add `?forget_parts=true` to cut them all.
 | `cannot_go_on` | `blocked_roles`, which the travelers can't cover between them, though other roles may be short too. `rescues`, each a `role`, an `actor` and the `new_languages` that none of their parts has, fewest first. `has_all_rescues`, which is false if the search for them ran out |
 | `undecided` | Nothing. The search ran out, and asking for that one play may settle it |
 
-No method casts every play quickly, so the search has a limit. On random plays, it always finished
-with 30 roles, and sometimes ran out with 60 or more when there were barely enough travelers.
+No method casts every play quickly, so the search has a limit. It runs out when there are barely
+enough travelers. On random plays, most of them that tight, a page left none of 900 undecided with 16
+roles, 2 with 22 and 22 with 30, and 1 in 10 with 60. A list of rescues can run out at any of those sizes.
 
 A troupe may have 200 members, 500 plays and 10,000 stops, and a member 1,000 parts and 5,000 dates.
 A play may have 100 roles, 100 scenes, 10 languages to a role and 2 MB of JSON. A name has up to 100

@@ -3,7 +3,10 @@ import ./rules { Play, Role, Scene }
 
 // `rows[a][b]` says that whoever plays a can't go on to play b. Two roles clash if that holds in
 // either direction.
-pub type Clashes { pub readonly rows: List<List<Bool>> }
+pub type Clashes {
+  pub readonly rows: List<List<Bool>>,
+  pub readonly largest_crowd: List<Size>,  // The most roles that were found to all clash.
+}
   claim every row in @rows { row.size == @rows.size }
 
 pub fn Clashes.has(self, a: Size, b: Size) -> Bool {
@@ -30,9 +33,33 @@ pub fn of_play(play: Play) -> Clashes {
     }
   }
 
-  Clashes {
+  var clashes = Clashes {
     rows: play.roles.map(from => play.roles.map(to => cannot_follow(play.scenes, from, to))),
+    largest_crowd: [],
   }
+
+  clashes.largest_crowd = clashes.find_largest_crowd()
+  clashes
+}
+
+// The busiest role needn't be in it, so this grows a crowd from each role in turn.
+fn Clashes.find_largest_crowd(self) -> List<Size> {
+  roles: List<Size> = List.filled_by(@rows.size, role => role)
+  var largest = List<Size>()
+  for first in roles {
+    var crowd: List<Size> = [first], joiners = roles.filter(other => @has(first, other))
+    while crowd.size + joiners.size > largest.size {
+      // Add the one that leaves the most others able to join.
+      at = joiners.find_max_by(role => joiners.count(other => @has(role, other))) else break
+      joined = joiners.remove(at)
+      crowd.push(joined)
+      joiners.retain(other => @has(joined, other))
+    }
+
+    if crowd.size > largest.size { largest = crowd }
+  }
+
+  largest
 }
 
 fn cannot_follow(scenes: [Scene], from: Role, to: Role) -> Bool {

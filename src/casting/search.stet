@@ -83,9 +83,8 @@ pub fn solve_all(clashes: Clashes, options: Options, edit budget: Budget) -> Out
 
   // Most plays that can't go on have a crowd that's too large, so look for that first.
   budget.spend(roles.size * roles.size)
-  clash_counts = roles.map(role => roles.count(other => clashes.has(role, other)))
-  busiest = roles.sorted_by(role => -clash_counts[role])
-  if shortage.find(clashes, options, busiest, edit budget) is some(short) { return :stuck(short) }
+  crowd = roles.filter(role => clashes.largest_crowd.has(role))
+  if shortage.find(clashes, options, crowd, edit budget) is some(short) { return :stuck(short) }
 
   solve(clashes, options, roles, edit budget)
 }
