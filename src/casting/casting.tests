@@ -220,3 +220,22 @@ test "a play with more clashing roles than there are travelers is blocked, and h
       and blocked.rescues == Rescues { found: [], is_complete: true }
   }
 }
+
+test "a play of 24 roles isn't cast with an actor whose roles the others could add to theirs" {
+  var rng = random.new(14)
+  play = random_play(edit rng, 24, 20, 15)
+  travelers = random_travelers(edit rng, play, 18, 60)
+  :goes_on(cast) = cast_play(play, travelers, plenty) else panic("it can be cast")
+
+  var needed = Set<Size>()
+  for role, actor in cast {
+    has_stand_in = cast.any(other => {
+      recast = List.filled_by(cast.size, at => if at == role { other } else { cast[at] })
+      other != actor and obeys_spec(play, travelers, recast)
+    })
+
+    if not has_stand_in { needed.add(actor) }
+  }
+
+  expect needed == Set.of(cast)
+}
