@@ -55,6 +55,31 @@ pub spec fn is_staged(play: Play, travelers: [Traveler], cast: [Part]) -> Bool {
   }
 }
 
+// Everyone in the cast has a role that nobody else in it could add to their own.
+pub spec fn needs_everyone(play: Play, travelers: [Traveler], actors: [Int]) -> Bool {
+  actors.size == play.roles.size and every actor in actors {
+    any at, role in play.roles {
+      actors[at] == actor and every other in actors {
+        other == actor or not could_add(play, travelers, actors, other, role)
+      }
+    }
+  }
+}
+
+pub spec fn could_add(
+  play: Play,
+  travelers: [Traveler],
+  actors: [Int],
+  actor: Int,
+  role: Role,
+) -> Bool {
+  actors.size == play.roles.size and knows(travelers, actor, role) and every at, own in play.roles {
+    if actors[at] == actor {
+      can_follow(play.scenes, own, role) and can_follow(play.scenes, role, own)
+    }
+  }
+}
+
 // ## A play that can't
 
 // The cast keeps the rules among the blocked roles, whatever it does with the others.

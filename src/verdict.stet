@@ -40,6 +40,10 @@ pub fn of_play(play: Play, travelers: [Traveler], steps: Int) -> Verdict {
     promises.is_staged(play, travelers, staged.cast)
   }
 
+  claim if result.outcome.value is :can_go_on(staged) {
+    promises.needs_everyone(play, travelers, staged.cast.map(part => part.actor.id))
+  }
+
   claim if result.outcome.value is :cannot_go_on(_) {
     every actors: List<Int> { not promises.is_valid(play, travelers, actors) }
   }
