@@ -90,6 +90,7 @@ it's given. src/promises.stet states them in the ids and names that the director
 - A cast gives every role exactly one of the travelers, who knows it.
 - No actor in a cast has two roles in the same scene.
 - The time between an actor's different roles is never shorter than the costume change.
+- Everyone in a cast has a role that nobody else in it could add to their own.
 - If it says that a play can't go on, then no cast keeps those three rules.
 - The travelers can't cover the blocked roles between them, even with the other roles left out. Each
   is listed once, with just the travelers who know it.

@@ -96,7 +96,18 @@ pub fn of_play(play: Play, travelers: [Traveler], steps: Int) -> Verdict {
   proof effort.small_plays_are_quick(play.roles.size, travelers.size)
 
   outcome: Outcome = match casting.cast_play(timed, company, steps) {
-    :goes_on(cast) => :can_go_on(staged(play, travelers, cast))
+    :goes_on(cast) => {
+      shown = staged(play, travelers, cast)
+      proof stays_needed(
+        play,
+        travelers,
+        timed,
+        company,
+        cast,
+        shown.cast.map(part => part.actor.id),
+      )
+      :can_go_on(shown)
+    }
     :blocked(blocked) => {
       explanation = explained(play, travelers, blocked)
       proof stays_blocked(play, travelers, timed, company, blocked.roles, explanation.blocked_roles)

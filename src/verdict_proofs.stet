@@ -45,6 +45,32 @@ spec fn positions_of(travelers: [Traveler], actors: [Int]) -> [Size] {
   actors.map(actor => travelers.find_where(traveler => traveler.id == actor) else 0)
 }
 
+// Whoever could add a role in the saved play could add it in the copy too.
+proof fn stays_needed(
+  play: Play,
+  travelers: [Traveler],
+  timed: rules.Play,
+  company: [rules.Traveler],
+  cast: [Size],
+  actors: [Int],
+) {
+  require promises.has_unique_ids(play, travelers),
+    is_copy(play, timed),
+    is_company(travelers, company)
+  require rules.needs_everyone(timed, company, cast), actors.size == cast.size
+  require every at, actor in cast { actor < travelers.size and actors[at] == travelers[actor].id }
+  claim promises.needs_everyone(play, travelers, actors)
+
+  same_doubles(play, timed)
+  prove every at, role in play.roles {
+    every other in 0..cast.size {
+      if promises.could_add(play, travelers, actors, actors[other], role) {
+        rules.could_add(timed, company, cast, cast[other], timed.roles[at])
+      }
+    }
+  }
+}
+
 // A cast of the listed roles would also be one in the copy, which has none.
 proof fn stays_blocked(
   play: Play,

@@ -19,6 +19,7 @@ pub data Blocked {
 // Deciding whether the play can go on may take `steps`, and finding its rescues as many again.
 pub fn cast_play(play: Play, travelers: [Traveler], steps: Int) -> Casting {
   claim if result is :goes_on(cast) { rules.is_valid(play, travelers, cast) }
+  claim if result is :goes_on(cast) { rules.needs_everyone(play, travelers, cast) }
   claim if result is :blocked(_) {
     every cast: List<Size> { not rules.is_valid(play, travelers, cast) }
   }

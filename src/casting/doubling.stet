@@ -6,10 +6,36 @@ import ./search { Budget, Options }
 // take.
 const steps = 20_000_000
 
+// Someone else in the cast could add this role to their own.
+pub spec fn is_stand_in(
+  clashes: Clashes,
+  options: Options,
+  cast: [Size],
+  role: Size,
+  other: Size,
+) -> Bool {
+  role < cast.size
+    and cast.size == options.size
+    and other != cast[role]
+    and cast.has(other)
+    and options[role].has(other)
+    and every own in 0..cast.size { cast[own] != other or not clashes.between(role, own) }
+}
+
+pub spec fn needs_everyone(clashes: Clashes, options: Options, cast: [Size]) -> Bool {
+  every actor in cast {
+    any role in 0..cast.size {
+      cast[role] == actor
+        and every other in cast { not is_stand_in(clashes, options, cast, role, other) }
+    }
+  }
+}
+
 // Returns a cast with the fewest actors, or the best that was found within `steps`.
 pub fn smallest_cast(clashes: Clashes, options: Options, first: [Size]) -> List<Size> {
   proved require search.fits_all(clashes, options, first)
   claim search.fits_all(clashes, options, result)
+  claim needs_everyone(clashes, options, result)
 
   var best = copy first, budget = Budget { steps }
 
@@ -18,7 +44,45 @@ pub fn smallest_cast(clashes: Clashes, options: Options, first: [Size]) -> List<
   in_cast = options.map(actors => actors.filter(actor => first.has(actor)))
   shrink(clashes, in_cast, first, [], edit best, edit budget)
   shrink(clashes, options, copy best, [], edit best, edit budget)
-  best
+  without_spares(clashes, options, best)
+}
+
+// The search can spend all of its steps on one actor, and never reach another who is easy to do
+// without. So this drops anyone who has a stand-in for each of their roles. It needs no budget, as
+// each round has one actor fewer.
+fn without_spares(clashes: Clashes, options: Options, first: [Size]) -> List<Size> {
+  proved require search.fits_all(clashes, options, first)
+  claim search.fits_all(clashes, options, result)
+  claim needs_everyone(clashes, options, result)
+
+  var cast = copy first
+  loop {
+    invariant search.fits_all(clashes, options, cast)
+
+    roles = search.up_to(cast.size)
+    stand_ins = List.filled_by(cast.size, role => stand_in(clashes, options, cast, role))
+    spare = cast.first_where(
+      actor => roles.all(role => cast[role] != actor or stand_ins[role] is not none)
+    ) else return cast
+    cast = List.filled_by(cast.size, role => {
+      if cast[role] == spare and stand_ins[role] is some(other) { other } else { cast[role] }
+    })
+  }
+}
+
+fn stand_in(clashes: Clashes, options: Options, cast: [Size], role: Size) -> Size? {
+  proved require role < cast.size, cast.size == options.size
+  claim if result is some(other) { is_stand_in(clashes, options, cast, role, other) }
+  claim if result is none {
+    every other in cast { not is_stand_in(clashes, options, cast, role, other) }
+  }
+
+  roles = search.up_to(cast.size)
+  cast.first_where(other => {
+    other != cast[role]
+      and options[role].has(other)
+      and roles.all(own => cast[own] != other or not clashes.has(role, own))
+  })
 }
 
 // Looks for a cast that's smaller than `best`, among those that use all of the `kept` actors. To be

@@ -29,6 +29,36 @@ pub spec fn is_covered(play: Play, travelers: [Traveler], cast: [Size]) -> Bool 
   }
 }
 
+// Everyone in the cast has a role that nobody else in it could add to their own.
+pub spec fn needs_everyone(play: Play, travelers: [Traveler], cast: [Size]) -> Bool {
+  cast.size == play.roles.size and every actor in cast {
+    any at, role in play.roles {
+      cast[at] == actor and every other in cast {
+        other == actor or not could_add(play, travelers, cast, other, role)
+      }
+    }
+  }
+}
+
+pub spec fn could_add(
+  play: Play,
+  travelers: [Traveler],
+  cast: [Size],
+  actor: Size,
+  role: Role,
+) -> Bool {
+  cast.size == play.roles.size
+    and actor < travelers.size
+    and travelers[actor].parts.has(role.id)
+    and every at, own in play.roles {
+      if cast[at] == actor {
+        not share_a_scene(play.scenes, role, own)
+          and has_time_to_change(play.scenes, role, own)
+          and has_time_to_change(play.scenes, own, role)
+      }
+    }
+}
+
 // The cast would be valid if the traveler who has the role at `learned` knew it.
 pub spec fn is_valid_once_learned(
   play: Play,
