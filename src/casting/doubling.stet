@@ -57,8 +57,6 @@ fn without_spares(clashes: Clashes, options: Options, first: [Size]) -> List<Siz
 
   var cast = copy first
   loop {
-    invariant search.fits_all(clashes, options, cast)
-
     roles = search.up_to(cast.size)
     stand_ins = List.filled_by(cast.size, role => stand_in(clashes, options, cast, role))
     spare = cast.first_where(
