@@ -58,7 +58,7 @@ def random_edit(play):
     edited = copy.deepcopy(play)
     roles, scenes = edited["roles"], edited["scenes"]
     free_names = [next(new_names)]
-    while len(roles) > 2 and rng.random() < 0.5:
+    for _ in range(min(rng.choice([0, 0, 1, 2, 2, 3]), len(roles) - 2)):
         cut = roles.pop(rng.randrange(len(roles)))
         for scene in scenes:
             scene["roles"] = [each for each in scene["roles"] if each != cut["name"]]
