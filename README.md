@@ -73,13 +73,15 @@ ids. Add `?forget_parts=true` to cut them all.
 | `cannot_go_on` | `blocked_roles`, which the travelers can't cover between them, though other roles may be short too. `rescues`, each a `role`, an `actor` and the `new_languages` that none of their parts has, fewest first. `has_all_rescues`, which is false if the search for them ran out |
 | `undecided` | Nothing. The search ran out, and asking for that one play may settle it |
 
-No method casts every play quickly, so the search has a limit. It runs out when there are barely
-enough travelers. On random plays, most of them that tight, a page left none of 900 undecided with 16
-roles, 2 with 22 and 22 with 30, and 1 in 10 with 60. A list of rescues can run out at any of those sizes.
+No method casts every play quickly, so the search has a limit. It may run out when there are barely
+enough travelers. On random plays, most of them that tight, a page left none undecided with 16 roles,
+1 in 450 with 22, 1 in 40 with 30 and 1 in 10 with 60. The search for rescues can run out at any of
+those sizes.
 
 A troupe may have 200 members, 500 plays and 10,000 stops, and a member 1,000 parts and 5,000 dates.
 A play may have 100 roles, 100 scenes, 10 languages to a role and 2 MB of JSON. A name has up to 100
-characters, and a time up to a day. At those sizes a page of 20 verdicts takes about 5 seconds.
+characters, and a time up to a day. At those sizes a page of 20 verdicts takes about 6 seconds,
+provided that the troupe's different languages number hundreds and not many thousands.
 
 ## What's proved, and what's tested
 The proofs are about calls that return. None sees what a SQL statement does, or the JSON that's sent.
@@ -124,11 +126,11 @@ These are **proved**, in src/script.stet and src/plays.stet:
 - An edit only asks to delete roles that it doesn't continue, and only with `forget_parts=true` or after
   a query has found nobody who knows them.
 
-The statements that read, save, query and delete those rows are **only tested**, and so is an edit that
-races a report or meets a crash.
+The statements that read, save, query and delete those rows are **only tested**. So are the list of roles
+in the 409, and an edit that races a report or meets a crash.
 
 ### The rest
-Who may do what, the quotas, and keeping reports and tokens secret are **only tested**. So is which
+Who may do what, that a token stops working when it ends, the quotas, and keeping reports and tokens secret are **only tested**. So is which
 names count as the same, which the proofs above take as given.
 
 test/tour.py covers much of what lies between the proofs. It records and edits a random tour on the
