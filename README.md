@@ -130,8 +130,8 @@ The statements that read, save, query and delete those rows are **only tested**.
 in the 409, and an edit that races a report or meets a crash.
 
 ### The rest
-Who may do what, that a token stops working when it ends, the quotas, and keeping reports and tokens secret are **only tested**. So is which
-names count as the same, which the proofs above take as given.
+Who may do what, that a token stops working when it ends, the quotas, and keeping reports and tokens secret
+are **only tested**. So is which names count as the same, which the proofs above take as given.
 
 test/tour.py covers much of what lies between the proofs. It records and edits a random tour on the
 built server, and compares every verdict and every actor's parts with test/model.py, which tries every
