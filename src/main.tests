@@ -283,6 +283,53 @@ test "if a part is reported just as its role is cut, one of them is refused" {
   })
 }
 
+// ## Two stage managers
+
+// Its roles' ids are 1 to 4, and there are two minutes between each one's scene and the next's.
+const drum: Str = `
+  {"title":"Drum","roles":[
+  {"name":"Drummer","languages":[],"change_seconds":30},
+  {"name":"King","languages":[],"change_seconds":30},
+  {"name":"Guard","languages":[],"change_seconds":30},
+  {"name":"Crier","languages":[],"change_seconds":30}],"scenes":[
+  {"name":"Market","seconds":600,"roles":["Drummer"]},
+  {"name":"Interval","seconds":120,"roles":[]},
+  {"name":"Palace","seconds":600,"roles":["King"]},
+  {"name":"Interval","seconds":120,"roles":[]},
+  {"name":"Gate","seconds":600,"roles":["Guard"]},
+  {"name":"Interval","seconds":120,"roles":[]},
+  {"name":"Square","seconds":600,"roles":["Crier"]}]}
+  `
+
+// Returns Ada, who knows these roles and is the only traveler to stop 1.
+fn set_up_drum(known: [Int]) -> TestClient {
+  expect manager().post("/plays", drum).status() == 201
+  _ = add_stop("Enugu", saturday)
+  ada = signed_in("Ada")
+  reports(ada, known, [saturday])
+  ada
+}
+
+fn with_slow_king(play: Str) -> Text {
+  king: Str = `"King","languages":[],"change_seconds":`
+  play.replace("{king}30", "{king}300")
+}
+
+fn titled(play: Str, title: Str) -> Text { play.replace(`"Drum"`, json.quote(title)) }
+
+test "a new title from an old copy doesn't undo a corrected change time" {
+  with_server(() => {
+    _ = set_up_drum([1, 2, 3, 4])
+    sade = signed_in("Sade", "stage_manager")
+    first = sade.get("/plays/1").body
+    expect manager().put("/plays/1", with_slow_king(first)).status() == 200
+
+    late = sade.put("/plays/1", titled(first, "Drum 2"))
+    expect manager().get("/stops/1/plays/1").text_at("status") == "cannot_go_on"
+    expect late.status() == 409 and late.text_at("code") == "play_changed"
+  })
+}
+
 // ## Stops
 
 fn stop_at(place: Str, day: Str) -> Text {
