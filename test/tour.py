@@ -112,6 +112,7 @@ class Tour:
     def __init__(self):
         scripts = [random_play(f"Play {n}") for n in range(30)]
         self.plays = [as_saved(script, call("POST", "/plays", script)) for script in scripts]
+        self.old_copies = []
         self.days = {call("POST", "/stops", {"place": "Ibadan", "day": day})["id"]: day for day in DAYS}
         self.names, self.tokens = {}, {}
         for n in range(7):
@@ -167,12 +168,38 @@ class Tour:
         if cut:
             seen.add("parts were forgotten" if forgotten else "an unknown role was cut")
         self.parts -= forgotten
+        self.old_copies.append(play)
         return saved
+
+    def race(self, play):
+        """Several managers edit the same copy at once. Returns the play as it's now saved."""
+        scripts = [{**play, "title": f"Play {play['id']}, {next(new_names)}"} for _ in range(rng.randint(2, 10))]
+        path = f"/plays/{play['id']}"
+        with ThreadPoolExecutor(len(scripts)) as managers:
+            refusals = list(managers.map(lambda script: refusal("PUT", path, script), scripts))
+
+        assert refusals.count(None) == 1, f"{refusals.count(None)} of {len(scripts)} edits of one copy succeeded"
+        assert {(status, error["code"]) for status, error in filter(None, refusals)} == {(409, "play_changed")}
+        self.old_copies.append(play)
+        return as_saved(scripts[refusals.index(None)], call("GET", path))
+
+    def send_old_copies(self):
+        """No copy that was read before an edit can be saved after it, whatever else is wrong with it."""
+        for old in self.old_copies:
+            script = rng.choice([old, with_some_ids(random_edit(old), old)])
+            if rng.random() < 0.3:
+                script = {**script, "title": rng.choice(self.plays)["title"]}
+            refused = refusal("PUT", f"/plays/{old['id']}" + rng.choice(["", "?forget_parts=true"]), script)
+            assert refused, "an old copy was saved"
+            assert (refused[0], refused[1].get("code")) == (409, "play_changed"), refused
 
     def change(self, seen):
         """Edits every play, changes some reports, moves a stop and removes a member."""
         for at, play in enumerate(self.plays):
             self.plays[at] = self.edit(play, seen)
+        self.send_old_copies()
+        for at in rng.sample(range(len(self.plays)), 10):
+            self.plays[at] = self.race(self.plays[at])
 
         role_ids = [role["id"] for role in self.roles()]
         for actor, token in self.tokens.items():
@@ -195,6 +222,9 @@ class Tour:
 
     def check(self, seen):
         """Returns every verdict, and adds the kinds of thing that they had to `seen`."""
+        for play in self.plays:
+            assert call("GET", f"/plays/{play['id']}") == play
+
         for actor, token in self.tokens.items():
             reported = [part["role_id"] for part in call("GET", "/me/parts?limit=500", token=token)["items"]]
             assert reported == sorted(role_id for who, role_id in self.parts if who == actor)
