@@ -12,10 +12,8 @@
   and report as that member, even after they're removed themselves. The member only sees that their own
   token has stopped. So after removing one, replace the tokens that they made. The alternative is to
   end those tokens with their maker, which would sign out everyone that they had enrolled.
-- **Should an edit that's out of date be refused?** If two stage managers edit one play, the later
-  `PUT` undoes the earlier without a word, even a corrected change time. And `forget_parts=true` covers
-  a cut role that was first reported after the warning. The alternative is for clients to send the
-  version that they read, and the ids that they agree to cut.
+- **Should consent name its roles?** `forget_parts=true` covers a cut role that was first reported after
+  the warning. The alternative is for clients to send the ids that they agree to cut.
 - **Is `undecided` acceptable?** A play of 22 roles or more sometimes gets it when there are barely
   enough travelers, even when it's asked for alone. The alternative is a longer search in the background.
 - **Should a troupe's languages be limited?** With 20,000 different ones of 100 characters, and 200
@@ -34,6 +32,8 @@
 7. Editing a play never silently loses a part that an actor has reported.
 8. An actor can't find out what another has reported, and a token is only ever shown once.
 9. A token that has ended does nothing more, even in a request that was still arriving.
+10. An edit that carries a version never overwrites a change made since that version.
+11. An edit that's refused changes nothing.
 
 ## Other rules
 - Each play is cast by itself, so two plays at one stop may use the same actors, and two stops on one

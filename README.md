@@ -63,7 +63,13 @@ are the last two. `ADMIN_TOKEN` signs in a stage manager.
 A list is `{items, next}`, and takes `?limit=` and `?after=NEXT`. Its last page has no `next`. An
 error is `{error, code, field}`, with the last two where they apply. `GET /healthz` needs no token.
 
-To edit a play, read it, change it and `PUT` it back. A role keeps its actors if it keeps its `id`,
+To edit a play, read it, change it and `PUT` it back. A whole play has a `version`, which starts at 1
+and goes up by one with each `PUT` that succeeds. If the one that you send isn't the saved one, you get
+409 `play_changed` and nothing changes, so read the play again and redo your edit. A `PUT` with no
+`version` replaces whatever is there. A `version` that isn't a whole number from 1 up gets 400, and so
+does any in a `POST`.
+
+A role keeps its actors if it keeps its `id`,
 or has none and keeps its name. An edit that cuts roles that someone knows gets 409, which lists their
 ids. Add `?forget_parts=true` to cut them all.
 

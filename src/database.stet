@@ -77,5 +77,6 @@ pub Migrations is db.Schema {
           unique (day, place_key))
         """,
     ),
+    db.step("add_play_version", "alter table play add column version bigint not null default 1"),
   ]
 }

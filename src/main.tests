@@ -217,15 +217,25 @@ test "one actor's reports are apart from another's" {
 
 // ## Editing a play
 
+// The same play, carrying this version in place of any that it had.
+fn at_version(play: Str, version: Int) -> Text { with_version(play, "{version}") }
+
+fn with_version(play: Str, json_value: Str) -> Text {
+  (before, rest) = play.cut_text(`"title"`)
+  (start, _) = before.cut_text(`"version"`)
+  "{start}\"version\":{json_value},\"title\"{rest else panic("a play has a title")}"
+}
+
 test "an edit keeps the parts that actors know, and a role with its id can be renamed" {
   with_server(() => {
     added = manager().post("/plays", lion)
     ada = signed_in("Ada")
     reports(ada, [4], [])
-    expect manager().put("/plays/1", lion).body == added.body
+    again = manager().put("/plays/1", lion).body
+    expect again == at_version(added.body, 2)
 
-    edited = added.body.replace("Baroka", "The Bale").replace("900", "800").replace("Lion", "Cat")
-    expect manager().put("/plays/1", edited).body == edited
+    edited = again.replace("Baroka", "The Bale").replace("900", "800").replace("Lion", "Cat")
+    expect manager().put("/plays/1", edited).body == at_version(edited, 3)
     expect ada.get("/me/parts").text_at("items.0.role") == "The Bale"
   })
 }
@@ -262,7 +272,7 @@ test "an edit can't take another play's title or roles" {
     expect manager().put("/plays/2", lion).text_at("code") == "title_taken"
     expect manager().put("/plays/2", first.body).text_at("field") == "id"
     expect manager()
-        .put("/plays/2", first.body.replace(`{"id":1,"title"`, `{"title"`))
+        .put("/plays/2", first.body.replace(`{"id":1,"version"`, `{"version"`))
         .text_at("field")
       == "roles[0].id"
     expect manager().put("/plays/3", lion).status() == 404
@@ -327,6 +337,99 @@ test "a new title from an old copy doesn't undo a corrected change time" {
     late = sade.put("/plays/1", titled(first, "Drum 2"))
     expect manager().get("/stops/1/plays/1").text_at("status") == "cannot_go_on"
     expect late.status() == 409 and late.text_at("code") == "play_changed"
+  })
+}
+
+test "each edit that's saved adds one to the version, and one with another version is refused" {
+  with_server(() => {
+    added = manager().post("/plays", drum)
+    expect added.int_at("version") == 1
+    _ = add_stop("Enugu", saturday)
+    reports(signed_in("Ada"), [1, 2, 3], [saturday])
+    first = manager().get("/plays/1").body
+    expect first == added.body
+
+    slow = manager().put("/plays/1", with_slow_king(first))
+    expect slow.status() == 200 and slow.body == at_version(with_slow_king(first), 2)
+    for version in [1, 3, Int.max_value()] {
+      late = manager().put("/plays/1", at_version(titled(first, "Drum 2"), version))
+      expect late.status() == 409 and late.text_at("code") == "play_changed"
+    }
+
+    expect manager().get("/plays/1").body == slow.body
+    expect manager().get("/stops/1/plays/1").text_at("status") == "cannot_go_on"
+
+    // Even an edit that changes nothing counts, and one with no version replaces what's there.
+    expect manager().put("/plays/1", slow.body).body == at_version(slow.body, 3)
+    expect manager().put("/plays/1", first.replace(`"version":1,`, "")).body == at_version(first, 4)
+    scenarios.kill()
+    scenarios.start([])
+    expect manager().get("/plays/1").body == at_version(first, 4)
+  })
+}
+
+test "of ten edits of one version that arrive together, just one is saved" {
+  with_server(() => {
+    first = manager().post("/plays", drum).body
+    replies = tasks.map_index(10, i => manager().put("/plays/1", titled(first, "Drum {i}")))
+    winner = replies.find_where(reply => reply.status() == 200) else panic("none was saved")
+    expect replies.count(reply => reply.status() == 409 and reply.text_at("code") == "play_changed")
+      == 9
+    expect manager().get("/plays/1").body == at_version(titled(first, "Drum {winner}"), 2)
+  })
+}
+
+test "a version has to be a whole number from 1 up, and a new play can't have one" {
+  with_server(() => {
+    first = manager().post("/plays", drum).body
+    for bad in ["0", "-1", "1.5", `"1"`, "null", "true", "[1]"] {
+      refused = manager().put("/plays/1", with_version(first, bad))
+      expect refused.status() == 400 and refused.text_at("field") == "version"
+    }
+
+    for any_version in ["1", "2", "0", "null"] {
+      refused = manager().post("/plays", with_version(lion, any_version))
+      expect refused.status() == 400 and refused.text_at("field") == "version"
+    }
+
+    expect manager().get("/plays/1").body == first
+    expect manager().get("/plays").int_at("items.size") == 1
+  })
+}
+
+test "an old version is refused ahead of a role's id, a taken title or a known role" {
+  with_server(() => {
+    _ = set_up_drum([3])
+    _ = manager().post("/plays", lion)
+    saved = manager().put("/plays/1", drum).body
+    for (edited, status) in [
+      (saved.replace(`"id":4`, `"id":5`), 400),
+      (titled(saved, "The Lion and the Jewel"), 409),
+      (drum.replace("Guard", "Sentry"), 409),
+    ] {
+      current = manager().put("/plays/1", at_version(edited, 2))
+      expect current.status() == status and not current.contains("play_changed")
+      expect manager().put("/plays/1", at_version(edited, 1)).text_at("code") == "play_changed"
+    }
+
+    expect manager().get("/plays/1").body == saved
+  })
+}
+
+test "a play that was saved before there were versions has version 1, and keeps its reports" {
+  old_rows: Sql = """
+    insert into play (title, title_key) values ('Solo', 'solo');
+    insert into role (play_id, position, name, languages, change_seconds)
+      values (1, 0, 'Drummer', array[]::text[], 30);
+    insert into scene values (1, 0, 'Market', 600);
+    insert into appearance values (1, 0, 1);
+    insert into part values (1, 1)
+    """
+  test_db.run(main, database.Migrations.steps[..5], inserts: [old_rows], () => {
+    saved = manager().get("/plays/1")
+    expect saved.int_at("version") == 1
+    expect manager().put("/plays/1", saved.body).body == at_version(saved.body, 2)
+    expect manager().get("/me/parts").text_at("items.0.role") == "Drummer"
   })
 }
 
@@ -525,7 +628,8 @@ test "whatever fails during an edit, the play is whole and its parts are kept" {
     reply = simulate(() => manager().put("/plays/1", after))
 
     saved = manager().get("/plays/1").body
-    expect saved == after or (saved == before and reply.end is not :status(200))
+    expect saved == at_version(after, 2) or (saved == before and reply.end is not :status(200))
+    if reply.end is :status(400..=499) { expect saved == before }
     expect manager().get("/me/parts").int_at("items.size") == 1
   })
 }

@@ -28,10 +28,10 @@ const max_plays = 500
 
 // ## Reading
 
-pub data Heading is Json, Row { id: Int, title: Text }
+pub data Heading is Row { id: Int, version: Int, title: Text }
 pub data Role is Json, Row { id: Int, name: Text, languages: List<Text>, change_seconds: Seconds }
 pub data Scene is Row { name: Text, seconds: Seconds, role_ids: Set<Int> }
-pub data Play { id: Int, title: Text, roles: List<Role>, scenes: List<Scene> }
+pub data Play { id: Int, version: Int, title: Text, roles: List<Role>, scenes: List<Scene> }
 
 pub fn find(edit tx: Tx, id: Int) -> Play {
   load(edit tx, error.found(tx.find<Heading>(access.plays(), id)))
@@ -47,10 +47,17 @@ pub fn load(edit tx: Tx, heading: Heading) -> Play {
     ) as role_ids
     from {access.scenes()} where play_id = {id} order by position
     """)
-  Play { id, title: heading.title, roles, scenes }
+  Play { id, version: heading.version, title: heading.title, roles, scenes }
 }
 
-data PlayView is Json { id: Int, title: Text, roles: List<Role>, scenes: List<SceneView> }
+data PlayView is Json {
+  id: Int,
+  version: Int,
+  title: Text,
+  roles: List<Role>,
+  scenes: List<SceneView>,
+}
+
 data SceneView is Json { name: Text, seconds: Int, roles: List<Text> }
 
 fn Play.view(self) -> PlayView {
@@ -60,11 +67,13 @@ fn Play.view(self) -> PlayView {
     roles: @roles.filter(role => scene.role_ids.has(role.id)).map(role => role.name),
   })
 
-  PlayView { id: @id, title: @title, roles: @roles, scenes }
+  PlayView { id: @id, version: @version, title: @title, roles: @roles, scenes }
 }
 
-fn list_plays(_: AnyMember, paging: owned.Wanted<100>) -> Page<Heading> {
-  db.page<Heading>(access.plays(), "id", paging.page())
+data Listing is Json, Row { id: Int, title: Text }
+
+fn list_plays(_: AnyMember, paging: owned.Wanted<100>) -> Page<Listing> {
+  db.page<Listing>(access.plays(), "id", paging.page())
 }
 
 fn show_play(_: AnyMember, edit tx: Tx, id: Int) -> PlayView { find(edit tx, id).view() }
@@ -72,6 +81,7 @@ fn show_play(_: AnyMember, edit tx: Tx, id: Int) -> PlayView { find(edit tx, id)
 // ## Writing
 
 fn add_play(manager: StageManager, edit tx: Tx, new: Script) -> Created<PlayView> {
+  new.check_version(none)
   appearances = new.appearances()
   kept_ids = new.kept_ids(none, [])
   plays = access.plays_to_change(manager)
@@ -99,6 +109,12 @@ fn replace_play(
   consent: Consent,
   new: Script,
 ) -> PlayView {
+  // An edit that carries a version writes nothing unless it has read that version of the play.
+  claim before db.Db.write {
+    new.version is none
+      or (last find(_, id) returned read and new.version == some(some(read.version)))
+  }
+
   // A role is only deleted if the edit doesn't continue it, and then only with consent or after
   // finding that nobody knows it.
   claim before delete_roles(_, _, cut) {
@@ -111,7 +127,8 @@ fn replace_play(
     consent.forget_parts or (last known_among(_, _, cut) returned known and known.is_empty())
   }
 
-  saved = find(edit tx, id).roles
+  Play { version, roles: saved, .. } = find(edit tx, id)
+  new.check_version(version)
   appearances = new.appearances()
   kept_ids = new.kept_ids(id, saved.map(role => script.SavedRole { id: role.id, name: role.name }))
 
@@ -121,7 +138,9 @@ fn replace_play(
     fail title_taken()
   }
 
-  tx.execute("update {plays} set title = {new.title}, title_key = {key} where id = {id}")
+  tx.execute("""
+    update {plays} set version = version + 1, title = {new.title}, title_key = {key} where id = {id}
+    """)
   tx.execute("delete from {access.scenes_to_change(manager)} where play_id = {id}")
   cut_roles(
     manager,

@@ -4,11 +4,20 @@ import json { Json }
 import ./casting/rules { Seconds }
 import ./name { Name }
 
-// The ids are those of a play that was read, so that it can be edited and sent back.
-pub data Script is Json { id: Int? = none, title: Name, roles: Roles, scenes: Scenes }
+// The ids and the version are those of a play that was read, so that it can be edited and sent
+// back.
+pub data Script is Json {
+  id: Int? = none,
+  version: Version?? = none,  // A null is refused, so it has to be told from one that's left out.
+  title: Name,
+  roles: Roles,
+  scenes: Scenes,
+}
+
 pub data Role is Json { id: Int? = none, name: Name, languages: Languages, change_seconds: Seconds }
 pub data Scene is Json { name: Name, seconds: Seconds, roles: List<Name> }
 
+type Version = Int where it >= 1
 type Roles = List<Role> where 1 <= it.size <= 100
 type Scenes = List<Scene> where 1 <= it.size <= 100
 type Languages = List<Name> where it.size <= 10
@@ -104,6 +113,21 @@ pub fn Script.appearances(self) -> List<Set<Size>> {
   }
 
   appearances
+}
+
+// Refuses a script that was read from some other version than the saved one. A new play has none.
+pub fn Script.check_version(self, saved: Int?) {
+  claim succeeds == (@version is none or (@version is some(some(sent)) and saved == sent))
+
+  given = @version else return
+  current = saved else fail invalid("version", "A new play has no version yet.")
+  sent = given else fail invalid("version", "A version can't be null.")
+  if sent != current {
+    fail error.conflict(
+      "The play has changed. Read it again, and redo the edit.",
+      code: "play_changed",
+    )
+  }
 }
 
 pub data SavedRole { id: Int, name: Text }

@@ -32,7 +32,7 @@ def timed(method, path, body=None):
 
 with running():
     crowded = timed("POST", "/plays", largest_play("Everyone in every scene", 100))
-    assert timed("PUT", "/plays/1", crowded) == crowded
+    assert timed("PUT", "/plays/1", crowded) == {**crowded, "version": 2}
     for n in range(19):
         call("POST", "/plays", largest_play(f"Play {n}", 5))
     for day in ["2027-03-06", "2027-03-13"]:

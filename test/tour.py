@@ -97,13 +97,14 @@ def with_some_ids(edited, play):
 
 
 def as_saved(script, reply):
-    """The script with the reply's ids, after checking that the reply has nothing else of its own."""
+    """The script with the reply's ids and the next version, after checking that the reply has nothing else."""
     roles = [{**role, "id": saved["id"]} for role, saved in zip(script["roles"], reply["roles"], strict=True)]
     scenes = [
         {**scene, "roles": [role["name"] for role in roles if key(role["name"]) in map(key, scene["roles"])]}
         for scene in script["scenes"]
     ]
-    play = {"id": reply["id"], "title": script["title"], "roles": roles, "scenes": scenes}
+    version = script.get("version", 0) + 1
+    play = {"id": reply["id"], "version": version, "title": script["title"], "roles": roles, "scenes": scenes}
     assert reply == play, (reply, play)
     return play
 
@@ -137,6 +138,8 @@ class Tour:
         """Returns the play as it's now saved."""
         edited, path = random_edit(play), f"/plays/{play['id']}"
         script = with_some_ids(edited, play)
+        if rng.random() < 0.3:
+            del script["version"]
         old_ids = {role["id"] for role in self.roles()}
         cut = {role["id"] for role in play["roles"]} - {role.get("id") for role in edited["roles"]}
         forgotten = {(actor, role_id) for actor, role_id in self.parts if role_id in cut}
