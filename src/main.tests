@@ -433,6 +433,40 @@ test "a play that was saved before there were versions has version 1, and keeps 
   })
 }
 
+// The play as it was read, but ending with the King's scene.
+fn without_guard_or_crier(play: Str) -> Text {
+  (head, _) = play.cut_text(`,{"id":3`)
+  (_, scenes) = play.cut_text(`"scenes"`)
+  (kept, _) = (scenes else panic("a play has scenes")).cut_text(`,{"name":"Gate"`)
+  "{head}],\"scenes\"{kept}]}"
+}
+
+// The query that a warning says to add, as in "?forget_parts=3".
+fn advice(warning: Reply) -> Text {
+  expect warning.status() == 409 and warning.text_at("code") == "role_is_known"
+  message = warning.text_at("error")
+  word = message.words().first_where(word => word.starts_with("?")) else panic("it has no advice")
+  word.trim_suffix(".")
+}
+
+fn parts_of(actor: TestClient) -> List<Text> {
+  parts = actor.get("/me/parts")
+  List.filled_by(parts.int_at("items.size"), i => parts.text_at("items.{i}.role"))
+}
+
+test "agreeing to a warning doesn't erase a part that was reported after it" {
+  with_server(() => {
+    ada = set_up_drum([1, 2, 3])
+    shorter = without_guard_or_crier(manager().get("/plays/1").body)
+    agreed = advice(manager().put("/plays/1", shorter))
+    reports(ada, [4], [])
+
+    again = manager().put("/plays/1{agreed}", shorter)
+    expect parts_of(ada) == ["Drummer", "King", "Guard", "Crier"]
+    expect again.text_at("code") == "role_is_known"
+  })
+}
+
 // ## Stops
 
 fn stop_at(place: Str, day: Str) -> Text {
