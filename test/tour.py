@@ -134,6 +134,16 @@ class Tour:
                 if who == actor:
                     call("PUT", f"/me/{kind}/{what}", token=self.tokens[actor])
 
+    def known_among(self, role_ids):
+        return {role_id for _, role_id in self.parts} & role_ids
+
+    def take_back(self, role_id):
+        """Leaves nobody who knows this role."""
+        for actor, token in self.tokens.items():
+            if (actor, role_id) in self.parts:
+                call("DELETE", f"/me/parts/{role_id}", token=token)
+                self.parts.remove((actor, role_id))
+
     def edit(self, play, seen):
         """Returns the play as it's now saved."""
         edited, path = random_edit(play), f"/plays/{play['id']}"
@@ -142,35 +152,48 @@ class Tour:
             del script["version"]
         old_ids = {role["id"] for role in self.roles()}
         cut = {role["id"] for role in play["roles"]} - {role.get("id") for role in edited["roles"]}
-        forgotten = {(actor, role_id) for actor, role_id in self.parts if role_id in cut}
-        if rng.random() < 0.3:
-            for actor, role_id in forgotten:
-                call("DELETE", f"/me/parts/{role_id}", token=self.tokens[actor])
-            self.parts -= forgotten
-            forgotten = set()
+        for role_id in sorted(cut):
+            if rng.random() < 0.5:
+                self.take_back(role_id)
 
-        if forgotten:
-            status, warning = refusal("PUT", path, script)
+        # No report is lost unless the manager has agreed to a warning that named its role.
+        consent, agreed = "", set()
+        while not (at_stake := self.known_among(cut)) <= agreed:
+            refused = refusal("PUT", path + consent, script)
+            assert refused, f"reports of roles {sorted(at_stake - agreed)} were lost with no warning"
+            status, warning = refused
             assert (status, warning["code"]) == (409, "role_is_known")
 
             # Whoever agrees to the warning has been told of all that they'll lose, and no more.
-            at_stake = sorted({role_id for _, role_id in forgotten})
-            assert [int(each) for each in re.findall(r"\d+", warning["error"])] == at_stake, (warning, at_stake)
+            assert [int(each) for each in re.findall(r"\d+", warning["error"])] == sorted(at_stake), (warning, at_stake)
             if len(at_stake) > 1:
                 seen.add("several known roles were at stake")
+            if agreed:
+                seen.add("a role was reported after the warning")
             assert call("GET", path) == play
-            if rng.random() < 0.3:
+            if rng.random() < 0.2:
                 seen.add("an edit was refused")
                 return play
 
+            # The actors go on reporting while the manager reads it.
+            consent, agreed = re.search(r"\?forget_parts=[\w,]+", warning["error"])[0], at_stake
+            for role_id in sorted(cut):
+                if rng.random() < 0.2:
+                    self.take_back(role_id)
+                elif rng.random() < 0.7:
+                    actor = rng.choice([*self.names])
+                    call("PUT", f"/me/parts/{role_id}", token=self.tokens[actor])
+                    self.parts.add((actor, role_id))
+
         # Consent is only for the roles that are cut, so giving it for no reason has to be harmless.
-        consent = "?forget_parts=true" if forgotten or rng.random() < 0.3 else ""
+        if not consent and rng.random() < 0.3:
+            consent = "?forget_parts=true"
         saved = as_saved(edited, call("PUT", path + consent, script))
         for meant, role in zip(edited["roles"], saved["roles"]):
             assert role["id"] == meant["id"] if "id" in meant else role["id"] not in old_ids, (edited, saved)
         if cut:
-            seen.add("parts were forgotten" if forgotten else "an unknown role was cut")
-        self.parts -= forgotten
+            seen.add("parts were forgotten" if at_stake else "an unknown role was cut")
+        self.parts = {(actor, role_id) for actor, role_id in self.parts if role_id not in cut}
         self.old_copies.append(play)
         return saved
 
@@ -260,5 +283,5 @@ with running():
 
 expected = {"cast", "doubled", "an unknown role", "some roles clash", "lost", "rescued", "ranked by language"}
 expected |= {"an edit was refused", "parts were forgotten", "an unknown role was cut"}
-expected |= {"several known roles were at stake"}
+expected |= {"several known roles were at stake", "a role was reported after the warning"}
 assert seen >= expected, expected - seen
