@@ -12,8 +12,6 @@
   and report as that member, even after they're removed themselves. The member only sees that their own
   token has stopped. So after removing one, replace the tokens that they made. The alternative is to
   end those tokens with their maker, which would sign out everyone that they had enrolled.
-- **Should consent name its roles?** `forget_parts=true` covers a cut role that was first reported after
-  the warning. The alternative is for clients to send the ids that they agree to cut.
 - **Is `undecided` acceptable?** A play of 22 roles or more sometimes gets it when there are barely
   enough travelers, even when it's asked for alone. The alternative is a longer search in the background.
 - **Should a troupe's languages be limited?** With 20,000 different ones of 100 characters, and 200
@@ -29,7 +27,7 @@
 5. A rescue works: if that actor learns that one role, the play can be cast. None is left out
    without saying so.
 6. Only the stage manager changes plays, stops and members, and a token only reports for its own member.
-7. Editing a play never silently loses a part that an actor has reported.
+7. An edit loses an actor's report only for a role that it cuts and whose id it lists in `forget_parts`.
 8. An actor can't find out what another has reported, and a token is only ever shown once.
 9. A token that has ended does nothing more, even in a request that was still arriving.
 10. An edit that carries a version never overwrites a change made since that version.

@@ -70,8 +70,10 @@ and goes up by one with each `PUT` that succeeds. If the one that you send isn't
 does any in a `POST`.
 
 A role keeps its actors if it keeps its `id`,
-or has none and keeps its name. An edit that cuts roles that someone knows gets 409, which lists their
-ids. Add `?forget_parts=true` to cut them all.
+or has none and keeps its name. To cut a role that someone knows, and lose their reports of it, list its id, as
+in `?forget_parts=3,4`. An edit that cuts a known role that isn't listed gets 409 `role_is_known`, whose
+message has the ids of all the known roles that it cuts, in that form. Order, repeats and ids that the
+edit doesn't cut make no difference, but anything other than ids between commas gets 400.
 
 | A verdict's `status` | Comes with |
 |-|-|
@@ -129,8 +131,8 @@ These are **proved**, in src/script.stet and src/plays.stet:
 - A role only continues a saved one whose id it gives or, if it gives none, whose name it has. Provided
   that no two saved roles, and no two new ones, have the same name, every saved role that's named in
   one of those ways is continued, and by only one role.
-- An edit only asks to delete roles that it doesn't continue, and only with `forget_parts=true` or after
-  a query has found nobody who knows them.
+- An edit only asks to delete roles that it doesn't continue, and only after a query has found
+  nobody who knows them, apart from those whose ids it lists.
 
 The statements that read, save, query and delete those rows are **only tested**. So are the list of roles
 in the 409, and an edit that races a report or meets a crash.

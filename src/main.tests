@@ -249,7 +249,7 @@ test "a role that an actor knows is only cut with consent" {
     expect manager().put("/plays/1", renamed).text_at("code") == "role_is_known"
     expect manager().get("/plays/1").body == added.body
 
-    expect manager().put("/plays/1?forget_parts=true", renamed).int_at("roles.2.id") == 5
+    expect manager().put("/plays/1?forget_parts=3", renamed).int_at("roles.2.id") == 5
     expect ada.get("/me/parts").int_at("items.size") == 1
   })
 }
@@ -261,7 +261,7 @@ test "the warning names a known role that's lost by a slip, beside the one that'
     warning =
       manager().put("/plays/1", lion.replace("Drummer", "Dancer").replace("Lakunle", "Lakunlé"))
     expect warning.text_at("code") == "role_is_known"
-    expect warning.text_at("error").contains("2, 3")
+    expect warning.text_at("error").contains("=2,3 ")
   })
 }
 
@@ -283,9 +283,10 @@ test "if a part is reported just as its role is cut, one of them is refused" {
   with_server(() => {
     _ = manager().post("/plays", lion)
     ada = signed_in("Ada")
+    path = each("/plays/1", "/plays/1?forget_parts=2")
     statuses = simulate(only: [], () => tasks.map_index(2, i => {
       if i == 0 { return ada.put("/me/parts/3", "").status() }
-      manager().put("/plays/1", lion.replace("Drummer", "Dancer")).status()
+      manager().put(path, lion.replace("Drummer", "Dancer")).status()
     }))
 
     expect statuses == [204, 409] or statuses == [404, 200]
@@ -445,8 +446,7 @@ fn without_guard_or_crier(play: Str) -> Text {
 fn advice(warning: Reply) -> Text {
   expect warning.status() == 409 and warning.text_at("code") == "role_is_known"
   message = warning.text_at("error")
-  word = message.words().first_where(word => word.starts_with("?")) else panic("it has no advice")
-  word.trim_suffix(".")
+  message.words().first_where(word => word.starts_with("?")) else panic("it has no advice")
 }
 
 fn parts_of(actor: TestClient) -> List<Text> {
@@ -464,6 +464,58 @@ test "agreeing to a warning doesn't erase a part that was reported after it" {
     again = manager().put("/plays/1{agreed}", shorter)
     expect parts_of(ada) == ["Drummer", "King", "Guard", "Crier"]
     expect again.text_at("code") == "role_is_known"
+  })
+}
+
+test "a known role is only cut if it's listed, and listing one that isn't cut does nothing" {
+  with_server(() => {
+    ada = set_up_drum([1, 2, 3])
+    for _ in 0..3 { _ = manager().put("/plays/1", drum) }
+    whole = manager().get("/plays/1").body
+    shorter = at_version(without_guard_or_crier(whole), 4)
+    expect advice(manager().put("/plays/1", shorter)) == "?forget_parts=3"
+    expect manager().put("/plays/1?forget_parts=true", shorter).status() == 400
+    for path in ["/plays/1", "/plays/1?forget_parts=3", "/plays/1?forget_parts=3,4"] {
+      expect manager().put(path, at_version(shorter, 3)).text_at("code") == "play_changed"
+    }
+
+    reports(ada, [4], [])
+    for listed in ["3", "4", "1,2", "34"] {
+      expect advice(manager().put("/plays/1?forget_parts={listed}", shorter)) == "?forget_parts=3,4"
+    }
+
+    expect parts_of(ada).size == 4 and manager().get("/plays/1").body == whole
+
+    cut = manager().put("/plays/1?forget_parts=4,3,3,2", shorter)
+    expect cut.status() == 200 and cut.body == at_version(shorter, 5)
+    expect parts_of(ada) == ["Drummer", "King"]
+
+    late = manager().put("/plays/1", whole)
+    expect late.status() == 409 and late.text_at("code") == "play_changed"
+    scenarios.kill()
+    scenarios.start([])
+    expect manager().get("/plays/1").body == cut.body
+  })
+}
+
+test "forget_parts takes one or more ids between commas, and nothing else" {
+  with_server(() => {
+    ada = set_up_drum([3])
+    whole = manager().get("/plays/1").body
+    shorter = without_guard_or_crier(whole)
+    for bad in [
+      "true", "false", "", ",", "3,", ",3", "3,,4", "3,%204", "3,King", "3;4", "3,-4", "%2B3",
+      "3,0", "3.0", "3,99999999999999999999", "3&forget_parts=4",
+    ] {
+      refused = manager().put("/plays/1?forget_parts={bad}", shorter)
+      expect refused.status() == 400 and refused.text_at("field") == "forget_parts"
+    }
+
+    expect manager().put("/plays/1?forget_parts", shorter).status() == 400
+    expect parts_of(ada) == ["Guard"] and manager().get("/plays/1").body == whole
+
+    // A client may escape the comma, and there's no role 99.
+    expect manager().put("/plays/1?forget_parts=99%2C3", shorter).status() == 200
   })
 }
 

@@ -100,7 +100,35 @@ fn add_play(manager: StageManager, edit tx: Tx, new: Script) -> Created<PlayView
   Created(find(edit tx, id).view())
 }
 
-data Consent is http.Query { forget_parts: Bool = false }
+// An empty `forget_parts=` is refused, and isn't the same as leaving it out.
+data Consent { forget_parts: RoleIds? = none }
+Consent is http.Query { null_is_none = false }
+
+fn Consent.covers(self, role_id: Int) -> Bool {
+  @forget_parts is some(listed) and listed.ids.has(role_id)
+}
+
+// One or more ids between commas, as in "3,4".
+data RoleIds { ids: List<Int> }
+
+RoleIds is Shown {
+  fn text(self) -> Text { @ids.map(id => "{id}").join(",") }
+}
+
+RoleIds is FromText {
+  misfit = "must be one or more role ids between commas"
+
+  fn read(text: Str) -> RoleIds? {
+    var ids = List<Int>()
+    for digits in text.split(',') {
+      id = try digits.bytes.parse_digits(10)
+      if id == 0 { return none }
+      ids.push(id)
+    }
+
+    RoleIds { ids }
+  }
+}
 
 fn replace_play(
   manager: StageManager,
@@ -115,8 +143,8 @@ fn replace_play(
       or (last find(_, id) returned read and new.version == some(some(read.version)))
   }
 
-  // A role is only deleted if the edit doesn't continue it, and then only with consent or after
-  // finding that nobody knows it.
+  // A role is only deleted if the edit doesn't continue it, and then only if its id is listed or
+  // after finding that nobody knows it.
   claim before delete_roles(_, _, cut) {
     any Script.kept_ids(edited, _, _) returned kept {
       identical(edited, new) and every each in cut { not kept.has(each) }
@@ -124,7 +152,9 @@ fn replace_play(
   }
 
   claim before delete_roles(_, _, cut) {
-    consent.forget_parts or (last known_among(_, _, cut) returned known and known.is_empty())
+    last known_among(_, _, cut) returned known and every each in known {
+      consent.forget_parts is some(listed) and listed.ids.has(each)
+    }
   }
 
   Play { version, roles: saved, .. } = find(edit tx, id)
@@ -156,11 +186,8 @@ fn replace_play(
 // A role that's renamed without its id looks like one that was cut, so this asks before it forgets
 // who knows one.
 fn cut_roles(manager: StageManager, edit tx: Tx, ids: [Int], consent: Consent) {
-  if not consent.forget_parts {
-    known = known_among(manager, edit tx, ids)
-    if not known.is_empty() { fail roles_are_known(known) }
-  }
-
+  known = known_among(manager, edit tx, ids)
+  if not known.all(id => consent.covers(id)) { fail roles_are_known(known) }
   delete_roles(manager, edit tx, ids)
 }
 
@@ -170,12 +197,12 @@ fn known_among(manager: StageManager, edit tx: Tx, ids: [Int]) -> List<Int> {
   tx.all<Int>("select distinct role_id from {parts} where role_id = any({ids}) order by role_id")
 }
 
-// Consent covers every role that an edit cuts, so this has to name them all.
+// This names even those that were listed, so that the edit can be sent again with just these ids.
 fn roles_are_known(ids: [Int]) -> error.Error {
   var listed: error.Sentence = "{ids[0]}"
-  for id in ids[1..] { listed = "{listed}, {id}" }
+  for id in ids[1..] { listed = "{listed},{id}" }
   error.conflict(
-    "This would cut roles that actors know: {listed}. To rename one, send its id. To cut them all, add ?forget_parts=true.",
+    "This would cut roles that actors know. Add ?forget_parts={listed} to cut them, or send a role's id to rename it.",
     code: "role_is_known",
   )
 }

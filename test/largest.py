@@ -50,7 +50,8 @@ with running():
     """
     subprocess.run(["psql", os.environ["DATABASE_URL"], "-qc", fill], check=True)
 
-    _, warning = refusal("PUT", "/plays/1", json.loads(json.dumps(largest_play("Renamed", 1)).replace("x", "y")))
+    renamed = json.loads(json.dumps(largest_play("Renamed", 1)).replace("x", "y"))
+    _, warning = refusal("PUT", "/plays/1", renamed)
     assert re.findall(r"\d+", warning["error"]) == [str(role["id"]) for role in crowded["roles"]], warning
 
     everyone = timed("GET", "/stops/1/plays")
@@ -62,3 +63,9 @@ with running():
     assert few[0]["status"] == "cannot_go_on" and few[0]["has_all_rescues"]
     undecided = next(verdict for verdict in few if verdict["status"] == "undecided")
     print(timed("GET", f"/stops/2/plays/{undecided['play_id']}")["status"])
+
+    # Every role of the largest play is cut and replaced, with some 10,000 reports.
+    consent = re.search(r"\?forget_parts=[\d,]+", warning["error"])[0]
+    replaced = json.loads(json.dumps(largest_play("Renamed", 100)).replace("x", "y"))
+    assert refusal("PUT", "/plays/1" + consent.rpartition(",")[0], replaced) == (409, warning)
+    assert timed("PUT", "/plays/1" + consent, {**replaced, "version": 2})["version"] == 3

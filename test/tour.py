@@ -96,6 +96,11 @@ def with_some_ids(edited, play):
     return script
 
 
+def forgetting(role_ids):
+    """The query that lists these ids, in any order."""
+    return "?forget_parts=" + ",".join(map(str, rng.sample(role_ids, len(role_ids))))
+
+
 def as_saved(script, reply):
     """The script with the reply's ids and the next version, after checking that the reply has nothing else."""
     roles = [{**role, "id": saved["id"]} for role, saved in zip(script["roles"], reply["roles"], strict=True)]
@@ -176,7 +181,7 @@ class Tour:
                 return play
 
             # The actors go on reporting while the manager reads it.
-            consent, agreed = re.search(r"\?forget_parts=[\w,]+", warning["error"])[0], at_stake
+            consent, agreed = re.search(r"\?forget_parts=[\d,]+", warning["error"])[0], at_stake
             for role_id in sorted(cut):
                 if rng.random() < 0.2:
                     self.take_back(role_id)
@@ -186,8 +191,8 @@ class Tour:
                     self.parts.add((actor, role_id))
 
         # Consent is only for the roles that are cut, so giving it for no reason has to be harmless.
-        if not consent and rng.random() < 0.3:
-            consent = "?forget_parts=true"
+        if rng.random() < 0.5:
+            consent = forgetting([*agreed, *rng.choices(sorted(old_ids), k=3), rng.choice(play["roles"])["id"]])
         saved = as_saved(edited, call("PUT", path + consent, script))
         for meant, role in zip(edited["roles"], saved["roles"]):
             assert role["id"] == meant["id"] if "id" in meant else role["id"] not in old_ids, (edited, saved)
@@ -215,7 +220,8 @@ class Tour:
             script = rng.choice([old, with_some_ids(random_edit(old), old)])
             if rng.random() < 0.3:
                 script = {**script, "title": rng.choice(self.plays)["title"]}
-            refused = refusal("PUT", f"/plays/{old['id']}" + rng.choice(["", "?forget_parts=true"]), script)
+            consent = rng.choice(["", forgetting([role["id"] for role in old["roles"]])])
+            refused = refusal("PUT", f"/plays/{old['id']}" + consent, script)
             assert refused, "an old copy was saved"
             assert (refused[0], refused[1].get("code")) == (409, "play_changed"), refused
 
