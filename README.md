@@ -60,6 +60,9 @@ are the last two. `ADMIN_TOKEN` signs in a stage manager.
 | `GET /stops/:id/plays` | Staff | The stop's travelers, and a verdict on each play |
 | `GET /stops/:id/plays/:play_id` | Staff | One verdict, searching up to 20 times as long |
 
+A stage manager can keep any token that they make, and it outlasts them. So after removing one who isn't
+trusted, check `GET /members` for anyone who shouldn't be there, and replace the members' tokens.
+
 A list is `{items, next}`, and takes `?limit=` and `?after=NEXT`. Its last page has no `next`. An
 error is `{error, code, field}`, with the last two where they apply. `GET /healthz` needs no token.
 
