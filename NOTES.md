@@ -39,6 +39,10 @@
 - Names are the same if they differ only in case, or in how an accented letter was typed. Accents
   count, so "Ọba" isn't "Oba", and so do spaces and invisible characters. Members' names, plays' titles,
   a play's roles and a day's places are each unique, so a POST that's repeated gets 409.
+- `play_changed` comes before a slip in an edit's roles or scenes too. But a request that can't be read,
+  as with `forget_parts=true`, gets 400 whatever its version.
+- A `version` that's null, has an exponent or is 2^63 or more gets 400. So does an id in `forget_parts`
+  that's 0 or that large, and a `forget_parts` that's empty or is sent twice.
 - Every role has to be in a scene, and a scene may only list the play's own roles, once each.
 - Reporting a part or a date twice, or taking back one that isn't there, succeeds.
 - Removing a member or a play removes the reports that go with it. The admin can't be removed, or

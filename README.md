@@ -15,6 +15,7 @@ database:
 
 For production, `stet release` builds it into out/. It reads `ADMIN_TOKEN`, `DATABASE_URL`, `HOST`
 (127.0.0.1), `PORT` (8080) and `HOSTS` (the names that it answers to), and creates its own tables.
+Stop any copy that was built before plays had versions, since its edits wouldn't add to them.
 
 In another shell that has the same `ADMIN_TOKEN`, on an empty database:
 
@@ -72,11 +73,11 @@ and goes up by one with each `PUT` that succeeds. If the one that you send isn't
 `version` replaces whatever is there. A `version` that isn't a whole number from 1 up gets 400, and so
 does any in a `POST`.
 
-A role keeps its actors if it keeps its `id`,
-or has none and keeps its name. To cut a role that someone knows, and lose their reports of it, list its id, as
-in `?forget_parts=3,4`. An edit that cuts a known role that isn't listed gets 409 `role_is_known`, whose
-message has the ids of all the known roles that it cuts, in that form. Order, repeats and ids that the
-edit doesn't cut make no difference, but anything other than ids between commas gets 400.
+A role keeps its actors if it keeps its `id`, or has none and keeps its name. To cut a role that
+someone knows, and lose their reports of it, list its id, as in `?forget_parts=3,4`. An edit that cuts
+a known role that isn't listed gets 409 `role_is_known`, whose message has the ids of all the known
+roles that it cuts, in that form. Order, repeats and ids that the edit doesn't cut make no difference,
+but anything other than ids between commas gets 400.
 
 | A verdict's `status` | Comes with |
 |-|-|
@@ -136,9 +137,12 @@ These are **proved**, in src/script.stet and src/plays.stet:
   one of those ways is continued, and by only one role.
 - An edit only asks to delete roles that it doesn't continue, and only after a query has found
   nobody who knows them, apart from those whose ids it lists.
+- The check of its version refuses it just when it carries one that isn't the saved one. An edit that
+  carries a version writes nothing unless that's the version that it has read from the database.
 
-The statements that read, save, query and delete those rows are **only tested**. So are the list of roles
-in the 409, and an edit that races a report or meets a crash.
+The statements that read, save, query and delete those rows are **only tested**, including that each
+edit adds one to the version. So are reading the ids in `forget_parts`, the list of roles in the 409, that
+a refused edit changes nothing, and an edit that races another edit or a report, or meets a crash.
 
 ### The rest
 Who may do what, that a token stops working when it ends, the quotas, and keeping reports and tokens secret

@@ -398,12 +398,13 @@ test "a version has to be a whole number from 1 up, and a new play can't have on
   })
 }
 
-test "an old version is refused ahead of a role's id, a taken title or a known role" {
+test "an old version is refused ahead of a slip, a role's id, a taken title or a known role" {
   with_server(() => {
     _ = set_up_drum([3])
     _ = manager().post("/plays", lion)
     saved = manager().put("/plays/1", drum).body
     for (edited, status) in [
+      (saved.replace(`["King"]`, `["Queen"]`), 400),
       (saved.replace(`"id":4`, `"id":5`), 400),
       (titled(saved, "The Lion and the Jewel"), 409),
       (drum.replace("Guard", "Sentry"), 409),
@@ -413,6 +414,7 @@ test "an old version is refused ahead of a role's id, a taken title or a known r
       expect manager().put("/plays/1", at_version(edited, 1)).text_at("code") == "play_changed"
     }
 
+    expect manager().put("/plays/1?forget_parts=true", at_version(saved, 1)).status() == 400
     expect manager().get("/plays/1").body == saved
   })
 }
