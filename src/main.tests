@@ -717,7 +717,7 @@ test "whatever fails during an edit, the play is whole and its parts are kept" {
 
     saved = manager().get("/plays/1").body
     expect saved == at_version(after, 2) or (saved == before and reply.end is not :status(200))
-    if reply.end is :status(400..=499) { expect saved == before }
+    expect saved == before or reply.end is not :status(400..=499)
     expect manager().get("/me/parts").int_at("items.size") == 1
   })
 }
