@@ -1,8 +1,7 @@
 # Notes
 
 ## Open questions about the spec
-- **Should stops have versions too?** If two stage managers edit one stop, the later `PUT` replaces both
-  its place and its day, so correcting the place from an old copy undoes a move to another day.
+None.
 
 ## What must always hold
 1. Every role gets exactly one actor, who knows it and is traveling that day.
@@ -16,11 +15,15 @@
 8. An actor can't find out what another has reported, and a token is only ever shown once.
 9. A token that has ended does nothing more, even in a request that was still arriving.
 10. An edit that carries a version never overwrites a change made since that version.
-11. An edit that's refused changes nothing.
+11. An edit or a confirmation that's refused changes nothing.
+12. When `has_fewest_changes` is true, no valid cast keeps more of the confirmed roles with their actors.
+13. Every `cast` that a verdict shows keeps rules 1 to 3, whatever has changed since it was confirmed.
+14. Only a director's or stage manager's confirming gives anyone a confirmed role.
 
 ## Other rules
 - Languages never stop a casting. They only rank the rescues, by those that would be new to the learner.
 - Doubling is wanted, so a cast has as few actors as the search can find, even if some travelers sit out.
+  Keeping confirmed roles with their actors comes before that.
 - A change time belongs to the role being changed into, from any other. A troupe that times each pair of
   roles should record the longest.
 - Stage managers are trusted with the tokens that they make, and those outlast them.
@@ -48,3 +51,14 @@
 - Removing a member or a play removes the reports that go with it. The admin can't be removed, or
   given a second token.
 - Past dates and stops are accepted, and stay until someone removes them.
+- Stops have no version. A `PUT` states both place and day, and the last one wins.
+- A confirmed cast has no version either, so the last `PUT` wins.
+- Confirming never changes a status, except from `undecided`, and never changes blocked roles or rescues.
+- A confirmed cast with no open roles and no problems always goes on as it is, however large the play.
+- The search for the fewest changes shouldn't run out after a dropout or two from a play of 20 roles,
+  each known by up to four travelers.
+- Reports, edits and moves are never refused because of a confirmed cast, and don't rewrite it.
+- An unknown stop or play gets 404 whatever cast is sent, and from `DELETE` too.
+- Problems are listed in the play's order, those of one role before those of a pair. A 409 has the first.
+- Two roles that clash are a problem even while their actor isn't traveling, or doesn't know them.
+- One day's confirmed roles are listed by the ids of their stop, then their play, then the role.
