@@ -81,6 +81,30 @@ pub fn solve_all(clashes: Clashes, options: Options, edit budget: Budget) -> Out
   unknown = roles.filter(role => options[role].is_empty())
   if not unknown.is_empty() { return :stuck(unknown) }
 
+  solve_some(clashes, options, roles, edit budget)
+}
+
+// Casts just these roles. What the cast has for any other role means nothing.
+pub fn solve_some(
+  clashes: Clashes,
+  options: Options,
+  roles: [Size],
+  edit budget: Budget,
+) -> Outcome {
+  proved require are_roles(roles, options.size)
+  claim if result is :found(cast) { fits(clashes, options, roles, cast) }
+  claim if result is :stuck(stuck) {
+    every role in stuck { roles.has(role) } and is_hopeless(clashes, options, stuck)
+  }
+
+  claim if result is :stuck(stuck) { are_roles(stuck, options.size) }
+  claim if result is :gave_up { budget.is_spent() }
+  claim every choices: Size {
+    if effort.has_at_most(options, choices) and roles.size == options.size {
+      old budget.steps - budget.steps <= effort.to_decide(options.size, choices)
+    }
+  }
+
   // Most plays that can't go on have a crowd that's too large, so look for that first.
   budget.spend(roles.size * roles.size)
   crowd = roles.filter(role => clashes.largest_crowd.has(role))

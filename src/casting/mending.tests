@@ -1,0 +1,111 @@
+import random
+import ./rules { Play, Role, Scene }
+
+const plenty = 20_000_000
+
+// A play with no costume changes, whose roles clash only if they're in one of these scenes.
+fn clashes_of(role_count: Size, scenes: [List<Size>]) -> Clashes {
+  clashes.of_play(Play {
+    roles: List.filled_by(role_count, id => Role { id, change_seconds: 0 }),
+    scenes: scenes.map(ids => Scene { seconds: 60, role_ids: Set.of(ids.map(id => Int(id))) }),
+  })
+}
+
+fn mended(options: Options, scenes: [List<Size>], confirmed: Pins, steps: Int = plenty) -> Mended? {
+  mend(clashes_of(options.size, scenes), options, confirmed, steps)
+}
+
+test "a role is only moved to make room for another" {
+  expect mended([[0, 3], [2], [0, 2]], [[0, 1], [1, 2]], [3, 1, 2])
+    == Mended { cast: [3, 2, 0], has_fewest_changes: true }
+}
+
+test "one role is given up to keep two" {
+  expect mended([[0, 1], [0, 1], [0, 1]], [[0, 1], [0, 2]], [0, 0, 0])
+    == Mended { cast: [1, 0, 0], has_fewest_changes: true }
+}
+
+test "a play that can't be cast isn't mended" {
+  expect mended([[0], [0], [1, 2]], [[0, 1]], [0, none, 1]) is none
+}
+
+test "a whole cast that still fits is kept, however few the steps" {
+  everyone = search.up_to(100)
+  expect mended(List.filled(100, everyone), [everyone], everyone.map(actor => some(actor)), 1)
+    == Mended { cast: everyone, has_fewest_changes: true }
+}
+
+// Everyone is on stage at once, and only knows the roles that are just before their own. So the
+// dropout's place is passed down the line, three roles at a time, to the only spare actor.
+test "a dropout's place is passed along the shortest chain" {
+  options: Options = List.filled_by(
+    20,
+    role => search.up_to(21).filter(actor => actor != 0 and role <= actor <= role + 3),
+  )
+  confirmed: Pins = List.filled_by(20, role => some(role))
+  expect mended(options, [search.up_to(20)], confirmed) is some(best)
+    and best.has_fewest_changes
+    and kept(confirmed, best.cast) == 13
+}
+
+// In each group, the first role's actor has gone, and any of three others could give way to it.
+test "the choices in one part of a play aren't tried again for each choice in another" {
+  var options: Options = [], scenes: List<List<Size>> = [], confirmed: Pins = []
+  for group in 0..25 {
+    options.append([[1, 2, 3], [1, 4], [2, 4], [3, 4]])
+    scenes.push(List.filled_by(4, i => group * 4 + i))
+    confirmed.append([0, 1, 2, 3])
+  }
+
+  expect mended(options, scenes, confirmed) is some(best)
+    and best.has_fewest_changes
+    and kept(confirmed, best.cast) == 50
+}
+
+// ## Against trying every cast
+
+fn some_of(edit rng: random.Rng, count: Size, percent: Int) -> List<Size> {
+  var chosen = List<Size>()
+  for n in 0..count {
+    if rng.below(100) < percent { chosen.push(n) }
+  }
+
+  chosen
+}
+
+fn every_cast(options: Options, scenes: [List<Size>]) -> List<List<Size>> {
+  var casts: List<List<Size>> = [[]]
+  for actors in options {
+    casts = casts.flat_map(cast => actors.map(actor => cast + [actor]))
+  }
+
+  casts.filter(
+    cast => scenes.all(roles => Set.of(roles.map(role => cast[role])).size == roles.size)
+  )
+}
+
+fn changes(confirmed: Pins, cast: [Size]) -> Int {
+  search.up_to(cast.size).count(role => confirmed[role] != cast[role])
+}
+
+test "with any number of steps, a cast that's said to have the fewest changes has" (seed: u64) {
+  var rng = random.new(seed)
+  var options: Options = []
+  var scenes: List<List<Size>> = []
+  var confirmed: Pins = []
+  for _ in 0..6 {
+    options.push(some_of(edit rng, 4, 75))
+    scenes.push(some_of(edit rng, 6, 30))
+    confirmed.push(if rng.below(6) == 0 { none } else { rng.below(4) })
+  }
+
+  casts = every_cast(options, scenes)
+  fewest = casts.map(cast => changes(confirmed, cast)).min()
+  full = mended(options, scenes, confirmed)
+  expect (full?.has_fewest_changes else false) == not casts.is_empty()
+  for answer in [full, mended(options, scenes, confirmed, rng.below(5_000))] {
+    best = answer else continue
+    expect casts.has(best.cast)
+    expect not best.has_fewest_changes or changes(confirmed, best.cast) == fewest
+  }
+}
