@@ -95,8 +95,8 @@ pub fn of_play(play: Play, travelers: [Traveler], steps: Int) -> Verdict {
   proof same_doubles(play, timed)
   proof effort.small_plays_are_quick(play.roles.size, travelers.size)
 
-  outcome: Outcome = match casting.cast_play(timed, company, steps) {
-    :goes_on(cast) => {
+  outcome: Outcome = match casting.cast_play(timed, company, List.filled(play.roles.size, none), steps) {
+    :goes_on(cast, _) => {
       shown = staged(play, travelers, cast)
       proof stays_needed(
         play,

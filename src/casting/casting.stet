@@ -2,12 +2,14 @@
 import ./clashes { Clashes }
 import ./doubling
 import ./effort
+import ./mending
+import ./pins { Pins }
 import ./rescues { Rescues }
 import ./rules { Play, Traveler }
 import ./search { Budget, Options }
 
 pub type Casting =
-  | goes_on(List<Size>)  // The cast.
+  | goes_on(cast: List<Size>, has_fewest_changes: Bool)
   | blocked(Blocked)
   | undecided  // The search ran out of steps.
 
@@ -16,10 +18,15 @@ pub data Blocked {
   rescues: Rescues,
 }
 
+// This is fixed, so that a proposal doesn't depend on which route asks for it.
+const steps_to_mend = 50_000_000
+
+// `confirmed` has each role's confirmed actor, if it has one who is traveling.
+//
 // Deciding whether the play can go on may take `steps`, and finding its rescues as many again.
-pub fn cast_play(play: Play, travelers: [Traveler], steps: Int) -> Casting {
-  claim if result is :goes_on(cast) { rules.is_valid(play, travelers, cast) }
-  claim if result is :goes_on(cast) { rules.needs_everyone(play, travelers, cast) }
+pub fn cast_play(play: Play, travelers: [Traveler], confirmed: Pins, steps: Int) -> Casting {
+  claim if result is :goes_on(cast, _) { rules.is_valid(play, travelers, cast) }
+  claim if result is :goes_on(cast, _) { rules.needs_everyone(play, travelers, cast) }
   claim if result is :blocked(_) {
     every cast: List<Size> { not rules.is_valid(play, travelers, cast) }
   }
@@ -61,9 +68,18 @@ pub fn cast_play(play: Play, travelers: [Traveler], steps: Int) -> Casting {
 
   conflicts = clashes.of_play(play)
   options = options_for(play, travelers)
+
+  // Mending is usually much quicker than casting afresh. It only ever finds a cast, so whether and
+  // why a play is blocked has nothing to do with what was confirmed.
+  is_fresh = confirmed.all(actor => actor is none)
+  if not is_fresh and mending.mend(conflicts, options, confirmed, steps_to_mend) is some(mended) {
+    smallest = doubling.smallest_cast(conflicts, options, confirmed, mended.cast)
+    return :goes_on(smallest, mended.has_fewest_changes)
+  }
+
   var budget = Budget { steps }
   match search.solve_all(conflicts, options, edit budget) {
-    :found(cast) => :goes_on(doubling.smallest_cast(conflicts, options, cast))
+    :found(cast) => :goes_on(doubling.smallest_cast(conflicts, options, confirmed, cast), is_fresh)
     :stuck(roles) => :blocked(Blocked {
       roles,
       rescues: rescues.find(conflicts, options, roles, travelers.size, steps),

@@ -3,6 +3,10 @@ import ./rules { Role, Scene }
 
 const plenty = 100_000_000
 
+fn cast_afresh(play: Play, travelers: [Traveler], steps: Int) -> Casting {
+  cast_play(play, travelers, List.filled(play.roles.size, none), steps)
+}
+
 // ## A model
 // This is written from the spec's words, and shares nothing with the code. It follows each actor
 // through the evening.
@@ -100,8 +104,8 @@ test "small plays are cast just when trying every cast finds one" (seed: u64) {
   play = random_play(edit rng, 1 + rng.below(6), rng.below(7), 30)
   travelers = random_travelers(edit rng, play, rng.below(5), 65)
   casts = valid_casts(play, travelers)
-  match cast_play(play, travelers, plenty) {
-    :goes_on(cast) => expect casts.has(cast)
+  match cast_afresh(play, travelers, plenty) {
+    :goes_on(cast, _) => expect casts.has(cast)
     :blocked(blocked) => {
       expect casts.is_empty()
       alone = Play { roles: blocked.roles.map(at => play.roles[at]), scenes: play.scenes }
@@ -121,7 +125,7 @@ test "the rescues are just the parts that would get a small play cast" (seed: u6
   var rng = random.new(seed)
   play = random_play(edit rng, 1 + rng.below(5), rng.below(6), 35)
   travelers = random_travelers(edit rng, play, rng.below(5), 45)
-  :blocked(blocked) = cast_play(play, travelers, plenty) else return
+  :blocked(blocked) = cast_afresh(play, travelers, plenty) else return
 
   var expected = List<(Size, Size)>()
   for at, role in play.roles {
@@ -140,9 +144,9 @@ test "with few steps, an answer is right or says that it's unfinished" (seed: u6
   var rng = random.new(seed)
   play = random_play(edit rng, 5, 4, 35)
   travelers = random_travelers(edit rng, play, 4, 55)
-  match (cast_play(play, travelers, rng.below(2_000)), cast_play(play, travelers, plenty)) {
+  match (cast_afresh(play, travelers, rng.below(2_000)), cast_afresh(play, travelers, plenty)) {
     (:undecided, _) => {}
-    (:goes_on(cast), _) => expect obeys_spec(play, travelers, cast)
+    (:goes_on(cast, _), _) => expect obeys_spec(play, travelers, cast)
     (:blocked(hurried), :blocked(full)) => {
       expect not hurried.rescues.is_complete or hurried.rescues == full.rescues
     }
@@ -154,7 +158,7 @@ test "a small play's cast has the fewest actors that any could" (seed: u64) {
   var rng = random.new(seed)
   play = random_play(edit rng, 3 + rng.below(4), rng.below(6), 20)
   travelers = random_travelers(edit rng, play, 3 + rng.below(4), 50)
-  :goes_on(cast) = cast_play(play, travelers, plenty) else return
+  :goes_on(cast, _) = cast_afresh(play, travelers, plenty) else return
   expect Set.of(cast).size == valid_casts(play, travelers).map(each => Set.of(each).size).min()
 }
 
@@ -162,12 +166,12 @@ test "the actor who knows the most is left out, if two others can cover the play
   play = Play { roles: List.filled_by(6, id => Role { id, change_seconds: 0 }), scenes: [] }
   parts: List<List<Int>> = [[0, 1, 3, 4], [0, 1, 2], [3, 4, 5]]
   travelers = parts.map(ids => Traveler { parts: Set.of(ids) })
-  expect cast_play(play, travelers, plenty) == :goes_on([1, 1, 1, 2, 2, 2])
+  expect cast_afresh(play, travelers, plenty) == :goes_on([1, 1, 1, 2, 2, 2], true)
 }
 
 fn is_finished(casting: Casting) -> Bool {
   match casting {
-    :goes_on(_) => true
+    :goes_on(_, _) => true
     :blocked(blocked) => blocked.rescues.is_complete
     :undecided => false
   }
@@ -178,20 +182,20 @@ test "plays of 30 roles are decided quickly, with all of their rescues" {
   var rng = random.new(2027)
   play = random_play(edit rng, 30, 20, each(10, 30))
   travelers = random_travelers(edit rng, play, each(8, 14, 20), each(15, 60))
-  expect is_finished(cast_play(play, travelers, 20_000_000))
+  expect is_finished(cast_afresh(play, travelers, 20_000_000))
 }
 
 test "a crowded play of 100 roles, with too few travelers, is decided quickly" {
   var rng = random.new(2027)
   play = random_play(edit rng, 100, 100, 40)
-  expect is_finished(cast_play(play, random_travelers(edit rng, play, 90, 90), 20_000_000))
+  expect is_finished(cast_afresh(play, random_travelers(edit rng, play, 90, 90), 20_000_000))
 }
 
 // Eleven of this play's roles all clash with each other.
 test "a play of 20 roles that needs 11 actors is seen to be blocked with 10" {
   var rng = random.new(43)
   play = random_play(edit rng, 20, 12, 30)
-  expect cast_play(play, random_travelers(edit rng, play, 10, 80), 20_000_000) is :blocked(_)
+  expect cast_afresh(play, random_travelers(edit rng, play, 10, 80), 20_000_000) is :blocked(_)
 }
 
 // The most of these roles that all need different actors, found by trying every way to pick them.
@@ -216,7 +220,7 @@ test "a play with more clashing roles than there are travelers is blocked, and h
     play = random_play(edit rng, role_count, 12, percent_on)
     needed = most_apart(clashes.of_play(play), search.up_to(role_count))
     travelers = random_travelers(edit rng, play, needed - 1, 50 + rng.below(40))
-    expect cast_play(play, travelers, 20_000_000) is :blocked(blocked)
+    expect cast_afresh(play, travelers, 20_000_000) is :blocked(blocked)
       and blocked.rescues == Rescues { found: [], is_complete: true }
   }
 }
@@ -225,7 +229,7 @@ test "a play of 24 roles isn't cast with an actor whose roles the others could a
   var rng = random.new(14)
   play = random_play(edit rng, 24, 20, 15)
   travelers = random_travelers(edit rng, play, 18, 60)
-  :goes_on(cast) = cast_play(play, travelers, plenty) else panic("it can be cast")
+  :goes_on(cast, _) = cast_afresh(play, travelers, plenty) else panic("it can be cast")
 
   var needed = Set<Size>()
   for role, actor in cast {
@@ -238,4 +242,94 @@ test "a play of 24 roles isn't cast with an actor whose roles the others could a
   }
 
   expect needed == Set.of(cast)
+}
+
+// ## Confirmed casts
+
+// What the director wants as little of as possible: first changes, and then actors.
+fn cost(confirmed: Pins, cast: [Size]) -> (Int, Int) {
+  (search.up_to(cast.size).count(role => confirmed[role] != cast[role]), Set.of(cast).size)
+}
+
+test "a small play gets the fewest changes, then the fewest actors, or is blocked as before" (
+  seed: u64,
+) {
+  var rng = random.new(seed), confirmed: Pins = []
+  play = random_play(edit rng, 3 + rng.below(4), rng.below(6), 25)
+  travelers = random_travelers(edit rng, play, 3 + rng.below(4), 55)
+  for _ in play.roles {
+    confirmed.push(if rng.below(4) == 0 { none } else { rng.below(travelers.size) })
+  }
+
+  casts = valid_casts(play, travelers)
+  casting = cast_play(play, travelers, confirmed, plenty)
+  if casts.map(cast => cost(confirmed, cast)).min() is some(least) {
+    expect casting is :goes_on(cast, true) and casts.has(cast) and cost(confirmed, cast) == least
+  } else {
+    expect casting == cast_afresh(play, travelers, plenty)
+  }
+}
+
+test "of two ways to make one change, the one that needs fewer actors is proposed" {
+  roles = List.filled_by(3, id => Role { id, change_seconds: 0 })
+  play = Play { roles, scenes: [Scene { seconds: 60, role_ids: Set.of([0, 1]) }] }
+  (moved, stays) = each((0, 1), (1, 0))
+  parts: List<List<Int>> = [[0, 1], [2, moved], [stays]]
+  travelers = parts.map(ids => Traveler { parts: Set.of(ids) })
+  expect cast_play(play, travelers, [0, 0, 1], plenty) is :goes_on(cast, true)
+    and cast[moved] == 1
+    and cast[stays] == 0
+}
+
+test "a whole confirmed cast goes on even when the search for a fresh one would give up" {
+  var rng = random.new(2027)
+  play = random_play(edit rng, 100, 100, 5)
+  travelers = List.filled_by(100, _ => Traveler { parts: Set.of(play.roles.map(role => role.id)) })
+  cast = search.up_to(100)
+  expect cast_afresh(play, travelers, 1_000) is :undecided
+  expect cast_play(play, travelers, cast.map(actor => some(actor)), 1_000) == :goes_on(cast, true)
+}
+
+// A play that `cast` fits with little to spare: most roles with different actors share a scene.
+fn play_around(edit rng: random.Rng, cast: [Size], percent_clashing: Int) -> Play {
+  var scenes = List<Scene>()
+  for a in 0..cast.size {
+    for b in 0..a {
+      if cast[a] != cast[b] and rng.below(100) < percent_clashing {
+        scenes.push(Scene { seconds: 60, role_ids: Set.of([a, b]) })
+      }
+    }
+  }
+
+  Play { roles: List.filled_by(cast.size, id => Role { id, change_seconds: 0 }), scenes }
+}
+
+// The seeds are fixed, since a play that's built to defeat the search still could.
+test "a dropout or two from a play of 20 roles, each known by four, gets the fewest changes" {
+  set_time_limit(120s)
+  actor_count: Size = each(7, 11, 14, 20)
+  percent_clashing = each(50, 80, 100)
+  var most_changes = 0
+  for seed in 0..25 {
+    var rng = random.new(seed)
+    cast: List<Size> = List.filled_by(20, role => role % actor_count)
+    play = play_around(edit rng, cast, percent_clashing)
+    var travelers = List.filled(actor_count + 2, Traveler { parts: Set() })
+    for role, actor in cast {
+      travelers[actor].parts.add(role)
+      for _ in 0..3 { travelers[rng.below(travelers.size)].parts.add(role) }
+    }
+
+    for dropout in 0..1 + rng.below(2) { travelers[dropout].parts = Set() }
+    confirmed: Pins = cast.map(actor => some(actor))
+    match cast_play(play, travelers, confirmed, 20_000_000) {
+      :goes_on(mended, has_fewest_changes) => {
+        expect has_fewest_changes and obeys_spec(play, travelers, mended)
+        most_changes = max(most_changes, cost(confirmed, mended).0)
+      }
+      other => expect other is :blocked(_)
+    }
+  }
+
+  expect most_changes >= 3
 }

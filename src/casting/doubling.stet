@@ -1,5 +1,7 @@
 // Doubles roles, so that a cast needs as few actors as it can.
 import ./clashes { Clashes }
+import ./mending
+import ./pins { Pins }
 import ./search { Budget, Options }
 
 // This is fixed, so that a play's cast doesn't depend on how long the search for a first one may
@@ -31,20 +33,28 @@ pub spec fn needs_everyone(clashes: Clashes, options: Options, cast: [Size]) -> 
   }
 }
 
-// Returns a cast with the fewest actors, or the best that was found within `steps`.
-pub fn smallest_cast(clashes: Clashes, options: Options, first: [Size]) -> List<Size> {
+// Returns a cast with the fewest actors, or the best that was found within `steps`. It keeps at
+// least as many of the confirmed roles as `first` does, though perhaps not the same ones.
+pub fn smallest_cast(clashes: Clashes, options: Options, confirmed: Pins, first: [Size]) -> List<Size> {
   proved require search.fits_all(clashes, options, first)
   claim search.fits_all(clashes, options, result)
-  claim needs_everyone(clashes, options, result)
+  claim needs_everyone(clashes, settled(options, confirmed, result), result)
 
   var best = copy first, budget = Budget { steps }
 
   // Start with those who are already in the cast. That's quick, and gives the full search a lower
   // number to beat.
   in_cast = options.map(actors => actors.filter(actor => first.has(actor)))
-  shrink(clashes, in_cast, first, [], edit best, edit budget)
-  shrink(clashes, options, copy best, [], edit best, edit budget)
-  without_spares(clashes, options, best)
+  shrink(clashes, in_cast, confirmed, first, [], edit best, edit budget)
+  shrink(clashes, options, confirmed, copy best, [], edit best, edit budget)
+  without_spares(clashes, settled(options, confirmed, best), best)
+}
+
+// The same options, except that a role that `cast` keeps can't go to anyone else.
+fn settled(options: Options, confirmed: Pins, cast: [Size]) -> Options {
+  List.filled_by(options.size, role => {
+    if confirmed[role] == cast[role] { [cast[role]] } else { copy options[role] }
+  })
 }
 
 // The search can spend all of its steps on one actor, and never reach another who is easy to do
@@ -88,6 +98,7 @@ fn stand_in(clashes: Clashes, options: Options, cast: [Size], role: Size) -> Siz
 fn shrink(
   clashes: Clashes,
   options: Options,
+  confirmed: Pins,
   cast: [Size],
   take kept: List<Size>,
   edit best: List<Size>,
@@ -101,11 +112,12 @@ fn shrink(
 
     budget.spend_on(options)
     without = options.map(actors => actors.filter(other => other != actor))
-    if search.solve_all(clashes, without, edit budget) is :found(other) {
+    goal = mending.kept(confirmed, best)
+    if mending.keeping(clashes, without, confirmed, goal, edit budget) is some(other) {
       if actor_count(other) < actor_count(best) { best = other }
 
       // allow(may-not-terminate): each call has one actor fewer.
-      shrink(clashes, without, other, copy kept, edit best, edit budget)
+      shrink(clashes, without, confirmed, other, copy kept, edit best, edit budget)
     }
 
     kept.push(actor)

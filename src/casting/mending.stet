@@ -39,6 +39,20 @@ pub fn mend(clashes: Clashes, options: Options, confirmed: Pins, steps: Int) -> 
   }
 }
 
+// Finds any cast that keeps at least `goal` of the confirmed roles.
+pub fn keeping(clashes: Clashes, options: Options, confirmed: Pins, goal: Int, edit budget: Budget) -> List<Size>? {
+  if goal == 0 {
+    :found(cast) = search.solve_all(clashes, options, edit budget) else return none
+    return cast
+  }
+
+  var knots = List<List<Size>>()
+  pinned = possible(options, confirmed)
+  held = List.filled(options.size, false)
+  :found(cast) = untie(clashes, options, pinned, held, goal, edit knots, edit budget) else return none
+  cast
+}
+
 // The confirmed roles whose actors could still play them.
 fn possible(options: Options, confirmed: Pins) -> Pins {
   List.filled_by(options.size, role => {
