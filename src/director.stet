@@ -33,8 +33,9 @@ fn cast_all(staff: Staff, request: http.Request, stop_id: Int, paging: owned.Wan
     (found, travelers_to(staff, edit tx, found), loaded, page.next)
   })
 
-  items =
-    request.compute(() => repertoire.map(play => verdict.of_play(play, travelers, steps_in_a_page)))
+  items = request.compute(
+    () => repertoire.map(play => verdict.of_play(play, travelers, Map(), steps_in_a_page))
+  )
   Lineup { stop, travelers: travelers.map(traveler => traveler.named()), items, next }
 }
 
@@ -44,7 +45,7 @@ fn cast_one(staff: Staff, request: http.Request, stop_id: Int, play_id: Int) -> 
     (plays.find(edit tx, play_id), travelers_to(staff, edit tx, stop))
   })
 
-  request.compute(() => verdict.of_play(play, travelers, steps_alone))
+  request.compute(() => verdict.of_play(play, travelers, Map(), steps_alone))
 }
 
 fn travelers_to(staff: Staff, edit tx: Tx, stop: Stop) -> List<Traveler> {

@@ -1,11 +1,13 @@
 // What the director is told about one play at one stop, with names in place of positions.
-part verdict_proofs
+part verdict_problems, verdict_proofs
 
 import format
 import json { Json }
 import sql { Row }
 import ./casting/casting
+import ./casting/clashes
 import ./casting/effort
+import ./casting/pins { Pins }
 import ./casting/rescues
 import ./casting/rules
 import ./casting/search
@@ -19,20 +21,32 @@ pub data Traveler is Row { id: Int, name: Text, parts: Set<Int>, languages: List
 pub data Named { id: Int, name: Text }
 pub Named is Json
 
-pub data Verdict { play_id: Int, title: Text, outcome: format.Flat<Outcome> }
+// The confirmed actor of each role that has one, by the role's id.
+pub type Confirmed = Map<Int, Named>
+
+// The optional fields here and in Staged are only for a play with a confirmed cast.
+pub data Verdict {
+  play_id: Int,
+  title: Text,
+  outcome: format.Flat<Outcome>,
+  confirmed: List<Part>?,
+  problems: List<Problem>?,
+}
+
 pub Verdict is Json
 
 pub type Outcome = can_go_on(Staged) | cannot_go_on(Blocked) | undecided
 pub Outcome is Json { tag = :member("status") }
 
-pub data Staged { cast: List<Part> }
+pub data Staged { cast: List<Part>, changes: List<Change>?, has_fewest_changes: Bool? }
 pub data Part { role: Named, actor: Named }
+pub data Change { role: Named, from: Named?, to: Named }
 
 pub data Blocked { blocked_roles: List<BlockedRole>, rescues: List<Rescue>, has_all_rescues: Bool }
 pub data BlockedRole { role: Named, known_by: List<Named> }
 pub data Rescue { role: Named, actor: Named, new_languages: List<Text> }
 
-pub fn of_play(play: Play, travelers: [Traveler], steps: Int) -> Verdict {
+pub fn of_play(play: Play, travelers: [Traveler], confirmed: Confirmed, steps: Int) -> Verdict {
   require has_unique_ids(play, travelers)
   proved require steps >= 20_000_000  // The claims about small plays need this many.
   claim result.play_id == play.id and result.title == play.title
@@ -83,30 +97,17 @@ pub fn of_play(play: Play, travelers: [Traveler], steps: Int) -> Verdict {
     blocked.has_all_rescues
   }
 
-  timed = rules.Play {
-    roles: play.roles.map(role => rules.Role { id: role.id, change_seconds: role.change_seconds }),
-    scenes: play.scenes.map(scene => rules.Scene {
-      seconds: scene.seconds,
-      role_ids: scene.role_ids,
-    }),
-  }
-
+  timed = timings(play)
   company = travelers.map(traveler => rules.Traveler { parts: traveler.parts })
+  pinned = pins_of(play, travelers, confirmed)
   proof same_doubles(play, timed)
   proof effort.small_plays_are_quick(play.roles.size, travelers.size)
 
-  outcome: Outcome = match casting.cast_play(timed, company, List.filled(play.roles.size, none), steps) {
-    :goes_on(cast, _) => {
-      shown = staged(play, travelers, cast)
-      proof stays_needed(
-        play,
-        travelers,
-        timed,
-        company,
-        cast,
-        shown.cast.map(part => part.actor.id),
-      )
-      :can_go_on(shown)
+  outcome: Outcome = match casting.cast_play(timed, company, pinned, steps) {
+    :goes_on(cast, has_fewest_changes) => {
+      shown = parts_of(play, travelers, cast)
+      proof stays_needed(play, travelers, timed, company, cast, shown.map(part => part.actor.id))
+      :can_go_on(staged(shown, confirmed, has_fewest_changes))
     }
     :blocked(blocked) => {
       explanation = explained(play, travelers, blocked)
@@ -122,7 +123,35 @@ pub fn of_play(play: Play, travelers: [Traveler], steps: Int) -> Verdict {
     :undecided => :undecided
   }
 
-  Verdict { play_id: play.id, title: play.title, outcome: format.Flat(outcome) }
+  Verdict {
+    play_id: play.id,
+    title: play.title,
+    outcome: format.Flat(outcome),
+    confirmed: if confirmed.is_empty() { none } else { confirmed_parts(play, confirmed) },
+    problems: if confirmed.is_empty() { none } else { problems(play, travelers, confirmed) },
+  }
+}
+
+fn timings(play: Play) -> rules.Play {
+  rules.Play {
+    roles: play.roles.map(role => rules.Role { id: role.id, change_seconds: role.change_seconds }),
+    scenes: play.scenes.map(scene => rules.Scene {
+      seconds: scene.seconds,
+      role_ids: scene.role_ids,
+    }),
+  }
+}
+
+// Each role's confirmed actor, by their position among the travelers.
+fn pins_of(play: Play, travelers: [Traveler], confirmed: Confirmed) -> Pins {
+  play.roles.map(role => {
+    actor = try confirmed.get(role.id)
+    travelers.find_where(traveler => traveler.id == actor.id)
+  })
+}
+
+fn confirmed_parts(play: Play, confirmed: Confirmed) -> List<Part> {
+  play.roles.filter_map(role => Part { role: named(role), actor: try confirmed.get(role.id) })
 }
 
 // They're primary keys, so only a slip in a query could repeat one.
@@ -142,13 +171,22 @@ fn are_distinct(ids: [Int]) -> Bool {
   true
 }
 
-fn staged(play: Play, travelers: [Traveler], cast: [Size]) -> Staged {
-  Staged {
-    cast: List.filled_by(cast.size, at => Part {
-      role: named(play.roles[at]),
-      actor: travelers[cast[at]].named(),
-    }),
+fn parts_of(play: Play, travelers: [Traveler], cast: [Size]) -> List<Part> {
+  List.filled_by(cast.size, at => Part {
+    role: named(play.roles[at]),
+    actor: travelers[cast[at]].named(),
+  })
+}
+
+fn staged(take cast: List<Part>, confirmed: Confirmed, has_fewest_changes: Bool) -> Staged {
+  if confirmed.is_empty() {
+    return Staged { cast, changes: none, has_fewest_changes: none }
   }
+
+  changes = cast
+    .filter(part => confirmed.get(part.role.id)?.id != part.actor.id)
+    .map(part => Change { role: part.role, from: confirmed.get(part.role.id), to: part.actor })
+  Staged { cast, changes, has_fewest_changes }
 }
 
 fn explained(play: Play, travelers: [Traveler], blocked: casting.Blocked) -> Blocked {

@@ -63,12 +63,15 @@ fn Clashes.find_largest_crowd(self) -> List<Size> {
 }
 
 fn cannot_follow(scenes: [Scene], from: Role, to: Role) -> Bool {
-  scenes.any(scene => scene.role_ids.has(from.id) and scene.role_ids.has(to.id))
-    or is_rushed(scenes, from, to)
+  meet(scenes, from, to) or is_rushed(scenes, from, to)
+}
+
+pub fn meet(scenes: [Scene], first: Role, second: Role) -> Bool {
+  scenes.any(scene => scene.role_ids.has(first.id) and scene.role_ids.has(second.id))
 }
 
 // Whether `to` ever comes on too soon after `from` has gone off.
-fn is_rushed(scenes: [Scene], from: Role, to: Role) -> Bool {
+pub fn is_rushed(scenes: [Scene], from: Role, to: Role) -> Bool {
   claim result == not rules.has_time_to_change(scenes, from, to)
 
   // The last scene that had `from`, and the seconds since it ended.

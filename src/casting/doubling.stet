@@ -35,7 +35,12 @@ pub spec fn needs_everyone(clashes: Clashes, options: Options, cast: [Size]) -> 
 
 // Returns a cast with the fewest actors, or the best that was found within `steps`. It keeps at
 // least as many of the confirmed roles as `first` does, though perhaps not the same ones.
-pub fn smallest_cast(clashes: Clashes, options: Options, confirmed: Pins, first: [Size]) -> List<Size> {
+pub fn smallest_cast(
+  clashes: Clashes,
+  options: Options,
+  confirmed: Pins,
+  first: [Size],
+) -> List<Size> {
   proved require search.fits_all(clashes, options, first)
   claim search.fits_all(clashes, options, result)
   claim needs_everyone(clashes, settled(options, confirmed, result), result)

@@ -40,7 +40,13 @@ pub fn mend(clashes: Clashes, options: Options, confirmed: Pins, steps: Int) -> 
 }
 
 // Finds any cast that keeps at least `goal` of the confirmed roles.
-pub fn keeping(clashes: Clashes, options: Options, confirmed: Pins, goal: Int, edit budget: Budget) -> List<Size>? {
+pub fn keeping(
+  clashes: Clashes,
+  options: Options,
+  confirmed: Pins,
+  goal: Int,
+  edit budget: Budget,
+) -> List<Size>? {
   if goal == 0 {
     :found(cast) = search.solve_all(clashes, options, edit budget) else return none
     return cast
@@ -49,7 +55,8 @@ pub fn keeping(clashes: Clashes, options: Options, confirmed: Pins, goal: Int, e
   var knots = List<List<Size>>()
   pinned = possible(options, confirmed)
   held = List.filled(options.size, false)
-  :found(cast) = untie(clashes, options, pinned, held, goal, edit knots, edit budget) else return none
+  :found(cast) =
+    untie(clashes, options, pinned, held, goal, edit knots, edit budget) else return none
   cast
 }
 
