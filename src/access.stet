@@ -164,3 +164,20 @@ pub fn own_dates(me: AnyMember) -> sql.Writable<TravelDates> { TravelDates.writa
 pub fn travel_dates(staff: Staff) -> sql.Rows<TravelDates> {
   TravelDates.whole().for_staff(staff.by).read_only()
 }
+
+// Only staff confirm roles.
+
+pub type ConfirmedRoles {}
+
+ConfirmedRoles is tables.OfMember {
+  name = "confirmed_role"
+  member_column = "member_id"
+}
+
+pub fn confirmed_roles(staff: Staff) -> sql.Rows<ConfirmedRoles> {
+  ConfirmedRoles.whole().for_staff(staff.by).read_only()
+}
+
+pub fn confirmed_roles_to_change(staff: Staff) -> sql.Writable<ConfirmedRoles, sql.Everyone> {
+  ConfirmedRoles.whole().for_staff(staff.by)
+}

@@ -78,5 +78,17 @@ pub Migrations is db.Schema {
         """,
     ),
     db.step("add_play_version", "alter table play add column version bigint not null default 1"),
+    db.step(
+      "create_confirmed_role",
+      """
+        create table confirmed_role (
+          stop_id bigint not null references stop on delete cascade,
+          role_id bigint not null references role on delete cascade,
+          member_id bigint not null references member on delete cascade,
+          primary key (stop_id, role_id));
+        create index confirmed_role_by_role on confirmed_role (role_id);
+        create index confirmed_role_by_member on confirmed_role (member_id, stop_id)
+        """,
+    ),
   ]
 }

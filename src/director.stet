@@ -1,4 +1,5 @@
-// Shows staff which plays can go on at a stop. Nothing here is saved, so an answer is never stale.
+// Shows staff which plays can go on at a stop, and lets them confirm a cast. Verdicts aren't saved,
+// so one is never stale.
 import error
 import json { Json }
 import server/db { Tx }
@@ -6,14 +7,17 @@ import server/http
 import server/owned
 import server/verbs { Verbs }
 import ./access { Login, Staff }
+import ./confirmations { NewCast }
 import ./plays
 import ./stops { Stop }
-import ./verdict { Named, Traveler, Verdict }
+import ./verdict { Confirmed, Named, Traveler, Verdict }
 
 pub fn add_routes(edit router: http.Router<Login>) {
   router.with(http.Options { cpu: 2s }, group => {
     group.read("GET /stops/:stop_id/plays", cast_all)
     group.read("GET /stops/:stop_id/plays/:play_id", cast_one)
+    group.change_after("PUT /stops/:stop_id/plays/:play_id/cast", judge, confirm)
+    group.change("DELETE /stops/:stop_id/plays/:play_id/cast", withdraw)
   })
 }
 
@@ -28,24 +32,73 @@ fn cast_all(staff: Staff, request: http.Request, stop_id: Int, paging: owned.Wan
   (stop, travelers, repertoire, next) = db.snapshot(tx => {
     found = error.found(tx.find<Stop>(access.stops(), stop_id))
     page = tx.page<plays.Heading>(access.plays(), "id", paging.page())
-    var loaded = List<plays.Play>()
-    for heading in page.items { loaded.push(plays.load(edit tx, heading)) }
+    var loaded = List<(plays.Play, Confirmed)>()
+    for heading in page.items {
+      play = plays.load(edit tx, heading)
+      confirmed = confirmations.load(staff, edit tx, stop_id, play)
+      loaded.push((play, confirmed))
+    }
+
     (found, travelers_to(staff, edit tx, found), loaded, page.next)
   })
 
-  items = request.compute(
-    () => repertoire.map(play => verdict.of_play(play, travelers, Map(), steps_in_a_page))
-  )
+  items = request.compute(() => {
+    repertoire.map(
+      ((play, confirmed)) => verdict.of_play(play, travelers, confirmed, steps_in_a_page)
+    )
+  })
+
   Lineup { stop, travelers: travelers.map(traveler => traveler.named()), items, next }
 }
 
 fn cast_one(staff: Staff, request: http.Request, stop_id: Int, play_id: Int) -> Verdict {
-  (play, travelers) = db.snapshot(tx => {
-    stop = error.found(tx.find<Stop>(access.stops(), stop_id))
-    (plays.find(edit tx, play_id), travelers_to(staff, edit tx, stop))
+  (play, travelers, confirmed) = db.snapshot(tx => {
+    (found, traveling) = play_at(staff, edit tx, stop_id, play_id)
+    (found, traveling, confirmations.load(staff, edit tx, stop_id, found))
   })
 
-  request.compute(() => verdict.of_play(play, travelers, Map(), steps_alone))
+  request.compute(() => verdict.of_play(play, travelers, confirmed, steps_alone))
+}
+
+data Confirmation { stop_id: Int, play_id: Int, new: NewCast, reply: Verdict }
+
+// The search is too slow to run in a transaction, so the reply is worked out before the cast is
+// saved.
+fn judge(
+  staff: Staff,
+  take _key: http.CallKey,
+  request: http.Request,
+  stop_id: Int,
+  play_id: Int,
+  body: http.Later<NewCast>,
+) -> Confirmation {
+  (play, travelers, new, confirmed) = db.snapshot(tx => {
+    (found, traveling) = play_at(staff, edit tx, stop_id, play_id)
+    sent = body.read()
+    (found, traveling, sent, sent.checked(staff, edit tx, found, traveling))
+  })
+
+  reply = request.compute(() => verdict.of_play(play, travelers, confirmed, steps_alone))
+  Confirmation { stop_id, play_id, new, reply }
+}
+
+// Anything may have changed during the search, so the cast is checked again.
+fn confirm(staff: Staff, edit tx: Tx, asked: Confirmation) -> Verdict {
+  (play, travelers) = play_at(staff, edit tx, asked.stop_id, asked.play_id)
+  confirmed = asked.new.checked(staff, edit tx, play, travelers)
+  confirmations.save(staff, edit tx, asked.stop_id, play, confirmed)
+  asked.reply
+}
+
+fn withdraw(staff: Staff, edit tx: Tx, stop_id: Int, play_id: Int) {
+  _ = error.found(tx.find<Stop>(access.stops(), stop_id))
+  play = plays.find(edit tx, play_id)
+  confirmations.remove(staff, edit tx, stop_id, play)
+}
+
+fn play_at(staff: Staff, edit tx: Tx, stop_id: Int, play_id: Int) -> (plays.Play, List<Traveler>) {
+  stop = error.found(tx.find<Stop>(access.stops(), stop_id))
+  (plays.find(edit tx, play_id), travelers_to(staff, edit tx, stop))
 }
 
 fn travelers_to(staff: Staff, edit tx: Tx, stop: Stop) -> List<Traveler> {

@@ -687,6 +687,147 @@ test "a casting never sees half of an edit" {
   })
 }
 
+// ## Confirmed casts
+
+// Its roles' ids are 1 to 4. The Drummer is on with the King, and then the King with the Guard.
+const royal_drum: Str = `
+  {"title":"Drum","roles":[
+  {"name":"Drummer","languages":[],"change_seconds":60},
+  {"name":"King","languages":[],"change_seconds":60},
+  {"name":"Guard","languages":[],"change_seconds":60},
+  {"name":"Crier","languages":[],"change_seconds":60}],"scenes":[
+  {"name":"Market","seconds":300,"roles":["Drummer","King"]},
+  {"name":"Interval","seconds":120,"roles":[]},
+  {"name":"Gate","seconds":300,"roles":["King","Guard"]},
+  {"name":"Interval","seconds":120,"roles":[]},
+  {"name":"Square","seconds":300,"roles":["Crier"]}]}
+  `
+
+const at_enugu: Str = "/stops/1/plays/1"
+const at_nsukka: Str = "/stops/2/plays/1"
+const enugu_cast: Str = "/stops/1/plays/1/cast"
+
+// These are members 2 to 6.
+data Troupe {
+  ada: TestClient,
+  bola: TestClient,
+  chidi: TestClient,
+  dayo: TestClient,
+  director: TestClient,
+}
+
+fn with_troupe(scene: fn(Troupe)) {
+  with_server(() => {
+    expect manager().post("/plays", royal_drum).status() == 201
+    for place in ["Enugu", "Nsukka"] { _ = add_stop(place, saturday) }
+    troupe = Troupe {
+      ada: signed_in("Ada"),
+      bola: signed_in("Bola"),
+      chidi: signed_in("Chidi"),
+      dayo: signed_in("Dayo"),
+      director: signed_in("Efe", "director"),
+    }
+
+    reports(troupe.ada, [1, 3, 4], [saturday])
+    reports(troupe.bola, [2, 4], [saturday])
+    reports(troupe.chidi, [2, 3], [saturday])
+    reports(troupe.dayo, [1], [saturday])
+    scene(troupe)
+  })
+}
+
+// Takes the ids of roles and their actors.
+fn cast_of(parts: [(Int, Int)]) -> Text {
+  items = parts.map(((role, actor)) => "\{\"role_id\":{role},\"actor_id\":{actor}}")
+  "\{\"cast\":[{items.join(",")}]}"
+}
+
+// Dayo, Bola, Chidi and Ada have one role each.
+fn full_cast() -> Text { cast_of([(1, 5), (2, 3), (3, 4), (4, 2)]) }
+
+const full_pairs: List<Text> = ["Drummer: Dayo", "King: Bola", "Guard: Chidi", "Crier: Ada"]
+
+// The verdict at Enugu, which both routes have to agree on.
+fn enugu() -> Reply {
+  shown = manager().get(at_enugu)
+  expect manager().get("/stops/1/plays").json_at("items.0") == shown.body
+  shown
+}
+
+test "a confirmed cast is shown as it is, at its own stop, until it's removed" {
+  with_troupe(troupe => {
+    unconfirmed = enugu().body
+    reply = troupe.director.put(enugu_cast, full_cast())
+    expect reply.status() == 200 and reply.body == enugu().body
+    expect pairs(reply, "cast") == full_pairs
+      and reply.json_at("confirmed") == reply.json_at("cast")
+    expect reply.json_at("problems") == "[]" and reply.json_at("changes") == "[]"
+    expect reply.json_at("has_fewest_changes") == "true"
+    expect manager().get("/plays/1").int_at("version") == 1
+
+    nsukka = manager().get(at_nsukka)
+    expect nsukka.body == unconfirmed and not nsukka.contains("confirmed")
+    expect Set.of(List.filled_by(4, i => nsukka.int_at("cast.{i}.actor.id"))).size == 2
+
+    for _ in 0..2 { expect troupe.director.delete(enugu_cast).status() == 204 }
+    expect enugu().body == unconfirmed
+  })
+}
+
+test "a cast with a slip or a problem is refused, and changes nothing" {
+  with_troupe(troupe => {
+    _ = manager().post("/plays", lion)
+    saved = manager().put(enugu_cast, full_cast()).body
+    for (cast, code) in [
+      (cast_of([(2, 2)]), "does_not_know"),
+      (cast_of([(2, 4), (3, 4)]), "same_scene"),
+      (cast_of([(1, 5), (2, 6)]), "not_traveling"),
+    ] {
+      refused = troupe.director.put(enugu_cast, cast)
+      expect refused.status() == 409 and refused.text_at("code") == code
+    }
+
+    // Ada doesn't know the King, but a slip comes first.
+    for (cast, field) in [
+      (cast_of([]), "cast"),
+      (cast_of([(2, 3), (2, 3)]), "cast[1].role_id"),
+      (cast_of([(2, 2), (2, 4)]), "cast[1].role_id"),
+      (cast_of([(2, 2), (5, 3)]), "cast[1].role_id"),
+      (cast_of([(2, 2), (1, 99)]), "cast[1].actor_id"),
+    ] {
+      refused = troupe.director.put(enugu_cast, cast)
+      expect refused.status() == 400 and refused.text_at("field") == field
+    }
+
+    for path in ["/stops/3/plays/1/cast", "/stops/1/plays/3/cast"] {
+      for cast in [full_cast(), cast_of([])] {
+        expect troupe.director.put(path, cast).status() == 404
+      }
+
+      expect troupe.director.delete(path).status() == 404
+    }
+
+    for (client, status) in [(troupe.ada, 403), (anonymous(), 401)] {
+      expect client.put(enugu_cast, cast_of([(1, 2)])).status() == status
+      expect client.delete(enugu_cast).status() == status
+    }
+
+    expect enugu().body == saved
+  })
+}
+
+test "a cast is accepted even if its open roles can't be filled around it" {
+  with_troupe(troupe => {
+    _ = troupe.bola.delete("/me/parts/2")
+    reply = troupe.director.put(enugu_cast, cast_of([(3, 4)]))
+    expect reply.status() == 200 and reply.json_at("problems") == "[]"
+    expect pairs(reply, "confirmed") == ["Guard: Chidi"] and pairs(reply, "cast").has("Guard: Ada")
+
+    _ = troupe.chidi.delete("/me/parts/2")
+    expect troupe.director.put(enugu_cast, cast_of([(1, 2)])).text_at("status") == "cannot_go_on"
+  })
+}
+
 // ## Limits, faults and access
 
 test "at a quota, what's new is refused and what's there can be repeated" {
@@ -755,6 +896,8 @@ test "a request does nothing if its token ends while its body arrives" {
       ("GET", "/me/parts", "  "),
       ("GET", "/plays/1", "  "),
       ("GET", "/stops/1/plays", "  "),
+      ("PUT", "/stops/1/plays/1/cast", `{"cast":[{"role_id":1,"actor_id":1}]}`),
+      ("DELETE", "/stops/1/plays/1/cast", "  "),
     )
     (ending, of_what) = each(("DELETE", "/members/2"), ("POST", "/members/2/token"))
     reply = slowly(sade, method, path, body, () => manager().call(ending, of_what, ""))

@@ -20,6 +20,7 @@ pub data Traveler is Row { id: Int, name: Text, parts: Set<Int>, languages: List
 
 pub data Named { id: Int, name: Text }
 pub Named is Json
+pub Named is Row
 
 // The confirmed actor of each role that has one, by the role's id.
 pub type Confirmed = Map<Int, Named>

@@ -1,0 +1,89 @@
+// The casts that staff have confirmed. Each role's actor is a row, which goes when its stop, its
+// role or its member does.
+import error
+import json { Json }
+import sql { Row }
+import server/db { Tx }
+import ./access { Staff }
+import ./plays { Play }
+import ./verdict { Confirmed, Named, Traveler }
+
+data SavedPart is Row { role_id: Int, member_id: Int, name: Text }
+
+pub fn load(staff: Staff, edit tx: Tx, stop_id: Int, play: Play) -> Confirmed {
+  parts = tx.all<SavedPart>("""
+    select role_id, member_id, name
+    from {access.confirmed_roles(staff)} join {access.members(staff)} on member.id = member_id
+    where stop_id = {stop_id} and role_id = any({play.roles.map(role => role.id)})
+    """)
+  Map.of(parts, part => (part.role_id, Named { id: part.member_id, name: part.name }))
+}
+
+pub data NewCast is Json { cast: NewParts }
+type NewParts = List<NewPart> where not it.is_empty(), "must have at least one role"
+data NewPart is Json { role_id: Int, actor_id: Int }
+
+// Refuses a slip anywhere in the list ahead of any problem with the cast.
+pub fn NewCast.checked(
+  self,
+  staff: Staff,
+  edit tx: Tx,
+  play: Play,
+  travelers: [Traveler],
+) -> Confirmed {
+  actor_ids = @cast.map(part => part.actor_id)
+  members =
+    tx.all<Named>("select id, name from {access.members(staff)} where id = any({actor_ids})")
+  var confirmed: Confirmed = Map()
+  for at, part in @cast {
+    field = "cast[{at}].role_id"
+    if not play.roles.any(role => role.id == part.role_id) {
+      fail invalid(field, "The play has no such role.")
+    }
+
+    if confirmed.has(part.role_id) { fail invalid(field, "The cast already has this role.") }
+    confirmed[part.role_id] = members.first_where(member => member.id == part.actor_id)
+      else fail invalid("cast[{at}].actor_id", "The troupe has no such member.")
+  }
+
+  if verdict.problems(play, travelers, confirmed).first() is some(problem) { fail refusal(problem) }
+  confirmed
+}
+
+fn invalid(field: Str, take reason: error.Sentence) -> error.Error {
+  error.with_field(error.bad_request(reason), field)
+}
+
+// The message is logged, so it has ids and no names.
+fn refusal(problem: verdict.Problem) -> error.Error {
+  (actor, role) = (problem.actor.id, problem.roles[0].id)
+  match problem.reason {
+    :not_traveling =>
+      error.conflict("Member {actor} isn't traveling that day.", code: "not_traveling")
+    :does_not_know =>
+      error.conflict("Member {actor} doesn't know role {role}.", code: "does_not_know")
+    :same_scene => error.conflict(
+      "Roles {role} and {problem.roles[1].id} are in the same scene.",
+      code: "same_scene",
+    )
+    :no_time_to_change => error.conflict(
+      "There's no time to change between roles {role} and {problem.roles[1].id}.",
+      code: "no_time_to_change",
+    )
+  }
+}
+
+data NewRow is Row { stop_id: Int, role_id: Int, member_id: Int }
+
+pub fn save(staff: Staff, edit tx: Tx, stop_id: Int, play: Play, confirmed: Confirmed) {
+  remove(staff, edit tx, stop_id, play)
+  rows = confirmed.map((role_id, actor) => NewRow { stop_id, role_id, member_id: actor.id })
+  _ = tx.insert_all(access.confirmed_roles_to_change(staff), rows)
+}
+
+pub fn remove(staff: Staff, edit tx: Tx, stop_id: Int, play: Play) {
+  tx.execute("""
+    delete from {access.confirmed_roles_to_change(staff)}
+    where stop_id = {stop_id} and role_id = any({play.roles.map(role => role.id)})
+    """)
+}
