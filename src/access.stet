@@ -165,13 +165,17 @@ pub fn travel_dates(staff: Staff) -> sql.Rows<TravelDates> {
   TravelDates.whole().for_staff(staff.by).read_only()
 }
 
-// Only staff confirm roles.
+// Only staff confirm roles. A member can read their own.
 
 pub type ConfirmedRoles {}
 
 ConfirmedRoles is tables.OfMember {
   name = "confirmed_role"
   member_column = "member_id"
+}
+
+pub fn own_roles(me: AnyMember) -> sql.Rows<ConfirmedRoles> {
+  ConfirmedRoles.readable(me.by.owner())
 }
 
 pub fn confirmed_roles(staff: Staff) -> sql.Rows<ConfirmedRoles> {

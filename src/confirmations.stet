@@ -3,10 +3,42 @@
 import error
 import json { Json }
 import sql { Row }
-import server/db { Tx }
-import ./access { Staff }
+import time { Date }
+import server/db { Page, Tx }
+import server/http
+import server/owned
+import server/verbs { Verbs }
+import ./access { AnyMember, Login, Staff }
 import ./plays { Play }
+import ./stops
 import ./verdict { Confirmed, Named, Traveler }
+
+// The routes for staff are in director.stet, since they reply with verdicts.
+pub fn add_routes(edit router: http.Router<Login>) { router.read("GET /me/roles", list_own_roles) }
+
+// ## Reading
+
+data OwnRole is Json, Row {
+  stop_id: Int,
+  place: Text,
+  day: Date,
+  play_id: Int,
+  play: Text,
+  role_id: Int,
+  role: Text,
+}
+
+fn list_own_roles(me: AnyMember, filter: stops.Filter, paging: owned.Wanted<500>) -> Page<OwnRole> {
+  var roles: sql.Rows<OwnRole> = """
+    select stop_id, stop.place, stop.day, role.play_id, play.title as play, role_id, role.name as role
+    from {access.own_roles(me)}
+    join {access.stops()} on stop.id = stop_id
+    join {access.roles()} on role.id = role_id
+    join {access.plays()} on play.id = role.play_id
+    """
+  if filter.from is some(day) { roles = roles.where("day >= {day}") }
+  db.page<OwnRole>(roles, "day, stop_id, play_id, role_id", paging.page())
+}
 
 data SavedPart is Row { role_id: Int, member_id: Int, name: Text }
 
@@ -18,6 +50,8 @@ pub fn load(staff: Staff, edit tx: Tx, stop_id: Int, play: Play) -> Confirmed {
     """)
   Map.of(parts, part => (part.role_id, Named { id: part.member_id, name: part.name }))
 }
+
+// ## Writing
 
 pub data NewCast is Json { cast: NewParts }
 type NewParts = List<NewPart> where not it.is_empty(), "must have at least one role"

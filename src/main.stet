@@ -10,6 +10,7 @@ import server/config
 import server/db { Db }
 import server/http
 import ./access { Job, Login }
+import ./confirmations
 import ./database
 import ./members
 import ./director
@@ -31,6 +32,7 @@ fn add_routes(edit router: http.Router<Login>) {
   reports.add_routes(edit router)
   stops.add_routes(edit router)
   director.add_routes(edit router)
+  confirmations.add_routes(edit router)
   router.health("/healthz", () => true)
 }
 

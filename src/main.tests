@@ -828,6 +828,36 @@ test "a cast is accepted even if its open roles can't be filled around it" {
   })
 }
 
+// An actor's confirmed roles, as in "2027-03-06 Enugu: Crier".
+fn roles_of(actor: TestClient, query: Str = "") -> List<Text> {
+  page = actor.get("/me/roles{query}")
+  List.filled_by(page.int_at("items.size"), i => {
+    (day, place) = (page.text_at("items.{i}.day"), page.text_at("items.{i}.place"))
+    "{day} {place}: {page.text_at("items.{i}.role")}"
+  })
+}
+
+test "a member sees their own confirmed roles, by day" {
+  with_troupe(troupe => {
+    _ = troupe.director.put(enugu_cast, full_cast())
+    expect troupe.ada.get("/me/roles").body
+      == `{"items":[{"stop_id":1,"place":"Enugu","day":"2027-03-06","play_id":1,"play":"Drum","role_id":4,"role":"Crier"}]}`
+    expect roles_of(troupe.ada, "?from=2027-03-07").is_empty()
+    expect roles_of(troupe.director).is_empty() and anonymous().get("/me/roles").status() == 401
+
+    _ = troupe.director.put("{at_nsukka}/cast", cast_of([(3, 2), (1, 2)]))
+    _ = manager().put("/stops/1", stop_at("Enugu", "2027-03-07"))
+    all: List<Text> = [
+      "2027-03-06 Nsukka: Drummer",
+      "2027-03-06 Nsukka: Guard",
+      "2027-03-07 Enugu: Crier",
+    ]
+    expect roles_of(troupe.ada) == all and roles_of(troupe.ada, "?from=2027-03-07") == all[2..]
+    next = troupe.ada.get("/me/roles?limit=1").text_at("next")
+    expect roles_of(troupe.ada, "?after={next}") == all[1..]
+  })
+}
+
 // ## Limits, faults and access
 
 test "at a quota, what's new is refused and what's there can be repeated" {
@@ -873,8 +903,12 @@ fn with_play(scene: fn()) {
 
 fn set_up_actor(name: Str) -> Customer {
   actor = signed_in(name)
-  reports(actor, [1, 2], [saturday, "2027-03-07"])
-  for path in ["/me/parts", "/me/dates"] {
+  reports(actor, [1, 2, 3, 4], [saturday, "2027-03-07"])
+  members = manager().get("/members")
+  id = members.int_at("items.{members.int_at("items.size") - 1}.id")
+  stop = add_stop("Town {id}", saturday).int_at("id")
+  expect manager().put("/stops/{stop}/plays/1/cast", cast_of([(3, id), (4, id)])).status() == 200
+  for path in ["/me/parts", "/me/dates", "/me/roles"] {
     _ = actor.get("{path}?after={actor.get("{path}?limit=1").text_at("next")}")
   }
 
@@ -894,6 +928,7 @@ test "a request does nothing if its token ends while its body arrives" {
       ("DELETE", "/stops/1", "  "),
       ("PUT", "/me/dates/2027-03-06", "  "),
       ("GET", "/me/parts", "  "),
+      ("GET", "/me/roles", "  "),
       ("GET", "/plays/1", "  "),
       ("GET", "/stops/1/plays", "  "),
       ("PUT", "/stops/1/plays/1/cast", `{"cast":[{"role_id":1,"actor_id":1}]}`),

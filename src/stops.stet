@@ -22,7 +22,7 @@ const max_stops = 10_000
 
 pub data Stop is Json, Row { id: Int, place: Text, day: Date }
 data NewStop is Json { place: Name, day: Date }
-data Filter is http.Query { from: Date? = none }
+pub data Filter is http.Query { from: Date? = none }
 
 fn list_stops(_: AnyMember, filter: Filter, paging: owned.Wanted<100>) -> Page<Stop> {
   var stops = access.stops()
