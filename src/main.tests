@@ -858,6 +858,183 @@ test "a member sees their own confirmed roles, by day" {
   })
 }
 
+// As in "same_scene: Chidi, King, Guard".
+fn problems_in(reply: Reply) -> List<Text> {
+  List.filled_by(reply.int_at("problems.size"), i => {
+    at = "problems.{i}"
+    roles =
+      List.filled_by(reply.int_at("{at}.roles.size"), j => reply.text_at("{at}.roles.{j}.name"))
+    "{reply.text_at("{at}.reason")}: {reply.text_at("{at}.actor.name")}, {roles.join(", ")}"
+  })
+}
+
+// As in "King: Bola to Chidi", or "King: open to Chidi". They have to be the fewest.
+fn changes_in(reply: Reply) -> List<Text> {
+  expect reply.text_at("status") == "can_go_on" and reply.json_at("has_fewest_changes") == "true"
+  List.filled_by(reply.int_at("changes.size"), i => {
+    at = "changes.{i}"
+    from: Text = if reply.json_at(at).contains(`"from"`) {
+      reply.text_at("{at}.from.name")
+    } else {
+      "open"
+    }
+
+    "{reply.text_at("{at}.role.name")}: {from} to {reply.text_at("{at}.to.name")}"
+  })
+}
+
+test "a dropout stays in the confirmed cast, and is replaced with the fewest changes" {
+  with_troupe(troupe => {
+    first = troupe.director.put(enugu_cast, full_cast()).body
+    expect troupe.bola.delete("/me/dates/{saturday}").status() == 204
+    mended = enugu()
+    expect problems_in(mended) == ["not_traveling: Bola, King"]
+    expect changes_in(mended) == ["King: Bola to Chidi", "Guard: Chidi to Ada"]
+    expect pairs(mended, "cast") == ["Drummer: Dayo", "King: Chidi", "Guard: Ada", "Crier: Ada"]
+    expect pairs(mended, "confirmed") == full_pairs
+    expect roles_of(troupe.bola) == ["{saturday} Enugu: King"]
+    expect roles_of(troupe.ada) == ["{saturday} Enugu: Crier"]
+
+    expect troupe.chidi.delete("/me/dates/{saturday}").status() == 204
+    (blocked, nsukka) = (enugu(), manager().get(at_nsukka))
+    expect blocked.text_at("status") == "cannot_go_on" and not blocked.contains("changes")
+    expect problems_in(blocked) == ["not_traveling: Bola, King", "not_traveling: Chidi, Guard"]
+    for field in ["blocked_roles", "rescues", "has_all_rescues"] {
+      expect blocked.json_at(field) == nsukka.json_at(field)
+    }
+
+    for actor in [troupe.bola, troupe.chidi] { reports(actor, [], [saturday]) }
+    expect enugu().body == first
+  })
+}
+
+fn with_crier_seconds(seconds: Int) -> Text {
+  crier: Str = `"Crier","languages":[],"change_seconds":`
+  royal_drum.replace("{crier}60", "{crier}{seconds}")
+}
+
+fn without_crier() -> Text {
+  (head, _) = royal_drum.cut_text(`{"name":"Crier"`)
+  (_, rest) = royal_drum.cut_text(`"scenes"`)
+  (scenes, _) = (rest else panic("a play has scenes")).cut_text(`{"name":"Square"`)
+  "{head.trim().trim_suffix(",")}],\"scenes\"{scenes.trim().trim_suffix(",")}]}"
+}
+
+test "a confirmed cast is judged afresh after each edit, removal and move" {
+  with_troupe(troupe => {
+    _ = troupe.director.put(enugu_cast, full_cast())
+    lead = troupe.director.put(enugu_cast, cast_of([(2, 4)]))
+    expect problems_in(lead).is_empty() and roles_of(troupe.ada).is_empty()
+    expect changes_in(lead) == ["Drummer: open to Ada", "Guard: open to Ada", "Crier: open to Ada"]
+    whole = cast_of([(1, 2), (2, 4), (3, 2), (4, 2)])
+    expect troupe.director.put(enugu_cast, whole).status() == 200
+    expect roles_of(troupe.ada)
+      == ["Drummer", "Guard", "Crier"].map(role => "{saturday} Enugu: {role}")
+
+    expect manager().put("/plays/1", with_crier_seconds(120)).status() == 200
+    expect problems_in(enugu()).is_empty()
+    expect manager().put("/plays/1", with_crier_seconds(121)).status() == 200
+    expect problems_in(enugu()) == ["no_time_to_change: Ada, Guard, Crier"]
+    expect changes_in(enugu()) == ["Crier: Ada to Bola"]
+    refused = troupe.director.put(enugu_cast, whole)
+    expect refused.status() == 409 and refused.text_at("code") == "no_time_to_change"
+
+    expect manager().put("/plays/1?forget_parts=4", without_crier()).status() == 200
+    expect manager().delete("/members/4").status() == 204
+    expect pairs(enugu(), "confirmed") == ["Drummer: Ada", "Guard: Ada"]
+    expect problems_in(enugu()).is_empty() and changes_in(enugu()) == ["King: open to Bola"]
+
+    expect manager().put("/stops/1", stop_at("Enugu", "2027-03-13")).status() == 200
+    moved = enugu()
+    expect moved.text_at("status") == "cannot_go_on"
+    expect problems_in(moved) == ["not_traveling: Ada, Drummer", "not_traveling: Ada, Guard"]
+    expect roles_of(troupe.ada) == ["2027-03-13 Enugu: Drummer", "2027-03-13 Enugu: Guard"]
+
+    scenarios.kill()
+    scenarios.start([])
+    expect enugu().body == moved.body and roles_of(troupe.ada, "?from=2027-03-13").size == 2
+    for _ in 0..2 { expect troupe.director.delete(enugu_cast).status() == 204 }
+    expect not enugu().contains("confirmed") and not enugu().contains("problems")
+    expect roles_of(troupe.ada).is_empty()
+  })
+}
+
+test "a renamed role keeps its confirmed actor, and one that's added is open" {
+  with_troupe(troupe => {
+    _ = troupe.director.put(enugu_cast, full_cast())
+    edited = manager()
+      .get("/plays/1").body
+      .replace("King", "Oba")
+      .replace(`"id":4,`, "")
+      .replace("Crier", "Herald")
+    expect manager().put("/plays/1?forget_parts=4", edited).status() == 200
+    reports(troupe.ada, [5], [])
+    expect pairs(enugu(), "confirmed") == ["Drummer: Dayo", "Oba: Bola", "Guard: Chidi"]
+    expect changes_in(enugu()) == ["Herald: open to Ada"]
+  })
+}
+
+test "a confirmed cast goes when its last role, its play or its stop does" {
+  with_troupe(troupe => {
+    _ = troupe.director.put(enugu_cast, cast_of([(4, 2)]))
+
+    // A role that nobody knows is cut without consent, even if it's confirmed.
+    for actor in [troupe.ada, troupe.bola] { expect actor.delete("/me/parts/4").status() == 204 }
+    expect problems_in(enugu()) == ["does_not_know: Ada, Crier"]
+    (method, path) = each(
+      ("PUT", "/plays/1"),
+      ("DELETE", "/members/2"),
+      ("DELETE", "/plays/1"),
+      ("DELETE", "/stops/1"),
+    )
+    expect manager().call(method, path, without_crier()).status() < 300
+    expect not manager().get(at_enugu).contains("confirmed")
+    expect test_db.rows("select role_id from confirmed_role").is_empty()
+  })
+}
+
+test "of two casts that are confirmed at once, one is saved whole" {
+  with_troupe(troupe => {
+    casts = [cast_of([(1, 5), (2, 3)]), cast_of([(2, 4), (4, 2)])]
+    replies =
+      simulate(only: [], () => tasks.map_index(2, i => troupe.director.put(enugu_cast, casts[i])))
+    expect pairs(replies[0], "confirmed") == ["Drummer: Dayo", "King: Bola"]
+    expect pairs(replies[1], "confirmed") == ["King: Chidi", "Crier: Ada"]
+    expect replies.map(reply => reply.body).has(manager().get(at_enugu).body)
+  })
+}
+
+test "whatever is removed just as a cast is confirmed is still removed, and leaves the cast" {
+  set_time_limit(5m)
+  with_troupe(troupe => {
+    (method, path, refusal) = each(
+      ("PUT", "/plays/1?forget_parts=4", 400),
+      ("DELETE", "/members/2", 400),
+      ("DELETE", "/stops/1", 404),
+    )
+    statuses = simulate(only: [], () => tasks.map_index(2, i => {
+      if i == 0 { return troupe.director.put(enugu_cast, full_cast()).status() }
+      manager().call(method, path, without_crier()).status()
+    }))
+
+    expect statuses[1] < 300 and (statuses[0] == 200 or statuses[0] == refusal)
+    saved = test_db.rows("select role_id from confirmed_role")
+    expect saved.size == if statuses[0] == 200 and path != "/stops/1" { 3 } else { 0 }
+  })
+}
+
+test "whatever fails while a cast is confirmed, it's saved whole or not at all" {
+  set_time_limit(5m)
+  with_troupe(troupe => {
+    _ = troupe.director.put(enugu_cast, cast_of([(2, 4)]))
+    reply = simulate(() => troupe.director.put(enugu_cast, full_cast()))
+
+    saved = pairs(manager().get(at_enugu), "confirmed")
+    expect saved == full_pairs or (saved == ["King: Chidi"] and reply.end is not :status(200))
+    expect reply.end is not :status(400..=499)
+  })
+}
+
 // ## Limits, faults and access
 
 test "at a quota, what's new is refused and what's there can be repeated" {
