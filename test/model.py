@@ -38,7 +38,26 @@ def named_actor(travelers, actor):
     return {"id": actor, "name": travelers[actor]}
 
 
-def check(verdict, play, travelers, parts, spoken):
+def problems(play, travelers, parts, confirmed):
+    """`confirmed` has the id and name of each confirmed role's actor, by the role's id."""
+    found = []
+    roles = [role for role in play["roles"] if role["id"] in confirmed]
+    for role in roles:
+        actor = confirmed[role["id"]]
+        if actor["id"] not in travelers:
+            found.append(("not_traveling", actor, [role]))
+        elif (actor["id"], role["id"]) not in parts:
+            found.append(("does_not_know", actor, [role]))
+    for pair in itertools.combinations(roles, 2):
+        actor, other = (confirmed[role["id"]] for role in pair)
+        if actor == other and not can_be_played(play, pair, [actor["id"]] * 2):
+            names = {key(role["name"]) for role in pair}
+            meet = any(names <= set(map(key, scene["roles"])) for scene in play["scenes"])
+            found.append(("same_scene" if meet else "no_time_to_change", actor, pair))
+    return [{"reason": reason, "actor": actor, "roles": [*map(named_role, roles)]} for reason, actor, roles in found]
+
+
+def check(verdict, play, travelers, parts, spoken, confirmed):
     """Returns the kinds of thing that the verdict had.
 
     `travelers` has each one's name by their id, `parts` has (actor, role id) pairs, and `spoken` has
@@ -46,9 +65,48 @@ def check(verdict, play, travelers, parts, spoken):
     casts = valid_casts(play, play["roles"], travelers, parts)
     assert (verdict["play_id"], verdict["title"]) == (play["id"], play["title"]), verdict
     assert verdict["status"] == ("can_go_on" if casts else "cannot_go_on"), verdict
+    seen = check_confirmed(verdict, play, travelers, parts, confirmed)
+    if casts and confirmed:
+        return seen | check_changes(verdict, play, travelers, casts, confirmed)
+
+    assert "changes" not in verdict and "has_fewest_changes" not in verdict, verdict
     if casts:
         return check_cast(verdict, play, travelers, casts)
-    return check_blocked(verdict, play, travelers, parts) | check_rescues(verdict, play, travelers, parts, spoken)
+    seen |= check_blocked(verdict, play, travelers, parts)
+    return seen | check_rescues(verdict, play, travelers, parts, spoken)
+
+
+def check_confirmed(verdict, play, travelers, parts, confirmed):
+    if not confirmed:
+        assert "confirmed" not in verdict and "problems" not in verdict, verdict
+        return set()
+
+    assert verdict["confirmed"] == [
+        {"role": named_role(role), "actor": confirmed[role["id"]]} for role in play["roles"] if role["id"] in confirmed
+    ], verdict
+    assert verdict["problems"] == problems(play, travelers, parts, confirmed), verdict
+    return {problem["reason"] for problem in verdict["problems"]}
+
+
+def check_changes(verdict, play, travelers, casts, confirmed):
+    def changes(cast):
+        return [
+            {"role": named_role(role), "to": named_actor(travelers, actor)}
+            | ({"from": confirmed[role["id"]]} if role["id"] in confirmed else {})
+            for role, actor in zip(play["roles"], cast)
+            if confirmed.get(role["id"], {}).get("id") != actor
+        ]
+
+    fewest = min(len(changes(cast)) for cast in casts)
+    check_cast(verdict, play, travelers, [cast for cast in casts if len(changes(cast)) == fewest])
+    assert verdict["changes"] == changes(part["actor"]["id"] for part in verdict["cast"]), verdict
+    assert verdict["has_fewest_changes"], verdict
+
+    at_fault = [role for problem in verdict["problems"] for role in problem["roles"]]
+    return {
+        "an open role was filled" if "from" not in change else "recast" if change["role"] in at_fault else "moved over"
+        for change in verdict["changes"]
+    } or {"kept whole"}
 
 
 def check_cast(verdict, play, travelers, casts):

@@ -1,5 +1,5 @@
 #!/usr/bin/env python3
-"""Records a random tour, edits it, restarts the server, and compares each verdict with trying every cast.
+"""Records a random tour, confirms casts, edits it, restarts, and compares each verdict with trying every cast.
 
 It keeps its own copy of all that it records, and takes only ids from the server's replies."""
 import copy
@@ -78,6 +78,11 @@ def random_edit(play):
         roles.append(random_role(rng.choice([next(new_names), left_behind])))
         put_on_stage(roles[-1], scenes)
 
+    # A role is written into one more scene.
+    role, scene = rng.choice(roles), rng.choice(scenes)
+    if key(role["name"]) not in map(key, scene["roles"]):
+        scene["roles"].append(role["name"])
+
     role = rng.choice(roles)
     role.update(random_role(respelled(role["name"])))
     rng.choice(scenes)["seconds"] = 30 * rng.randint(0, 4)
@@ -119,7 +124,9 @@ class Tour:
         scripts = [random_play(f"Play {n}") for n in range(30)]
         self.plays = [as_saved(script, call("POST", "/plays", script)) for script in scripts]
         self.old_copies = []
+        self.confirmed = {}  # Each confirmed role's actor, by the ids of its stop and the role.
         self.days = {call("POST", "/stops", {"place": "Ibadan", "day": day})["id"]: day for day in DAYS}
+        self.places = dict.fromkeys(self.days, "Ibadan")
         self.names, self.tokens = {}, {}
         for n in range(7):
             actor, token = add_actor(f"Actor {n}")
@@ -199,6 +206,7 @@ class Tour:
         if cut:
             seen.add("parts were forgotten" if at_stake else "an unknown role was cut")
         self.parts = {(actor, role_id) for actor, role_id in self.parts if role_id not in cut}
+        self.confirmed = {at: actor for at, actor in self.confirmed.items() if at[1] not in cut}
         self.old_copies.append(play)
         return saved
 
@@ -242,12 +250,59 @@ class Tour:
 
         stop = rng.choice([*self.days])
         self.days[stop] = rng.choice(DAYS)
-        call("PUT", f"/stops/{stop}", {"place": f"Town {stop}", "day": self.days[stop]})
+        self.places[stop] = f"Town {stop}"
+        call("PUT", f"/stops/{stop}", {"place": self.places[stop], "day": self.days[stop]})
 
         actor = rng.choice([*self.names])
         call("DELETE", f"/members/{actor}")
         del self.names[actor], self.tokens[actor]
         self.parts = {(who, role_id) for who, role_id in self.parts if who != actor}
+        self.confirmed = {at: who for at, who in self.confirmed.items() if who != actor}
+
+    def travelers(self, stop):
+        return {actor: name for actor, name in self.names.items() if (actor, self.days[stop]) in self.dates}
+
+    def confirmed_cast(self, stop, play):
+        actors = {role["id"]: self.confirmed.get((stop, role["id"])) for role in play["roles"]}
+        return {role_id: model.named_actor(self.names, actor) for role_id, actor in actors.items() if actor}
+
+    def confirm(self, stop, play, seen):
+        """Sends a valid cast, or part of one, or a guess. Now and then it removes the cast instead."""
+        path, travelers = f"/stops/{stop}/plays/{play['id']}", self.travelers(stop)
+        roles = rng.sample(play["roles"], rng.choice([len(play["roles"]), rng.randint(0, len(play["roles"]))]))
+        casts = model.valid_casts(play, roles, travelers, self.parts)
+        actors = rng.choice(casts) if casts and rng.random() < 0.8 else rng.choices([*self.names], k=len(roles))
+        cast = {role["id"]: model.named_actor(self.names, actor) for role, actor in zip(roles, actors)}
+        body = {"cast": [{"role_id": role_id, "actor_id": actor["id"]} for role_id, actor in cast.items()]}
+        if problems := model.problems(play, travelers, self.parts, cast):
+            status, error = refusal("PUT", path + "/cast", body)
+            assert (status, error["code"]) == (409, problems[0]["reason"]), (error, problems)
+            seen.add("a cast was refused")
+            return
+
+        if cast:
+            assert call("PUT", path + "/cast", body) == call("GET", path)
+        else:
+            call("DELETE", path + "/cast")
+        for role in play["roles"]:
+            self.confirmed.pop((stop, role["id"]), None)
+        self.confirmed |= {(stop, role_id): actor["id"] for role_id, actor in cast.items()}
+
+    def confirm_some(self, seen):
+        for stop, play in itertools.product(self.days, self.plays):
+            if rng.random() < 0.6:
+                self.confirm(stop, play, seen)
+
+    def roles_of(self, actor):
+        items = [
+            {"stop_id": stop, "place": self.places[stop], "day": day}
+            | {"play_id": play["id"], "play": play["title"], "role_id": role["id"], "role": role["name"]}
+            for stop, day in self.days.items()
+            for play in self.plays
+            for role in play["roles"]
+            if self.confirmed.get((stop, role["id"])) == actor
+        ]
+        return sorted(items, key=lambda item: (item["day"], item["stop_id"], item["play_id"], item["role_id"]))
 
     def languages_of(self, actor):
         return {key(each) for role in self.roles() if (actor, role["id"]) in self.parts for each in role["languages"]}
@@ -261,16 +316,21 @@ class Tour:
             reported = [part["role_id"] for part in call("GET", "/me/parts?limit=500", token=token)["items"]]
             assert reported == sorted(role_id for who, role_id in self.parts if who == actor)
 
+            pages = [call("GET", "/me/roles?limit=7", token=token)]
+            while "next" in pages[-1]:
+                pages.append(call("GET", f"/me/roles?limit=7&after={pages[-1]['next']}", token=token))
+            assert [item for page in pages for item in page["items"]] == self.roles_of(actor)
+
         spoken = {actor: self.languages_of(actor) for actor in self.names}
         verdicts = []
-        for stop, day in self.days.items():
-            travelers = {actor: name for actor, name in self.names.items() if (actor, day) in self.dates}
+        for stop in self.days:
+            travelers = self.travelers(stop)
             first = call("GET", f"/stops/{stop}/plays")
             last = call("GET", f"/stops/{stop}/plays?after={first['next']}")
             assert "next" not in last
             assert first["travelers"] == [model.named_actor(travelers, actor) for actor in travelers]
             for verdict, play in zip(first["items"] + last["items"], self.plays, strict=True):
-                seen |= model.check(verdict, play, travelers, self.parts, spoken)
+                seen |= model.check(verdict, play, travelers, self.parts, spoken, self.confirmed_cast(stop, play))
                 assert call("GET", f"/stops/{stop}/plays/{play['id']}") == verdict
                 verdicts.append(verdict)
         return verdicts
@@ -281,6 +341,8 @@ with running():
     tour = Tour()
     verdicts = tour.check(seen)
     for _ in range(2):
+        tour.confirm_some(seen)
+        tour.check(seen)
         tour.change(seen)
         verdicts = tour.check(seen)
 
@@ -290,4 +352,6 @@ with running():
 expected = {"cast", "doubled", "an unknown role", "some roles clash", "lost", "rescued", "ranked by language"}
 expected |= {"an edit was refused", "parts were forgotten", "an unknown role was cut"}
 expected |= {"several known roles were at stake", "a role was reported after the warning"}
+expected |= {"a cast was refused", "not_traveling", "does_not_know", "same_scene", "no_time_to_change"}
+expected |= {"kept whole", "an open role was filled", "recast", "moved over"}
 assert seen >= expected, expected - seen
