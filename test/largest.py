@@ -26,8 +26,12 @@ def largest_play(title, roles_a_scene):
 def timed(method, path, body=None):
     start = time.monotonic()
     reply = call(method, path, body)
-    print(f"{method} {path}: {time.monotonic() - start:.2f} s")
+    print(f"{method} {path[:40]}: {time.monotonic() - start:.2f} s")
     return reply
+
+
+def sql(statements):
+    subprocess.run(["psql", os.environ["DATABASE_URL"], "-qc", statements], check=True)
 
 
 with running():
@@ -48,7 +52,7 @@ with running():
       insert into travel_date select id, '2027-03-13' from member where id <= 26;
       analyze member, play, role, scene, appearance, part, travel_date
     """
-    subprocess.run(["psql", os.environ["DATABASE_URL"], "-qc", fill], check=True)
+    sql(fill)
 
     renamed = json.loads(json.dumps(largest_play("Renamed", 1)).replace("x", "y"))
     _, warning = refusal("PUT", "/plays/1", renamed)
@@ -64,7 +68,33 @@ with running():
     undecided = next(verdict for verdict in few if verdict["status"] == "undecided")
     print(timed("GET", f"/stops/2/plays/{undecided['play_id']}")["status"])
 
-    # Every role of the largest play is cut and replaced, with some 10,000 reports.
+    # Every cast is confirmed at a stop, which then moves to the day with few travelers.
+    call("POST", "/stops", {"place": "Abuja", "day": "2027-03-06"})
+    pairs = [(part["role"]["id"], part["actor"]["id"]) for verdict in everyone["items"] for part in verdict["cast"]]
+    sql("insert into confirmed_role values " + ",".join(f"(3, {role}, {actor})" for role, actor in pairs))
+    cast = [{"role_id": role, "actor_id": actor} for role, actor in pairs[:100]]
+    assert timed("PUT", "/stops/3/plays/1/cast", {"cast": cast})["changes"] == []
+    kept = timed("GET", "/stops/3/plays")["items"]
+    assert [verdict["cast"] for verdict in kept] == [verdict["cast"] for verdict in everyone["items"]]
+
+    # One actor drops out of the play that has 100 actors, and then most of the troupe does.
+    sql(f"delete from travel_date where day = '2027-03-06' and member_id = {kept[0]['cast'][0]['actor']['id']}")
+    assert len(timed("GET", "/stops/3/plays")["items"][0]["changes"]) == 1
+    call("PUT", "/stops/3", {"place": "Abuja", "day": "2027-03-13"})
+    for mended, fresh in zip(timed("GET", "/stops/3/plays")["items"], few, strict=True):
+        assert fresh["status"] in (mended["status"], "undecided") and mended.get("rescues") == fresh.get("rescues")
+
+    # One member has every role, at 100 stops. So each of the first play's 4,950 pairs is a problem.
+    sql("""
+      insert into stop (place, place_key, day) select n, n, '2027-03-06' from generate_series(4, 103) n;
+      insert into confirmed_role select stop.id, role.id, 1 from stop, role where stop.id >= 4;
+      analyze stop, confirmed_role
+    """)
+    assert len(timed("GET", "/me/roles")["items"]) == 500
+    problems = timed("GET", "/stops/4/plays")["items"][0]["problems"]
+    assert sum(problem["reason"] == "same_scene" for problem in problems) == 4950
+
+    # Every role of the largest play is cut and replaced, with some 10,000 reports and confirmed roles.
     consent = re.search(r"\?forget_parts=[\d,]+", warning["error"])[0]
     replaced = json.loads(json.dumps(largest_play("Renamed", 100)).replace("x", "y"))
     assert refusal("PUT", "/plays/1" + consent.rpartition(",")[0], replaced) == (409, warning)
