@@ -6,7 +6,7 @@
 // Here a cast is a list that has the member id of each role's actor.
 import ./name
 import ./plays { Play, Role, Scene }
-import ./verdict { BlockedRole, Named, Part, Rescue, Traveler }
+import ./verdict { BlockedRole, Change, Confirmed, Named, Part, Problem, Rescue, Traveler }
 
 pub spec fn has_unique_ids(play: Play, travelers: [Traveler]) -> Bool {
   play.roles.all_distinct(role => role.id) and travelers.all_distinct(traveler => traveler.id)
@@ -55,13 +55,20 @@ pub spec fn is_staged(play: Play, travelers: [Traveler], cast: [Part]) -> Bool {
   }
 }
 
-// Everyone in the cast has a role that nobody else in it could add to their own.
-pub spec fn needs_everyone(play: Play, travelers: [Traveler], actors: [Int]) -> Bool {
+// Everyone in the cast has a role that's confirmed for them, or that nobody else in it could add to
+// their own.
+pub spec fn needs_everyone(
+  play: Play,
+  travelers: [Traveler],
+  confirmed: Confirmed,
+  actors: [Int],
+) -> Bool {
   actors.size == play.roles.size and every actor in actors {
     any at, role in play.roles {
-      actors[at] == actor and every other in actors {
-        other == actor or not could_add(play, travelers, actors, other, role)
-      }
+      actors[at] == actor
+        and (is_confirmed(confirmed, role.id, actor) or every other in actors {
+          other == actor or not could_add(play, travelers, actors, other, role)
+        })
     }
   }
 }
@@ -76,6 +83,160 @@ pub spec fn could_add(
   actors.size == play.roles.size and knows(travelers, actor, role) and every at, own in play.roles {
     if actors[at] == actor {
       can_follow(play.scenes, own, role) and can_follow(play.scenes, role, own)
+    }
+  }
+}
+
+// ## A confirmed cast
+
+pub spec fn is_confirmed(confirmed: Confirmed, role_id: Int, actor: Int) -> Bool {
+  confirmed.get(role_id) is some(named) and named.id == actor
+}
+
+// How many roles have their confirmed actors.
+pub spec fn kept(play: Play, confirmed: Confirmed, actors: [Int]) -> Int {
+  range_list(0, play.roles.size)
+    .count(at => at < actors.size and is_confirmed(confirmed, play.roles[at].id, actors[at]))
+}
+
+pub spec fn has_fewest_changes(
+  play: Play,
+  travelers: [Traveler],
+  confirmed: Confirmed,
+  actors: [Int],
+) -> Bool {
+  every other: List<Int> {
+    if is_valid(play, travelers, other) {
+      kept(play, confirmed, other) <= kept(play, confirmed, actors)
+    }
+  }
+}
+
+// The changes are just the parts of the cast that aren't confirmed.
+pub spec fn lists_changes(confirmed: Confirmed, cast: [Part], changes: [Change]) -> Bool {
+  every change in changes {
+    any part in cast { is_change(confirmed, part, change) }
+  }
+    and every part in cast {
+      is_confirmed(confirmed, part.role.id, part.actor.id)
+        or any change in changes { is_change(confirmed, part, change) }
+    }
+}
+
+pub spec fn is_change(confirmed: Confirmed, part: Part, change: Change) -> Bool {
+  not is_confirmed(confirmed, part.role.id, part.actor.id)
+    and change.role == part.role
+    and change.from == confirmed.get(part.role.id)
+    and change.to == part.actor
+}
+
+pub spec fn has_no_open_roles(play: Play, confirmed: Confirmed) -> Bool {
+  every role in play.roles { confirmed.has(role.id) }
+}
+
+// The confirmed roles keep the three rules, whatever happens to the open ones.
+pub spec fn is_sound(play: Play, travelers: [Traveler], confirmed: Confirmed) -> Bool {
+  every a, first in play.roles {
+    if confirmed.get(first.id) is some(actor) {
+      knows(travelers, actor.id, first) and every b, second in play.roles {
+        if a != b and is_confirmed(confirmed, second.id, actor.id) {
+          can_follow(play.scenes, first, second)
+        }
+      }
+    }
+  }
+}
+
+// ## Its problems
+
+pub spec fn lists_problems(
+  play: Play,
+  travelers: [Traveler],
+  confirmed: Confirmed,
+  problems: [Problem],
+) -> Bool {
+  every problem in problems {
+    is_role_problem(play, travelers, confirmed, problem)
+      or is_pair_problem(play, confirmed, problem)
+  }
+    and every role in play.roles { reports_role(travelers, confirmed, problems, role) }
+    and every b, second in play.roles {
+      every a in 0..b {
+        reports_pair(play, confirmed, problems, play.roles[a], second)
+      }
+    }
+}
+
+pub spec fn is_role_problem(
+  play: Play,
+  travelers: [Traveler],
+  confirmed: Confirmed,
+  problem: Problem,
+) -> Bool {
+  problem.roles.size == 1 and any role in play.roles {
+    names_role(problem.roles[0], role)
+      and confirmed.get(role.id) == problem.actor
+      and not knows(travelers, problem.actor.id, role)
+      and if any traveler in travelers { traveler.id == problem.actor.id } {
+        problem.reason is :does_not_know
+      } else {
+        problem.reason is :not_traveling
+      }
+  }
+}
+
+pub spec fn is_pair_problem(play: Play, confirmed: Confirmed, problem: Problem) -> Bool {
+  problem.roles.size == 2 and any b, second in play.roles {
+    any a in 0..b {
+      names_role(problem.roles[0], play.roles[a])
+        and names_role(problem.roles[1], second)
+        and confirmed.get(play.roles[a].id) == problem.actor
+        and is_bad_double(play, confirmed, play.roles[a], second)
+        and if are_in_one_scene(play.scenes, play.roles[a], second) {
+          problem.reason is :same_scene
+        } else {
+          problem.reason is :no_time_to_change
+        }
+    }
+  }
+}
+
+pub spec fn is_bad_double(play: Play, confirmed: Confirmed, first: Role, second: Role) -> Bool {
+  confirmed.get(first.id) is some(actor)
+    and is_confirmed(confirmed, second.id, actor.id)
+    and not (can_follow(play.scenes, first, second) and can_follow(play.scenes, second, first))
+}
+
+pub spec fn are_in_one_scene(scenes: [Scene], first: Role, second: Role) -> Bool {
+  any scene in scenes {
+    scene.role_ids.has(first.id) and scene.role_ids.has(second.id)
+  }
+}
+
+// If the role has a problem, it's one of these.
+pub spec fn reports_role(
+  travelers: [Traveler],
+  confirmed: Confirmed,
+  problems: [Problem],
+  role: Role,
+) -> Bool {
+  if confirmed.get(role.id) is some(actor) and not knows(travelers, actor.id, role) {
+    any problem in problems { problem.roles.size == 1 and problem.roles[0].id == role.id }
+  }
+}
+
+pub spec fn reports_pair(
+  play: Play,
+  confirmed: Confirmed,
+  problems: [Problem],
+  first: Role,
+  second: Role,
+) -> Bool {
+  if is_bad_double(play, confirmed, first, second) {
+    any problem in problems {
+      problem.roles.size == 2
+        and problem.roles[0].id == first.id
+        and problem.roles[1].id == second.id
     }
   }
 }

@@ -56,7 +56,28 @@ pub fn of_play(play: Play, travelers: [Traveler], confirmed: Confirmed, steps: I
   }
 
   claim if result.outcome.value is :can_go_on(staged) {
-    promises.needs_everyone(play, travelers, staged.cast.map(part => part.actor.id))
+    promises.needs_everyone(play, travelers, confirmed, staged.cast.map(part => part.actor.id))
+  }
+
+  claim if result.outcome.value is :can_go_on(staged) and staged.has_fewest_changes == true {
+    promises.has_fewest_changes(play, travelers, confirmed, staged.cast.map(part => part.actor.id))
+  }
+
+  claim if result.outcome.value is :can_go_on(staged) and not confirmed.is_empty() {
+    staged.changes is some(changes) and promises.lists_changes(confirmed, staged.cast, changes)
+  }
+
+  claim if not confirmed.is_empty() {
+    result.problems is some(found) and promises.lists_problems(play, travelers, confirmed, found)
+  }
+
+  claim if not confirmed.is_empty()
+      and promises.has_no_open_roles(play, confirmed)
+      and promises.is_sound(play, travelers, confirmed) {
+    result.outcome.value is :can_go_on(staged)
+      and staged.has_fewest_changes == true
+      and staged.changes is some(changes)
+      and changes.is_empty()
   }
 
   claim if result.outcome.value is :cannot_go_on(_) {
@@ -102,12 +123,23 @@ pub fn of_play(play: Play, travelers: [Traveler], confirmed: Confirmed, steps: I
   company = travelers.map(traveler => rules.Traveler { parts: traveler.parts })
   pinned = pins_of(play, travelers, confirmed)
   proof same_doubles(play, timed)
+  proof stays_whole(play, travelers, timed, company, confirmed, pinned)
+  proof stays_small(play, travelers, timed, company)
   proof effort.small_plays_are_quick(play.roles.size, travelers.size)
 
   outcome: Outcome = match casting.cast_play(timed, company, pinned, steps) {
     :goes_on(cast, has_fewest_changes) => {
       shown = parts_of(play, travelers, cast)
-      proof stays_needed(play, travelers, timed, company, cast, shown.map(part => part.actor.id))
+      spec actors = shown.map(part => part.actor.id)
+      proof stays_needed(play, travelers, timed, company, confirmed, pinned, cast, actors)
+      proof stays_fewest(play, travelers, timed, company, confirmed, pinned, cast, actors)
+      prove if promises.has_no_open_roles(play, confirmed)
+          and promises.is_sound(play, travelers, confirmed) {
+        every part in shown {
+          promises.is_confirmed(confirmed, part.role.id, part.actor.id)
+        }
+      }
+
       :can_go_on(staged(shown, confirmed, has_fewest_changes))
     }
     :blocked(blocked) => {
@@ -134,6 +166,8 @@ pub fn of_play(play: Play, travelers: [Traveler], confirmed: Confirmed, steps: I
 }
 
 fn timings(play: Play) -> rules.Play {
+  claim is_copy(play, result)
+
   rules.Play {
     roles: play.roles.map(role => rules.Role { id: role.id, change_seconds: role.change_seconds }),
     scenes: play.scenes.map(scene => rules.Scene {
@@ -145,6 +179,9 @@ fn timings(play: Play) -> rules.Play {
 
 // Each role's confirmed actor, by their position among the travelers.
 fn pins_of(play: Play, travelers: [Traveler], confirmed: Confirmed) -> Pins {
+  proved require promises.has_unique_ids(play, travelers)
+  claim is_pinned(play, travelers, confirmed, result)
+
   play.roles.map(role => {
     actor = try confirmed.get(role.id)
     travelers.find_where(traveler => traveler.id == actor.id)
@@ -180,6 +217,18 @@ fn parts_of(play: Play, travelers: [Traveler], cast: [Size]) -> List<Part> {
 }
 
 fn staged(take cast: List<Part>, confirmed: Confirmed, has_fewest_changes: Bool) -> Staged {
+  claim result.cast == cast
+  claim result.has_fewest_changes
+    == if confirmed.is_empty() { none } else { some(has_fewest_changes) }
+  claim if every part in cast {
+    promises.is_confirmed(confirmed, part.role.id, part.actor.id)
+  } {
+    result.changes is none or (result.changes is some(changes) and changes.is_empty())
+  }
+
+  claim confirmed.is_empty()
+    or (result.changes is some(changes) and promises.lists_changes(confirmed, cast, changes))
+
   if confirmed.is_empty() {
     return Staged { cast, changes: none, has_fewest_changes: none }
   }

@@ -25,6 +25,38 @@ proof fn same_doubles(play: Play, timed: rules.Play) {
   }
 }
 
+proof fn same_meetings(play: Play, timed: rules.Play) {
+  require is_copy(play, timed)
+  claim every a, first in play.roles {
+    every b, second in play.roles {
+      promises.are_in_one_scene(play.scenes, first, second)
+        == rules.share_a_scene(timed.scenes, timed.roles[a], timed.roles[b])
+    }
+  }
+}
+
+spec fn reports_pairs_before(play: Play, confirmed: Confirmed, found: [Problem], end: Int) -> Bool {
+  every b, second in play.roles {
+    every a in 0..b {
+      a >= end or promises.reports_pair(play, confirmed, found, play.roles[a], second)
+    }
+  }
+}
+
+// Each role is pinned to a traveler just if that's its confirmed actor.
+spec fn is_pinned(play: Play, travelers: [Traveler], confirmed: Confirmed, pinned: Pins) -> Bool {
+  pinned.size == play.roles.size and every at, role in play.roles {
+    every position, traveler in travelers {
+      (pinned[at] == position) == promises.is_confirmed(confirmed, role.id, traveler.id)
+    }
+  }
+}
+
+spec fn is_same_cast(travelers: [Traveler], cast: [Size], actors: [Int]) -> Bool {
+  actors.size == cast.size
+    and every at, actor in cast { actor < travelers.size and actors[at] == travelers[actor].id }
+}
+
 spec fn is_company(travelers: [Traveler], company: [rules.Traveler]) -> Bool {
   company.size == travelers.size <= 1 << 48
     and every at, traveler in travelers { identical(company[at].parts, traveler.parts) }
@@ -51,15 +83,17 @@ proof fn stays_needed(
   travelers: [Traveler],
   timed: rules.Play,
   company: [rules.Traveler],
+  confirmed: Confirmed,
+  pinned: Pins,
   cast: [Size],
   actors: [Int],
 ) {
   require promises.has_unique_ids(play, travelers),
     is_copy(play, timed),
     is_company(travelers, company)
-  require rules.needs_everyone(timed, company, cast), actors.size == cast.size
-  require every at, actor in cast { actor < travelers.size and actors[at] == travelers[actor].id }
-  claim promises.needs_everyone(play, travelers, actors)
+  require is_pinned(play, travelers, confirmed, pinned), is_same_cast(travelers, cast, actors)
+  require rules.needs_everyone(timed, company, pinned, cast)
+  claim promises.needs_everyone(play, travelers, confirmed, actors)
 
   same_doubles(play, timed)
   prove every at, role in play.roles {
@@ -68,6 +102,116 @@ proof fn stays_needed(
         rules.could_add(timed, company, cast, cast[other], timed.roles[at])
       }
     }
+  }
+}
+
+proof fn keeps_as_many(
+  play: Play,
+  travelers: [Traveler],
+  confirmed: Confirmed,
+  pinned: Pins,
+  cast: [Size],
+  actors: [Int],
+) {
+  require is_pinned(play, travelers, confirmed, pinned), is_same_cast(travelers, cast, actors)
+  claim promises.kept(play, confirmed, actors) == rules.kept(pinned, cast)
+}
+
+proof fn stays_valid(
+  play: Play,
+  travelers: [Traveler],
+  timed: rules.Play,
+  company: [rules.Traveler],
+  actors: [Int],
+) {
+  require promises.has_unique_ids(play, travelers),
+    is_copy(play, timed),
+    is_company(travelers, company)
+  require promises.is_valid(play, travelers, actors)
+  claim rules.is_valid(timed, company, positions_of(travelers, actors))
+  claim is_same_cast(travelers, positions_of(travelers, actors), actors)
+
+  same_doubles(play, timed)
+}
+
+// A cast that kept more of the saved play's confirmed roles would keep more in the copy too.
+proof fn stays_fewest(
+  play: Play,
+  travelers: [Traveler],
+  timed: rules.Play,
+  company: [rules.Traveler],
+  confirmed: Confirmed,
+  pinned: Pins,
+  cast: [Size],
+  actors: [Int],
+) {
+  require promises.has_unique_ids(play, travelers),
+    is_copy(play, timed),
+    is_company(travelers, company)
+  require is_pinned(play, travelers, confirmed, pinned), is_same_cast(travelers, cast, actors)
+  claim if every other: List<Size> {
+    if rules.is_valid(timed, company, other) {
+      rules.kept(pinned, other) <= rules.kept(pinned, cast)
+    }
+  } {
+    promises.has_fewest_changes(play, travelers, confirmed, actors)
+  }
+
+  keeps_as_many(play, travelers, confirmed, pinned, cast, actors)
+  prove every other: List<Int> {
+    if promises.is_valid(play, travelers, other) {
+      rules.is_valid(timed, company, positions_of(travelers, other))
+        and promises.kept(play, confirmed, other)
+          == rules.kept(pinned, positions_of(travelers, other))
+    }
+  } by {
+    if promises.is_valid(play, travelers, other) {
+      stays_valid(play, travelers, timed, company, other)
+      keeps_as_many(play, travelers, confirmed, pinned, positions_of(travelers, other), other)
+    }
+  }
+}
+
+// A whole confirmed cast with no problems is a valid cast of the copy.
+proof fn stays_whole(
+  play: Play,
+  travelers: [Traveler],
+  timed: rules.Play,
+  company: [rules.Traveler],
+  confirmed: Confirmed,
+  pinned: Pins,
+) {
+  require promises.has_unique_ids(play, travelers),
+    is_copy(play, timed),
+    is_company(travelers, company)
+  require is_pinned(play, travelers, confirmed, pinned)
+  claim if promises.has_no_open_roles(play, confirmed)
+      and promises.is_sound(play, travelers, confirmed) {
+    any cast: List<Size> {
+      rules.is_valid(timed, company, cast) and rules.keeps_all(pinned, cast)
+    }
+  }
+
+  if promises.has_no_open_roles(play, confirmed) and promises.is_sound(play, travelers, confirmed) {
+    actors = play.roles.map(role => confirmed.get(role.id)?.id else 0)
+    stays_valid(play, travelers, timed, company, actors)
+    prove rules.keeps_all(pinned, positions_of(travelers, actors))
+  }
+}
+
+proof fn stays_small(
+  play: Play,
+  travelers: [Traveler],
+  timed: rules.Play,
+  company: [rules.Traveler],
+) {
+  require is_copy(play, timed), is_company(travelers, company)
+  claim if promises.is_known_by_at_most(play, travelers, 2) {
+    rules.is_known_by_at_most(timed, company, 2)
+  }
+
+  claim if promises.is_known_by_at_most(play, travelers, 3) {
+    rules.is_known_by_at_most(timed, company, 3)
   }
 }
 

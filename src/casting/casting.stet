@@ -25,8 +25,24 @@ const steps_to_mend = 50_000_000
 //
 // Deciding whether the play can go on may take `steps`, and finding its rescues as many again.
 pub fn cast_play(play: Play, travelers: [Traveler], confirmed: Pins, steps: Int) -> Casting {
+  proved require confirmed.size == play.roles.size
   claim if result is :goes_on(cast, _) { rules.is_valid(play, travelers, cast) }
-  claim if result is :goes_on(cast, _) { rules.needs_everyone(play, travelers, cast) }
+  claim if result is :goes_on(cast, _) { rules.needs_everyone(play, travelers, confirmed, cast) }
+  claim if result is :goes_on(cast, true) {
+    every other: List<Size> {
+      if rules.is_valid(play, travelers, other) {
+        rules.kept(confirmed, other) <= rules.kept(confirmed, cast)
+      }
+    }
+  }
+
+  // A whole confirmed cast that keeps the rules goes on as it is, whatever its size.
+  claim if confirmed.all(actor => actor is not none) and any cast: List<Size> {
+    rules.is_valid(play, travelers, cast) and rules.keeps_all(confirmed, cast)
+  } {
+    result is :goes_on(shown, true) and rules.keeps_all(confirmed, shown)
+  }
+
   claim if result is :blocked(_) {
     every cast: List<Size> { not rules.is_valid(play, travelers, cast) }
   }
@@ -74,17 +90,74 @@ pub fn cast_play(play: Play, travelers: [Traveler], confirmed: Pins, steps: Int)
   is_fresh = confirmed.all(actor => actor is none)
   if not is_fresh and mending.mend(conflicts, options, confirmed, steps_to_mend) is some(mended) {
     smallest = doubling.smallest_cast(conflicts, options, confirmed, mended.cast)
+    proof stand_ins_could_add(play, travelers, conflicts, options, confirmed, smallest)
     return :goes_on(smallest, mended.has_fewest_changes)
   }
 
   var budget = Budget { steps }
   match search.solve_all(conflicts, options, edit budget) {
-    :found(cast) => :goes_on(doubling.smallest_cast(conflicts, options, confirmed, cast), is_fresh)
+    :found(cast) => {
+      smallest = doubling.smallest_cast(conflicts, options, confirmed, cast)
+      proof stand_ins_could_add(play, travelers, conflicts, options, confirmed, smallest)
+      :goes_on(smallest, is_fresh)
+    }
     :stuck(roles) => :blocked(Blocked {
       roles,
       rescues: rescues.find(conflicts, options, roles, travelers.size, steps),
     })
     :gave_up => :undecided
+  }
+}
+
+// Confirming never changes a status, except from undecided, nor the blocked roles or the rescues.
+pub proof fn only_settles_undecided(
+  play: Play,
+  travelers: [Traveler],
+  confirmed: Pins,
+  open: Pins,
+  steps: Int,
+) {
+  require confirmed.size == open.size == play.roles.size, every actor in open { actor is none }
+  claim if cast_play(play, travelers, open, steps) returns without {
+    if cast_play(play, travelers, confirmed, steps) returns shown {
+      match without {
+        :goes_on(_, _) => shown is :goes_on(_, _)
+        :blocked(_) => shown == without
+        :undecided => true
+      }
+    }
+  }
+}
+
+// Whoever could add a role, by the rules, is a stand-in for it.
+proof fn stand_ins_could_add(
+  play: Play,
+  travelers: [Traveler],
+  conflicts: Clashes,
+  options: Options,
+  confirmed: Pins,
+  cast: [Size],
+) {
+  require options.size == cast.size == play.roles.size
+  require every a, first in play.roles {
+    every b, second in play.roles {
+      conflicts.between(a, b) == (a != b and not clashes.can_double(play.scenes, first, second))
+    }
+  }
+
+  require every at, role in play.roles {
+    every actor, traveler in travelers { options[at].has(actor) == traveler.parts.has(role.id) }
+  }
+
+  require doubling.needs_everyone(conflicts, options, confirmed, cast)
+  claim rules.needs_everyone(play, travelers, confirmed, cast)
+
+  prove every at, role in play.roles {
+    every other in cast {
+      if other != cast[at] and rules.could_add(play, travelers, cast, other, role) {
+        doubling.is_stand_in(conflicts, options, cast, at, other)
+      }
+    }
   }
 }
 

@@ -2,6 +2,7 @@
 import ./clashes { Clashes }
 import ./mending
 import ./pins { Pins }
+import ./rules
 import ./search { Budget, Options }
 
 // This is fixed, so that a play's cast doesn't depend on how long the search for a first one may
@@ -24,11 +25,17 @@ pub spec fn is_stand_in(
     and every own in 0..cast.size { cast[own] != other or not clashes.between(role, own) }
 }
 
-pub spec fn needs_everyone(clashes: Clashes, options: Options, cast: [Size]) -> Bool {
-  every actor in cast {
+pub spec fn needs_everyone(
+  clashes: Clashes,
+  options: Options,
+  confirmed: Pins,
+  cast: [Size],
+) -> Bool {
+  confirmed.size == cast.size and every actor in cast {
     any role in 0..cast.size {
       cast[role] == actor
-        and every other in cast { not is_stand_in(clashes, options, cast, role, other) }
+        and (confirmed[role] == actor
+          or every other in cast { not is_stand_in(clashes, options, cast, role, other) })
     }
   }
 }
@@ -41,9 +48,11 @@ pub fn smallest_cast(
   confirmed: Pins,
   first: [Size],
 ) -> List<Size> {
-  proved require search.fits_all(clashes, options, first)
+  proved require search.fits_all(clashes, options, first), confirmed.size == options.size
   claim search.fits_all(clashes, options, result)
-  claim needs_everyone(clashes, settled(options, confirmed, result), result)
+  claim rules.kept(confirmed, result) >= rules.kept(confirmed, first)
+  claim if rules.keeps_all(confirmed, first) { rules.keeps_all(confirmed, result) }
+  claim needs_everyone(clashes, options, confirmed, result)
 
   var best = copy first, budget = Budget { steps }
 
@@ -52,28 +61,36 @@ pub fn smallest_cast(
   in_cast = options.map(actors => actors.filter(actor => first.has(actor)))
   shrink(clashes, in_cast, confirmed, first, [], edit best, edit budget)
   shrink(clashes, options, confirmed, copy best, [], edit best, edit budget)
-  without_spares(clashes, settled(options, confirmed, best), best)
+  proof keeps_all_too(confirmed, first, best)
+  without_spares(clashes, options, confirmed, best)
 }
 
-// The same options, except that a role that `cast` keeps can't go to anyone else.
-fn settled(options: Options, confirmed: Pins, cast: [Size]) -> Options {
-  List.filled_by(options.size, role => {
-    if confirmed[role] == cast[role] { [cast[role]] } else { copy options[role] }
-  })
+proof fn keeps_all_too(confirmed: Pins, first: [Size], cast: [Size]) {
+  require cast.size == first.size, rules.kept(confirmed, cast) >= rules.kept(confirmed, first)
+  claim if rules.keeps_all(confirmed, first) { rules.keeps_all(confirmed, cast) }
 }
 
 // The search can spend all of its steps on one actor, and never reach another who is easy to do
-// without. So this drops anyone who has a stand-in for each of their roles. It needs no budget, as
-// each round has one actor fewer.
-fn without_spares(clashes: Clashes, options: Options, first: [Size]) -> List<Size> {
-  proved require search.fits_all(clashes, options, first)
+// without. So this drops anyone who has a stand-in for each of their roles, and none that's
+// confirmed for them. It needs no budget, as each round has one actor fewer.
+fn without_spares(
+  clashes: Clashes,
+  options: Options,
+  confirmed: Pins,
+  first: [Size],
+) -> List<Size> {
+  proved require search.fits_all(clashes, options, first), confirmed.size == options.size
   claim search.fits_all(clashes, options, result)
-  claim needs_everyone(clashes, options, result)
+  claim needs_everyone(clashes, options, confirmed, result)
+  claim every role, actor in first { confirmed[role] != actor or result[role] == actor }
 
   var cast = copy first
   loop {
     roles = search.up_to(cast.size)
-    stand_ins = List.filled_by(cast.size, role => stand_in(clashes, options, cast, role))
+    stand_ins = List.filled_by(cast.size, role => {
+      if confirmed[role] == cast[role] { none } else { stand_in(clashes, options, cast, role) }
+    })
+
     spare = cast.first_where(
       actor => roles.all(role => cast[role] != actor or stand_ins[role] is not none)
     ) else return cast
@@ -109,7 +126,9 @@ fn shrink(
   edit best: List<Size>,
   edit budget: Budget,
 ) {
+  proved require confirmed.size == options.size
   claim best == old best or search.fits_all(clashes, options, best)
+  claim rules.kept(confirmed, best) >= rules.kept(confirmed, old best)
 
   for actor in actors_of(cast) {
     if budget.is_spent() or kept.size >= actor_count(best) { return }

@@ -3,8 +3,11 @@
 // It pins each role to its confirmed actor, and casts the others around those. If that gets stuck
 // on a knot, one of the knot's roles has to change, so each is unpinned in turn. Knots are
 // remembered, which settles most choices without casting anything.
+part mending_proofs
+
 import ./clashes { Clashes }
 import ./pins { Pins }
+import ./rules
 import ./search { Budget, Options }
 
 pub data Mended { cast: List<Size>, has_fewest_changes: Bool }
@@ -13,8 +16,12 @@ type Answer = found(List<Size>) | impossible | gave_up
 
 // How many of the pinned roles have those actors in `cast`.
 pub fn kept(pinned: Pins, cast: [Size]) -> Size {
+  claim result == rules.kept(pinned, cast)
+
   var count: Size = 0
   for role, pin in pinned {
+    invariant count == range_list(0, role).count(at => at < cast.size and pinned[at] == cast[at])
+
     if pin == cast[role] { count += 1 }
   }
 
@@ -23,15 +30,47 @@ pub fn kept(pinned: Pins, cast: [Size]) -> Size {
 
 // Returns none if the play can't be cast, or if the steps ran out before any cast was found.
 pub fn mend(clashes: Clashes, options: Options, confirmed: Pins, steps: Int) -> Mended? {
+  proved require confirmed.size == options.size
+  claim if result is some(mended) { search.fits_all(clashes, options, mended.cast) }
+  claim if result is some(mended) and mended.has_fewest_changes {
+    every cast: List<Size> {
+      if search.fits_all(clashes, options, cast) {
+        rules.kept(confirmed, cast) <= rules.kept(confirmed, mended.cast)
+      }
+    }
+  }
+
+  claim if steps > 0
+      and pins.are_possible(options, confirmed)
+      and pins.is_whole(clashes, confirmed) {
+    result is some(mended) and mended.has_fewest_changes and rules.keeps_all(confirmed, mended.cast)
+  }
+
   var budget = Budget { steps }, knots = List<List<Size>>()
   pinned = possible(options, confirmed)
   held = List.filled(options.size, false)
-  :found(first) = untie(clashes, options, pinned, held, 0, edit knots, edit budget) else return none
+  all: ProofOnly<Pins> = proof_only(pinned)
+  proof only_possible_are_kept(clashes, options, confirmed, pinned)
+  :found(first) =
+    untie(clashes, options, all, pinned, held, 0, edit knots, edit budget) else return none
 
   // Each cast is better than the last, so there's a fair one to show if the steps run out.
   var best = copy first
   loop {
-    match untie(clashes, options, pinned, held, kept(pinned, best) + 1, edit knots, edit budget) {
+    invariant search.fits_all(clashes, options, best) and are_knots(clashes, options, pinned, knots)
+    invariant if steps > 0 and pins.is_whole(clashes, pinned) { rules.keeps_all(pinned, best) }
+
+    proof keeps_every_pin(pinned, best)
+    match untie(
+      clashes,
+      options,
+      all,
+      pinned,
+      held,
+      kept(pinned, best) + 1,
+      edit knots,
+      edit budget,
+    ) {
       :found(better) => best = better
       :impossible => return Mended { cast: best, has_fewest_changes: true }
       :gave_up => return Mended { cast: best, has_fewest_changes: false }
@@ -47,6 +86,11 @@ pub fn keeping(
   goal: Int,
   edit budget: Budget,
 ) -> List<Size>? {
+  proved require confirmed.size == options.size
+  claim if result is some(cast) {
+    search.fits_all(clashes, options, cast) and rules.kept(confirmed, cast) >= goal
+  }
+
   if goal == 0 {
     :found(cast) = search.solve_all(clashes, options, edit budget) else return none
     return cast
@@ -55,28 +99,63 @@ pub fn keeping(
   var knots = List<List<Size>>()
   pinned = possible(options, confirmed)
   held = List.filled(options.size, false)
-  :found(cast) =
-    untie(clashes, options, pinned, held, goal, edit knots, edit budget) else return none
+  proof only_possible_are_kept(clashes, options, confirmed, pinned)
+  :found(cast) = untie(
+    clashes,
+    options,
+    proof_only(pinned),
+    pinned,
+    held,
+    goal,
+    edit knots,
+    edit budget,
+  ) else return none
   cast
 }
 
 // The confirmed roles whose actors could still play them.
 fn possible(options: Options, confirmed: Pins) -> Pins {
+  proved require confirmed.size == options.size
+  claim is_possible_part(options, confirmed, result)
+
   List.filled_by(options.size, role => {
     if confirmed[role] is some(actor) and options[role].has(actor) { actor } else { none }
   })
 }
 
 // Looks for a cast that keeps at least `goal` of the pins, among them all those that are `held`.
+// `all` has the pins that the search began with.
 fn untie(
   clashes: Clashes,
   options: Options,
+  all: ProofOnly<Pins>,
   pinned: Pins,
   take held: List<Bool>,
   goal: Int,
   edit knots: List<List<Size>>,
   edit budget: Budget,
 ) -> Answer {
+  proved require pins.are_possible(options, all), is_within(pinned, all), held.size == pinned.size
+  proved require are_knots(clashes, options, all, knots)
+  claim are_knots(clashes, options, all, knots)
+  claim if result is :found(cast) {
+    search.fits_all(clashes, options, cast) and rules.kept(pinned, cast) >= goal
+  }
+
+  claim if result is :impossible {
+    every cast: List<Size> {
+      not meets_goal(clashes, options, pinned, old held, goal, cast)
+    }
+  }
+
+  claim if goal > pin_count(pinned) { result is :impossible }
+  claim if goal == 0
+      and (old knots).is_empty()
+      and old budget.steps > 0
+      and pins.is_whole(clashes, pinned) {
+    result is :found(cast) and rules.keeps_all(pinned, cast)
+  }
+
   tied = still_tied(knots, pinned, held)
   if most_kept(pinned, tied) < goal { return :impossible }
   if budget.is_spent() { return :gave_up }
@@ -86,7 +165,10 @@ fn untie(
     copy shortest
   } else {
     match pins.cast_around(clashes, options, pinned, edit budget) {
-      :found(cast) => return :found(cast)
+      :found(cast) => {
+        proof keeps_every_pin(pinned, cast)
+        return :found(cast)
+      }
       :gave_up => return :gave_up
       :stuck(knot) => {
         knots.push(knot)
@@ -95,13 +177,34 @@ fn untie(
     }
   }
 
-  for role in choices {
+  spec first_held = held
+  prove every cast: List<Size> {
+    if meets_goal(clashes, options, pinned, first_held, goal, cast) {
+      pins.breaks(pinned, choices, cast)
+    }
+  }
+
+  for at, role in choices {
+    invariant held.size == pinned.size and are_knots(clashes, options, all, knots)
+    invariant every done in choices[..at] { done < held.size and held[done] }
+    invariant every cast: List<Size> {
+      if meets_goal(clashes, options, pinned, first_held, goal, cast) { holds(pinned, held, cast) }
+    }
+
     var fewer = copy pinned
     fewer[role] = none
+    proof one_pin_fewer(pinned, fewer, role)
 
     // allow(may-not-terminate): each call has one pin fewer.
-    answer = untie(clashes, options, fewer, copy held, goal, edit knots, edit budget)
+    answer = untie(clashes, options, all, fewer, copy held, goal, edit knots, edit budget)
     if answer is not :impossible { return answer }
+    prove every cast: List<Size> {
+      if meets_goal(clashes, options, pinned, first_held, goal, cast)
+          and pinned[role] != cast[role] {
+        meets_goal(clashes, options, fewer, held, goal, cast)
+      }
+    }
+
     held[role] = true
   }
 
@@ -111,8 +214,16 @@ fn untie(
 // The knots whose roles are all still pinned, shortest first. A held role is left out of its knot,
 // since it can't be the one that changes.
 fn still_tied(knots: [List<Size>], pinned: Pins, held: [Bool]) -> List<List<Size>> {
+  claim every rest in result {
+    any knot in knots { is_rest_of(knot, rest, pinned, held) }
+  }
+
   var tied = List<List<Size>>()
   for knot in knots {
+    invariant every rest in tied {
+      any each in knots { is_rest_of(each, rest, pinned, held) }
+    }
+
     if knot.all(role => pinned[role] is not none) { tied.push(knot.filter(role => not held[role])) }
   }
 
@@ -122,11 +233,34 @@ fn still_tied(knots: [List<Size>], pinned: Pins, held: [Bool]) -> List<List<Size
 
 // Knots that have no role in common each cost a pin.
 fn most_kept(pinned: Pins, knots: [List<Size>]) -> Int {
+  claim result <= pin_count(pinned)
+  claim if knots.is_empty() { result == pin_count(pinned) }
+  claim every cast: List<Size> {
+    if breaks_each(pinned, knots, cast) { rules.kept(pinned, cast) <= result }
+  }
+
   var is_unused = pinned.map(pin => pin is not none)
   var most: Int = is_unused.count(each => each)
-  for knot in knots {
+  proof kept_or_lost(pinned, is_unused)
+  for at, knot in knots {
+    invariant is_unused.size == pinned.size and pin_count(pinned) - at <= most <= pin_count(pinned)
+    invariant every cast: List<Size> {
+      if breaks_each(pinned, knots, cast) {
+        rules.kept(pinned, cast) + lost_among(pinned, is_unused, cast) <= most
+      }
+    }
+
     if knot.all(role => is_unused[role]) {
-      for role in knot { is_unused[role] = false }
+      spec before = is_unused
+      for i, role in knot {
+        invariant is_unused.size == before.size and every each in 0..before.size {
+          is_unused[each] == (before[each] and not knot[..i].has(each))
+        }
+
+        is_unused[role] = false
+      }
+
+      proof knot_costs_a_pin(pinned, knot, before, is_unused)
       most -= 1
     }
   }

@@ -29,13 +29,30 @@ pub spec fn is_covered(play: Play, travelers: [Traveler], cast: [Size]) -> Bool 
   }
 }
 
-// Everyone in the cast has a role that nobody else in it could add to their own.
-pub spec fn needs_everyone(play: Play, travelers: [Traveler], cast: [Size]) -> Bool {
-  cast.size == play.roles.size and every actor in cast {
+// How many roles have their confirmed actors.
+pub spec fn kept(confirmed: [Size?], cast: [Size]) -> Int {
+  range_list(0, confirmed.size).count(at => at < cast.size and confirmed[at] == cast[at])
+}
+
+pub spec fn keeps_all(confirmed: [Size?], cast: [Size]) -> Bool {
+  cast.size == confirmed.size
+    and every at, actor in confirmed { actor is none or actor == cast[at] }
+}
+
+// Everyone in the cast has a role that's confirmed for them, or that nobody else in it could add to
+// their own.
+pub spec fn needs_everyone(
+  play: Play,
+  travelers: [Traveler],
+  confirmed: [Size?],
+  cast: [Size],
+) -> Bool {
+  cast.size == play.roles.size == confirmed.size and every actor in cast {
     any at, role in play.roles {
-      cast[at] == actor and every other in cast {
-        other == actor or not could_add(play, travelers, cast, other, role)
-      }
+      cast[at] == actor
+        and (confirmed[at] == actor or every other in cast {
+          other == actor or not could_add(play, travelers, cast, other, role)
+        })
     }
   }
 }

@@ -98,6 +98,7 @@ pub fn solve_some(
   }
 
   claim if result is :stuck(stuck) { are_roles(stuck, options.size) }
+  claim if roles.is_empty() { result is :found(_) }
   claim if result is :gave_up { budget.is_spent() }
   claim every choices: Size {
     if effort.has_at_most(options, choices) and roles.size == options.size {
@@ -129,6 +130,7 @@ fn solve(clashes: Clashes, options: Options, open: [Size], edit budget: Budget) 
   }
 
   claim if result is :stuck(roles) { are_roles(roles, options.size) }
+  claim if open.is_empty() { result is :found(_) }
   claim if result is :gave_up { budget.is_spent() }
   claim every choices: Size {
     if effort.has_at_most(options, choices) {

@@ -1,0 +1,117 @@
+part of mending
+
+spec fn pin_count(pinned: Pins) -> Int { pinned.count(pin => pin is not none) }
+
+spec fn is_within(pinned: Pins, all: Pins) -> Bool {
+  pinned.size == all.size and every role, pin in pinned { pin is none or pin == all[role] }
+}
+
+spec fn is_possible_part(options: Options, confirmed: Pins, pinned: Pins) -> Bool {
+  pins.are_possible(options, pinned)
+    and is_within(pinned, confirmed)
+    and every role, pin in confirmed {
+      if pin is some(actor) and options[role].has(actor) { pinned[role] == actor }
+    }
+}
+
+spec fn are_knots(clashes: Clashes, options: Options, pinned: Pins, knots: [List<Size>]) -> Bool {
+  every knot in knots { pins.is_knot(clashes, options, pinned, knot) }
+}
+
+spec fn holds(pinned: Pins, held: [Bool], cast: [Size]) -> Bool {
+  held.size == pinned.size == cast.size and every role, is_held in held {
+    if is_held { pinned[role] == cast[role] }
+  }
+}
+
+spec fn meets_goal(
+  clashes: Clashes,
+  options: Options,
+  pinned: Pins,
+  held: [Bool],
+  goal: Int,
+  cast: [Size],
+) -> Bool {
+  search.fits_all(clashes, options, cast)
+    and holds(pinned, held, cast)
+    and rules.kept(pinned, cast) >= goal
+}
+
+// The knot is still pinned, and `rest` has those of its roles that aren't held.
+spec fn is_rest_of(knot: [Size], rest: [Size], pinned: Pins, held: [Bool]) -> Bool {
+  every role in knot {
+    role < pinned.size
+      and pinned[role] is not none
+      and role < held.size
+      and (held[role] or rest.has(role))
+  }
+}
+
+spec fn breaks_each(pinned: Pins, knots: [List<Size>], cast: [Size]) -> Bool {
+  cast.size == pinned.size and every knot in knots { pins.breaks(pinned, knot, cast) }
+}
+
+spec fn lost_among(pinned: Pins, is_counted: [Bool], cast: [Size]) -> Int {
+  range_list(0, pinned.size).count(
+    role => is_counted.get(role) == true and not (role < cast.size and pinned[role] == cast[role])
+  )
+}
+
+// ## Counting
+
+proof fn only_possible_are_kept(clashes: Clashes, options: Options, confirmed: Pins, pinned: Pins) {
+  require is_possible_part(options, confirmed, pinned)
+  claim every cast: List<Size> {
+    if search.fits_all(clashes, options, cast) {
+      rules.kept(pinned, cast) == rules.kept(confirmed, cast)
+    }
+  }
+}
+
+proof fn keeps_every_pin(pinned: Pins, cast: [Size]) {
+  claim if rules.keeps_all(pinned, cast) { rules.kept(pinned, cast) == pin_count(pinned) }
+}
+
+proof fn one_pin_fewer(pinned: Pins, fewer: Pins, role: Size) {
+  require role < pinned.size, fewer == pinned.with_item_at(role, none)
+  claim every cast: List<Size> { rules.kept(fewer, cast) <= rules.kept(pinned, cast) }
+  claim every cast: List<Size> {
+    if role < cast.size and pinned[role] != cast[role] {
+      rules.kept(fewer, cast) == rules.kept(pinned, cast)
+    }
+  }
+}
+
+proof fn kept_or_lost(pinned: Pins, is_pinned: [Bool]) {
+  require is_pinned == pinned.map(pin => pin is not none)
+  claim is_pinned.count(each => each) == pin_count(pinned)
+  claim every cast: List<Size> {
+    rules.kept(pinned, cast) + lost_among(pinned, is_pinned, cast) == pin_count(pinned)
+  }
+}
+
+proof fn knot_costs_a_pin(pinned: Pins, knot: [Size], before: [Bool], after: [Bool]) {
+  require before.size == after.size == pinned.size
+  require every role in knot { role < before.size and before[role] }
+  require every role in 0..before.size { after[role] == (before[role] and not knot.has(role)) }
+  claim every cast: List<Size> {
+    if pins.breaks(pinned, knot, cast) {
+      lost_among(pinned, after, cast) < lost_among(pinned, before, cast)
+    }
+  } by {
+    if knot.first_where(role => role < cast.size and pinned[role] != cast[role]) is some(broken) {
+      fewer_lost(pinned, before, after, cast, broken)
+    }
+  }
+}
+
+proof fn fewer_lost(pinned: Pins, before: [Bool], after: [Bool], cast: [Size], broken: Size) {
+  require before.size == after.size == pinned.size, broken < pinned.size, broken < cast.size
+  require every role in 0..before.size { before[role] or not after[role] }
+  require before[broken], not after[broken], pinned[broken] != cast[broken]
+  claim lost_among(pinned, after, cast) < lost_among(pinned, before, cast)
+
+  without = before.with_item_at(broken, false)
+  prove lost_among(pinned, after, cast) <= lost_among(pinned, without, cast)
+  prove lost_among(pinned, without, cast) == lost_among(pinned, before, cast) - 1
+}
