@@ -10,6 +10,7 @@ import server/owned
 import server/verbs { Verbs }
 import ./access { AnyMember, Login, Staff }
 import ./plays { Play }
+import ./promises
 import ./stops
 import ./verdict { Confirmed, Named, Traveler }
 
@@ -65,11 +66,16 @@ pub fn NewCast.checked(
   play: Play,
   travelers: [Traveler],
 ) -> Confirmed {
+  claim if succeeds { promises.is_sound(play, travelers, result) }
+  claim if succeeds { are_same(@cast, result) }
+
   actor_ids = @cast.map(part => part.actor_id)
   members =
     tx.all<Named>("select id, name from {access.members(staff)} where id = any({actor_ids})")
   var confirmed: Confirmed = Map()
   for at, part in @cast {
+    invariant are_same(@cast[..at], confirmed)
+
     field = "cast[{at}].role_id"
     if not play.roles.any(role => role.id == part.role_id) {
       fail invalid(field, "The play has no such role.")
@@ -82,6 +88,15 @@ pub fn NewCast.checked(
 
   if verdict.problems(play, travelers, confirmed).first() is some(problem) { fail refusal(problem) }
   confirmed
+}
+
+spec fn are_same(parts: [NewPart], confirmed: Confirmed) -> Bool {
+  every part in parts {
+    promises.is_confirmed(confirmed, part.role_id, part.actor_id)
+  }
+    and every role_id, _ in confirmed {
+      any part in parts { part.role_id == role_id }
+    }
 }
 
 fn invalid(field: Str, take reason: error.Sentence) -> error.Error {

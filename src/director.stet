@@ -9,6 +9,7 @@ import server/verbs { Verbs }
 import ./access { Login, Staff }
 import ./confirmations { NewCast }
 import ./plays
+import ./promises
 import ./stops { Stop }
 import ./verdict { Confirmed, Named, Traveler, Verdict }
 
@@ -84,6 +85,13 @@ fn judge(
 
 // Anything may have changed during the search, so the cast is checked again.
 fn confirm(staff: Staff, edit tx: Tx, asked: Confirmation) -> Verdict {
+  // Only a cast that has no problems, by what this transaction has read, is saved.
+  claim before confirmations.save(_, _, stop_id, for_play, cast) {
+    last play_at(_, _, stop_id, _) returned read
+      and identical(read.0, for_play)
+      and promises.is_sound(read.0, read.1, cast)
+  }
+
   (play, travelers) = play_at(staff, edit tx, asked.stop_id, asked.play_id)
   confirmed = asked.new.checked(staff, edit tx, play, travelers)
   confirmations.save(staff, edit tx, asked.stop_id, play, confirmed)

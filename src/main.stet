@@ -23,6 +23,11 @@ import ./plays
 claim never uses access.roles_to_change except [plays.save_roles, plays.delete_roles]
 claim never uses plays.delete_roles except [plays.replace_play]
 
+// Nor may one give anyone a confirmed role without the checks in director.confirm.
+claim never uses access.confirmed_roles_to_change except [confirmations.save, confirmations.remove]
+claim never uses confirmations.save except [director.confirm]
+claim never uses confirmations.remove except [director.confirm, director.withdraw]
+
 fn add_routes(edit router: http.Router<Login>) {
   // Whatever a POST adds has a unique name, so a repeat is refused without a key.
   router.ignore_idempotency_keys()
