@@ -53,8 +53,6 @@ None.
 - Past dates and stops are accepted, and stay until someone removes them.
 - Stops have no version. A `PUT` states both place and day, and the last one wins.
 - A confirmed cast has no version either, so the last `PUT` wins.
-- Confirming never changes a status, except from `undecided`, and never changes blocked roles or rescues.
-- A confirmed cast with no open roles and no problems always goes on as it is, however large the play.
 - The search for the fewest changes shouldn't run out after a dropout or two from a play of 20 roles,
   each known by up to four travelers.
 - Reports, edits and moves are never refused because of a confirmed cast, and don't rewrite it.
@@ -62,3 +60,8 @@ None.
 - Problems are listed in the play's order, those of one role before those of a pair. A 409 has the first.
 - Two roles that clash are a problem even while their actor isn't traveling, or doesn't know them.
 - One day's confirmed roles are listed by the ids of their stop, then their play, then the role.
+- The verdict that answers a confirmation is worked out just before it's saved, so it may miss a change
+  that's made at the same moment. The cast is checked again as it's saved.
+- Confirming doesn't change a play's `version`.
+- A page of 20 plays that each have thousands of problems, under the longest names, can run out of memory
+  and get 507. A smaller `limit` works.

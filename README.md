@@ -4,7 +4,8 @@ An HTTP service, on Postgres, that finds which plays a touring troupe can stage 
 stage manager records the plays and the stops, and actors report the parts they know and the dates
 they can travel. The director then sees a cast for each play that can go on, with roles doubled
 wherever scenes and costume changes allow. For a play that can't, they see which roles are in the
-way, and each single role that a traveler could learn to rescue it.
+way, and each single role that a traveler could learn to rescue it. Once a cast is confirmed, actors
+can see their roles, and a dropout is mended with the fewest changes.
 
 ## Running it
 Postgres 14 or later has to be installed. This builds the server, and runs it on a development
@@ -38,6 +39,8 @@ api $ADA PUT /me/parts/1
 api $ADMIN_TOKEN GET /stops/1/plays   # cannot_go_on, but Ada could learn the King
 api $ADA PUT /me/parts/2
 api $ADMIN_TOKEN GET /stops/1/plays   # can_go_on, with Ada in both roles
+api $ADMIN_TOKEN PUT /stops/1/plays/1/cast --json '{"cast": [{"role_id": 2, "actor_id": 2}]}'
+api $ADA GET /me/roles                # the King, at Enugu
 ```
 
 Scenes follow each other without a pause, so record an interval as a scene with no roles. A role's
@@ -58,8 +61,10 @@ are the last two. `ADMIN_TOKEN` signs in a stage manager.
 | `POST /stops`, `PUT` or `DELETE /stops/:id` | Stage manager | Adds, moves or removes `{place, day}` |
 | `GET /me/parts`, `PUT` or `DELETE /me/parts/:role_id` | Any member | The parts that they know |
 | `GET /me/dates`, `PUT` or `DELETE /me/dates/:day` | Any member | The days that they can travel |
+| `GET /me/roles?from=2027-03-01` | Any member | Their own confirmed roles by day, each with `stop_id`, `place`, `day`, `play_id`, `play`, `role_id` and `role`. `from` is optional |
 | `GET /stops/:id/plays` | Staff | The stop's travelers, and a verdict on each play |
 | `GET /stops/:id/plays/:play_id` | Staff | One verdict, searching up to 20 times as long |
+| `PUT` or `DELETE /stops/:id/plays/:play_id/cast` | Staff | Confirms `{cast: [{role_id, actor_id}]}` and answers with the verdict, or removes it |
 
 A stage manager can keep any token that they make, and it outlasts them. So after removing one who isn't
 trusted, check `GET /members` for anyone who shouldn't be there, and replace the members' tokens.
@@ -90,10 +95,36 @@ enough travelers. On random plays, most of them that tight, a page left none und
 1 in 450 with 22, 1 in 40 with 30 and 1 in 10 with 60. The search for rescues can run out at any of
 those sizes.
 
+### Confirmed casts
+A `PUT` replaces the play's confirmed cast at that stop, and may leave roles open. An empty list, a role
+that's given twice or isn't the play's, or an unknown member gets 400. A cast with a problem gets 409,
+with that problem's `reason` as its code. A problem has a `reason`, an `actor` and `roles`:
+
+| Of | `reason` |
+|-|-|
+| One confirmed role | `not_traveling`, or else `does_not_know` |
+| Two of one actor's confirmed roles | `same_scene`, or else `no_time_to_change` |
+
+The verdict then also has `confirmed`, in the form of `cast`, and all of its current `problems`. If the
+play can go on, `cast` keeps as many confirmed roles with their actors as any cast can, and then has as few
+actors as the search can find. `changes` lists each `role` that differs, with `from` and `to`, and an open
+role has no `from`. They're only a proposal, until somebody confirms them.
+
+`has_fewest_changes` is false if that search ran out, which is after the same work on both routes. If it
+hadn't found any cast by then, the play is cast afresh. It never ran out on 130,000 random plays of 20
+roles, each known by up to four travelers, after one or two dropouts. A play that's built to defeat it
+still can, and so can larger ones that have barely enough travelers.
+
+An actor who drops out stays in a confirmed cast, as a problem. A renamed role keeps its actor, an added
+role is open, and a role that's cut leaves it. A removed member's roles become open. A confirmed cast goes
+when its last role, its play or its stop does.
+
+### Limits
 A troupe may have 200 members, 500 plays and 10,000 stops, and a member 1,000 parts and 5,000 dates.
 A play may have 100 roles, 100 scenes, 10 languages to a role and 2 MB of JSON. A name has up to 100
 characters, and a time up to a day. At those sizes a page of 20 verdicts takes about 6 seconds,
-provided that the troupe's different languages number hundreds and not many thousands.
+or 10 if each has a confirmed cast that's hard to mend, provided that the troupe's different languages
+number hundreds and not many thousands.
 
 ## What's proved, and what's tested
 The proofs are about calls that return. None sees what a SQL statement does, or the JSON that's sent.
@@ -104,7 +135,7 @@ it's given. src/promises.stet states them in the ids and names that the director
 - A cast gives every role exactly one of the travelers, who knows it.
 - No actor in a cast has two roles in the same scene.
 - The time between an actor's different roles is never shorter than the costume change.
-- Everyone in a cast has a role that nobody else in it could add to their own.
+- Everyone in a cast has a role that's confirmed for them, or that nobody else in it could add to their own.
 - If it says that a play can't go on, then no cast keeps those three rules.
 - The travelers can't cover the blocked roles between them, even with the other roles left out. Each
   is listed once, with just the travelers who know it.
@@ -115,16 +146,28 @@ it's given. src/promises.stet states them in the ids and names that the director
 - A play is never `undecided` if it has up to 10 roles and at most 2 travelers know each, or up to 7
   roles and at most 3 know each. With up to 4 roles and 4 travelers, it has all its rescues too. Those
   sizes are small because they come from the search's worst case, in src/casting/effort.stet.
+- When `has_fewest_changes` is true, no cast that keeps the three rules keeps more confirmed roles with
+  their actors.
+- `changes` has just the roles whose actor isn't the confirmed one, each with the right `from` and `to`.
+- `problems` has every problem of the confirmed cast and no others, each with the right reason.
+- A confirmed cast with no open roles and no problems can go on with no changes, however large the play.
+
+It's also **proved**, of the search behind it, that confirming only changes a status from `undecided`, and
+never changes the blocked roles or the rescues that it finds.
 
 Two things are **checked on every call**, and would fail the request if they were wrong: that no role
 or traveler was read twice, and the answer of a shortcut that finds a crowd with too few actors.
 
 These are **only tested**:
 - That the search finishes, and that a larger play is decided and gets all its rescues.
-- That a cast has the fewest actors. Small plays are compared with trying every cast. A larger one
-  gets the smallest cast that's found within a limit.
+- That `has_fewest_changes` is true of any other cast, so that the search doesn't just give up.
+- What `confirmed` lists, that `changes` and `problems` are in order with no repeats, and that a verdict
+  with no confirmed cast has none of those.
+- That a cast has the fewest actors, among those with the fewest changes. Small plays are compared with
+  trying every cast. A larger one gets the smallest cast that's found within a limit.
 - That the blocked roles leave out those that aren't at fault. They aren't always the fewest possible.
-- Reading the play, the day's travelers and their parts and languages, and sending the reply.
+- Reading the play, its confirmed cast, the day's travelers and their parts and languages, and sending the
+  reply.
 
 ### Recording and editing a play
 These are **proved**, in src/script.stet and src/plays.stet:
@@ -144,11 +187,21 @@ The statements that read, save, query and delete those rows are **only tested**,
 edit adds one to the version. So are reading the ids in `forget_parts`, the list of roles in the 409, that
 a refused edit changes nothing, and an edit that races another edit or a report, or meets a crash.
 
+### Confirming a cast
+These are **proved**, in src/confirmations.stet, src/director.stet and src/main.stet:
+- A cast that passes the check has just the roles and actors that were sent.
+- A cast is only saved if it has no problems, by the play and the travelers that were just read for its stop.
+- No other route runs the code that saves a confirmed role, and only the `DELETE` also removes one.
+
+It's **only tested** that a cast with no slips or problems is accepted, which refusal the others get, and
+that only staff get that far. So are the statements, what edits, moves and removals do to a confirmed
+cast, races and crashes, and `GET /me/roles`.
+
 ### The rest
 Who may do what, that a token stops working when it ends, the quotas, and keeping reports and tokens secret
 are **only tested**. So is which names count as the same, which the proofs above take as given.
 
-test/tour.py covers much of what lies between the proofs. It records and edits a random tour on the
-built server, and compares every verdict and every actor's parts with test/model.py, which tries every
-cast, and with its own records. To draw another tour, run
+test/tour.py covers much of what lies between the proofs. It records, confirms and edits a random tour on
+the built server, and compares every verdict and every actor's parts and roles with test/model.py, which
+tries every cast, and with its own records. To draw another tour, run
 `SEED=1 stet test --scripts --only tour.py --script-env SEED`.
