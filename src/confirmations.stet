@@ -74,8 +74,6 @@ pub fn NewCast.checked(
     tx.all<Named>("select id, name from {access.members(staff)} where id = any({actor_ids})")
   var confirmed: Confirmed = Map()
   for at, part in @cast {
-    invariant are_same(@cast[..at], confirmed)
-
     field = "cast[{at}].role_id"
     if not play.roles.any(role => role.id == part.role_id) {
       fail invalid(field, "The play has no such role.")

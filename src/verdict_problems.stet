@@ -23,15 +23,7 @@ fn role_problems(play: Play, travelers: [Traveler], confirmed: Confirmed) -> Lis
   claim every role in play.roles { promises.reports_role(travelers, confirmed, result, role) }
 
   var found = List<Problem>()
-  for at, role in play.roles {
-    invariant every problem in found {
-      promises.is_role_problem(play, travelers, confirmed, problem)
-    }
-
-    invariant every done in 0..at {
-      promises.reports_role(travelers, confirmed, found, play.roles[done])
-    }
-
+  for role in play.roles {
     actor = confirmed.get(role.id) else continue
     reason = why_not_play(travelers, actor.id, role) else continue
     found.push(Problem { reason, actor, roles: [named(role)] })

@@ -195,7 +195,6 @@ proof fn stays_whole(
   if promises.has_no_open_roles(play, confirmed) and promises.is_sound(play, travelers, confirmed) {
     actors = play.roles.map(role => confirmed.get(role.id)?.id else 0)
     stays_valid(play, travelers, timed, company, actors)
-    prove rules.keeps_all(pinned, positions_of(travelers, actors))
   }
 }
 

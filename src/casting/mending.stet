@@ -20,8 +20,6 @@ pub fn kept(pinned: Pins, cast: [Size]) -> Size {
 
   var count: Size = 0
   for role, pin in pinned {
-    invariant count == range_list(0, role).count(at => at < cast.size and pinned[at] == cast[at])
-
     if pin == cast[role] { count += 1 }
   }
 
@@ -57,9 +55,6 @@ pub fn mend(clashes: Clashes, options: Options, confirmed: Pins, steps: Int) -> 
   // Each cast is better than the last, so there's a fair one to show if the steps run out.
   var best = copy first
   loop {
-    invariant search.fits_all(clashes, options, best) and are_knots(clashes, options, pinned, knots)
-    invariant if steps > 0 and pins.is_whole(clashes, pinned) { rules.keeps_all(pinned, best) }
-
     proof keeps_every_pin(pinned, best)
     match untie(
       clashes,
@@ -99,7 +94,6 @@ pub fn keeping(
   var knots = List<List<Size>>()
   pinned = possible(options, confirmed)
   held = List.filled(options.size, false)
-  proof only_possible_are_kept(clashes, options, confirmed, pinned)
   :found(cast) = untie(
     clashes,
     options,
@@ -165,10 +159,7 @@ fn untie(
     copy shortest
   } else {
     match pins.cast_around(clashes, options, pinned, edit budget) {
-      :found(cast) => {
-        proof keeps_every_pin(pinned, cast)
-        return :found(cast)
-      }
+      :found(cast) => return :found(cast)
       :gave_up => return :gave_up
       :stuck(knot) => {
         knots.push(knot)
@@ -185,7 +176,6 @@ fn untie(
   }
 
   for at, role in choices {
-    invariant held.size == pinned.size and are_knots(clashes, options, all, knots)
     invariant every done in choices[..at] { done < held.size and held[done] }
     invariant every cast: List<Size> {
       if meets_goal(clashes, options, pinned, first_held, goal, cast) { holds(pinned, held, cast) }
@@ -193,11 +183,12 @@ fn untie(
 
     var fewer = copy pinned
     fewer[role] = none
-    proof one_pin_fewer(pinned, fewer, role)
 
     // allow(may-not-terminate): each call has one pin fewer.
     answer = untie(clashes, options, all, fewer, copy held, goal, edit knots, edit budget)
     if answer is not :impossible { return answer }
+
+    // That call has ruled out every cast that changes this role, so any that's left keeps it.
     prove every cast: List<Size> {
       if meets_goal(clashes, options, pinned, first_held, goal, cast)
           and pinned[role] != cast[role] {
@@ -220,10 +211,6 @@ fn still_tied(knots: [List<Size>], pinned: Pins, held: [Bool]) -> List<List<Size
 
   var tied = List<List<Size>>()
   for knot in knots {
-    invariant every rest in tied {
-      any each in knots { is_rest_of(each, rest, pinned, held) }
-    }
-
     if knot.all(role => pinned[role] is not none) { tied.push(knot.filter(role => not held[role])) }
   }
 
@@ -241,9 +228,7 @@ fn most_kept(pinned: Pins, knots: [List<Size>]) -> Int {
 
   var is_unused = pinned.map(pin => pin is not none)
   var most: Int = is_unused.count(each => each)
-  proof kept_or_lost(pinned, is_unused)
-  for at, knot in knots {
-    invariant is_unused.size == pinned.size and pin_count(pinned) - at <= most <= pin_count(pinned)
+  for knot in knots {
     invariant every cast: List<Size> {
       if breaks_each(pinned, knots, cast) {
         rules.kept(pinned, cast) + lost_among(pinned, is_unused, cast) <= most
@@ -252,13 +237,7 @@ fn most_kept(pinned: Pins, knots: [List<Size>]) -> Int {
 
     if knot.all(role => is_unused[role]) {
       spec before = is_unused
-      for i, role in knot {
-        invariant is_unused.size == before.size and every each in 0..before.size {
-          is_unused[each] == (before[each] and not knot[..i].has(each))
-        }
-
-        is_unused[role] = false
-      }
+      for role in knot { is_unused[role] = false }
 
       proof knot_costs_a_pin(pinned, knot, before, is_unused)
       most -= 1

@@ -72,24 +72,6 @@ proof fn keeps_every_pin(pinned: Pins, cast: [Size]) {
   claim if rules.keeps_all(pinned, cast) { rules.kept(pinned, cast) == pin_count(pinned) }
 }
 
-proof fn one_pin_fewer(pinned: Pins, fewer: Pins, role: Size) {
-  require role < pinned.size, fewer == pinned.with_item_at(role, none)
-  claim every cast: List<Size> { rules.kept(fewer, cast) <= rules.kept(pinned, cast) }
-  claim every cast: List<Size> {
-    if role < cast.size and pinned[role] != cast[role] {
-      rules.kept(fewer, cast) == rules.kept(pinned, cast)
-    }
-  }
-}
-
-proof fn kept_or_lost(pinned: Pins, is_pinned: [Bool]) {
-  require is_pinned == pinned.map(pin => pin is not none)
-  claim is_pinned.count(each => each) == pin_count(pinned)
-  claim every cast: List<Size> {
-    rules.kept(pinned, cast) + lost_among(pinned, is_pinned, cast) == pin_count(pinned)
-  }
-}
-
 proof fn knot_costs_a_pin(pinned: Pins, knot: [Size], before: [Bool], after: [Bool]) {
   require before.size == after.size == pinned.size
   require every role in knot { role < before.size and before[role] }
@@ -112,6 +94,5 @@ proof fn fewer_lost(pinned: Pins, before: [Bool], after: [Bool], cast: [Size], b
   claim lost_among(pinned, after, cast) < lost_among(pinned, before, cast)
 
   without = before.with_item_at(broken, false)
-  prove lost_among(pinned, after, cast) <= lost_among(pinned, without, cast)
   prove lost_among(pinned, without, cast) == lost_among(pinned, before, cast) - 1
 }

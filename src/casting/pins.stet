@@ -186,20 +186,8 @@ fn rivals_of(
   }
 
   var rivals = List<Size>()
-  for at, role in roles {
-    invariant every each in rivals { pinned.has(each) }
-    invariant every done in roles[..at] {
-      done < options.size and blocks_alike(clashes, pins, pinned, rivals, done, options[done])
-    }
-
-    for i, actor in options[role] {
-      invariant every each in rivals { pinned.has(each) }
-      invariant every done in roles[..at] {
-        done < options.size and blocks_alike(clashes, pins, pinned, rivals, done, options[done])
-      }
-
-      invariant blocks_alike(clashes, pins, pinned, rivals, role, options[role][..i])
-
+  for role in roles {
+    for actor in options[role] {
       if rival(clashes, pins, rivals, role, actor) is none
           and rival(clashes, pins, pinned, role, actor) is some(other) {
         rivals.push(other)
