@@ -191,7 +191,7 @@ a refused edit changes nothing, and an edit that races another edit or a report,
 These are **proved**, in src/confirmations.stet, src/director.stet and src/main.stet:
 - A cast that passes the check has just the roles and actors that were sent.
 - A cast is only saved if it has no problems, by the play and the travelers that were just read for its stop.
-- No other route runs the code that saves a confirmed role, and only the `DELETE` also removes one.
+- No other route can reach the statement that saves a confirmed role.
 
 It's **only tested** that a cast with no slips or problems is accepted, which refusal the others get, and
 that only staff get that far. So are the statements, what edits, moves and removals do to a confirmed
