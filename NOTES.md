@@ -6,7 +6,8 @@ None.
 ## What must always hold
 1. Every role gets exactly one actor, who knows it and is traveling that day.
 2. No actor plays two roles in the same scene.
-3. The time between an actor's different roles is never shorter than the costume change.
+3. The time between an actor's different roles is never shorter than the costume change. That's the time
+   at the stop, once its limit has cut the intervals.
 4. The director is never told that a play can't go on when there's a way to cast it.
 5. A rescue works: if that actor learns that one role, the play can be cast. None is left out
    without saying so.
@@ -19,6 +20,8 @@ None.
 12. When `has_fewest_changes` is true, no valid cast keeps more of the confirmed roles with their actors.
 13. Every `cast` that a verdict shows keeps rules 1 to 3, whatever has changed since it was confirmed.
 14. Only a director's or stage manager's confirming gives anyone a confirmed role.
+15. `running_seconds` is how long the play takes at that stop, by the play and the limit as they are now.
+16. One stop's limit changes no saved play, and nothing at any other stop.
 
 ## Other rules
 - Languages never stop a casting. They only rank the rescues, by those that would be new to the learner.
@@ -51,11 +54,15 @@ None.
 - Removing a member or a play removes the reports that go with it. The admin can't be removed, or
   given a second token.
 - Past dates and stops are accepted, and stay until someone removes them.
-- Stops have no version. A `PUT` states both place and day, and the last one wins.
+- Stops have no version. A `PUT` states both place and day, even to change only the limit, and the last
+  one wins. One that leaves out the limit keeps it.
+- A stop's `max_interval_seconds` cuts each scene with no roles separately, even a play's first or last.
+- A cut interval leaves less time to change. So a limit can alter a stop's casts and rescues, stop a play
+  from going on there, get a confirmation refused, or give a confirmed cast a `no_time_to_change` problem.
 - A confirmed cast has no version either, so the last `PUT` wins.
 - The search for the fewest changes shouldn't run out after a dropout or two from a play of 20 roles,
   each known by up to four travelers.
-- Reports, edits and moves are never refused because of a confirmed cast, and don't rewrite it.
+- Reports, edits, moves and limits are never refused because of a confirmed cast, and don't rewrite it.
 - An unknown stop or play gets 404 whatever cast is sent, and from `DELETE` too.
 - Problems are listed in the play's order, those of one role before those of a pair. A 409 has the first.
 - Two roles that clash are a problem even while their actor isn't traveling, or doesn't know them.
