@@ -1035,6 +1035,59 @@ test "whatever fails while a cast is confirmed, it's saved whole or not at all" 
   })
 }
 
+// ## Intervals and running times
+
+// Its roles' ids are 1 and 2.
+const duet: Str = `
+  {"title":"Duet","roles":[
+  {"name":"Husband","languages":[],"change_seconds":60},
+  {"name":"Wife","languages":[],"change_seconds":60}],"scenes":[
+  {"name":"Quarrel","seconds":900,"roles":["Husband","Wife"]},
+  {"name":"Interval","seconds":720,"roles":[]},
+  {"name":"Truce","seconds":600,"roles":["Husband","Wife"]}]}
+  `
+
+const vigil: Str = `
+  {"title":"Vigil","roles":[
+  {"name":"Watcher","languages":[],"change_seconds":60}],"scenes":[
+  {"name":"Interval","seconds":200,"roles":[]},
+  {"name":"Dusk","seconds":1000,"roles":["Watcher"]},
+  {"name":"Interval","seconds":400,"roles":[]},
+  {"name":"Interval","seconds":100,"roles":[]},
+  {"name":"Dawn","seconds":450,"roles":["Watcher"]}]}
+  `
+
+const next_saturday: Str = "2027-03-13"
+
+// Ada (member 2) knows the Wife, and Bola knows the Husband. The scene is given the director.
+fn with_duet_and_vigil(scene: fn(TestClient)) {
+  with_server(() => {
+    for play in [duet, vigil] { expect manager().post("/plays", play).status() == 201 }
+    reports(signed_in("Ada"), [2], [saturday, next_saturday])
+    reports(signed_in("Bola"), [1], [saturday, next_saturday])
+    expect add_stop("Enugu", saturday).body == `{"id":1,"place":"Enugu","day":"2027-03-06"}`
+    scene(signed_in("Efe", "director"))
+  })
+}
+
+// Each play's running time at a stop, which both routes have to agree on.
+fn running_times(stop_id: Int) -> List<Int> {
+  page = manager().get("/stops/{stop_id}/plays")
+  List.filled_by(page.int_at("items.size"), i => {
+    expect manager().get("/stops/{stop_id}/plays/{i + 1}").body == page.json_at("items.{i}")
+    page.int_at("items.{i}.running_seconds")
+  })
+}
+
+test "a verdict has the play's running time, whether or not it can go on" {
+  with_duet_and_vigil(director => {
+    expect director.get("/stops/1/plays/1").text_at("status") == "can_go_on"
+    expect director.get("/stops/1/plays/2").text_at("status") == "cannot_go_on"
+    expect running_times(1) == [2220, 2150]
+    expect director.put(enugu_cast, cast_of([(2, 2)])).int_at("running_seconds") == 2220
+  })
+}
+
 // ## Limits, faults and access
 
 test "at a quota, what's new is refused and what's there can be repeated" {

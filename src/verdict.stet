@@ -29,6 +29,7 @@ pub type Confirmed = Map<Int, Named>
 pub data Verdict {
   play_id: Int,
   title: Text,
+  running_seconds: Int,
   outcome: format.Flat<Outcome>,
   confirmed: List<Part>?,
   problems: List<Problem>?,
@@ -159,6 +160,7 @@ pub fn of_play(play: Play, travelers: [Traveler], confirmed: Confirmed, steps: I
   Verdict {
     play_id: play.id,
     title: play.title,
+    running_seconds: play.scenes.sum(scene => scene.seconds),
     outcome: format.Flat(outcome),
     confirmed: if confirmed.is_empty() { none } else { confirmed_parts(play, confirmed) },
     problems: if confirmed.is_empty() { none } else { problems(play, travelers, confirmed) },
