@@ -57,6 +57,7 @@ None.
 - Stops have no version. A `PUT` states both place and day, even to change only the limit, and the last
   one wins. One that leaves out the limit keeps it.
 - A stop's `max_interval_seconds` cuts each scene with no roles separately, even a play's first or last.
+- A limit of `300.0` is taken as 300, but one with an exponent gets 400.
 - A cut interval leaves less time to change. So a limit can alter a stop's casts and rescues, stop a play
   from going on there, get a confirmation refused, or give a confirmed cast a `no_time_to_change` problem.
 - A confirmed cast has no version either, so the last `PUT` wins.

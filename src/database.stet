@@ -90,5 +90,12 @@ pub Migrations is db.Schema {
         create index confirmed_role_by_member on confirmed_role (member_id, stop_id)
         """,
     ),
+    db.step(
+      "add_stop_max_interval",
+      """
+        alter table stop
+          add column max_interval_seconds int check (max_interval_seconds between 0 and 86400)
+        """,
+    ),
   ]
 }

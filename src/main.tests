@@ -568,9 +568,87 @@ test "only a stage manager changes the stops" {
   })
 }
 
+fn limited(place: Str, day: Str, json_value: Str) -> Text {
+  "{stop_at(place, day).trim_suffix("}")},\"max_interval_seconds\":{json_value}}"
+}
+
+// The only stop, without its id. The list and its page of verdicts have to agree with the reply.
+fn only_stop(reply: Reply) -> Text {
+  expect reply.status() < 300 and manager().get("/stops").json_at("items.0") == reply.body
+  expect manager().get("/stops/1/plays").json_at("stop") == reply.body
+  reply.body.replace(`"id":1,`, "")
+}
+
+test "a stop's limit on intervals is kept by a move and a restart, and is removed by a null" {
+  with_server(() => {
+    first = limited("Nsukka", saturday, "300")
+    expect only_stop(manager().post("/stops", first)) == first
+    for limit in ["86400", "0"] {
+      sent = limited("Nsukka", saturday, limit)
+      expect only_stop(manager().put("/stops/1", sent)) == sent
+    }
+
+    moved = manager().put("/stops/1", stop_at("Nsukka", next_saturday))
+    scenarios.kill()
+    scenarios.start([])
+    expect only_stop(moved) == limited("Nsukka", next_saturday, "0")
+
+    unlimited = stop_at("Nsukka", next_saturday)
+    for sent in [limited("Nsukka", next_saturday, "null"), unlimited] {
+      expect only_stop(manager().put("/stops/1", sent)) == unlimited
+    }
+
+    expect manager().post("/stops", limited("Jos", saturday, "null")).body
+      == `{"id":2,"place":"Jos","day":"2027-03-06"}`
+  })
+}
+
+test "a limit has to be a whole number of seconds up to a day, and a refusal changes nothing" {
+  with_server(() => {
+    _ = add_stop("Enugu", saturday)
+    _ = manager().post("/stops", limited("Nsukka", saturday, "0"))
+    saved = manager().get("/stops").body
+    for bad in ["-1", "86401", "1.5", `"300"`, `""`, "3e2", "true", "[300]"] {
+      sent = limited("Jos", next_saturday, bad)
+      for refused in [manager().post("/stops", sent), manager().put("/stops/2", sent)] {
+        expect refused.status() == 400 and refused.text_at("field") == "max_interval_seconds"
+      }
+    }
+
+    director = signed_in("Efe", "director")
+    expect director.put("/stops/2", limited("Nsukka", saturday, "300")).status() == 403
+    expect manager().put("/stops/2", limited("Enugu", saturday, "300")).status() == 409
+    expect manager().post("/stops", limited("Nsukka", saturday, "300")).status() == 409
+    expect manager().get("/stops").body == saved
+
+    whole = manager().put("/stops/2", limited("Nsukka", saturday, "300.0"))
+    expect whole.json_at("max_interval_seconds") == "300"
+  })
+}
+
+test "a move doesn't undo a limit that's set at the same moment" {
+  with_server(() => {
+    _ = manager().post("/stops", limited("Nsukka", saturday, "300"))
+    sent = [stop_at("Nsukka", next_saturday), limited("Nsukka", saturday, "60")]
+    statuses =
+      simulate(only: [], () => tasks.map_index(2, i => manager().put("/stops/1", sent[i]).status()))
+    expect statuses == [200, 200]
+    expect manager().get("/stops").int_at("items.0.max_interval_seconds") == 60
+  })
+}
+
+test "a stop that was saved before there were limits has none" {
+  old_rows: Sql = "insert into stop (place, place_key, day) values ('Kano', 'kano', '2027-03-13')"
+  test_db.run(main, database.Migrations.steps[..7], inserts: [old_rows], () => {
+    expect manager().get("/stops").json_at("items")
+      == `[{"id":1,"place":"Kano","day":"2027-03-13"}]`
+  })
+}
+
 // ## Casting
 
 const saturday: Str = "2027-03-06"
+const next_saturday: Str = "2027-03-13"
 
 // Ada (member 2) knows Sidi, Bayo knows Lakunle, and Chidi knows the Drummer and Baroka. All three
 // travel to stop 1.
@@ -1056,8 +1134,6 @@ const vigil: Str = `
   {"name":"Interval","seconds":100,"roles":[]},
   {"name":"Dawn","seconds":450,"roles":["Watcher"]}]}
   `
-
-const next_saturday: Str = "2027-03-13"
 
 // Ada (member 2) knows the Wife, and Bola knows the Husband. The scene is given the director.
 fn with_duet_and_vigil(scene: fn(TestClient)) {

@@ -1,4 +1,4 @@
-// The stage manager records where the troupe goes, and on which day.
+// The stage manager records where the troupe goes, on which day, and how long an interval may be.
 import error
 import json { Json }
 import sql { Row }
@@ -9,6 +9,7 @@ import server/owned
 import server/row
 import server/verbs { Verbs }
 import ./access { AnyMember, Login, StageManager }
+import ./casting/rules { Seconds }
 import ./name { Name }
 
 pub fn add_routes(edit router: http.Router<Login>) {
@@ -20,8 +21,11 @@ pub fn add_routes(edit router: http.Router<Login>) {
 
 const max_stops = 10_000
 
-pub data Stop is Json, Row { id: Int, place: Text, day: Date }
-data NewStop is Json { place: Name, day: Date }
+pub data Stop is Json, Row { id: Int, place: Text, day: Date, max_interval_seconds: Seconds? }
+
+// In a PUT, a null removes the limit, and leaving it out keeps it.
+data NewStop is Json { place: Name, day: Date, max_interval_seconds: Seconds?? = none }
+
 pub data Filter is http.Query { from: Date? = none }
 
 fn list_stops(_: AnyMember, filter: Filter, paging: owned.Wanted<100>) -> Page<Stop> {
@@ -36,10 +40,11 @@ fn add_stop(manager: StageManager, edit tx: Tx, new: NewStop) -> Created<Stop> {
     fail error.conflict("The troupe has as many stops as it may.", code: "too_many_stops")
   }
 
+  limit = new.max_interval_seconds else none
   Created(
     tx.execute_one<Stop>("""
-      insert into {stops} (place, place_key, day)
-      values ({new.place}, {name.key(new.place)}, {new.day})
+      insert into {stops} (place, place_key, day, max_interval_seconds)
+      values ({new.place}, {name.key(new.place)}, {new.day}, {limit})
       on conflict (day, place_key) do nothing returning *
       """)
       else fail stop_exists()
@@ -48,13 +53,15 @@ fn add_stop(manager: StageManager, edit tx: Tx, new: NewStop) -> Created<Stop> {
 
 fn move_stop(manager: StageManager, edit tx: Tx, id: Int, new: NewStop) -> Stop {
   stops = access.stops_to_change(manager)
-  _ = error.found(tx.find<Stop>(stops, id))
+  saved = error.found(tx.find<Stop>(stops, id))
   key = name.key(new.place)
   same = tx.one<Int>("select id from {stops} where day = {new.day} and place_key = {key}")
   if same is some(other) and other != id { fail stop_exists() }
 
+  limit = new.max_interval_seconds else saved.max_interval_seconds
   row.required(tx.execute_one<Stop>("""
-    update {stops} set place = {new.place}, place_key = {key}, day = {new.day}
+    update {stops}
+    set place = {new.place}, place_key = {key}, day = {new.day}, max_interval_seconds = {limit}
     where id = {id} returning *
     """))
 }
