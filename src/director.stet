@@ -35,7 +35,7 @@ fn cast_all(staff: Staff, request: http.Request, stop_id: Int, paging: owned.Wan
     page = tx.page<plays.Heading>(access.plays(), "id", paging.page())
     var loaded = List<(plays.Play, Confirmed)>()
     for heading in page.items {
-      play = plays.load(edit tx, heading)
+      play = plays.load(edit tx, heading).with_intervals_cut(found.max_interval_seconds)
       confirmed = confirmations.load(staff, edit tx, stop_id, play)
       loaded.push((play, confirmed))
     }
@@ -106,7 +106,8 @@ fn withdraw(staff: Staff, edit tx: Tx, stop_id: Int, play_id: Int) {
 
 fn play_at(staff: Staff, edit tx: Tx, stop_id: Int, play_id: Int) -> (plays.Play, List<Traveler>) {
   stop = error.found(tx.find<Stop>(access.stops(), stop_id))
-  (plays.find(edit tx, play_id), travelers_to(staff, edit tx, stop))
+  play = plays.find(edit tx, play_id).with_intervals_cut(stop.max_interval_seconds)
+  (play, travelers_to(staff, edit tx, stop))
 }
 
 fn travelers_to(staff: Staff, edit tx: Tx, stop: Stop) -> List<Traveler> {

@@ -1164,6 +1164,118 @@ test "a verdict has the play's running time, whether or not it can go on" {
   })
 }
 
+fn set_nsukka_limit(json_value: Str) {
+  expect manager().put("/stops/2", limited("Nsukka", saturday, json_value)).status() == 200
+}
+
+test "a stop's limit cuts each interval there, and changes no play and no other stop" {
+  with_duet_and_vigil(director => {
+    (saved, at_first) = (director.get("/plays/1"), director.get("/stops/1/plays").body)
+    expect saved.int_at("scenes.1.seconds") == 720 and saved.int_at("version") == 1
+    expect manager().post("/stops", limited("Nsukka", saturday, "300")).status() == 201
+    expect running_times(2) == [1800, 2050] and running_times(1) == [2220, 2150]
+
+    reply = director.put("{at_nsukka}/cast", cast_of([(2, 2), (1, 3)]))
+    expect reply.status() == 200 and reply.int_at("running_seconds") == 1800
+    for (limit, duet_seconds, vigil_seconds) in [
+      (720, 2220, 2150),
+      (719, 2219, 2150),
+      (0, 1500, 1450),
+    ] {
+      set_nsukka_limit("{limit}")
+      expect running_times(2) == [duet_seconds, vigil_seconds]
+      expect director.get("/stops/2/plays").int_at("stop.max_interval_seconds") == limit
+      expect director.get("/plays/1").body == saved.body
+      expect director.get("/stops/1/plays").body == at_first
+    }
+
+    expect manager().put("/stops/2", stop_at("Nsukka", next_saturday)).status() == 200
+    scenarios.kill()
+    scenarios.start([])
+    expect manager().put("/plays/1", duet.replace("600", "660")).status() == 200
+    expect running_times(2) == [1560, 1450] and running_times(1) == [2280, 2150]
+
+    unlimited = manager().put("/stops/2", limited("Nsukka", next_saturday, "null"))
+    expect unlimited.status() == 200 and not unlimited.contains("max_interval_seconds")
+    expect running_times(2) == [2280, 2150]
+  })
+}
+
+// The verdict at Nsukka, which both routes have to agree on.
+fn nsukka_verdict() -> Reply {
+  shown = manager().get(at_nsukka)
+  expect manager().get("/stops/2/plays").json_at("items.0") == shown.body
+  shown
+}
+
+// Each of Ada's two changes takes 60 seconds, and she has only an interval to make it in.
+fn ada_doubles() -> Text { cast_of([(1, 2), (2, 3), (3, 2), (4, 2)]) }
+
+const rushed_changes: List<Text> = [
+  "no_time_to_change: Ada, Drummer, Guard",
+  "no_time_to_change: Ada, Guard, Crier",
+]
+
+test "nobody is cast in two roles across an interval that's been cut too short to change in" {
+  with_troupe(troupe => {
+    _ = troupe.bola.delete("/me/parts/4")
+    _ = troupe.chidi.delete("/me/parts/3")
+    set_nsukka_limit("60")
+    expect ["Guard: Ada", "Crier: Ada"].all(part => pairs(nsukka_verdict(), "cast").has(part))
+
+    set_nsukka_limit("59")
+    blocked = nsukka_verdict()
+    expect blocked.text_at("status") == "cannot_go_on" and enugu().text_at("status") == "can_go_on"
+    expect pairs(blocked, "rescues") == [
+      "Guard: Bola", "Guard: Chidi", "Guard: Dayo", "Crier: Bola", "Crier: Chidi", "Crier: Dayo",
+    ]
+
+    reports(troupe.dayo, [4], [])
+    expect pairs(nsukka_verdict(), "cast").has("Crier: Dayo")
+  })
+}
+
+test "a limit that leaves a confirmed actor no time to change is a problem, at that stop alone" {
+  with_troupe(troupe => {
+    set_nsukka_limit("60")
+    confirmed = troupe.director.put("{at_nsukka}/cast", ada_doubles())
+    expect confirmed.status() == 200 and problems_in(confirmed).is_empty()
+
+    set_nsukka_limit("59")
+    rushed = nsukka_verdict()
+    expect problems_in(rushed) == rushed_changes
+    expect changes_in(rushed) == ["Guard: Ada to Chidi"] and roles_of(troupe.ada).size == 3
+    refused = troupe.director.put("{at_nsukka}/cast", ada_doubles())
+    expect refused.status() == 409 and refused.text_at("code") == "no_time_to_change"
+    expect problems_in(troupe.director.put(enugu_cast, ada_doubles())).is_empty()
+
+    set_nsukka_limit("60")
+    expect nsukka_verdict().body == confirmed.body
+  })
+}
+
+test "a cast that's confirmed just as its interval is cut is refused, or shows its problem" {
+  set_time_limit(5m)
+  with_troupe(troupe => {
+    replies = simulate(only: [], () => tasks.map_index(2, i => {
+      if i == 0 {
+        return troupe.director.put("{at_nsukka}/cast", ada_doubles())
+      }
+
+      manager().put("/stops/2", limited("Nsukka", saturday, "59"))
+    }))
+
+    shown = manager().get(at_nsukka)
+    expect replies[1].status() == 200 and shown.int_at("running_seconds") == 1018
+    if replies[0].status() == 200 {
+      expect replies[0].int_at("running_seconds") == 1140
+      expect problems_in(shown) == rushed_changes
+    } else {
+      expect replies[0].text_at("code") == "no_time_to_change" and not shown.contains("confirmed")
+    }
+  })
+}
+
 // ## Limits, faults and access
 
 test "at a quota, what's new is refused and what's there can be repeated" {

@@ -50,6 +50,17 @@ pub fn load(edit tx: Tx, heading: Heading) -> Play {
   Play { id, version: heading.version, title: heading.title, roles, scenes }
 }
 
+// The play as it's performed at a stop that has this limit. A shorter interval also leaves less
+// time to change costume, so whatever is said of a play at a stop has to be worked out from this.
+pub fn Play.with_intervals_cut(take self, limit: Seconds?) -> Play {
+  longest = limit else return self
+  for edit scene in @scenes {
+    if scene.role_ids.is_empty() { scene.seconds = min(scene.seconds, longest) }
+  }
+
+  self
+}
+
 data PlayView is Json {
   id: Int,
   version: Int,
