@@ -7,6 +7,14 @@ def key(name):
     return unicodedata.normalize("NFC", name).lower()
 
 
+def at_stop(play, limit):
+    """An interval that's longer than the stop's limit lasts just the limit."""
+    def is_cut(scene):
+        return limit is not None and not scene["roles"] and scene["seconds"] > limit
+
+    return {**play, "scenes": [{**scene, "seconds": limit} if is_cut(scene) else scene for scene in play["scenes"]]}
+
+
 def can_be_played(play, roles, cast):
     """Follows the actors through the evening. The cast has an actor for each of these roles."""
     actor_of = {key(role["name"]): actor for role, actor in zip(roles, cast)}
@@ -60,10 +68,11 @@ def problems(play, travelers, parts, confirmed):
 def check(verdict, play, travelers, parts, spoken, confirmed):
     """Returns the kinds of thing that the verdict had.
 
-    `travelers` has each one's name by their id, `parts` has (actor, role id) pairs, and `spoken` has
-    the keys of each actor's languages."""
+    `play` is as it runs at the stop, `travelers` has each one's name by their id, `parts` has
+    (actor, role id) pairs, and `spoken` has the keys of each actor's languages."""
     casts = valid_casts(play, play["roles"], travelers, parts)
     assert (verdict["play_id"], verdict["title"]) == (play["id"], play["title"]), verdict
+    assert verdict["running_seconds"] == sum(scene["seconds"] for scene in play["scenes"]), verdict
     assert verdict["status"] == ("can_go_on" if casts else "cannot_go_on"), verdict
     seen = check_confirmed(verdict, play, travelers, parts, confirmed)
     if casts and confirmed:

@@ -1,5 +1,6 @@
 #!/usr/bin/env python3
-"""Records a random tour, confirms casts, edits it, restarts, and compares each verdict with trying every cast.
+"""Records a random tour, confirms casts, cuts intervals, edits it, restarts, and compares each verdict with
+trying every cast.
 
 It keeps its own copy of all that it records, and takes only ids from the server's replies."""
 import copy
@@ -44,6 +45,16 @@ def random_play(title):
     return {"title": title, "roles": roles, "scenes": scenes}
 
 
+def play_of_solos(title):
+    """Any two of its roles can be doubled, but only thanks to the intervals."""
+    roles = [{**random_role(f"Ọba {n}"), "change_seconds": rng.choice([30, 60])} for n in range(rng.randint(4, 5))]
+    scenes = []
+    for role in roles:
+        scenes.append({"name": "Interval", "seconds": rng.choice([60, 90]), "roles": []})
+        scenes.append({"name": "Solo", "seconds": 30 * rng.randint(0, 4), "roles": [role["name"]]})
+    return {"title": title, "roles": roles, "scenes": scenes}
+
+
 new_names = (f"Olòrì {n}" for n in itertools.count())
 
 
@@ -78,10 +89,11 @@ def random_edit(play):
         roles.append(random_role(rng.choice([next(new_names), left_behind])))
         put_on_stage(roles[-1], scenes)
 
-    # A role is written into one more scene.
-    role, scene = rng.choice(roles), rng.choice(scenes)
-    if key(role["name"]) not in map(key, scene["roles"]):
-        scene["roles"].append(role["name"])
+    # A role is written into any scene, even an interval, and another into one that has roles.
+    for choices in [scenes, [scene for scene in scenes if scene["roles"]]]:
+        role, scene = rng.choice(roles), rng.choice(choices)
+        if key(role["name"]) not in map(key, scene["roles"]):
+            scene["roles"].append(role["name"])
 
     role = rng.choice(roles)
     role.update(random_role(respelled(role["name"])))
@@ -121,12 +133,13 @@ def as_saved(script, reply):
 
 class Tour:
     def __init__(self):
-        scripts = [random_play(f"Play {n}") for n in range(30)]
+        scripts = [random_play(f"Play {n}") for n in range(30)] + [play_of_solos(f"Solos {n}") for n in range(9)]
         self.plays = [as_saved(script, call("POST", "/plays", script)) for script in scripts]
         self.old_copies = []
         self.confirmed = {}  # Each confirmed role's actor, by the ids of its stop and the role.
         self.days = {call("POST", "/stops", {"place": "Ibadan", "day": day})["id"]: day for day in DAYS}
         self.places = dict.fromkeys(self.days, "Ibadan")
+        self.limits = dict.fromkeys(self.days)
         self.names, self.tokens = {}, {}
         for n in range(7):
             actor, token = add_actor(f"Actor {n}")
@@ -259,6 +272,26 @@ class Tour:
         self.parts = {(who, role_id) for who, role_id in self.parts if who != actor}
         self.confirmed = {at: who for at, who in self.confirmed.items() if who != actor}
 
+    def limit_intervals(self):
+        """Deals out these limits among the stops."""
+        for stop, limit in zip(self.days, rng.sample([None, 0, 29, 30, 59], len(self.days))):
+            self.limits[stop] = limit
+            sent = {"place": self.places[stop], "day": self.days[stop], "max_interval_seconds": limit}
+            assert call("PUT", f"/stops/{stop}", sent) == self.shown_stop(stop)
+
+    def shown_stop(self, stop):
+        limit = {} if self.limits[stop] is None else {"max_interval_seconds": self.limits[stop]}
+        return {"id": stop, "place": self.places[stop], "day": self.days[stop]} | limit
+
+    def effects_of_limit(self, verdict, stop, play):
+        """How the verdict differs from one with whole intervals."""
+        travelers, effects = self.travelers(stop), set()
+        if verdict["status"] == "cannot_go_on" and model.valid_casts(play, play["roles"], travelers, self.parts):
+            effects.add("a limit stopped a play")
+        if verdict.get("problems", []) != model.problems(play, travelers, self.parts, self.confirmed_cast(stop, play)):
+            effects.add("a limit rushed a confirmed actor")
+        return effects
+
     def travelers(self, stop):
         return {actor: name for actor, name in self.names.items() if (actor, self.days[stop]) in self.dates}
 
@@ -274,10 +307,12 @@ class Tour:
         actors = rng.choice(casts) if casts and rng.random() < 0.8 else rng.choices([*self.names], k=len(roles))
         cast = {role["id"]: model.named_actor(self.names, actor) for role, actor in zip(roles, actors)}
         body = {"cast": [{"role_id": role_id, "actor_id": actor["id"]} for role_id, actor in cast.items()]}
-        if problems := model.problems(play, travelers, self.parts, cast):
+        if problems := model.problems(model.at_stop(play, self.limits[stop]), travelers, self.parts, cast):
             status, error = refusal("PUT", path + "/cast", body)
             assert (status, error["code"]) == (409, problems[0]["reason"]), (error, problems)
             seen.add("a cast was refused")
+            if not model.problems(play, travelers, self.parts, cast):
+                seen.add("a limit got a cast refused")
             return
 
         if cast:
@@ -327,10 +362,12 @@ class Tour:
             travelers = self.travelers(stop)
             first = call("GET", f"/stops/{stop}/plays")
             last = call("GET", f"/stops/{stop}/plays?after={first['next']}")
-            assert "next" not in last
+            assert "next" not in last and first["stop"] == self.shown_stop(stop)
             assert first["travelers"] == [model.named_actor(travelers, actor) for actor in travelers]
             for verdict, play in zip(first["items"] + last["items"], self.plays, strict=True):
-                seen |= model.check(verdict, play, travelers, self.parts, spoken, self.confirmed_cast(stop, play))
+                performed = model.at_stop(play, self.limits[stop])
+                seen |= model.check(verdict, performed, travelers, self.parts, spoken, self.confirmed_cast(stop, play))
+                seen |= self.effects_of_limit(verdict, stop, play)
                 assert call("GET", f"/stops/{stop}/plays/{play['id']}") == verdict
                 verdicts.append(verdict)
         return verdicts
@@ -343,6 +380,8 @@ with running():
     for _ in range(2):
         tour.confirm_some(seen)
         tour.check(seen)
+        tour.limit_intervals()
+        tour.check(seen)
         tour.change(seen)
         verdicts = tour.check(seen)
 
@@ -354,4 +393,5 @@ expected |= {"an edit was refused", "parts were forgotten", "an unknown role was
 expected |= {"several known roles were at stake", "a role was reported after the warning"}
 expected |= {"a cast was refused", "not_traveling", "does_not_know", "same_scene", "no_time_to_change"}
 expected |= {"kept whole", "an open role was filled", "recast", "moved over"}
+expected |= {"a limit stopped a play", "a limit rushed a confirmed actor", "a limit got a cast refused"}
 assert seen >= expected, expected - seen
