@@ -65,6 +65,14 @@ with running():
     few = timed("GET", "/stops/2/plays")["items"]
     print([verdict["status"] for verdict in few])
     assert few[0]["status"] == "cannot_go_on" and few[0]["has_all_rescues"]
+
+    # No scene here is an interval, so even a limit of 0 cuts nothing, whatever a play's status.
+    timed("PUT", "/stops/2", {"place": "Lagos", "day": "2027-03-13", "max_interval_seconds": 0})
+    assert timed("GET", "/stops/2/plays")["items"] == few
+    for verdict in few:
+        scenes = call("GET", f"/plays/{verdict['play_id']}")["scenes"]
+        assert verdict["running_seconds"] == sum(scene["seconds"] for scene in scenes)
+
     undecided = next(verdict for verdict in few if verdict["status"] == "undecided")
     print(timed("GET", f"/stops/2/plays/{undecided['play_id']}")["status"])
 
@@ -99,3 +107,10 @@ with running():
     replaced = json.loads(json.dumps(largest_play("Renamed", 100)).replace("x", "y"))
     assert refusal("PUT", "/plays/1" + consent.rpartition(",")[0], replaced) == (409, warning)
     assert timed("PUT", "/plays/1" + consent, {**replaced, "version": 2})["version"] == 3
+
+    # The longest play has 100 scenes of a day each, and all but one are intervals.
+    scenes = [{"name": name, "seconds": 86_400, "roles": NAMES if name == NAMES[50] else []} for name in NAMES]
+    longest = call("POST", "/plays", {**largest_play("The longest", 0), "scenes": scenes})["id"]
+    for limit, seconds in [(None, 8_640_000), (86_400, 8_640_000), (86_399, 8_639_901), (0, 86_400)]:
+        call("PUT", "/stops/1", {"place": "Lagos", "day": "2027-03-06", "max_interval_seconds": limit})
+        assert timed("GET", f"/stops/1/plays/{longest}")["running_seconds"] == seconds
