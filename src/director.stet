@@ -30,16 +30,16 @@ data Lineup is Json { stop: Stop, travelers: List<Named>, items: List<Verdict>, 
 
 // The rows are read at one moment, and the search runs after the connection has been given back.
 fn cast_all(staff: Staff, request: http.Request, stop_id: Int, paging: owned.Wanted<20>) -> Lineup {
-  (stop, travelers, repertoire, next) = db.snapshot(tx => {
-    found = error.found(tx.find<Stop>(access.stops(), stop_id))
-    page = tx.page<plays.Heading>(access.plays(), "id", paging.page())
-    var loaded = List<(plays.Play, Confirmed)>()
-    for heading in page.items {
-      play = plays.load(edit tx, heading).with_intervals_cut(found.max_interval_seconds)
-      confirmed = confirmations.load(staff, edit tx, stop_id, play)
-      loaded.push((play, confirmed))
-    }
+  claim before verdict.of_play(play, _, _, _) {
+    last find_stop(_, stop_id) returned stop
+      and last plays_at(_, _, stop, _) returned read
+      and any each in read { identical(each.0, play) }
+  }
 
+  (stop, travelers, repertoire, next) = db.snapshot(tx => {
+    found = find_stop(edit tx, stop_id)
+    page = tx.page<plays.Heading>(access.plays(), "id", paging.page())
+    loaded = plays_at(staff, edit tx, found, page.items)
     (found, travelers_to(staff, edit tx, found), loaded, page.next)
   })
 
@@ -53,6 +53,10 @@ fn cast_all(staff: Staff, request: http.Request, stop_id: Int, paging: owned.Wan
 }
 
 fn cast_one(staff: Staff, request: http.Request, stop_id: Int, play_id: Int) -> Verdict {
+  claim before verdict.of_play(play, _, _, _) {
+    last play_at(_, _, stop_id, play_id) returned read and identical(read.0, play)
+  }
+
   (play, travelers, confirmed) = db.snapshot(tx => {
     (found, traveling) = play_at(staff, edit tx, stop_id, play_id)
     (found, traveling, confirmations.load(staff, edit tx, stop_id, found))
@@ -73,6 +77,10 @@ fn judge(
   play_id: Int,
   body: http.Later<NewCast>,
 ) -> Confirmation {
+  claim before verdict.of_play(play, _, _, _) {
+    last play_at(_, _, stop_id, play_id) returned read and identical(read.0, play)
+  }
+
   (play, travelers, new, confirmed) = db.snapshot(tx => {
     (found, traveling) = play_at(staff, edit tx, stop_id, play_id)
     sent = body.read()
@@ -99,16 +107,54 @@ fn confirm(staff: Staff, edit tx: Tx, asked: Confirmation) -> Verdict {
 }
 
 fn withdraw(staff: Staff, edit tx: Tx, stop_id: Int, play_id: Int) {
-  _ = error.found(tx.find<Stop>(access.stops(), stop_id))
+  _ = find_stop(edit tx, stop_id)
   play = plays.find(edit tx, play_id)
   confirmations.remove(staff, edit tx, stop_id, play)
 }
 
 fn play_at(staff: Staff, edit tx: Tx, stop_id: Int, play_id: Int) -> (plays.Play, List<Traveler>) {
-  stop = error.found(tx.find<Stop>(access.stops(), stop_id))
+  claim if succeeds {
+    last find_stop(_, stop_id) returned stop
+      and last plays.find(_, play_id) returned saved
+      and promises.is_performance(result.0, saved, stop.max_interval_seconds)
+  }
+
+  stop = find_stop(edit tx, stop_id)
   play = plays.find(edit tx, play_id).with_intervals_cut(stop.max_interval_seconds)
   (play, travelers_to(staff, edit tx, stop))
 }
+
+fn plays_at(
+  staff: Staff,
+  edit tx: Tx,
+  stop: Stop,
+  headings: [plays.Heading],
+) -> List<(plays.Play, Confirmed)> {
+  claim if succeeds {
+    every each in result {
+      any plays.load(_, _) returned saved {
+        promises.is_performance(each.0, saved, stop.max_interval_seconds)
+      }
+    }
+  }
+
+  var loaded = List<(plays.Play, Confirmed)>()
+  for heading in headings {
+    invariant every each in loaded {
+      any plays.load(_, _) returned saved {
+        promises.is_performance(each.0, saved, stop.max_interval_seconds)
+      }
+    }
+
+    play = plays.load(edit tx, heading).with_intervals_cut(stop.max_interval_seconds)
+    confirmed = confirmations.load(staff, edit tx, stop.id, play)
+    loaded.push((play, confirmed))
+  }
+
+  loaded
+}
+
+fn find_stop(edit tx: Tx, id: Int) -> Stop { error.found(tx.find<Stop>(access.stops(), id)) }
 
 fn travelers_to(staff: Staff, edit tx: Tx, stop: Stop) -> List<Traveler> {
   parts = access.parts(staff)

@@ -17,6 +17,7 @@ import ./director
 import ./stops
 import ./reports
 import ./plays
+import ./verdict
 
 // Deleting a role deletes the parts that actors have reported, so no new route may get around the
 // claims of replace_play.
@@ -27,6 +28,9 @@ claim never uses plays.delete_roles except [plays.replace_play]
 claim never uses access.confirmed_roles_to_change except [confirmations.save, confirmations.remove]
 claim never uses confirmations.save except [director.confirm]
 claim never uses confirmations.remove except [director.confirm, director.withdraw]
+
+// Nor may one make a verdict, since these are proved to go by the stop's limit on intervals.
+claim never uses verdict.of_play except [director.cast_all, director.cast_one, director.judge]
 
 fn add_routes(edit router: http.Router<Login>) {
   // Whatever a POST adds has a unique name, so a repeat is refused without a key.

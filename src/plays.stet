@@ -10,6 +10,7 @@ import server/verbs { Verbs }
 import ./access { AnyMember, Login, StageManager }
 import ./casting/rules { Seconds }
 import ./name
+import ./promises
 import ./script { Script }
 
 pub fn add_routes(edit router: http.Router<Login>) {
@@ -53,6 +54,14 @@ pub fn load(edit tx: Tx, heading: Heading) -> Play {
 // The play as it's performed at a stop that has this limit. A shorter interval also leaves less
 // time to change costume, so whatever is said of a play at a stop has to be worked out from this.
 pub fn Play.with_intervals_cut(take self, limit: Seconds?) -> Play {
+  claim promises.is_performance(result, old self, limit)
+  claim promises.running_seconds(result)
+    == (old @scenes).sum(scene => promises.seconds_under(limit, scene))
+
+  // No limit makes a play longer, or takes a second from what's acted.
+  claim promises.running_seconds(result) <= promises.running_seconds(old self)
+  claim promises.acted_seconds(result) == promises.acted_seconds(old self)
+
   longest = limit else return self
   for edit scene in @scenes {
     if scene.role_ids.is_empty() { scene.seconds = min(scene.seconds, longest) }

@@ -1,5 +1,5 @@
-// What a verdict promises the director, in the terms that they read it in: the play as it's saved,
-// and the ids and names in the reply.
+// What a verdict promises the director, in the terms that they read it in: the play as it's
+// performed at the stop, and the ids and names in the reply.
 //
 // This says the spec's rules again on purpose. casting/rules.stet is about a copy of the play, and
 // about positions, so a slip in making that copy or in reading the answer back wouldn't show there.
@@ -10,6 +10,35 @@ import ./verdict { BlockedRole, Change, Confirmed, Named, Part, Problem, Rescue,
 
 pub spec fn has_unique_ids(play: Play, travelers: [Traveler]) -> Bool {
   play.roles.all_distinct(role => role.id) and travelers.all_distinct(traveler => traveler.id)
+}
+
+// ## The play at a stop
+
+// It's the saved play, except that an interval that's longer than the limit lasts just the limit.
+pub spec fn is_performance(performed: Play, saved: Play, limit: Int?) -> Bool {
+  performed.id == saved.id
+    and performed.title == saved.title
+    and identical(performed.roles, saved.roles)
+    and performed.scenes.size == saved.scenes.size
+    and every at, scene in saved.scenes {
+      identical(performed.scenes[at].role_ids, scene.role_ids)
+        and performed.scenes[at].seconds == seconds_under(limit, scene)
+    }
+}
+
+pub spec fn seconds_under(limit: Int?, scene: Scene) -> Int {
+  if limit is some(longest) and scene.role_ids.is_empty() and scene.seconds > longest {
+    longest
+  } else {
+    scene.seconds
+  }
+}
+
+pub spec fn running_seconds(play: Play) -> Int { play.scenes.sum(scene => scene.seconds) }
+
+// The time for which someone is on stage.
+pub spec fn acted_seconds(play: Play) -> Int {
+  play.scenes.sum(scene => if scene.role_ids.is_empty() { 0 } else { scene.seconds })
 }
 
 // ## The three rules

@@ -48,10 +48,12 @@ pub data Blocked { blocked_roles: List<BlockedRole>, rescues: List<Rescue>, has_
 pub data BlockedRole { role: Named, known_by: List<Named> }
 pub data Rescue { role: Named, actor: Named, new_languages: List<Text> }
 
+// `play` is as it's performed at the stop, with its intervals already cut.
 pub fn of_play(play: Play, travelers: [Traveler], confirmed: Confirmed, steps: Int) -> Verdict {
   require has_unique_ids(play, travelers)
   proved require steps >= 20_000_000  // The claims about small plays need this many.
   claim result.play_id == play.id and result.title == play.title
+  claim result.running_seconds == promises.running_seconds(play)
   claim if result.outcome.value is :can_go_on(staged) {
     promises.is_staged(play, travelers, staged.cast)
   }

@@ -13,7 +13,7 @@ spec fn is_copy(play: Play, timed: rules.Play) -> Bool {
     }
 }
 
-// Two roles can have one actor in the copy just when they can in the saved play.
+// Two roles can have one actor in the copy just when they can in the performed play.
 proof fn same_doubles(play: Play, timed: rules.Play) {
   require is_copy(play, timed)
   claim every a, first in play.roles {
@@ -77,7 +77,7 @@ spec fn positions_of(travelers: [Traveler], actors: [Int]) -> [Size] {
   actors.map(actor => travelers.find_where(traveler => traveler.id == actor) else 0)
 }
 
-// Whoever could add a role in the saved play could add it in the copy too.
+// Whoever could add a role in the performed play could add it in the copy too.
 proof fn stays_needed(
   play: Play,
   travelers: [Traveler],
@@ -134,7 +134,7 @@ proof fn stays_valid(
   same_doubles(play, timed)
 }
 
-// A cast that kept more of the saved play's confirmed roles would keep more in the copy too.
+// A cast that kept more of the performed play's confirmed roles would keep more in the copy too.
 proof fn stays_fewest(
   play: Play,
   travelers: [Traveler],
@@ -292,7 +292,7 @@ proof fn rescues_work(
   }
 }
 
-// Any rescue of the saved play is also one of the copy, so a complete search has found it.
+// Any rescue of the performed play is also one of the copy, so a complete search has found it.
 proof fn none_is_missing(
   play: Play,
   travelers: [Traveler],
