@@ -69,7 +69,7 @@ None.
 - Two roles that clash are a problem even while their actor isn't traveling, or doesn't know them.
 - One day's confirmed roles are listed by the ids of their stop, then their play, then the role.
 - The verdict that answers a confirmation is worked out just before it's saved, so it may miss a change
-  that's made at the same moment. The cast is checked again as it's saved.
+  that's made at the same moment, even in `running_seconds`. The cast is checked again as it's saved.
 - Confirming doesn't change a play's `version`.
 - A page of 20 plays that each have thousands of problems, under the longest names, can run out of memory
   and get 507. A smaller `limit` works.

@@ -17,6 +17,7 @@ database:
 For production, `stet release` builds it into out/. It reads `ADMIN_TOKEN`, `DATABASE_URL`, `HOST`
 (127.0.0.1), `PORT` (8080) and `HOSTS` (the names that it answers to), and creates its own tables.
 Stop any copy that was built before plays had versions, since its edits wouldn't add to them.
+So too with one from before stops had limits, which would cast as if the intervals were whole.
 
 In another shell that has the same `ADMIN_TOKEN`, on an empty database:
 
@@ -58,7 +59,7 @@ are the last two. `ADMIN_TOKEN` signs in a stage manager.
 | `GET /plays`, `GET /plays/:id` | Any member | Lists the plays, or shows one with its roles' ids |
 | `POST /plays`, `PUT` or `DELETE /plays/:id` | Stage manager | Adds, replaces or removes a play |
 | `GET /stops?from=2027-03-01` | Any member | Lists the stops by day. `from` is optional |
-| `POST /stops`, `PUT` or `DELETE /stops/:id` | Stage manager | Adds, moves or removes `{place, day}` |
+| `POST /stops`, `PUT` or `DELETE /stops/:id` | Stage manager | Adds, changes or removes `{place, day}`, with an optional `max_interval_seconds` |
 | `GET /me/parts`, `PUT` or `DELETE /me/parts/:role_id` | Any member | The parts that they know |
 | `GET /me/dates`, `PUT` or `DELETE /me/dates/:day` | Any member | The days that they can travel |
 | `GET /me/roles?from=2027-03-01` | Any member | Their own confirmed roles by day, each with `stop_id`, `place`, `day`, `play_id`, `play`, `role_id` and `role`. `from` is optional |
@@ -95,6 +96,19 @@ enough travelers. On random plays, most of them that tight, a page left none und
 1 in 450 with 22, 1 in 40 with 30 and 1 in 10 with 60. The search for rescues can run out at any of
 those sizes.
 
+### Intervals and running times
+Every verdict has `running_seconds`, the time from the start of the play's first scene to the end of its
+last, at that stop.
+
+A stop may have a `max_interval_seconds` from 0 to 86,400. Each interval that's longer lasts just that long
+there, even one that opens or ends the play, or follows another. Scenes with roles are never cut, and the
+saved play doesn't change. A stop with no limit has no such field. In a `PUT`, which always needs the place
+and the day, leaving it out keeps the limit and null removes it.
+
+A shorter interval also leaves less time to change costume, and casts, rescues, problems and confirming all
+go by what's left. So a play that can go on at one stop may not at another on the same day. A new limit is
+never refused because of a confirmed cast, so look at the stop's verdicts for `no_time_to_change` afterward.
+
 ### Confirmed casts
 A `PUT` replaces the play's confirmed cast at that stop, and may leave roles open. An empty list, a role
 that's given twice or isn't the play's, or an unknown member gets 400. A cast with a problem gets 409,
@@ -128,6 +142,18 @@ number hundreds and not many thousands.
 
 ## What's proved, and what's tested
 The proofs are about calls that return. None sees what a SQL statement does, or the JSON that's sent.
+
+### The play at a stop
+These are **proved**, in src/plays.stet, src/director.stet and src/main.stet:
+- Every verdict is made from a play that was read and then cut to the limit that was read for its stop. So
+  is the check before a cast is saved. The promises below are about that play.
+- Cutting makes each interval that's longer than the limit last just the limit, and changes no role and no
+  other scene's length. With no limit, it cuts nothing.
+- A verdict's `running_seconds` is the total of that play's scenes. A limit never makes it longer, or takes
+  any time from the scenes with roles.
+
+Saving, keeping, removing and showing a limit, and refusing a bad one, are **only tested**. So is that it
+changes no saved play and no other stop, and what happens when it races a move or a confirmation.
 
 ### Verdicts
 These are **proved** of `verdict.of_play`, which makes every verdict, for any play and travelers that
@@ -201,7 +227,8 @@ cast, races and crashes, and `GET /me/roles`.
 Who may do what, that a token stops working when it ends, the quotas, and keeping reports and tokens secret
 are **only tested**. So is which names count as the same, which the proofs above take as given.
 
-test/tour.py covers much of what lies between the proofs. It records, confirms and edits a random tour on
-the built server, and compares every verdict and every actor's parts and roles with test/model.py, which
-tries every cast, and with its own records. To draw another tour, run
-`SEED=1 stet test --scripts --only tour.py --script-env SEED`.
+test/tour.py covers much of what lies between the proofs. It records, confirms, limits and edits a random
+tour on the built server, and compares every verdict and every actor's parts and roles with test/model.py,
+which tries every cast, and with its own records. To draw another tour, run
+`SEED=1 stet test --scripts --only tour.py --script-env SEED`. Some tours fail just the last check, which is
+that every kind of case came up.
