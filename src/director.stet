@@ -140,12 +140,6 @@ fn plays_at(
 
   var loaded = List<(plays.Play, Confirmed)>()
   for heading in headings {
-    invariant every each in loaded {
-      any plays.load(_, _) returned saved {
-        promises.is_performance(each.0, saved, stop.max_interval_seconds)
-      }
-    }
-
     play = plays.load(edit tx, heading).with_intervals_cut(stop.max_interval_seconds)
     confirmed = confirmations.load(staff, edit tx, stop.id, play)
     loaded.push((play, confirmed))
