@@ -1257,11 +1257,14 @@ test "a limit that leaves a confirmed actor no time to change is a problem, at t
 test "a cast that's confirmed just as its interval is cut is refused, or shows its problem" {
   set_time_limit(5m)
   with_troupe(troupe => {
+    // A confirmation takes longer, so it needs a head start to be able to win.
+    reads_first = each(0..4)
     replies = simulate(only: [], () => tasks.map_index(2, i => {
       if i == 0 {
         return troupe.director.put("{at_nsukka}/cast", ada_doubles())
       }
 
+      for _ in 0..reads_first { _ = manager().get("/stops") }
       manager().put("/stops/2", limited("Nsukka", saturday, "59"))
     }))
 
