@@ -145,10 +145,10 @@ The proofs are about calls that return. None sees what a SQL statement does, or 
 
 ### The play at a stop
 These are **proved**, in src/plays.stet, src/director.stet and src/main.stet:
-- Every verdict is made from a play that was read and then cut to the limit that was read for its stop. So
-  is the check before a cast is saved. The promises below are about that play.
-- Cutting makes each interval that's longer than the limit last just the limit, and changes no role and no
-  other scene's length. With no limit, it cuts nothing.
+- Every verdict, and the check before a cast is saved, goes by the play with its intervals cut to the stop's
+  limit. In the promises below, "the play" means that one.
+- Each interval that's longer than the limit lasts just the limit. No role changes, and no other scene's
+  length. With no limit, nothing is cut.
 - A verdict's `running_seconds` is the total of that play's scenes. A limit never makes it longer, or takes
   any time from the scenes with roles.
 
@@ -161,8 +161,8 @@ it's given. src/promises.stet states them in the ids and names that the director
 - A cast gives every role exactly one of the travelers, who knows it.
 - No actor in a cast has two roles in the same scene.
 - The time between an actor's different roles is never shorter than the costume change.
-- Everyone in a cast has a role that's confirmed for them, or that nobody else in it could add to their own.
-- If it says that a play can't go on, then no cast keeps those three rules.
+- Each actor in a cast has a confirmed role, or a role that nobody else in that cast could add to their own.
+- If it says that a play can't go on, then no cast keeps the first three rules in this list.
 - The travelers can't cover the blocked roles between them, even with the other roles left out. Each
   is listed once, with just the travelers who know it.
 - Each rescue has a cast that would keep the rules, once that traveler has learned that one role.
@@ -178,22 +178,22 @@ it's given. src/promises.stet states them in the ids and names that the director
 - `problems` has every problem of the confirmed cast and no others, each with the right reason.
 - A confirmed cast with no open roles and no problems can go on with no changes, however large the play.
 
-It's also **proved**, of the search behind it, that confirming only changes a status from `undecided`, and
-never changes the blocked roles or the rescues that it finds.
+It's also **proved**, of the search behind a verdict, that confirming a cast can settle an `undecided` play but
+changes no other status, and no blocked roles or rescues.
 
 Two things are **checked on every call**, and would fail the request if they were wrong: that no role
 or traveler was read twice, and the answer of a shortcut that finds a crowd with too few actors.
 
 These are **only tested**:
 - That the search finishes, and that a larger play is decided and gets all its rescues.
-- That `has_fewest_changes` is true of any other cast, so that the search doesn't just give up.
+- That the search for the fewest changes succeeds when a confirmed cast has an open role or a problem.
 - What `confirmed` lists, that `changes` and `problems` are in order with no repeats, and that a verdict
   with no confirmed cast has none of those.
 - That a cast has the fewest actors, among those with the fewest changes. Small plays are compared with
   trying every cast. A larger one gets the smallest cast that's found within a limit.
 - That the blocked roles leave out those that aren't at fault. They aren't always the fewest possible.
 - Reading the play, its confirmed cast, the day's travelers and their parts and languages, and sending the
-  reply.
+  reply, with no play left out of a page.
 
 ### Recording and editing a play
 These are **proved**, in src/script.stet and src/plays.stet:
@@ -201,27 +201,33 @@ These are **proved**, in src/script.stet and src/plays.stet:
   scene, or a scene lists a role twice or one that the play lacks. Otherwise it finds exactly the roles
   that each scene lists.
 - The check of its ids refuses it just when one isn't this play's, or two roles give the same.
-- A role only continues a saved one whose id it gives or, if it gives none, whose name it has. Provided
-  that no two saved roles, and no two new ones, have the same name, every saved role that's named in
-  one of those ways is continued, and by only one role.
-- An edit only asks to delete roles that it doesn't continue, and only after a query has found
-  nobody who knows them, apart from those whose ids it lists.
+- An edit's role is only matched with the saved role whose id it gives or, if it gives none, whose name it
+  has. Every saved role that's named in one of those ways is matched, and just once, provided that no two
+  saved roles, and no two new ones, have the same name.
+- An edit only asks to delete a role that wasn't matched, and then only if `forget_parts` lists it or a query
+  has found that nobody knows it.
 - The check of its version refuses it just when it carries one that isn't the saved one. An edit that
   carries a version writes nothing unless that's the version that it has read from the database.
 
-The statements that read, save, query and delete those rows are **only tested**, including that each
+It's **only tested** that the routes run the first two checks, match against all of the saved roles, and then save
+each role as it was matched. So it isn't proved that actors' reports stay with the right roles in an edit.
+
+The statements that read, save, query and delete those rows are **only tested** too, including that each
 edit adds one to the version. So are reading the ids in `forget_parts`, the list of roles in the 409, that
 a refused edit changes nothing, and an edit that races another edit or a report, or meets a crash.
 
 ### Confirming a cast
 These are **proved**, in src/confirmations.stet, src/director.stet and src/main.stet:
 - A cast that passes the check has just the roles and actors that were sent.
-- A cast is only saved if it has no problems, by the play and the travelers that were just read for its stop.
+- A cast is only saved if none of the play's roles has a problem in it, going by the play and the travelers
+  that were just read for its stop.
 - No other route can reach the statement that saves a confirmed role.
 
-It's **only tested** that a cast with no slips or problems is accepted, which refusal the others get, and
-that only staff get that far. So are the statements, what edits, moves and removals do to a confirmed
-cast, races and crashes, and `GET /me/roles`.
+These are **only tested**:
+- That the cast that's saved is the one that was sent, for the stop and the play that were asked for.
+- That a role from another play is refused, that a good cast is accepted, and which refusal a bad one gets.
+- That only staff can confirm.
+- The statements, what edits, moves and removals do to a confirmed cast, races and crashes, and `GET /me/roles`.
 
 ### The rest
 Who may do what, that a token stops working when it ends, the quotas, and keeping reports and tokens secret
