@@ -45,6 +45,8 @@ None.
 - Names are the same if they differ only in case, or in how an accented letter was typed. Accents
   count, so "Ọba" isn't "Oba", and so do spaces and invisible characters. Members' names, plays' titles,
   a play's roles and a day's places are each unique, so a POST that's repeated gets 409.
+- A name that was saved blank stays until it's changed. A `PUT` of its stop or its play has to replace it,
+  even to change something else, and a blank role keeps its actors if it's sent with its `id`.
 - `play_changed` comes before a slip in an edit's roles or scenes too. But a request that can't be read,
   as with `forget_parts=true`, gets 400 whatever its version.
 - A `version` that's null, has an exponent or is 2^63 or more gets 400. So does an id in `forget_parts`

@@ -70,6 +70,9 @@ are the last two. `ADMIN_TOKEN` signs in a stage manager.
 A stage manager can keep any token that they make, and it outlasts them. So after removing one who isn't
 trusted, check `GET /members` for anyone who shouldn't be there, and replace the members' tokens.
 
+Every name that's sent, even a title, a place or a language, needs a letter, number, punctuation mark or
+symbol that shows, or it gets 400. Unicode's default ignorable characters and the braille blank don't count.
+
 A list is `{items, next}`, and takes `?limit=` and `?after=NEXT`. Its last page has no `next`. An
 error is `{error, code, field}`, with the last two where they apply. `GET /healthz` needs no token.
 
@@ -231,7 +234,7 @@ These are **only tested**:
 
 ### The rest
 Who may do what, that a token stops working when it ends, the quotas, and keeping reports and tokens secret
-are **only tested**. So is which names count as the same, which the proofs above take as given.
+are **only tested**. So is which names are accepted, and which count as the same, which the proofs above take as given.
 
 test/tour.py covers much of what lies between the proofs. It records, confirms, limits and edits a random
 tour on the built server, and compares every verdict and every actor's parts and roles with test/model.py,
