@@ -1,13 +1,11 @@
 #!/usr/bin/env python3
 """Casts a full page of the largest plays from the largest troupe, and prints how long it takes."""
 import json
-import os
 import random
 import re
-import subprocess
 import time
 
-from service import call, refusal, running
+from service import call, refusal, running, sql
 
 rng = random.Random(2027)
 NAMES = [f"{n:03}".ljust(100, "x") for n in range(100)]
@@ -28,10 +26,6 @@ def timed(method, path, body=None):
     reply = call(method, path, body)
     print(f"{method} {path[:40]}: {time.monotonic() - start:.2f} s")
     return reply
-
-
-def sql(statements):
-    subprocess.run(["psql", os.environ["DATABASE_URL"], "-qc", statements], check=True)
 
 
 with running():

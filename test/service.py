@@ -10,7 +10,7 @@ import urllib.request
 ADMIN = "the-admin-token-for-scripts"
 
 
-def call(method, path, body=None, token=ADMIN):
+def call(method, path, body=None, token=ADMIN, timeout=60):
     """Returns the reply's JSON, and raises an error unless its status is 2xx."""
     request = urllib.request.Request(
         os.environ["URL"] + path,
@@ -18,7 +18,7 @@ def call(method, path, body=None, token=ADMIN):
         data=None if body is None else json.dumps(body, ensure_ascii=False).encode(),
         headers={"Authorization": f"Bearer {token}", "Content-Type": "application/json"},
     )
-    with urllib.request.urlopen(request, timeout=60) as reply:
+    with urllib.request.urlopen(request, timeout=timeout) as reply:
         return json.loads(reply.read() or "null")
 
 
@@ -34,6 +34,10 @@ def add_actor(name):
     """Returns a new actor's id and token."""
     member_id = call("POST", "/members", {"name": name, "job": "actor"})["id"]
     return member_id, call("POST", f"/members/{member_id}/token")["token"]
+
+
+def sql(statements):
+    subprocess.run(["psql", os.environ["DATABASE_URL"], "-qv", "ON_ERROR_STOP=1"], input=statements, text=True, check=True)
 
 
 @contextlib.contextmanager

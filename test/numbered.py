@@ -1,0 +1,60 @@
+"""A troupe whose actors, roles and plays are numbered from 0. It has one stop, which they all travel to.
+
+Every scene lasts 300 seconds, and no costume takes any time to change."""
+import random
+
+from service import call, sql
+
+DAY = "2027-03-06"
+PAGE = "/stops/1/plays"
+
+
+def drawn(seed, roles, scenes, on_stage, actors, known_by):
+    """Returns the roles of each scene, and the actors who know each role."""
+    rng = random.Random(seed)
+    return (
+        [rng.sample(range(roles), on_stage) for _ in range(scenes)],
+        [rng.sample(range(actors), known_by) for _ in range(roles)],
+    )
+
+
+def member_id(actor):
+    return actor + 2  # The admin is member 1.
+
+
+def start_troupe(actors):
+    """Removes everything, and then adds the stop and the actors."""
+    sql(f"""
+      set client_min_messages = warning;
+      truncate member, play, stop restart identity cascade;
+      insert into member (name, name_key, job) values ('admin', 'admin', 'stage_manager');
+      insert into member (name, name_key, job) select n, n, 'actor' from generate_series(0, {actors - 1}) n;
+      insert into travel_date select id, '{DAY}' from member where id > 1
+    """)
+    call("POST", "/stops", {"place": "Enugu", "day": DAY})
+
+
+def drop_out(actors):
+    sql(f"delete from travel_date where member_id in ({','.join(str(member_id(actor)) for actor in actors)})")
+
+
+class Play:
+    def __init__(self, number, scenes, knows):
+        self.scenes, self.knows = scenes, knows
+        saved = call("POST", "/plays", {
+            "title": f"Play {number}",
+            "roles": [{"name": str(role), "languages": [], "change_seconds": 0} for role in range(len(knows))],
+            "scenes": [{"name": "Scene", "seconds": 300, "roles": [*map(str, roles)]} for roles in scenes],
+        })
+        self.path = f"{PAGE}/{saved['id']}"
+        self.role_ids = [role["id"] for role in saved["roles"]]
+        parts = [f"({member_id(actor)}, {role})" for role, actors in zip(self.role_ids, knows) for actor in actors]
+        sql("insert into part values " + ",".join(parts))
+
+    def body(self, cast):
+        """What to send to confirm the first roles for these actors."""
+        return {"cast": [{"role_id": role, "actor_id": member_id(actor)} for role, actor in zip(self.role_ids, cast)]}
+
+
+def actors_of(parts):
+    return [int(part["actor"]["name"]) for part in parts]
