@@ -1082,6 +1082,57 @@ test "of two casts that are confirmed at once, one is saved whole" {
   })
 }
 
+type Wish = dayo_drums | ada_drums | withdrawal | bad_cast
+type Pace = Int where 0 <= it <= 4  // The seconds that its body takes.
+data CastRequest { wish: Wish, pace: Pace, is_from_admin: Bool }
+type CastRequests = List<CastRequest> where 2 <= it.size <= 5
+
+table Wish.drummers(self) -> List<Text> {
+  :dayo_drums => ["Drummer: Dayo"]
+  :ada_drums  => ["Drummer: Ada"]
+  else        => []
+}
+
+fn CastRequest.send(self, troupe: Troupe) -> Reply {
+  sender = if @is_from_admin { manager() } else { troupe.director }
+  client = sender.with_slow_body(1s * @pace)
+  match @wish {
+    :dayo_drums => client.put(enugu_cast, cast_of([(1, 5)]))
+    :ada_drums => client.put(enugu_cast, cast_of([(1, 2)]))
+    :withdrawal => client.call("DELETE", enugu_cast, "  ")
+    :bad_cast => client.put(enugu_cast, cast_of([(1, 3)]))
+  }
+}
+
+fn confirmed_at_enugu() -> List<Text> {
+  shown = enugu()
+  if shown.contains("confirmed") { pairs(shown, "confirmed") } else { [] }
+}
+
+test "however long each request for a cast takes, the last good one to arrive wins" (
+  requests: CastRequests,
+) {
+  set_time_limit(5m)
+  with_troupe(troupe => {
+    replies = tasks.map_index(requests.size, i => {
+      scenarios.wait(50ms * i)
+      requests[i].send(troupe)
+    })
+
+    winner = requests.find_last_where(request => request.wish != :bad_cast) else return
+    expect replies[winner].status() < 300
+    expect confirmed_at_enugu() == requests[winner].wish.drummers()
+    for at, reply in replies {
+      if requests[at].wish == :bad_cast {
+        expect reply.text_at("code") == "does_not_know"
+      } else {
+        expect reply.status() < 300
+          or (reply.status(), reply.text_at("code")) == (409, "cast_changed")
+      }
+    }
+  })
+}
+
 test "whatever is removed just as a cast is confirmed is still removed, and leaves the cast" {
   set_time_limit(5m)
   with_troupe(troupe => {
