@@ -22,6 +22,7 @@ None.
 14. Only a director's or stage manager's confirming gives anyone a confirmed role.
 15. `running_seconds` is how long the play takes at that stop, by the play and the limit as they are now.
 16. One stop's limit changes no saved play, and nothing at any other stop.
+17. A confirmation or a removal that has succeeded is never undone by one that arrived before it.
 
 ## Other rules
 - Languages never stop a casting. They only rank the rescues, by those that would be new to the learner.
@@ -62,7 +63,9 @@ None.
 - A limit of `300.0` is taken as 300, but one with an exponent gets 400.
 - A cut interval leaves less time to change. So a limit can alter a stop's casts and rescues, stop a play
   from going on there, get a confirmation refused, or give a confirmed cast a `no_time_to_change` problem.
-- A confirmed cast has no version either, so the last `PUT` wins.
+- A confirmed cast has no version either, so the last `PUT` or `DELETE` to arrive wins. A request arrives when
+  its headers do, however slow its body is. One that's refused overtakes nothing, but a `DELETE` with nothing
+  to remove does. An overtaken `PUT` that's also wrong in some other way gets that refusal.
 - The search for the fewest changes shouldn't run out after a dropout or two from a play of 20 roles,
   each known by up to four travelers.
 - Reports, edits, moves and limits are never refused because of a confirmed cast, and don't rewrite it.

@@ -17,7 +17,8 @@ database:
 For production, `stet release` builds it into out/. It reads `ADMIN_TOKEN`, `DATABASE_URL`, `HOST`
 (127.0.0.1), `PORT` (8080) and `HOSTS` (the names that it answers to), and creates its own tables.
 Stop any copy that was built before plays had versions, since its edits wouldn't add to them.
-So too with one from before stops had limits, which would cast as if the intervals were whole.
+So too with one from before stops had limits, which would cast as if the intervals were whole,
+and one from before `cast_changed`, whose confirmations could undo later ones.
 
 In another shell that has the same `ADMIN_TOKEN`, on an empty database:
 
@@ -132,6 +133,10 @@ hadn't found any cast by then, the play is cast afresh. It never ran out on 130,
 roles, each known by up to four travelers, after one or two dropouts. A play that's built to defeat it
 still can, and so can larger ones that have barely enough travelers.
 
+Of two confirmations or removals of one cast, the one that arrived later wins, even if the other's caller has
+hung up. The earlier one either takes effect first, or gets 409 `cast_changed` and changes nothing. Copies of
+the server agree on the order by the database's clock.
+
 An actor who drops out stays in a confirmed cast, as a problem. A renamed role keeps its actor, an added
 role is open, and a role that's cut leaves it. A removed member's roles become open. A confirmed cast goes
 when its last role, its play or its stop does.
@@ -225,11 +230,14 @@ These are **proved**, in src/confirmations.stet, src/director.stet and src/main.
 - A cast is only saved if none of the play's roles has a problem in it, going by the play and the travelers
   that were just read for its stop.
 - No other route can reach the statement that saves a confirmed role.
+- A confirmation or a removal only changes a cast after passing the check, for that stop and play, that no
+  later request has succeeded.
 
 These are **only tested**:
 - That the cast that's saved is the one that was sent, for the stop and the play that were asked for.
 - That a role from another play is refused, that a good cast is accepted, and which refusal a bad one gets.
 - That only staff can confirm.
+- That check itself, and so that the later of two requests wins and isn't refused.
 - The statements, what edits, moves and removals do to a confirmed cast, races and crashes, and `GET /me/roles`.
 
 ### The rest

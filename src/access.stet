@@ -23,7 +23,7 @@ pub Job is Row
 pub const admin_id = 1
 
 // Who a token belonged to when its request began. The admin's has no hash, and can't end.
-pub type Login { member_id: Int, token_hash: List<u8>? }
+pub type Login { member_id: Int, token_hash: List<u8>?, began: MonotonicTime }
 
 fn Login.account(self) -> Text { "{@member_id}" }
 
@@ -31,12 +31,13 @@ data TokenOwner is Row { id: Int, job: Job }
 
 // The admin's token is a setting. Every other is stored, as its hash.
 pub fn sign_in(request: http.SignInRequest, admin_token: keys.Key) -> auth.SignIn<Login> {
+  began = Clock.monotonic()
   proof = auth.verify_key("ADMIN_TOKEN", request.bearer(), admin_token) catch e {
     return auth.key_unavailable(e)
   }
 
   if proof is not none {
-    admin = Login { member_id: admin_id, token_hash: none }
+    admin = Login { member_id: admin_id, token_hash: none, began }
     return auth.by_proof_lookup_with_id(
       proof,
       _ => :found(admin, Int(Job.stage_manager)),
@@ -44,12 +45,12 @@ pub fn sign_in(request: http.SignInRequest, admin_token: keys.Key) -> auth.SignI
     )
   }
 
-  auth.by_hash_with_id(request.bearer(), find_login, Login.account)
+  auth.by_hash_with_id(request.bearer(), hash => find_login(hash, began), Login.account)
 }
 
-fn find_login(take hash: [u8; 32]) -> auth.LookupResult<Login> {
+fn find_login(take hash: [u8; 32], began: MonotonicTime) -> auth.LookupResult<Login> {
   owner = Members.whole().find_by_token<TokenOwner>("token_hash", hash) else return :unknown
-  :found(Login { member_id: owner.id, token_hash: copy hash[..] }, Int(owner.job))
+  :found(Login { member_id: owner.id, token_hash: copy hash[..], began }, Int(owner.job))
 }
 
 // A token can be replaced, or its member removed, while a request's body is on its way.
@@ -83,6 +84,9 @@ pub Staff is verbs.Caller<Login> {
     Staff { by }
   }
 }
+
+// When the request's headers arrived, which is before it waited for its body or for the database.
+pub fn Staff.request_began(self) -> MonotonicTime { @by.id.began }
 
 pub check StageManager { by: SignedIn<Login> }
 
@@ -184,4 +188,11 @@ pub fn confirmed_roles(staff: Staff) -> sql.Rows<ConfirmedRoles> {
 
 pub fn confirmed_roles_to_change(staff: Staff) -> sql.Writable<ConfirmedRoles, sql.Everyone> {
   ConfirmedRoles.whole().for_staff(staff.by)
+}
+
+pub type LastRequests {}
+LastRequests is tables.Shared { name = "last_cast_request" }
+
+pub fn last_requests_to_change(_: Staff) -> sql.Writable<LastRequests, sql.Everyone> {
+  LastRequests.rows()
 }

@@ -7,6 +7,7 @@ import time { Date }
 import server/db { Page, Tx }
 import server/http
 import server/owned
+import server/row
 import server/verbs { Verbs }
 import ./access { AnyMember, Login, Staff }
 import ./plays { Play }
@@ -133,4 +134,34 @@ pub fn remove(staff: Staff, edit tx: Tx, stop_id: Int, play: Play) {
     delete from {access.confirmed_roles_to_change(staff)}
     where stop_id = {stop_id} and role_id = any({play.roles.map(role => role.id)})
     """)
+}
+
+// ## The order of requests
+
+// Records when this request for a cast arrived, or refuses it if a later one has already succeeded.
+// The record outlasts the cast, so that a removal isn't undone either.
+pub fn take_turn(staff: Staff, edit tx: Tx, stop_id: Int, play_id: Int) {
+  arrived_at = by_database_clock(edit tx, staff.request_began())
+
+  // A time that's still to come was saved before the clock was set back.
+  saved = tx.execute_and_count("""
+    insert into {access.last_requests_to_change(staff)} (stop_id, play_id, arrived_at)
+    values ({stop_id}, {play_id}, {arrived_at})
+    on conflict (stop_id, play_id) do update set arrived_at = excluded.arrived_at
+    where last_cast_request.arrived_at <= excluded.arrived_at
+      or last_cast_request.arrived_at > clock_timestamp()
+    """)
+  if saved == 0 {
+    fail error.conflict("A later request has confirmed or removed this cast.", code: "cast_changed")
+  }
+}
+
+// That's the one clock that all copies of the server share. Its reading is as uncertain as the
+// statement is slow, so this machine's own is used as far as the two agree.
+fn by_database_clock(edit tx: Tx, past: MonotonicTime) -> Moment {
+  asked = Clock.monotonic()
+  reading = row.required(tx.one<Moment>("select clock_timestamp()"))
+  (answered, own) = (Clock.monotonic(), Clock.now())
+  now = min(max(own, reading), reading + (answered - asked))
+  now - (answered - past)
 }

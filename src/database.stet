@@ -97,5 +97,16 @@ pub Migrations is db.Schema {
           add column max_interval_seconds int check (max_interval_seconds between 0 and 86400)
         """,
     ),
+    db.step(
+      "create_last_cast_request",
+      """
+        create table last_cast_request (
+          stop_id bigint not null references stop on delete cascade,
+          play_id bigint not null references play on delete cascade,
+          arrived_at timestamptz not null,
+          primary key (stop_id, play_id));
+        create index last_cast_request_by_play on last_cast_request (play_id)
+        """,
+    ),
   ]
 }

@@ -100,15 +100,25 @@ fn confirm(staff: Staff, edit tx: Tx, asked: Confirmation) -> Verdict {
       and promises.is_sound(read.0, read.1, cast)
   }
 
+  claim before confirmations.save(_, _, stop_id, for_play, _) {
+    last confirmations.take_turn(_, _, stop_id, for_play.id) returned _
+  }
+
   (play, travelers) = play_at(staff, edit tx, asked.stop_id, asked.play_id)
   confirmed = asked.new.checked(staff, edit tx, play, travelers)
+  confirmations.take_turn(staff, edit tx, asked.stop_id, play.id)
   confirmations.save(staff, edit tx, asked.stop_id, play, confirmed)
   asked.reply
 }
 
 fn withdraw(staff: Staff, edit tx: Tx, stop_id: Int, play_id: Int) {
+  claim before confirmations.remove(_, _, at_stop, of_play) {
+    last confirmations.take_turn(_, _, at_stop, of_play.id) returned _
+  }
+
   _ = find_stop(edit tx, stop_id)
   play = plays.find(edit tx, play_id)
+  confirmations.take_turn(staff, edit tx, stop_id, play.id)
   confirmations.remove(staff, edit tx, stop_id, play)
 }
 

@@ -1071,13 +1071,20 @@ test "a confirmed cast goes when its last role, its play or its stop does" {
   })
 }
 
+fn is_overtaken(reply: Reply) -> Bool {
+  reply.status() == 409 and reply.text_at("code") == "cast_changed"
+}
+
 test "of two casts that are confirmed at once, one is saved whole" {
   with_troupe(troupe => {
     casts = [cast_of([(1, 5), (2, 3)]), cast_of([(2, 4), (4, 2)])]
     replies =
       simulate(only: [], () => tasks.map_index(2, i => troupe.director.put(enugu_cast, casts[i])))
-    expect pairs(replies[0], "confirmed") == ["Drummer: Dayo", "King: Bola"]
-    expect pairs(replies[1], "confirmed") == ["King: Chidi", "Crier: Ada"]
+    sent: List<List<Text>> = [["Drummer: Dayo", "King: Bola"], ["King: Chidi", "Crier: Ada"]]
+    for at, reply in replies {
+      expect is_overtaken(reply) or pairs(reply, "confirmed") == sent[at]
+    }
+
     expect replies.map(reply => reply.body).has(manager().get(at_enugu).body)
   })
 }
@@ -1126,10 +1133,32 @@ test "however long each request for a cast takes, the last good one to arrive wi
       if requests[at].wish == :bad_cast {
         expect reply.text_at("code") == "does_not_know"
       } else {
-        expect reply.status() < 300
-          or (reply.status(), reply.text_at("code")) == (409, "cast_changed")
+        expect reply.status() < 300 or is_overtaken(reply)
       }
     }
+  })
+}
+
+test "a request for one cast doesn't overtake a slow one for another stop or play" {
+  with_troupe(troupe => {
+    _ = manager().post("/plays", lion)
+    other = each("{at_nsukka}/cast", "/stops/1/plays/2/cast")
+    reply = slowly(troupe.director, "PUT", enugu_cast, full_cast(), () => manager().delete(other))
+    expect reply.status() == 200 and confirmed_at_enugu() == full_pairs
+  })
+}
+
+test "the later request wins even if the clock is changed between the two" {
+  with_troupe(troupe => {
+    change = each(-1h, 1h)
+    overtaken = slowly(troupe.director, "PUT", enugu_cast, full_cast(), () => {
+      scenarios.move_clock(change)
+      manager().delete(enugu_cast)
+    })
+
+    expect is_overtaken(overtaken) and confirmed_at_enugu().is_empty()
+    scenarios.move_clock(change)
+    expect troupe.director.put(enugu_cast, full_cast()).status() == 200
   })
 }
 
