@@ -705,6 +705,40 @@ test "one second too few blocks the play, and a rescue that's learned gets it on
   })
 }
 
+// Only Ada and Chidi know the Crier, the Guard and the Drummer, who are all in the last scene.
+const shrine: Str = `
+  {"title":"Shrine","roles":[
+  {"name":"King","languages":[],"change_seconds":0},
+  {"name":"Drummer","languages":[],"change_seconds":0},
+  {"name":"Queen","languages":[],"change_seconds":0},
+  {"name":"Guard","languages":[],"change_seconds":0},
+  {"name":"Crier","languages":[],"change_seconds":0},
+  {"name":"Priest","languages":[],"change_seconds":0}],"scenes":[
+  {"name":"One","seconds":300,"roles":["Priest","Drummer"]},
+  {"name":"Two","seconds":300,"roles":["Priest","Queen"]},
+  {"name":"Three","seconds":300,"roles":["Priest","Guard"]},
+  {"name":"Four","seconds":300,"roles":["King","Queen"]},
+  {"name":"Five","seconds":300,"roles":["Drummer","Priest","King"]},
+  {"name":"Six","seconds":300,"roles":["Crier","Guard","Drummer"]}]}
+  `
+
+test "roles that aren't in the way aren't listed as blocked" {
+  with_server(() => {
+    _ = manager().post("/plays", shrine)
+    _ = add_stop("Enugu", saturday)
+    reports(signed_in("Ada"), [2, 3, 4, 5], [saturday])
+    reports(signed_in("Bola"), [1, 3, 6], [saturday])
+    reports(signed_in("Chidi"), [1, 2, 4, 5, 6], [saturday])
+    shown = enugu()
+    expect pairs(shown, "rescues") == ["Guard: Bola", "Crier: Bola"]
+    listed = List.filled_by(
+      shown.int_at("blocked_roles.size"),
+      i => shown.text_at("blocked_roles.{i}.role.name"),
+    )
+    expect listed == ["Drummer", "Guard", "Crier"]
+  })
+}
+
 test "a language counts as known from a part in another play" {
   with_server(() => {
     actors = set_up_troupe()
