@@ -131,6 +131,8 @@ def check_blocked(verdict, play, travelers, parts):
     ids = {each["role"]["id"] for each in verdict["blocked_roles"]}
     roles = [role for role in play["roles"] if role["id"] in ids]
     assert not valid_casts(play, roles, travelers, parts), verdict
+    for rest in itertools.combinations(roles, len(roles) - 1):
+        assert valid_casts(play, rest, travelers, parts), ("a blocked role isn't in the way", verdict)
 
     known_by = [[named_actor(travelers, a) for a in travelers if (a, role["id"]) in parts] for role in roles]
     assert verdict["blocked_roles"] == [

@@ -99,6 +99,10 @@ fn some_ids(edit rng: random.Rng, play: Play, percent: Int) -> Set<Int> {
   ids
 }
 
+fn with_only(play: Play, roles: [Size]) -> Play {
+  Play { roles: roles.map(at => play.roles[at]), scenes: play.scenes }
+}
+
 test "small plays are cast just when trying every cast finds one" (seed: u64) {
   var rng = random.new(seed)
   play = random_play(edit rng, 1 + rng.below(6), rng.below(7), 30)
@@ -108,10 +112,27 @@ test "small plays are cast just when trying every cast finds one" (seed: u64) {
     :goes_on(cast, _) => expect casts.has(cast)
     :blocked(blocked) => {
       expect casts.is_empty()
-      alone = Play { roles: blocked.roles.map(at => play.roles[at]), scenes: play.scenes }
-      expect valid_casts(alone, travelers).is_empty()
+      expect valid_casts(with_only(play, blocked.roles), travelers).is_empty()
+      for left_out in blocked.roles {
+        rest = with_only(play, blocked.roles.filter(role => role != left_out))
+        expect not valid_casts(rest, travelers).is_empty()
+      }
     }
     :undecided => expect false
+  }
+}
+
+// It's too slow to try every cast of these, so the search offers one and the model checks it.
+test "any one blocked role of a play of 18 is all that stops the rest" (seed: u64) {
+  set_time_limit(120s)
+  var rng = random.new(seed)
+  play = random_play(edit rng, 18, 12, 10 + rng.below(15))
+  travelers = random_travelers(edit rng, play, 5 + rng.below(4), 40 + rng.below(30))
+  :blocked(blocked) = cast_afresh(play, travelers, plenty) else return
+  for left_out in blocked.roles {
+    rest = with_only(play, blocked.roles.filter(role => role != left_out))
+    expect cast_afresh(rest, travelers, plenty) is :goes_on(cast, _)
+      and obeys_spec(rest, travelers, cast)
   }
 }
 
