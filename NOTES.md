@@ -23,6 +23,7 @@ None.
 15. `running_seconds` is how long the play takes at that stop, by the play and the limit as they are now.
 16. One stop's limit changes no saved play, and nothing at any other stop.
 17. A confirmation or a removal that has succeeded is never undone by one that arrived before it.
+18. The travelers can never cover the blocked roles between them.
 
 ## Other rules
 - Languages never stop a casting. They only rank the rescues, by those that would be new to the learner.
@@ -40,6 +41,7 @@ None.
 - An actor's first role needs no change time, and nor does coming back on in the same role.
 - A rescue is only offered to someone who is already traveling that day, and only for a play that's
   known not to be castable. It may move other actors to other parts that they know.
+- `blocked_roles` shows one thing that's in the way. If several roles are known by nobody, it lists just one.
 - If the search for rescues runs out, those that are listed may not be the easiest that there are.
 - A language that a role lists twice is kept as it was sent, but counts once in a rescue.
 - The same records always give the same cast, but any change to them may give a different one.

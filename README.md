@@ -92,7 +92,7 @@ but anything other than ids between commas gets 400.
 | A verdict's `status` | Comes with |
 |-|-|
 | `can_go_on` | `cast`, which has each `role` and its `actor` |
-| `cannot_go_on` | `blocked_roles`, which the travelers can't cover between them, though other roles may be short too. `rescues`, each a `role`, an `actor` and the `new_languages` that none of their parts has, fewest first. `has_all_rescues`, which is false if the search for them ran out |
+| `cannot_go_on` | `blocked_roles`, which the travelers can't cover between them, but could with any one left out. Other roles may be short too. `rescues`, each a `role`, an `actor` and the `new_languages` that none of their parts has, fewest first. `has_all_rescues`, which is false if the search for them ran out |
 | `undecided` | Nothing. The search ran out, and asking for that one play may settle it |
 
 No method casts every play quickly, so the search has a limit. It may run out when there are barely

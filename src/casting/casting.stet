@@ -1,4 +1,5 @@
 // Casts one play from one day's travelers.
+import ./blame { Blame }
 import ./clashes { Clashes }
 import ./doubling
 import ./effort
@@ -14,7 +15,8 @@ pub type Casting =
   | undecided  // The search ran out of steps.
 
 pub data Blocked {
-  roles: List<Size>,  // The travelers can't cover these between them.
+  roles: List<Size>,             // The travelers can't cover these between them.
+  has_no_blameless_roles: Bool,  // It's false if the search for those ran out.
   rescues: Rescues,
 }
 
@@ -23,7 +25,8 @@ const steps_to_mend = 50_000_000
 
 // `confirmed` has each role's confirmed actor, if it has one who is traveling.
 //
-// Deciding whether the play can go on may take `steps`, and finding its rescues as many again.
+// Deciding whether the play can go on may take `steps`. So may narrowing down its blocked roles,
+// and so may finding its rescues.
 pub fn cast_play(play: Play, travelers: [Traveler], confirmed: Pins, steps: Int) -> Casting {
   proved require confirmed.size == play.roles.size
   claim if result is :goes_on(cast, _) { rules.is_valid(play, travelers, cast) }
@@ -101,10 +104,14 @@ pub fn cast_play(play: Play, travelers: [Traveler], confirmed: Pins, steps: Int)
       proof stand_ins_could_add(play, travelers, conflicts, options, confirmed, smallest)
       :goes_on(smallest, is_fresh)
     }
-    :stuck(roles) => :blocked(Blocked {
-      roles,
-      rescues: rescues.find(conflicts, options, roles, travelers.size, steps),
-    })
+    :stuck(stuck) => {
+      Blame { roles, is_complete } = blame.narrow(conflicts, options, stuck, steps)
+      :blocked(Blocked {
+        roles,
+        has_no_blameless_roles: is_complete,
+        rescues: rescues.find(conflicts, options, roles, travelers.size, steps),
+      })
+    }
     :gave_up => :undecided
   }
 }

@@ -170,6 +170,8 @@ test "with few steps, an answer is right or says that it's unfinished" (seed: u6
     (:goes_on(cast, _), _) => expect obeys_spec(play, travelers, cast)
     (:blocked(hurried), :blocked(full)) => {
       expect not hurried.rescues.is_complete or hurried.rescues == full.rescues
+      expect not hurried.has_no_blameless_roles or hurried.roles == full.roles
+      expect valid_casts(with_only(play, hurried.roles), travelers).is_empty()
     }
     else => expect false
   }
@@ -193,7 +195,7 @@ test "the actor who knows the most is left out, if two others can cover the play
 fn is_finished(casting: Casting) -> Bool {
   match casting {
     :goes_on(_, _) => true
-    :blocked(blocked) => blocked.rescues.is_complete
+    :blocked(blocked) => blocked.has_no_blameless_roles and blocked.rescues.is_complete
     :undecided => false
   }
 }
@@ -210,6 +212,16 @@ test "a crowded play of 100 roles, with too few travelers, is decided quickly" {
   var rng = random.new(2027)
   play = random_play(edit rng, 100, 100, 40)
   expect is_finished(cast_afresh(play, random_travelers(edit rng, play, 90, 90), 20_000_000))
+}
+
+test "each of 100 roles in one scene, with 99 travelers, is seen to be in the way" {
+  roles = List.filled_by(100, id => Role { id, change_seconds: 0 })
+  all = Set.of(roles.map(role => role.id))
+  play = Play { roles, scenes: [Scene { seconds: 60, role_ids: all }] }
+  expect cast_afresh(play, List.filled(99, Traveler { parts: all }), 20_000_000)
+      is :blocked(blocked)
+    and blocked.roles.size == 100
+    and blocked.has_no_blameless_roles
 }
 
 // Eleven of this play's roles all clash with each other.
