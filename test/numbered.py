@@ -55,6 +55,16 @@ class Play:
         """What to send to confirm the first roles for these actors."""
         return {"cast": [{"role_id": role, "actor_id": member_id(actor)} for role, actor in zip(self.role_ids, cast)]}
 
+    def save_confirmed(self, cast):
+        """Skips the route, with its checks and the search for its reply."""
+        rows = [f"(1, {role}, {member_id(actor)})" for role, actor in zip(self.role_ids, cast)]
+        sql("insert into confirmed_role values " + ",".join(rows))
+
+    def is_valid(self, cast, dropouts):
+        return all(actor in known and actor not in dropouts for actor, known in zip(cast, self.knows, strict=True)) and all(
+            len({cast[role] for role in roles}) == len(roles) for roles in self.scenes
+        )
+
 
 def actors_of(parts):
     return [int(part["actor"]["name"]) for part in parts]

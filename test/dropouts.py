@@ -1,0 +1,32 @@
+#!/usr/bin/env python3
+"""Checks that a proposal stays close to the confirmed cast, in plays too hard to find the closest."""
+from numbered import Play, actors_of, drawn, drop_out, start_troupe
+from service import call, running
+
+
+def count_changes(verdict, play, confirmed, dropouts):
+    assert verdict["status"] == "can_go_on", verdict["status"]
+    cast = actors_of(verdict["cast"])
+    assert play.is_valid(cast, dropouts)
+
+    moved = [role for role, actor in enumerate(cast) if actor != confirmed[role]]
+    assert [int(change["role"]["name"]) for change in verdict["changes"]] == moved
+    needless = [role for role in moved if play.is_valid([*cast[:role], confirmed[role], *cast[role + 1 :]], dropouts)]
+    assert not needless, f"roles {needless} could go back to their confirmed actors"
+    return len(moved)
+
+
+def changes_to_forty_roles(dropout):
+    confirmed = [6, 15, 7, 10, 3, 11, 0, 10, 10, 13, 9, 11, 4, 6, 11, 5, 1, 3, 3, 2]
+    confirmed += [1, 14, 15, 7, 4, 5, 14, 4, 15, 5, 2, 13, 8, 0, 9, 7, 2, 0, 13, 8]
+    start_troupe(16)
+    play = Play(0, *drawn(0, roles=40, scenes=30, on_stage=8, actors=16, known_by=6))
+    call("PUT", play.path + "/cast", play.body(confirmed))
+    drop_out([dropout])
+    return count_changes(call("GET", play.path), play, confirmed, [dropout])
+
+
+with running():
+    changes_to_forty_roles(dropout=2)
+    changes = changes_to_forty_roles(dropout=15)
+    assert changes <= 14, f"{changes} changes, where 10 would do"
