@@ -141,6 +141,20 @@ pub spec fn has_fewest_changes(
   }
 }
 
+// No role could go back to its confirmed actor, with the rest of the cast left as it is.
+pub spec fn has_no_needless_changes(
+  play: Play,
+  travelers: [Traveler],
+  confirmed: Confirmed,
+  actors: [Int],
+) -> Bool {
+  actors.size == play.roles.size and every at, role in play.roles {
+    if confirmed.get(role.id) is some(named) and named.id != actors[at] {
+      not could_add(play, travelers, actors, named.id, role)
+    }
+  }
+}
+
 // The changes are just the parts of the cast that aren't confirmed.
 pub spec fn lists_changes(confirmed: Confirmed, cast: [Part], changes: [Change]) -> Bool {
   every change in changes {

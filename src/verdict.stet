@@ -62,6 +62,15 @@ pub fn of_play(play: Play, travelers: [Traveler], confirmed: Confirmed, steps: I
     promises.needs_everyone(play, travelers, confirmed, staged.cast.map(part => part.actor.id))
   }
 
+  claim if result.outcome.value is :can_go_on(staged) {
+    promises.has_no_needless_changes(
+      play,
+      travelers,
+      confirmed,
+      staged.cast.map(part => part.actor.id),
+    )
+  }
+
   claim if result.outcome.value is :can_go_on(staged) and staged.has_fewest_changes == true {
     promises.has_fewest_changes(play, travelers, confirmed, staged.cast.map(part => part.actor.id))
   }

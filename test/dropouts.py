@@ -1,6 +1,8 @@
 #!/usr/bin/env python3
 """Checks that a proposal stays close to the confirmed cast, in plays too hard to find the closest."""
-from numbered import Play, actors_of, drawn, drop_out, start_troupe
+import random
+
+from numbered import PAGE, Play, actors_of, drawn, drop_out, start_troupe
 from service import call, running
 
 
@@ -26,7 +28,32 @@ def changes_to_forty_roles(dropout):
     return count_changes(call("GET", play.path), play, confirmed, [dropout])
 
 
+def near_a_cast(number, roles, actors, on_stage, known_by, distance):
+    """A play that has a valid cast, and a confirmed cast that differs from it in `distance` roles."""
+    rng = random.Random(number)
+    hidden = [role % actors for role in range(roles)]
+    scenes = []
+    for role, own in enumerate(hidden):
+        others = rng.sample([actor for actor in range(actors) if actor != own], on_stage - 1)
+        scenes.append([role, *(rng.randrange(actor, roles, actors) for actor in others)])
+    knows = [[actor, *rng.sample([a for a in range(actors) if a != actor], known_by - 1)] for actor in hidden]
+    play, confirmed = Play(number, scenes, knows), hidden.copy()
+    for role in rng.sample(range(roles), distance):
+        confirmed[role] = rng.choice(knows[role][1:])
+    play.save_confirmed(confirmed)
+    return play, confirmed
+
+
 with running():
+    for roles, actors, on_stage, known_by, distance in [(40, 14, 7, 6, 20), (60, 20, 9, 8, 25), (100, 30, 11, 12, 40)]:
+        start_troupe(actors)
+        plays = [near_a_cast(number, roles, actors, on_stage, known_by, distance) for number in range(8)]
+        verdicts = call("GET", PAGE)["items"]
+        assert not all(verdict.get("has_fewest_changes") for verdict in verdicts), "these plays are too easy"
+        for verdict, (play, confirmed) in zip(verdicts, plays, strict=True):
+            changes = count_changes(verdict, play, confirmed, [])
+            assert changes <= distance, f"{changes} changes to {roles} roles, where {distance} would do"
+
     changes_to_forty_roles(dropout=2)
     changes = changes_to_forty_roles(dropout=15)
     assert changes <= 14, f"{changes} changes, where 10 would do"
