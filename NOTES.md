@@ -24,6 +24,7 @@ None.
 16. One stop's limit changes no saved play, and nothing at any other stop.
 17. A confirmation or a removal that has succeeded is never undone by one that arrived before it.
 18. The travelers can never cover the blocked roles between them.
+19. No proposal moves a role that could go straight back to its confirmed actor.
 
 ## Other rules
 - Languages never stop a casting. They only rank the rescues, by those that would be new to the learner.

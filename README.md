@@ -128,8 +128,9 @@ play can go on, `cast` keeps as many confirmed roles with their actors as any ca
 actors as the search can find. `changes` lists each `role` that differs, with `from` and `to`, and an open
 role has no `from`. They're only a proposal, until somebody confirms them.
 
-`has_fewest_changes` is false if that search ran out, which is after the same work on both routes. If it
-hadn't found any cast by then, the play is cast afresh. It never ran out on 130,000 random plays of 20
+`has_fewest_changes` is false if that search ran out, which is after the same work on both routes. The
+proposal is then the closest that was found by trial and error, and even so, no role in `changes` could go back
+to its confirmed actor with the rest of `cast` left as it is. The search never ran out on 130,000 random plays of 20
 roles, each known by up to four travelers, after one or two dropouts. A play that's built to defeat it
 still can, and so can larger ones that have barely enough travelers.
 

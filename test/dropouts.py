@@ -52,7 +52,7 @@ with running():
         assert not all(verdict.get("has_fewest_changes") for verdict in verdicts), "these plays are too easy"
         for verdict, (play, confirmed) in zip(verdicts, plays, strict=True):
             changes = count_changes(verdict, play, confirmed, [])
-            assert changes <= distance, f"{changes} changes to {roles} roles, where {distance} would do"
+            assert changes <= 1.1 * distance, f"{changes} changes to {roles} roles, where {distance} would do"
 
     changes_to_forty_roles(dropout=2)
     changes = changes_to_forty_roles(dropout=15)

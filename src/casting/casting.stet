@@ -100,7 +100,13 @@ pub fn cast_play(play: Play, travelers: [Traveler], confirmed: Pins, steps: Int)
   var budget = Budget { steps }
   match search.solve_all(conflicts, options, edit budget) {
     :found(cast) => {
-      smallest = doubling.smallest_cast(conflicts, options, confirmed, cast)
+      close = if is_fresh {
+        none
+      } else {
+        mending.close_cast(conflicts, options, confirmed, cast, steps_to_mend)
+      }
+
+      smallest = doubling.smallest_cast(conflicts, options, confirmed, close else cast)
       proof stand_ins_could_add(play, travelers, conflicts, options, confirmed, smallest)
       :goes_on(smallest, is_fresh)
     }

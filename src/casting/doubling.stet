@@ -62,7 +62,7 @@ pub fn smallest_cast(
   shrink(clashes, in_cast, confirmed, first, [], edit best, edit budget)
   shrink(clashes, options, confirmed, copy best, [], edit best, edit budget)
   proof keeps_all_too(confirmed, first, best)
-  without_spares(clashes, options, confirmed, best)
+  tidied(clashes, options, confirmed, best)
 }
 
 proof fn keeps_all_too(confirmed: Pins, first: [Size], cast: [Size]) {
@@ -72,13 +72,10 @@ proof fn keeps_all_too(confirmed: Pins, first: [Size], cast: [Size]) {
 
 // The search can spend all of its steps on one actor, and never reach another who is easy to do
 // without. So this drops anyone who has a stand-in for each of their roles, and none that's
-// confirmed for them. It needs no budget, as each round has one actor fewer.
-fn without_spares(
-  clashes: Clashes,
-  options: Options,
-  confirmed: Pins,
-  first: [Size],
-) -> List<Size> {
+// confirmed for them. It also gives a role back to its confirmed actor, if they're free to take it.
+// Either can make room for the other. It needs no budget, as each round has one change fewer, or
+// else one actor fewer.
+fn tidied(clashes: Clashes, options: Options, confirmed: Pins, first: [Size]) -> List<Size> {
   proved require search.fits_all(clashes, options, first), confirmed.size == options.size
   claim search.fits_all(clashes, options, result)
   claim needs_everyone(clashes, options, confirmed, result)
@@ -86,6 +83,11 @@ fn without_spares(
 
   var cast = copy first
   loop {
+    if needless_change(clashes, options, confirmed, cast) is some((role, actor)) {
+      cast[role] = actor
+      continue
+    }
+
     roles = search.up_to(cast.size)
     stand_ins = List.filled_by(cast.size, role => {
       if confirmed[role] == cast[role] { none } else { stand_in(clashes, options, cast, role) }
@@ -98,6 +100,26 @@ fn without_spares(
       if cast[role] == spare and stand_ins[role] is some(other) { other } else { cast[role] }
     })
   }
+}
+
+// A role that could go back to its confirmed actor, and that actor.
+fn needless_change(
+  clashes: Clashes,
+  options: Options,
+  confirmed: Pins,
+  cast: [Size],
+) -> (Size, Size)? {
+  roles = search.up_to(cast.size)
+  for role, pin in confirmed {
+    actor = pin else continue
+    if actor != cast[role]
+        and options[role].has(actor)
+        and roles.all(own => cast[own] != actor or not clashes.has(role, own)) {
+      return (role, actor)
+    }
+  }
+
+  none
 }
 
 fn stand_in(clashes: Clashes, options: Options, cast: [Size], role: Size) -> Size? {

@@ -2,10 +2,12 @@
 //
 // It pins each role to its confirmed actor, and casts the others around those. If that gets stuck
 // on a knot, one of the knot's roles has to change, so each is unpinned in turn. Knots are
-// remembered, which settles most choices without casting anything.
+// remembered, which settles most choices without casting anything. That can take too long to get
+// anywhere near the confirmed cast, so nearby.stet gives it a close one to beat.
 part mending_proofs
 
 import ./clashes { Clashes }
+import ./nearby
 import ./pins { Pins }
 import ./rules
 import ./search { Budget, Options }
@@ -44,31 +46,92 @@ pub fn mend(clashes: Clashes, options: Options, confirmed: Pins, steps: Int) -> 
     result is some(mended) and mended.has_fewest_changes and rules.keeps_all(confirmed, mended.cast)
   }
 
-  var budget = Budget { steps }, knots = List<List<Size>>()
+  var best: List<Size>? = none, knots = List<List<Size>>()
   pinned = possible(options, confirmed)
-  held = List.filled(options.size, false)
-  all: ProofOnly<Pins> = proof_only(pinned)
   proof only_possible_are_kept(clashes, options, confirmed, pinned)
-  :found(first) =
-    untie(clashes, options, all, pinned, held, 0, edit knots, edit budget) else return none
 
-  // Each cast is better than the last, so there's a fair one to show if the steps run out.
-  var best = copy first
+  // A short search settles most plays. The rest of it is of most use against a cast that's close.
+  first_steps = steps.ceil_div(10)
+  if improve(clashes, options, pinned, first_steps, edit best, edit knots) {
+    return Mended { cast: try best, has_fewest_changes: true }
+  }
+
+  if close_cast(clashes, options, confirmed, best, steps) is some(close) { best = close }
+  if best is none { return none }
+
+  has_fewest_changes = improve(clashes, options, pinned, steps - first_steps, edit best, edit knots)
+  Mended { cast: try best, has_fewest_changes }
+}
+
+// Looks for a cast that's close to the confirmed one, starting from one that's `known` if there is
+// one. It may not be the closest. This takes a fifth of `steps`.
+pub fn close_cast(
+  clashes: Clashes,
+  options: Options,
+  confirmed: Pins,
+  known: List<Size>?,
+  steps: Int,
+) -> List<Size>? {
+  proved require confirmed.size == options.size
+  claim if result is some(cast) { search.fits_all(clashes, options, cast) }
+
+  pinned = possible(options, confirmed)
+  start: Pins = if known is some(cast) { cast.map(actor => some(actor)) } else { copy pinned }
+  suggested = try nearby.suggest(clashes, options, pinned, start, steps / 5)
+
+  // With no open roles to search, this only checks it.
+  var budget = Budget { steps: 0 }
+  if suggested.size == options.size
+      and pins.cast_around(clashes, options, possible(options, suggested), edit budget)
+        is :found(cast) {
+    return cast
+  }
+
+  panic("a suggestion is always a whole cast that fits")
+}
+
+// Replaces `best` with better casts, until it can show that there's none, and then returns true.
+// Returns false if the steps run out first.
+fn improve(
+  clashes: Clashes,
+  options: Options,
+  pinned: Pins,
+  steps: Int,
+  edit best: List<Size>?,
+  edit knots: List<List<Size>>,
+) -> Bool {
+  proved require pins.are_possible(options, pinned), are_knots(clashes, options, pinned, knots)
+  proved require if best is some(cast) { search.fits_all(clashes, options, cast) }
+  claim are_knots(clashes, options, pinned, knots)
+  claim if best is some(cast) { search.fits_all(clashes, options, cast) }
+  claim if result and best is some(found) {
+    every cast: List<Size> {
+      if search.fits_all(clashes, options, cast) {
+        rules.kept(pinned, cast) <= rules.kept(pinned, found)
+      }
+    }
+  }
+
+  claim if steps > 0
+      and old best is none
+      and (old knots).is_empty()
+      and pins.is_whole(clashes, pinned) {
+    result and best is some(cast) and rules.keeps_all(pinned, cast)
+  }
+
+  var budget = Budget { steps }
+  held = List.filled(options.size, false)
   loop {
-    proof keeps_every_pin(pinned, best)
-    match untie(
-      clashes,
-      options,
-      all,
-      pinned,
-      held,
-      kept(pinned, best) + 1,
-      edit knots,
-      edit budget,
-    ) {
+    var goal = 0
+    if best is some(cast) {
+      proof keeps_every_pin(pinned, cast)
+      goal = kept(pinned, cast) + 1
+    }
+
+    match untie(clashes, options, proof_only(pinned), pinned, held, goal, edit knots, edit budget) {
       :found(better) => best = better
-      :impossible => return Mended { cast: best, has_fewest_changes: true }
-      :gave_up => return Mended { cast: best, has_fewest_changes: false }
+      :impossible => return true
+      :gave_up => return false
     }
   }
 }

@@ -88,8 +88,8 @@ fn changes(confirmed: Pins, cast: [Size]) -> Int {
   search.up_to(cast.size).count(role => confirmed[role] != cast[role])
 }
 
-test "with any number of steps, a cast that's said to have the fewest changes has" (seed: u64) {
-  var rng = random.new(seed)
+// Returns its options, its scenes and a confirmed cast.
+fn small_play(edit rng: random.Rng) -> (Options, List<List<Size>>, Pins) {
   var options: Options = []
   var scenes: List<List<Size>> = []
   var confirmed: Pins = []
@@ -99,6 +99,12 @@ test "with any number of steps, a cast that's said to have the fewest changes ha
     confirmed.push(if rng.below(6) == 0 { none } else { rng.below(4) })
   }
 
+  (options, scenes, confirmed)
+}
+
+test "with any number of steps, a cast that's said to have the fewest changes has" (seed: u64) {
+  var rng = random.new(seed)
+  (options, scenes, confirmed) = small_play(edit rng)
   casts = every_cast(options, scenes)
   fewest = casts.map(cast => changes(confirmed, cast)).min()
   full = mended(options, scenes, confirmed)
@@ -107,5 +113,21 @@ test "with any number of steps, a cast that's said to have the fewest changes ha
     best = answer else continue
     expect casts.has(best.cast)
     expect not best.has_fewest_changes or changes(confirmed, best.cast) == fewest
+  }
+}
+
+// The seeds are fixed, since trial and error isn't promised to find it.
+test "trial and error finds a small play's closest cast, from the confirmed one or any other" {
+  set_time_limit(120s)
+  for seed in 0..200 {
+    var rng = random.new(seed)
+    (options, scenes, confirmed) = small_play(edit rng)
+    casts = every_cast(options, scenes)
+    fewest = casts.map(cast => changes(confirmed, cast)).min()
+    for known in [none, rng.choice(casts).map(cast => copy cast)] {
+      close = close_cast(clashes_of(options.size, scenes), options, confirmed, known, 250_000)
+      expect close.map(cast => changes(confirmed, cast)) == fewest
+      if close is some(cast) { expect casts.has(cast) }
+    }
   }
 }
