@@ -53,7 +53,7 @@ def running():
                 break
             assert server.poll() is None, open("server.log").read()
             time.sleep(0.1)
-        yield
+        yield server
     finally:
         server.terminate()
         server.wait()
