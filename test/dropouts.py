@@ -1,8 +1,6 @@
 #!/usr/bin/env python3
 """Checks that a proposal stays close to the confirmed cast, in plays too hard to find the closest."""
-import random
-
-from numbered import PAGE, Play, actors_of, drawn, drop_out, start_troupe
+from numbered import PAGE, Play, actors_of, drawn, drop_out, near_a_cast, start_troupe
 from service import call, running
 
 
@@ -26,22 +24,6 @@ def changes_to_forty_roles(dropout):
     call("PUT", play.path + "/cast", play.body(confirmed))
     drop_out([dropout])
     return count_changes(call("GET", play.path), play, confirmed, [dropout])
-
-
-def near_a_cast(number, roles, actors, on_stage, known_by, distance):
-    """A play that has a valid cast, and a confirmed cast that differs from it in `distance` roles."""
-    rng = random.Random(number)
-    hidden = [role % actors for role in range(roles)]
-    scenes = []
-    for role, own in enumerate(hidden):
-        others = rng.sample([actor for actor in range(actors) if actor != own], on_stage - 1)
-        scenes.append([role, *(rng.randrange(actor, roles, actors) for actor in others)])
-    knows = [[actor, *rng.sample([a for a in range(actors) if a != actor], known_by - 1)] for actor in hidden]
-    play, confirmed = Play(number, scenes, knows), hidden.copy()
-    for role in rng.sample(range(roles), distance):
-        confirmed[role] = rng.choice(knows[role][1:])
-    play.save_confirmed(confirmed)
-    return play, confirmed
 
 
 with running():

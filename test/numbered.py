@@ -66,5 +66,21 @@ class Play:
         )
 
 
+def near_a_cast(number, roles, actors, on_stage, known_by, distance):
+    """A play that has a valid cast, and a confirmed cast that differs from it in `distance` roles."""
+    rng = random.Random(number)
+    hidden = [role % actors for role in range(roles)]
+    scenes = []
+    for role, own in enumerate(hidden):
+        others = rng.sample([actor for actor in range(actors) if actor != own], on_stage - 1)
+        scenes.append([role, *(rng.randrange(actor, roles, actors) for actor in others)])
+    knows = [[actor, *rng.sample([a for a in range(actors) if a != actor], known_by - 1)] for actor in hidden]
+    play, confirmed = Play(number, scenes, knows), hidden.copy()
+    for role in rng.sample(range(roles), distance):
+        confirmed[role] = rng.choice(knows[role][1:])
+    play.save_confirmed(confirmed)
+    return play, confirmed
+
+
 def actors_of(parts):
     return [int(part["actor"]["name"]) for part in parts]

@@ -5,7 +5,7 @@ It goes by the server's processor time, since other scripts run beside this one.
 import os
 import random
 
-from numbered import PAGE, Play, drop_out, start_troupe
+from numbered import PAGE, Play, drop_out, near_a_cast, start_troupe
 from service import call, running
 
 
@@ -31,6 +31,23 @@ def one_crowd(seed, roles, actors, others):
 
 
 with running() as server:
+    # Each kind of play spends its steps in a different part of the search.
+    for roles, actors, on_stage, known_by, distance in [(40, 14, 7, 6, 20), (60, 43, 11, 4, 50), (100, 64, 64, 3, 40)]:
+        start_troupe(actors)
+        for number in range(20):
+            near_a_cast(number, roles, actors, on_stage, known_by, distance)
+        assert "cannot_go_on" not in statuses_in_time(f"{distance} wrong actors in {roles} roles")
+
+        drop_out([0])
+        statuses_in_time(f"those {roles} roles after a dropout")
+
+    for roles, actors, others in [(60, 75, 3), (100, 125, 4)]:
+        start_troupe(actors)
+        for number in range(20):
+            Play(number, *one_crowd(number, roles, actors, others)).save_confirmed(range(roles))
+        drop_out(range(roles // 5))
+        assert "undecided" not in statuses_in_time(f"a fifth of {roles} roles dropped")
+
     for seeds in [range(20), [4] * 20]:
         start_troupe(90)
         for number, seed in enumerate(seeds):
