@@ -1,6 +1,7 @@
 """A troupe whose actors, roles and plays are numbered from 0. It has one stop, which they all travel to.
 
 Every scene lasts 300 seconds, and no costume takes any time to change."""
+import os
 import random
 
 from service import call, sql
@@ -80,6 +81,28 @@ def near_a_cast(number, roles, actors, on_stage, known_by, distance):
         confirmed[role] = rng.choice(knows[role][1:])
     play.save_confirmed(confirmed)
     return play, confirmed
+
+
+def one_crowd(seed, roles, actors, others):
+    """Each role is known by the actor with its number, and by some others."""
+    rng = random.Random(seed)
+    return [range(roles)], [[i, *rng.sample([a for a in range(actors) if a != i], others)] for i in range(roles)]
+
+
+def processor_seconds(server):
+    with open(f"/proc/{server.pid}/stat") as stat:
+        user, system = stat.read().rpartition(")")[2].split()[11:13]
+    return (int(user) + int(system)) / os.sysconf("SC_CLK_TCK")
+
+
+def statuses_in_time(server, what):
+    """Gets the page. It goes by the server's processor time, since other scripts may be running."""
+    start = processor_seconds(server)
+    verdicts = call("GET", PAGE)["items"]
+    seconds = processor_seconds(server) - start
+    print(f"{what}: {seconds:.1f} s")
+    assert seconds <= 10, f"{what} took {seconds:.1f} s"
+    return [verdict["status"] for verdict in verdicts]
 
 
 def actors_of(parts):

@@ -128,7 +128,17 @@ fn improve(
       goal = kept(pinned, cast) + 1
     }
 
-    match untie(clashes, options, proof_only(pinned), pinned, held, goal, edit knots, edit budget) {
+    match untie(
+      clashes,
+      options,
+      proof_only(pinned),
+      pinned,
+      held,
+      goal,
+      search.up_to(knots.size),
+      edit knots,
+      edit budget,
+    ) {
       :found(better) => best = better
       :impossible => return true
       :gave_up => return false
@@ -164,6 +174,7 @@ pub fn keeping(
     pinned,
     held,
     goal,
+    [],
     edit knots,
     edit budget,
   ) else return none
@@ -181,7 +192,8 @@ fn possible(options: Options, confirmed: Pins) -> Pins {
 }
 
 // Looks for a cast that keeps at least `goal` of the pins, among them all those that are `held`.
-// `all` has the pins that the search began with.
+// `all` has the pins that the search began with, and `suspects` has the positions of the knots that
+// may still be tied.
 fn untie(
   clashes: Clashes,
   options: Options,
@@ -189,6 +201,7 @@ fn untie(
   pinned: Pins,
   take held: List<Bool>,
   goal: Int,
+  suspects: [Size],
   edit knots: List<List<Size>>,
   edit budget: Budget,
 ) -> Answer {
@@ -213,10 +226,11 @@ fn untie(
     result is :found(cast) and rules.keeps_all(pinned, cast)
   }
 
-  tied = still_tied(knots, pinned, held)
+  var tied_at = still_tied(knots, suspects, pinned, edit budget), seen = knots.size
+  tied = left_to_change(knots, tied_at, held, edit budget)
   if most_kept(pinned, tied) < goal { return :impossible }
   if budget.is_spent() { return :gave_up }
-  budget.spend(2 * pinned.size + 2 * knots.size + 10 * tied.size)
+  budget.spend(2 * pinned.size)
 
   choices = if tied.first() is some(shortest) {
     copy shortest
@@ -246,9 +260,11 @@ fn untie(
 
     var fewer = copy pinned
     fewer[role] = none
+    for new in seen..knots.size { tied_at.push(new) }
+    seen = knots.size
 
     // allow(may-not-terminate): each call has one pin fewer.
-    answer = untie(clashes, options, all, fewer, copy held, goal, edit knots, edit budget)
+    answer = untie(clashes, options, all, fewer, copy held, goal, tied_at, edit knots, edit budget)
     if answer is not :impossible { return answer }
 
     // That call has ruled out every cast that changes this role, so any that's left keeps it.
@@ -265,20 +281,46 @@ fn untie(
   :impossible
 }
 
-// The knots whose roles are all still pinned, shortest first. A held role is left out of its knot,
-// since it can't be the one that changes.
-fn still_tied(knots: [List<Size>], pinned: Pins, held: [Bool]) -> List<List<Size>> {
-  claim every rest in result {
-    any knot in knots { is_rest_of(knot, rest, pinned, held) }
+// The positions of those knots whose roles are all still pinned.
+fn still_tied(
+  knots: [List<Size>],
+  suspects: [Size],
+  pinned: Pins,
+  edit budget: Budget,
+) -> List<Size> {
+  claim every at in result { at < knots.size and is_tied(knots[at], pinned) }
+
+  var tied = List<Size>()
+  for at in suspects {
+    budget.spend(8 + knots[at].size / 2)
+    if knots[at].all(role => pinned[role] is not none) { tied.push(at) }
   }
 
-  var tied = List<List<Size>>()
-  for knot in knots {
-    if knot.all(role => pinned[role] is not none) { tied.push(knot.filter(role => not held[role])) }
-  }
-
-  tied.sort_by(knot => knot.size)
   tied
+}
+
+// These knots, shortest first. A held role is left out of its knot, since it can't be the one that
+// changes.
+fn left_to_change(
+  knots: [List<Size>],
+  positions: [Size],
+  held: [Bool],
+  edit budget: Budget,
+) -> List<List<Size>> {
+  claim every rest in result {
+    any at in positions { at < knots.size and is_rest_of(knots[at], rest, held) }
+  }
+
+  var rests = List<List<Size>>()
+  for at in positions {
+    budget.spend(30 + knots[at].size)
+    var rest = copy knots[at]
+    rest.retain(role => not held[role])
+    rests.push(rest)
+  }
+
+  rests.sort_by_int(rest => rest.size)
+  rests
 }
 
 // Knots that have no role in common each cost a pin.

@@ -37,14 +37,13 @@ spec fn meets_goal(
     and rules.kept(pinned, cast) >= goal
 }
 
-// The knot is still pinned, and `rest` has those of its roles that aren't held.
-spec fn is_rest_of(knot: [Size], rest: [Size], pinned: Pins, held: [Bool]) -> Bool {
-  every role in knot {
-    role < pinned.size
-      and pinned[role] is not none
-      and role < held.size
-      and (held[role] or rest.has(role))
-  }
+spec fn is_tied(knot: [Size], pinned: Pins) -> Bool {
+  every role in knot { role < pinned.size and pinned[role] is not none }
+}
+
+// `rest` has those of the knot's roles that aren't held.
+spec fn is_rest_of(knot: [Size], rest: [Size], held: [Bool]) -> Bool {
+  every role in knot { role < held.size and (held[role] or rest.has(role)) }
 }
 
 spec fn breaks_each(pinned: Pins, knots: [List<Size>], cast: [Size]) -> Bool {

@@ -139,8 +139,7 @@ fn solve(clashes: Clashes, options: Options, open: [Size], edit budget: Budget) 
   }
 
   // Begin with the role that has the fewest actors, since a dead end shows there soonest.
-  role = open.min_by(each => (options[each].size, -open.count(other => clashes.has(each, other))))
-    else return :found(List.filled(options.size, 0))
+  role = scarcest(clashes, options, open) else return :found(List.filled(options.size, 0))
   rest = open.filter(each => each != role)
 
   prove open.size <= options.size by { pigeonhole_in_range(open, each => each, 0, options.size) }
@@ -208,6 +207,16 @@ fn solve(clashes: Clashes, options: Options, open: [Size], edit budget: Budget) 
   }
 
   :stuck(blamed)
+}
+
+// Of the roles that have the fewest actors, the one that clashes with the most others.
+fn scarcest(clashes: Clashes, options: Options, open: [Size]) -> Size? {
+  claim if result is some(role) { open.has(role) } else { open.is_empty() }
+
+  fewest = try open.map(role => options[role].size).min()
+  open.min_by(role => {
+    if options[role].size > fewest { 1 } else { -open.count(other => clashes.has(role, other)) }
+  })
 }
 
 // The options that are left once `actor` has `role`.
