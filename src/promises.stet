@@ -309,6 +309,19 @@ pub spec fn covers(
     }
 }
 
+// With any one of the blocked roles left out, the travelers could cover the rest.
+pub spec fn has_no_blameless_roles(
+  play: Play,
+  travelers: [Traveler],
+  blocked: [BlockedRole],
+) -> Bool {
+  every left_out in blocked {
+    any actors: List<Int> {
+      covers(play, travelers, actors, blocked.filter(each => each.role.id != left_out.role.id))
+    }
+  }
+}
+
 pub spec fn is_listed(blocked: [BlockedRole], role: Role) -> Bool {
   any each in blocked { each.role.id == role.id }
 }
@@ -395,6 +408,12 @@ pub spec fn has_easiest_first(rescues: [Rescue]) -> Bool {
 pub spec fn is_small(play: Play, travelers: [Traveler]) -> Bool {
   (play.roles.size <= 10 and is_known_by_at_most(play, travelers, 2))
     or (play.roles.size <= 7 and is_known_by_at_most(play, travelers, 3))
+}
+
+// So small that it's quick to do that once for each role.
+pub spec fn is_very_small(play: Play, travelers: [Traveler]) -> Bool {
+  (play.roles.size <= 8 and is_known_by_at_most(play, travelers, 2))
+    or (play.roles.size <= 6 and is_known_by_at_most(play, travelers, 3))
 }
 
 pub spec fn is_known_by_at_most(play: Play, travelers: [Traveler], limit: Int) -> Bool {

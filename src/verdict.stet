@@ -126,6 +126,11 @@ pub fn of_play(play: Play, travelers: [Traveler], confirmed: Confirmed, steps: I
 
   claim if promises.is_small(play, travelers) { result.outcome.value is not :undecided }
   claim if result.outcome.value is :cannot_go_on(blocked)
+      and promises.is_very_small(play, travelers) {
+    promises.has_no_blameless_roles(play, travelers, blocked.blocked_roles)
+  }
+
+  claim if result.outcome.value is :cannot_go_on(blocked)
       and play.roles.size <= 4
       and travelers.size <= 4 {
     blocked.has_all_rescues
@@ -144,6 +149,7 @@ pub fn of_play(play: Play, travelers: [Traveler], confirmed: Confirmed, steps: I
       shown = parts_of(play, travelers, cast)
       spec actors = shown.map(part => part.actor.id)
       proof stays_needed(play, travelers, timed, company, confirmed, pinned, cast, actors)
+      proof stays_moved(play, travelers, timed, company, confirmed, pinned, cast, actors)
       proof stays_fewest(play, travelers, timed, company, confirmed, pinned, cast, actors)
       prove if promises.has_no_open_roles(play, confirmed)
           and promises.is_sound(play, travelers, confirmed) {
@@ -157,6 +163,9 @@ pub fn of_play(play: Play, travelers: [Traveler], confirmed: Confirmed, steps: I
     :blocked(blocked) => {
       explanation = explained(play, travelers, blocked)
       proof stays_blocked(play, travelers, timed, company, blocked.roles, explanation.blocked_roles)
+      proof stays_in_the_way(
+        play, travelers, timed, company, blocked.roles, explanation.blocked_roles,
+      )
       proof rescues_work(
         play, travelers, timed, company, blocked.rescues.found, explanation.rescues,
       )
@@ -322,6 +331,10 @@ fn blocked_roles(play: Play, travelers: [Traveler], positions: [Size]) -> List<B
   proved require promises.has_unique_ids(play, travelers),
     search.are_roles(positions, play.roles.size)
   claim every at in positions { promises.is_listed(result, play.roles[at]) }
+  claim every each in result {
+    any at in positions { play.roles[at].id == each.role.id }
+  }
+
   claim result.all_distinct(each => each.role.id)
   claim every each in result { promises.is_described(play, travelers, each) }
 

@@ -105,6 +105,34 @@ proof fn stays_needed(
   }
 }
 
+// A role that could go back in the performed play could go back in the copy too.
+proof fn stays_moved(
+  play: Play,
+  travelers: [Traveler],
+  timed: rules.Play,
+  company: [rules.Traveler],
+  confirmed: Confirmed,
+  pinned: Pins,
+  cast: [Size],
+  actors: [Int],
+) {
+  require promises.has_unique_ids(play, travelers),
+    is_copy(play, timed),
+    is_company(travelers, company)
+  require is_pinned(play, travelers, confirmed, pinned), is_same_cast(travelers, cast, actors)
+  require rules.has_no_needless_changes(timed, company, pinned, cast)
+  claim promises.has_no_needless_changes(play, travelers, confirmed, actors)
+
+  same_doubles(play, timed)
+  prove every at, role in play.roles {
+    every position, traveler in travelers {
+      if promises.could_add(play, travelers, actors, traveler.id, role) {
+        rules.could_add(timed, company, cast, position, timed.roles[at])
+      }
+    }
+  }
+}
+
 proof fn keeps_as_many(
   play: Play,
   travelers: [Traveler],
@@ -235,6 +263,45 @@ proof fn stays_blocked(
     same_doubles(play, timed)
     prove if promises.covers(play, travelers, actors, listed) {
       rules.covers(timed, company, positions_of(travelers, actors), positions)
+    }
+  }
+}
+
+// A cast of the rest in the copy is also one in the performed play.
+proof fn stays_in_the_way(
+  play: Play,
+  travelers: [Traveler],
+  timed: rules.Play,
+  company: [rules.Traveler],
+  positions: [Size],
+  listed: [BlockedRole],
+) {
+  require promises.has_unique_ids(play, travelers),
+    is_copy(play, timed),
+    is_company(travelers, company)
+  require every each in listed {
+    any at in positions { at < play.roles.size and play.roles[at].id == each.role.id }
+  }
+
+  claim if every at in positions { rules.is_in_the_way(timed, company, positions, at) } {
+    promises.has_no_blameless_roles(play, travelers, listed)
+  }
+
+  same_doubles(play, timed)
+  prove every left_out in listed {
+    every at in positions {
+      every cast: List<Size> {
+        if at < play.roles.size
+            and play.roles[at].id == left_out.role.id
+            and rules.covers(timed, company, cast, positions.filter(other => other != at)) {
+          promises.covers(
+            play,
+            travelers,
+            cast.map(actor => travelers.get(actor)?.id else 0),
+            listed.filter(each => each.role.id != left_out.role.id),
+          )
+        }
+      }
     }
   }
 }

@@ -11,6 +11,15 @@ pub spec fn is_in_the_way(clashes: Clashes, options: Options, roles: [Size], rol
   any cast: List<Size> { fits_without(clashes, options, roles, role, cast) }
 }
 
+spec fn are_in_the_way(
+  clashes: Clashes,
+  options: Options,
+  roles: [Size],
+  guilty: Set<Size>,
+) -> Bool {
+  every role in guilty { is_in_the_way(clashes, options, roles, role) }
+}
+
 pub spec fn fits_without(
   clashes: Clashes,
   options: Options,
@@ -38,12 +47,28 @@ pub fn narrow(clashes: Clashes, options: Options, stuck: [Size], steps: Int) -> 
     every role in result.roles { is_in_the_way(clashes, options, result.roles, role) }
   }
 
+  claim every choices: Size {
+    if effort.has_at_most(options, choices) and steps > effort.to_narrow(options.size, choices) {
+      result.is_complete
+    }
+  }
+
+  proof pigeonhole_in_range(stuck, role => role, 0, options.size)
   var roles = copy stuck, guilty = Set<Size>(), budget = Budget { steps }
 
   // A role with few clashes and many actors is the likeliest to be blameless.
   in_turn =
     stuck.sorted_by(role => stuck.count(other => clashes.has(role, other)) - options[role].size)
-  for role in in_turn {
+  for at, role in in_turn {
+    invariant search.are_roles(roles, options.size) and search.is_hopeless(clashes, options, roles)
+    invariant every each in roles { guilty.has(each) or in_turn[at..].has(each) }
+    invariant are_in_the_way(clashes, options, roles, guilty)
+    invariant every choices: Size {
+      if effort.has_at_most(options, choices) {
+        steps - budget.steps <= at * effort.to_decide(options.size, choices)
+      }
+    }
+
     if guilty.has(role) or not roles.has(role) { continue }
 
     match search.solve_some(clashes, options, roles.filter(each => each != role), edit budget) {
@@ -66,6 +91,11 @@ fn convict(
   cast: [Size],
   edit guilty: Set<Size>,
 ) {
+  proved require fits_without(clashes, options, roles, role, cast), roles.has(role)
+  proved require are_in_the_way(clashes, options, roles, guilty)
+  claim are_in_the_way(clashes, options, roles, guilty)
+  claim guilty.has(role) and every each in old guilty { guilty.has(each) }
+
   guilty.add(role)
   for actor in options[role] {
     [rival] = roles.filter(other => cast[other] == actor and clashes.has(role, other)) else continue

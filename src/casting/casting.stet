@@ -31,6 +31,10 @@ pub fn cast_play(play: Play, travelers: [Traveler], confirmed: Pins, steps: Int)
   proved require confirmed.size == play.roles.size
   claim if result is :goes_on(cast, _) { rules.is_valid(play, travelers, cast) }
   claim if result is :goes_on(cast, _) { rules.needs_everyone(play, travelers, confirmed, cast) }
+  claim if result is :goes_on(cast, _) {
+    rules.has_no_needless_changes(play, travelers, confirmed, cast)
+  }
+
   claim if result is :goes_on(cast, true) {
     every other: List<Size> {
       if rules.is_valid(play, travelers, other) {
@@ -55,6 +59,10 @@ pub fn cast_play(play: Play, travelers: [Traveler], confirmed: Pins, steps: Int)
       and every cast: List<Size> { not rules.covers(play, travelers, cast, blocked.roles) }
   }
 
+  claim if result is :blocked(blocked) and blocked.has_no_blameless_roles {
+    every role in blocked.roles { rules.is_in_the_way(play, travelers, blocked.roles, role) }
+  }
+
   claim if result is :blocked(blocked) {
     every rescue in blocked.rescues.found {
       rules.is_valid_once_learned(play, travelers, rescue.cast, rescue.role)
@@ -77,6 +85,14 @@ pub fn cast_play(play: Play, travelers: [Traveler], confirmed: Pins, steps: Int)
     if rules.is_known_by_at_most(play, travelers, choices)
         and steps > effort.to_decide(play.roles.size, choices) {
       result is not :undecided
+    }
+  }
+
+  claim every choices: Size {
+    if result is :blocked(blocked)
+        and rules.is_known_by_at_most(play, travelers, choices)
+        and steps > effort.to_narrow(play.roles.size, choices) {
+      blocked.has_no_blameless_roles
     }
   }
 
@@ -142,7 +158,7 @@ pub proof fn only_settles_undecided(
   }
 }
 
-// Whoever could add a role, by the rules, is a stand-in for it.
+// Whoever could add a role, by the rules, is a stand-in for it, or could have it back.
 proof fn stand_ins_could_add(
   play: Play,
   travelers: [Traveler],
@@ -163,13 +179,23 @@ proof fn stand_ins_could_add(
   }
 
   require doubling.needs_everyone(conflicts, options, confirmed, cast)
+  require doubling.has_no_needless_changes(conflicts, options, confirmed, cast)
   claim rules.needs_everyone(play, travelers, confirmed, cast)
+  claim rules.has_no_needless_changes(play, travelers, confirmed, cast)
 
   prove every at, role in play.roles {
     every other in cast {
       if other != cast[at] and rules.could_add(play, travelers, cast, other, role) {
         doubling.is_stand_in(conflicts, options, cast, at, other)
       }
+    }
+  }
+
+  prove every at, role in play.roles {
+    if confirmed[at] is some(actor)
+        and actor != cast[at]
+        and rules.could_add(play, travelers, cast, actor, role) {
+      doubling.can_go_back(conflicts, options, confirmed, cast, at)
     }
   }
 }

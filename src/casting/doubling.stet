@@ -25,6 +25,31 @@ pub spec fn is_stand_in(
     and every own in 0..cast.size { cast[own] != other or not clashes.between(role, own) }
 }
 
+// This role isn't with its confirmed actor, who could add it to their own.
+pub spec fn can_go_back(
+  clashes: Clashes,
+  options: Options,
+  confirmed: Pins,
+  cast: [Size],
+  role: Size,
+) -> Bool {
+  role < cast.size
+    and cast.size == options.size == confirmed.size
+    and confirmed[role] is some(actor)
+    and actor != cast[role]
+    and options[role].has(actor)
+    and every own in 0..cast.size { cast[own] != actor or not clashes.between(role, own) }
+}
+
+pub spec fn has_no_needless_changes(
+  clashes: Clashes,
+  options: Options,
+  confirmed: Pins,
+  cast: [Size],
+) -> Bool {
+  every role in 0..cast.size { not can_go_back(clashes, options, confirmed, cast, role) }
+}
+
 pub spec fn needs_everyone(
   clashes: Clashes,
   options: Options,
@@ -53,6 +78,7 @@ pub fn smallest_cast(
   claim rules.kept(confirmed, result) >= rules.kept(confirmed, first)
   claim if rules.keeps_all(confirmed, first) { rules.keeps_all(confirmed, result) }
   claim needs_everyone(clashes, options, confirmed, result)
+  claim has_no_needless_changes(clashes, options, confirmed, result)
 
   var best = copy first, budget = Budget { steps }
 
@@ -79,6 +105,7 @@ fn tidied(clashes: Clashes, options: Options, confirmed: Pins, first: [Size]) ->
   proved require search.fits_all(clashes, options, first), confirmed.size == options.size
   claim search.fits_all(clashes, options, result)
   claim needs_everyone(clashes, options, confirmed, result)
+  claim has_no_needless_changes(clashes, options, confirmed, result)
   claim every role, actor in first { confirmed[role] != actor or result[role] == actor }
 
   var cast = copy first
@@ -109,6 +136,13 @@ fn needless_change(
   confirmed: Pins,
   cast: [Size],
 ) -> (Size, Size)? {
+  proved require cast.size == options.size == confirmed.size
+  claim if result is some((role, actor)) {
+    can_go_back(clashes, options, confirmed, cast, role) and confirmed[role] == actor
+  } else {
+    has_no_needless_changes(clashes, options, confirmed, cast)
+  }
+
   roles = search.up_to(cast.size)
   for role, pin in confirmed {
     actor = pin else continue

@@ -52,6 +52,15 @@ pub proof fn each_try_adds_up(tries: Int, open: Int, roles: Int) {
   }
 }
 
+pub proof fn fewer_are_quicker(fewer: Size, open: Size, roles: Size) {
+  require fewer <= open
+  claim every choices: Size {
+    to_search(fewer, roles, choices) <= to_search(open, roles, choices)
+  }
+
+  if fewer > 0 { fewer_are_quicker(fewer - 1, open - 1, roles) }
+}
+
 pub spec fn to_decide(roles: Int, choices: Int) -> Int {
   opaque
 
@@ -59,6 +68,9 @@ pub spec fn to_decide(roles: Int, choices: Int) -> Int {
 
   roles * roles + to_find_shortage(roles, choices) + to_search(roles, roles, choices)
 }
+
+// To find which of the stuck roles are in the way, each is left out of one search.
+pub spec fn to_narrow(roles: Int, choices: Int) -> Int { roles * to_decide(roles, choices) }
 
 // A role takes a search for each traveler who could learn it, and one more that finds nobody.
 pub spec fn to_list_learners(roles: Int, travelers: Int) -> Int {
@@ -73,5 +85,7 @@ pub spec fn to_list_rescues(roles: Int, travelers: Int) -> Int {
 pub proof fn small_plays_are_quick(roles: Size, travelers: Size) {
   claim if roles <= 10 { to_decide(roles, 2) < 20_000_000 }
   claim if roles <= 7 { to_decide(roles, 3) < 20_000_000 }
+  claim if roles <= 8 { to_narrow(roles, 2) < 20_000_000 }
+  claim if roles <= 6 { to_narrow(roles, 3) < 20_000_000 }
   claim if roles <= 4 and travelers <= 4 { to_list_rescues(roles, travelers) < 20_000_000 }
 }

@@ -57,6 +57,20 @@ pub spec fn needs_everyone(
   }
 }
 
+// No role could go back to its confirmed actor, with the rest of the cast left as it is.
+pub spec fn has_no_needless_changes(
+  play: Play,
+  travelers: [Traveler],
+  confirmed: [Size?],
+  cast: [Size],
+) -> Bool {
+  cast.size == play.roles.size == confirmed.size and every at, role in play.roles {
+    if confirmed[at] is some(actor) and actor != cast[at] {
+      not could_add(play, travelers, cast, actor, role)
+    }
+  }
+}
+
 pub spec fn could_add(
   play: Play,
   travelers: [Traveler],
@@ -107,6 +121,13 @@ pub spec fn covers(play: Play, travelers: [Traveler], cast: [Size], roles: [Size
         }
       }
     }
+}
+
+// With this one left out, the travelers could cover the rest of `roles`.
+pub spec fn is_in_the_way(play: Play, travelers: [Traveler], roles: [Size], role: Size) -> Bool {
+  any cast: List<Size> {
+    covers(play, travelers, cast, roles.filter(other => other != role))
+  }
 }
 
 pub spec fn is_known_by_at_most(play: Play, travelers: [Traveler], limit: Int) -> Bool {

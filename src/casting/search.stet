@@ -101,10 +101,13 @@ pub fn solve_some(
   claim if roles.is_empty() { result is :found(_) }
   claim if result is :gave_up { budget.is_spent() }
   claim every choices: Size {
-    if effort.has_at_most(options, choices) and roles.size == options.size {
+    if effort.has_at_most(options, choices) {
       old budget.steps - budget.steps <= effort.to_decide(options.size, choices)
     }
   }
+
+  proof pigeonhole_in_range(roles, each => each, 0, options.size)
+  proof effort.fewer_are_quicker(roles.size, options.size, options.size)
 
   // Most plays that can't go on have a crowd that's too large, so look for that first.
   budget.spend(roles.size * roles.size)
