@@ -124,13 +124,6 @@ proof fn stays_moved(
   claim promises.has_no_needless_changes(play, travelers, confirmed, actors)
 
   same_doubles(play, timed)
-  prove every at, role in play.roles {
-    every position, traveler in travelers {
-      if promises.could_add(play, travelers, actors, traveler.id, role) {
-        rules.could_add(timed, company, cast, position, timed.roles[at])
-      }
-    }
-  }
 }
 
 proof fn keeps_as_many(

@@ -182,22 +182,6 @@ proof fn stand_ins_could_add(
   require doubling.has_no_needless_changes(conflicts, options, confirmed, cast)
   claim rules.needs_everyone(play, travelers, confirmed, cast)
   claim rules.has_no_needless_changes(play, travelers, confirmed, cast)
-
-  prove every at, role in play.roles {
-    every other in cast {
-      if other != cast[at] and rules.could_add(play, travelers, cast, other, role) {
-        doubling.is_stand_in(conflicts, options, cast, at, other)
-      }
-    }
-  }
-
-  prove every at, role in play.roles {
-    if confirmed[at] is some(actor)
-        and actor != cast[at]
-        and rules.could_add(play, travelers, cast, actor, role) {
-      doubling.can_go_back(conflicts, options, confirmed, cast, at)
-    }
-  }
 }
 
 // Those who know the most of the play come first, as they're the likeliest to double.

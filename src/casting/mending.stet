@@ -252,8 +252,7 @@ fn untie(
     }
   }
 
-  for at, role in choices {
-    invariant every done in choices[..at] { done < held.size and held[done] }
+  for role in choices {
     invariant every cast: List<Size> {
       if meets_goal(clashes, options, pinned, first_held, goal, cast) { holds(pinned, held, cast) }
     }
