@@ -64,7 +64,7 @@ pub fn mend(clashes: Clashes, options: Options, confirmed: Pins, steps: Int) -> 
 }
 
 // Looks for a cast that's close to the confirmed one, starting from one that's `known` if there is
-// one. It may not be the closest. This takes a fifth of `steps`.
+// one. It may not be the closest. This takes half of `steps`.
 pub fn close_cast(
   clashes: Clashes,
   options: Options,
@@ -77,7 +77,7 @@ pub fn close_cast(
 
   pinned = possible(options, confirmed)
   start: Pins = if known is some(cast) { cast.map(actor => some(actor)) } else { copy pinned }
-  suggested = try nearby.suggest(clashes, options, pinned, start, steps / 5)
+  suggested = try nearby.suggest(clashes, options, pinned, start, steps / 2)
 
   // With no open roles to search, this only checks it.
   var budget = Budget { steps: 0 }

@@ -125,7 +125,7 @@ test "trial and error finds a small play's closest cast, from the confirmed one 
     casts = every_cast(options, scenes)
     fewest = casts.map(cast => changes(confirmed, cast)).min()
     for known in [none, rng.choice(casts).map(cast => copy cast)] {
-      close = close_cast(clashes_of(options.size, scenes), options, confirmed, known, 250_000)
+      close = close_cast(clashes_of(options.size, scenes), options, confirmed, known, 100_000)
       expect close.map(cast => changes(confirmed, cast)) == fewest
       if close is some(cast) { expect casts.has(cast) }
     }
