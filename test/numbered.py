@@ -62,9 +62,9 @@ class Play:
         sql("insert into confirmed_role values " + ",".join(rows))
 
     def is_valid(self, cast, dropouts):
-        return all(actor in known and actor not in dropouts for actor, known in zip(cast, self.knows, strict=True)) and all(
-            len({cast[role] for role in roles}) == len(roles) for roles in self.scenes
-        )
+        if any(actor not in known or actor in dropouts for actor, known in zip(cast, self.knows, strict=True)):
+            return False
+        return all(len({cast[role] for role in roles}) == len(roles) for roles in self.scenes)
 
 
 def near_a_cast(number, roles, actors, on_stage, known_by, distance):
@@ -96,13 +96,16 @@ def processor_seconds(server):
 
 
 def statuses_in_time(server, what):
-    """Gets the page. It goes by the server's processor time, since other scripts may be running."""
-    start = processor_seconds(server)
-    verdicts = call("GET", PAGE)["items"]
-    seconds = processor_seconds(server) - start
-    print(f"{what}: {seconds:.1f} s")
-    assert seconds <= 10, f"{what} took {seconds:.1f} s"
-    return [verdict["status"] for verdict in verdicts]
+    """Gets the page. Other scripts may be running, so it goes by the server's processor time, and even
+    that can double, so it has three tries."""
+    for _ in range(3):
+        start = processor_seconds(server)
+        verdicts = call("GET", PAGE)["items"]
+        seconds = processor_seconds(server) - start
+        print(f"{what}: {seconds:.1f} s")
+        if seconds <= 10:
+            return [verdict["status"] for verdict in verdicts]
+    raise AssertionError(f"{what} took {seconds:.1f} s")
 
 
 def actors_of(parts):
