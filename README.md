@@ -100,6 +100,11 @@ enough travelers. On random plays, most of them that tight, a page left none und
 1 in 450 with 22, 1 in 40 with 30 and 1 in 10 with 60. The search for rescues can run out at any of
 those sizes.
 
+So can the search that leaves blameless roles out of `blocked_roles`. The travelers still can't cover the list,
+but it may be longer than it need be, and the verdict doesn't say so. On a page, that happened to none of 1,000
+random blocked plays of 12 to 22 roles, 2 of 141 with 30, and 22 of 130 with 40 to 100. Asking for the one play
+finished it for all but one, which had 60 roles.
+
 ### Intervals and running times
 Every verdict has `running_seconds`, the time from the start of the play's first scene to the end of its
 last, at that stop.
@@ -128,11 +133,21 @@ play can go on, `cast` keeps as many confirmed roles with their actors as any ca
 actors as the search can find. `changes` lists each `role` that differs, with `from` and `to`, and an open
 role has no `from`. They're only a proposal, until somebody confirms them.
 
-`has_fewest_changes` is false if that search ran out, which is after the same work on both routes. The
-proposal is then the closest that was found by trial and error, and even so, no role in `changes` could go back
-to its confirmed actor with the rest of `cast` left as it is. The search never ran out on 130,000 random plays of 20
-roles, each known by up to four travelers, after one or two dropouts. A play that's built to defeat it
-still can, and so can larger ones that have barely enough travelers.
+`has_fewest_changes` is false if that search ran out, which is after the same work on both routes. It never
+ran out on 130,000 random plays of 20 roles, each known by up to four travelers, after one or two dropouts.
+A play that's built to defeat it still can, and so can larger ones that have barely enough travelers.
+
+The proposal is then the closest cast that was found, mostly by trial and error. Even so, no role in `changes`
+could go back to its confirmed actor with the rest of `cast` left as it is. These are such proposals, for random
+plays in tight troupes after one or two dropouts. "Best" is what 50 times the work found, which it showed to be
+the fewest possible for 39 of the 127.
+
+| Roles | Plays | Mean changes | Mean of the best | As few as the best | Furthest from it |
+|-|-|-|-|-|-|
+| 30 | 13 | 17.0 | 17.0 | 13 | |
+| 40 | 34 | 16.4 | 16.3 | 32 | 21 for 20 |
+| 60 | 33 | 19.1 | 18.7 | 28 | 35 for 30 |
+| 100 | 47 | 21.0 | 20.0 | 33 | 58 for 48 |
 
 Of two confirmations or removals of one cast, the one that arrived later wins, even if the other's caller has
 hung up. The earlier one either takes effect first, or gets 409 `cast_changed` and changes nothing. Copies of
@@ -145,7 +160,7 @@ when its last role, its play or its stop does.
 ### Limits
 A troupe may have 200 members, 500 plays and 10,000 stops, and a member 1,000 parts and 5,000 dates.
 A play may have 100 roles, 100 scenes, 10 languages to a role and 2 MB of JSON. A name has up to 100
-characters, and a time up to a day. At those sizes a page of 20 verdicts takes about 6 seconds,
+characters, and a time up to a day. At those sizes a page of 20 verdicts takes up to about 6 seconds,
 or 10 if each has a confirmed cast that's hard to mend, provided that the troupe's different languages
 number hundreds and not many thousands.
 
@@ -174,6 +189,8 @@ it's given. src/promises.stet states them in the ids and names that the director
 - If it says that a play can't go on, then no cast keeps the first three rules in this list.
 - The travelers can't cover the blocked roles between them, even with the other roles left out. Each
   is listed once, with just the travelers who know it.
+- With any one blocked role left out, they could cover the rest, if the play has up to 8 roles and at most 2
+  travelers know each, or up to 6 roles and at most 3 know each.
 - Each rescue has a cast that would keep the rules, once that traveler has learned that one role.
 - No rescue is listed twice, and if it says that it has them all, then none is missing.
 - A rescue's `new_languages` are those of its role that the traveler doesn't have, once each, and the
@@ -183,15 +200,18 @@ it's given. src/promises.stet states them in the ids and names that the director
   sizes are small because they come from the search's worst case, in src/casting/effort.stet.
 - When `has_fewest_changes` is true, no cast that keeps the three rules keeps more confirmed roles with
   their actors.
+- Whether or not it's true, no role could go back to its confirmed actor with the rest of the cast left as it is.
 - `changes` has just the roles whose actor isn't the confirmed one, each with the right `from` and `to`.
 - `problems` has every problem of the confirmed cast and no others, each with the right reason.
 - A confirmed cast with no open roles and no problems can go on with no changes, however large the play.
 
 It's also **proved**, of the search behind a verdict, that confirming a cast can settle an `undecided` play but
-changes no other status, and no blocked roles or rescues.
+changes no other status, and no blocked roles or rescues. So is that, in a play of any size, no blocked role is
+blameless unless the search for those ran out.
 
-Two things are **checked on every call**, and would fail the request if they were wrong: that no role
-or traveler was read twice, and the answer of a shortcut that finds a crowd with too few actors.
+Three things are **checked on every call**, and would fail the request if they were wrong: that no role
+or traveler was read twice, the answer of a shortcut that finds a crowd with too few actors, and that a
+cast that was found by trial and error keeps the rules.
 
 These are **only tested**:
 - That the search finishes, and that a larger play is decided and gets all its rescues.
@@ -200,7 +220,9 @@ These are **only tested**:
   with no confirmed cast has none of those.
 - That a cast has the fewest actors, among those with the fewest changes. Small plays are compared with
   trying every cast. A larger one gets the smallest cast that's found within a limit.
-- That the blocked roles leave out those that aren't at fault. They aren't always the fewest possible.
+- That a proposal stays close to the confirmed cast when `has_fewest_changes` is false.
+- That the search for blameless roles finishes on larger plays. The list that's left needn't be the shortest.
+- How long a page takes. test/slow_pages.py times two, and slow/run.sh, which the gate doesn't run, eight more.
 - Reading the play, its confirmed cast, the day's travelers and their parts and languages, and sending the
   reply, with no play left out of a page.
 

@@ -20,7 +20,8 @@ pub data Blocked {
   rescues: Rescues,
 }
 
-// This is fixed, so that a proposal doesn't depend on which route asks for it.
+// This is fixed, so that a proposal doesn't depend on which route asks for it. Trial and error may
+// take half as many again.
 const steps_to_mend = 50_000_000
 
 // `confirmed` has each role's confirmed actor, if it has one who is traveling.
