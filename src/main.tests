@@ -25,6 +25,19 @@ fn with_token(name: Str, token: Str) -> TestClient {
 
 fn manager() -> TestClient { with_token("admin", admin_token) }
 
+fn restart() {
+  scenarios.kill()
+  scenarios.start([])
+}
+
+fn is_refused_at(field: Str, reply: Reply) -> Bool {
+  reply.status() == 400 and reply.text_at("field") == field
+}
+
+fn is_conflict(code: Str, reply: Reply) -> Bool {
+  reply.status() == 409 and reply.text_at("code") == code
+}
+
 // ## Members
 
 fn add_member(name: Str, job: Str = "actor") -> Reply {
@@ -39,7 +52,7 @@ fn signed_in(name: Str, job: Str = "actor") -> TestClient {
 test "the stage manager adds members, each with a name of their own" {
   with_server(() => {
     expect add_member("Ada").body == `{"id":2,"name":"Ada","job":"actor"}`
-    expect add_member("ADA").text_at("code") == "name_taken"
+    expect is_conflict("name_taken", add_member("ADA"))
     expect add_member(" ").status() == 400 and add_member("Bayo", "king").status() == 400
     expect anonymous().post("/members", `{"name":"Bayo","job":"actor"}`).status() == 401
   })
@@ -105,8 +118,8 @@ test "only a stage manager manages members, and nobody manages the admin" {
     }
 
     sade = signed_in("Sade", "stage_manager")
-    expect sade.post("/members/1/token", "").text_at("code") == "is_admin"
-    expect sade.delete("/members/1").text_at("code") == "is_admin"
+    expect is_conflict("is_admin", sade.post("/members/1/token", ""))
+    expect is_conflict("is_admin", sade.delete("/members/1"))
     expect sade.delete("/members/2").status() == 204
   })
 }
@@ -141,14 +154,18 @@ test "a play reads back as it was recorded, until it's removed" {
 
 test "a play with a slip in it is refused, and says where" {
   with_server(() => {
-    expect manager().post("/plays", lion.replace("baroka", "Bale")).text_at("field")
-      == "scenes[2].roles[0]"
-    expect manager().post("/plays", lion.replace(":30", ":-1")).text_at("field")
-      == "roles[2].change_seconds"
+    expect is_refused_at(
+      "scenes[2].roles[0]",
+      manager().post("/plays", lion.replace("baroka", "Bale")),
+    )
+    expect is_refused_at(
+      "roles[2].change_seconds",
+      manager().post("/plays", lion.replace(":30", ":-1")),
+    )
     expect manager().get("/plays").int_at("items.size") == 0
 
     expect manager().post("/plays", lion).status() == 201
-    expect manager().post("/plays", lion.replace("Lion", "LION")).text_at("code") == "title_taken"
+    expect is_conflict("title_taken", manager().post("/plays", lion.replace("Lion", "LION")))
   })
 }
 
@@ -246,7 +263,7 @@ test "a role that an actor knows is only cut with consent" {
     ada = signed_in("Ada")
     reports(ada, [1, 3], [])
     renamed = lion.replace("Drummer", "Dancer")
-    expect manager().put("/plays/1", renamed).text_at("code") == "role_is_known"
+    expect is_conflict("role_is_known", manager().put("/plays/1", renamed))
     expect manager().get("/plays/1").body == added.body
 
     expect manager().put("/plays/1?forget_parts=3", renamed).int_at("roles.2.id") == 5
@@ -260,7 +277,7 @@ test "the warning names a known role that's lost by a slip, beside the one that'
     reports(signed_in("Ada"), [2, 3], [])
     warning =
       manager().put("/plays/1", lion.replace("Drummer", "Dancer").replace("Lakunle", "Lakunlé"))
-    expect warning.text_at("code") == "role_is_known"
+    expect is_conflict("role_is_known", warning)
     expect warning.text_at("error").contains("=2,3 ")
   })
 }
@@ -269,12 +286,10 @@ test "an edit can't take another play's title or roles" {
   with_server(() => {
     first = manager().post("/plays", lion)
     _ = manager().post("/plays", lion.replace("Lion", "Cat"))
-    expect manager().put("/plays/2", lion).text_at("code") == "title_taken"
-    expect manager().put("/plays/2", first.body).text_at("field") == "id"
-    expect manager()
-        .put("/plays/2", first.body.replace(`{"id":1,"version"`, `{"version"`))
-        .text_at("field")
-      == "roles[0].id"
+    expect is_conflict("title_taken", manager().put("/plays/2", lion))
+    expect is_refused_at("id", manager().put("/plays/2", first.body))
+    without_id = first.body.replace(`{"id":1,"version"`, `{"version"`)
+    expect is_refused_at("roles[0].id", manager().put("/plays/2", without_id))
     expect manager().put("/plays/3", lion).status() == 404
   })
 }
@@ -337,7 +352,7 @@ test "a new title from an old copy doesn't undo a corrected change time" {
 
     late = sade.put("/plays/1", titled(first, "Drum 2"))
     expect manager().get("/stops/1/plays/1").text_at("status") == "cannot_go_on"
-    expect late.status() == 409 and late.text_at("code") == "play_changed"
+    expect is_conflict("play_changed", late)
   })
 }
 
@@ -354,7 +369,7 @@ test "each edit that's saved adds one to the version, and one with another versi
     expect slow.status() == 200 and slow.body == at_version(with_slow_king(first), 2)
     for version in [1, 3, Int.max_value()] {
       late = manager().put("/plays/1", at_version(titled(first, "Drum 2"), version))
-      expect late.status() == 409 and late.text_at("code") == "play_changed"
+      expect is_conflict("play_changed", late)
     }
 
     expect manager().get("/plays/1").body == slow.body
@@ -363,8 +378,7 @@ test "each edit that's saved adds one to the version, and one with another versi
     // Even an edit that changes nothing counts, and one with no version replaces what's there.
     expect manager().put("/plays/1", slow.body).body == at_version(slow.body, 3)
     expect manager().put("/plays/1", first.replace(`"version":1,`, "")).body == at_version(first, 4)
-    scenarios.kill()
-    scenarios.start([])
+    restart()
     expect manager().get("/plays/1").body == at_version(first, 4)
   })
 }
@@ -374,8 +388,7 @@ test "of ten edits of one version that arrive together, just one is saved" {
     first = manager().post("/plays", drum).body
     replies = tasks.map_index(10, i => manager().put("/plays/1", titled(first, "Drum {i}")))
     winner = replies.find_where(reply => reply.status() == 200) else panic("none was saved")
-    expect replies.count(reply => reply.status() == 409 and reply.text_at("code") == "play_changed")
-      == 9
+    expect replies.count(reply => is_conflict("play_changed", reply)) == 9
     expect manager().get("/plays/1").body == at_version(titled(first, "Drum {winner}"), 2)
   })
 }
@@ -385,12 +398,12 @@ test "a version has to be a whole number from 1 up, and a new play can't have on
     first = manager().post("/plays", drum).body
     for bad in ["0", "-1", "1.5", `"1"`, "null", "true", "[1]"] {
       refused = manager().put("/plays/1", with_version(first, bad))
-      expect refused.status() == 400 and refused.text_at("field") == "version"
+      expect is_refused_at("version", refused)
     }
 
     for any_version in ["1", "2", "0", "null"] {
       refused = manager().post("/plays", with_version(lion, any_version))
-      expect refused.status() == 400 and refused.text_at("field") == "version"
+      expect is_refused_at("version", refused)
     }
 
     expect manager().get("/plays/1").body == first
@@ -411,7 +424,7 @@ test "an old version is refused ahead of a slip, a role's id, a taken title or a
     ] {
       current = manager().put("/plays/1", at_version(edited, 2))
       expect current.status() == status and not current.contains("play_changed")
-      expect manager().put("/plays/1", at_version(edited, 1)).text_at("code") == "play_changed"
+      expect is_conflict("play_changed", manager().put("/plays/1", at_version(edited, 1)))
     }
 
     expect manager().put("/plays/1?forget_parts=true", at_version(saved, 1)).status() == 400
@@ -446,7 +459,7 @@ fn without_guard_or_crier(play: Str) -> Text {
 
 // The query that a warning says to add, as in "?forget_parts=3".
 fn advice(warning: Reply) -> Text {
-  expect warning.status() == 409 and warning.text_at("code") == "role_is_known"
+  expect is_conflict("role_is_known", warning)
   message = warning.text_at("error")
   message.words().first_where(word => word.starts_with("?")) else panic("it has no advice")
 }
@@ -465,7 +478,7 @@ test "agreeing to a warning doesn't erase a part that was reported after it" {
 
     again = manager().put("/plays/1{agreed}", shorter)
     expect parts_of(ada) == ["Drummer", "King", "Guard", "Crier"]
-    expect again.text_at("code") == "role_is_known"
+    expect is_conflict("role_is_known", again)
   })
 }
 
@@ -478,7 +491,7 @@ test "a known role is only cut if it's listed, and listing one that isn't cut do
     expect advice(manager().put("/plays/1", shorter)) == "?forget_parts=3"
     expect manager().put("/plays/1?forget_parts=true", shorter).status() == 400
     for path in ["/plays/1", "/plays/1?forget_parts=3", "/plays/1?forget_parts=3,4"] {
-      expect manager().put(path, at_version(shorter, 3)).text_at("code") == "play_changed"
+      expect is_conflict("play_changed", manager().put(path, at_version(shorter, 3)))
     }
 
     reports(ada, [4], [])
@@ -493,9 +506,8 @@ test "a known role is only cut if it's listed, and listing one that isn't cut do
     expect parts_of(ada) == ["Drummer", "King"]
 
     late = manager().put("/plays/1", whole)
-    expect late.status() == 409 and late.text_at("code") == "play_changed"
-    scenarios.kill()
-    scenarios.start([])
+    expect is_conflict("play_changed", late)
+    restart()
     expect manager().get("/plays/1").body == cut.body
   })
 }
@@ -510,7 +522,7 @@ test "forget_parts takes one or more ids between commas, and nothing else" {
       "3,0", "3.0", "3,99999999999999999999", "3&forget_parts=4",
     ] {
       refused = manager().put("/plays/1?forget_parts={bad}", shorter)
-      expect refused.status() == 400 and refused.text_at("field") == "forget_parts"
+      expect is_refused_at("forget_parts", refused)
     }
 
     expect manager().put("/plays/1?forget_parts", shorter).status() == 400
@@ -533,8 +545,8 @@ test "stops are listed by day, and can be moved or removed" {
   with_server(() => {
     expect add_stop("Kano", "2027-03-13").body == `{"id":1,"place":"Kano","day":"2027-03-13"}`
     _ = add_stop("Enugu", "2027-03-06")
-    expect add_stop("KANO", "2027-03-13").text_at("code") == "stop_exists"
-    expect manager().put("/stops/2", stop_at("Kano", "2027-03-13")).text_at("code") == "stop_exists"
+    expect is_conflict("stop_exists", add_stop("KANO", "2027-03-13"))
+    expect is_conflict("stop_exists", manager().put("/stops/2", stop_at("Kano", "2027-03-13")))
 
     ada = signed_in("Ada")
     expect ada.get("/stops").text_at("items.0.place") == "Enugu"
@@ -589,8 +601,7 @@ test "a stop's limit on intervals is kept by a move and a restart, and is remove
     }
 
     moved = manager().put("/stops/1", stop_at("Nsukka", next_saturday))
-    scenarios.kill()
-    scenarios.start([])
+    restart()
     expect only_stop(moved) == limited("Nsukka", next_saturday, "0")
 
     unlimited = stop_at("Nsukka", next_saturday)
@@ -611,7 +622,7 @@ test "a limit has to be a whole number of seconds up to a day, and a refusal cha
     for bad in ["-1", "86401", "1.5", `"300"`, `""`, "3e2", "true", "[300]"] {
       sent = limited("Jos", next_saturday, bad)
       for refused in [manager().post("/stops", sent), manager().put("/stops/2", sent)] {
-        expect refused.status() == 400 and refused.text_at("field") == "max_interval_seconds"
+        expect is_refused_at("max_interval_seconds", refused)
       }
     }
 
@@ -896,7 +907,7 @@ test "a cast with a slip or a problem is refused, and changes nothing" {
       (cast_of([(1, 5), (2, 6)]), "not_traveling"),
     ] {
       refused = troupe.director.put(enugu_cast, cast)
-      expect refused.status() == 409 and refused.text_at("code") == code
+      expect is_conflict(code, refused)
     }
 
     // Ada doesn't know the King, but a slip comes first.
@@ -908,7 +919,7 @@ test "a cast with a slip or a problem is refused, and changes nothing" {
       (cast_of([(2, 2), (1, 99)]), "cast[1].actor_id"),
     ] {
       refused = troupe.director.put(enugu_cast, cast)
-      expect refused.status() == 400 and refused.text_at("field") == field
+      expect is_refused_at(field, refused)
     }
 
     for path in ["/stops/3/plays/1/cast", "/stops/1/plays/3/cast"] {
@@ -1049,7 +1060,7 @@ test "a confirmed cast is judged afresh after each edit, removal and move" {
     expect problems_in(enugu()) == ["no_time_to_change: Ada, Guard, Crier"]
     expect changes_in(enugu()) == ["Crier: Ada to Bola"]
     refused = troupe.director.put(enugu_cast, whole)
-    expect refused.status() == 409 and refused.text_at("code") == "no_time_to_change"
+    expect is_conflict("no_time_to_change", refused)
 
     expect manager().put("/plays/1?forget_parts=4", without_crier()).status() == 200
     expect manager().delete("/members/4").status() == 204
@@ -1062,8 +1073,7 @@ test "a confirmed cast is judged afresh after each edit, removal and move" {
     expect problems_in(moved) == ["not_traveling: Ada, Drummer", "not_traveling: Ada, Guard"]
     expect roles_of(troupe.ada) == ["2027-03-13 Enugu: Drummer", "2027-03-13 Enugu: Guard"]
 
-    scenarios.kill()
-    scenarios.start([])
+    restart()
     expect enugu().body == moved.body and roles_of(troupe.ada, "?from=2027-03-13").size == 2
     for _ in 0..2 { expect troupe.director.delete(enugu_cast).status() == 204 }
     expect not enugu().contains("confirmed") and not enugu().contains("problems")
@@ -1105,10 +1115,6 @@ test "a confirmed cast goes when its last role, its play or its stop does" {
   })
 }
 
-fn is_overtaken(reply: Reply) -> Bool {
-  reply.status() == 409 and reply.text_at("code") == "cast_changed"
-}
-
 test "of two casts that are confirmed at once, one is saved whole" {
   with_troupe(troupe => {
     casts = [cast_of([(1, 5), (2, 3)]), cast_of([(2, 4), (4, 2)])]
@@ -1116,7 +1122,7 @@ test "of two casts that are confirmed at once, one is saved whole" {
       simulate(only: [], () => tasks.map_index(2, i => troupe.director.put(enugu_cast, casts[i])))
     sent: List<List<Text>> = [["Drummer: Dayo", "King: Bola"], ["King: Chidi", "Crier: Ada"]]
     for at, reply in replies {
-      expect is_overtaken(reply) or pairs(reply, "confirmed") == sent[at]
+      expect is_conflict("cast_changed", reply) or pairs(reply, "confirmed") == sent[at]
     }
 
     expect replies.map(reply => reply.body).has(manager().get(at_enugu).body)
@@ -1165,9 +1171,9 @@ test "however long each request for a cast takes, the last good one to arrive wi
     expect confirmed_at_enugu() == requests[winner].wish.drummers()
     for at, reply in replies {
       if requests[at].wish == :bad_cast {
-        expect reply.text_at("code") == "does_not_know"
+        expect is_conflict("does_not_know", reply)
       } else {
-        expect reply.status() < 300 or is_overtaken(reply)
+        expect reply.status() < 300 or is_conflict("cast_changed", reply)
       }
     }
   })
@@ -1190,7 +1196,7 @@ test "the later request wins even if the clock is changed between the two" {
       manager().delete(enugu_cast)
     })
 
-    expect is_overtaken(overtaken) and confirmed_at_enugu().is_empty()
+    expect is_conflict("cast_changed", overtaken) and confirmed_at_enugu().is_empty()
     scenarios.move_clock(change)
     expect troupe.director.put(enugu_cast, full_cast()).status() == 200
   })
@@ -1304,8 +1310,7 @@ test "a stop's limit cuts each interval there, and changes no play and no other 
     }
 
     expect manager().put("/stops/2", stop_at("Nsukka", next_saturday)).status() == 200
-    scenarios.kill()
-    scenarios.start([])
+    restart()
     expect manager().put("/plays/1", duet.replace("600", "660")).status() == 200
     expect running_times(2) == [1560, 1450] and running_times(1) == [2280, 2150]
 
@@ -1360,7 +1365,7 @@ test "a limit that leaves a confirmed actor no time to change is a problem, at t
     expect problems_in(rushed) == rushed_changes
     expect changes_in(rushed) == ["Guard: Ada to Chidi"] and roles_of(troupe.ada).size == 3
     refused = troupe.director.put("{at_nsukka}/cast", ada_doubles())
-    expect refused.status() == 409 and refused.text_at("code") == "no_time_to_change"
+    expect is_conflict("no_time_to_change", refused)
     expect problems_in(troupe.director.put(enugu_cast, ada_doubles())).is_empty()
 
     set_nsukka_limit("60")
@@ -1388,7 +1393,7 @@ test "a cast that's confirmed just as its interval is cut is refused, or shows i
       expect replies[0].int_at("running_seconds") == 1140
       expect problems_in(shown) == rushed_changes
     } else {
-      expect replies[0].text_at("code") == "no_time_to_change" and not shown.contains("confirmed")
+      expect is_conflict("no_time_to_change", replies[0]) and not shown.contains("confirmed")
     }
   })
 }
@@ -1404,10 +1409,6 @@ const blank_names: List<Text> = [
   "\u{301}",
   "\u{200B} \u{2060}",
 ]
-
-fn is_refused_at(field: Str, reply: Reply) -> Bool {
-  reply.status() == 400 and reply.text_at("field") == field
-}
 
 test "a name with nothing that shows is refused, wherever it's sent" {
   with_play(() => {
@@ -1485,10 +1486,10 @@ test "at a quota, what's new is refused and what's there can be repeated" {
     insert into stop (place, place_key, day) select n, n, '2030-01-01' from generate_series(1, 10000) n
     """
   test_db.run(main, database.Migrations.steps, inserts: [fill], () => {
-    expect manager().post("/plays", lion).text_at("code") == "too_many_plays"
-    expect add_stop("Kano", saturday).text_at("code") == "too_many_stops"
-    expect manager().put("/me/parts/1001", "").text_at("code") == "too_many_parts"
-    expect manager().put("/me/dates/{saturday}", "").text_at("code") == "too_many_dates"
+    expect is_conflict("too_many_plays", manager().post("/plays", lion))
+    expect is_conflict("too_many_stops", add_stop("Kano", saturday))
+    expect is_conflict("too_many_parts", manager().put("/me/parts/1001", ""))
+    expect is_conflict("too_many_dates", manager().put("/me/dates/{saturday}", ""))
     reports(manager(), [1000], ["2030-01-01"])
   })
 }
