@@ -8,6 +8,9 @@ import server/db { Schema }
 import server/scenarios { Reply, TestClient, anonymous, as_user }
 import server/test_db
 import server/two_worlds
+import ./api_tests/sample_plays {
+  at_version, drum, lion, solos, titled, with_change_time, with_version, without_roles,
+}
 
 with scenarios
 
@@ -126,18 +129,6 @@ test "only a stage manager manages members, and nobody manages the admin" {
 
 // ## Plays
 
-// The Drummer (role 3) goes off two minutes before Baroka (role 4) comes on.
-const lion: Str = `
-  {"title":"The Lion and the Jewel","roles":[
-  {"name":"Sidi","languages":["English"],"change_seconds":60},
-  {"name":"Lakunle","languages":["English"],"change_seconds":60},
-  {"name":"Drummer","languages":[],"change_seconds":30},
-  {"name":"Baroka","languages":["English","Yoruba"],"change_seconds":120}],"scenes":[
-  {"name":"Morning","seconds":900,"roles":["Sidi","Lakunle","Drummer"]},
-  {"name":"Noon","seconds":120,"roles":["Lakunle"]},
-  {"name":"Night","seconds":900,"roles":["baroka","Sidi"]}]}
-  `
-
 test "a play reads back as it was recorded, until it's removed" {
   with_server(() => {
     (added, ada) = (manager().post("/plays", lion), signed_in("Ada"))
@@ -234,15 +225,6 @@ test "one actor's reports are apart from another's" {
 
 // ## Editing a play
 
-// The same play, carrying this version in place of any that it had.
-fn at_version(play: Str, version: Int) -> Text { with_version(play, "{version}") }
-
-fn with_version(play: Str, json_value: Str) -> Text {
-  (before, rest) = play.cut_text(`"title"`)
-  (start, _) = before.cut_text(`"version"`)
-  "{start}\"version\":{json_value},\"title\"{rest else panic("a play has a title")}"
-}
-
 test "an edit keeps the parts that actors know, and a role with its id can be renamed" {
   with_server(() => {
     added = manager().post("/plays", lion)
@@ -311,46 +293,23 @@ test "if a part is reported just as its role is cut, one of them is refused" {
 
 // ## Two stage managers
 
-// Its roles' ids are 1 to 4, and there are two minutes between each one's scene and the next's.
-const drum: Str = `
-  {"title":"Drum","roles":[
-  {"name":"Drummer","languages":[],"change_seconds":30},
-  {"name":"King","languages":[],"change_seconds":30},
-  {"name":"Guard","languages":[],"change_seconds":30},
-  {"name":"Crier","languages":[],"change_seconds":30}],"scenes":[
-  {"name":"Market","seconds":600,"roles":["Drummer"]},
-  {"name":"Interval","seconds":120,"roles":[]},
-  {"name":"Palace","seconds":600,"roles":["King"]},
-  {"name":"Interval","seconds":120,"roles":[]},
-  {"name":"Gate","seconds":600,"roles":["Guard"]},
-  {"name":"Interval","seconds":120,"roles":[]},
-  {"name":"Square","seconds":600,"roles":["Crier"]}]}
-  `
-
 // Returns Ada, who knows these roles and is the only traveler to stop 1.
-fn set_up_drum(known: [Int]) -> TestClient {
-  expect manager().post("/plays", drum).status() == 201
+fn set_up_solos(known: [Int]) -> TestClient {
+  expect manager().post("/plays", solos).status() == 201
   _ = add_stop("Enugu", saturday)
   ada = signed_in("Ada")
   reports(ada, known, [saturday])
   ada
 }
 
-fn with_slow_king(play: Str) -> Text {
-  king: Str = `"King","languages":[],"change_seconds":`
-  play.replace("{king}30", "{king}300")
-}
-
-fn titled(play: Str, title: Str) -> Text { play.replace(`"Drum"`, json.quote(title)) }
-
 test "a new title from an old copy doesn't undo a corrected change time" {
   with_server(() => {
-    _ = set_up_drum([1, 2, 3, 4])
+    _ = set_up_solos([1, 2, 3, 4])
     sade = signed_in("Sade", "stage_manager")
     first = sade.get("/plays/1").body
-    expect manager().put("/plays/1", with_slow_king(first)).status() == 200
+    expect manager().put("/plays/1", with_change_time(first, "King", 300)).status() == 200
 
-    late = sade.put("/plays/1", titled(first, "Drum 2"))
+    late = sade.put("/plays/1", titled(first, "Solos 2"))
     expect manager().get("/stops/1/plays/1").text_at("status") == "cannot_go_on"
     expect is_conflict("play_changed", late)
   })
@@ -358,17 +317,18 @@ test "a new title from an old copy doesn't undo a corrected change time" {
 
 test "each edit that's saved adds one to the version, and one with another version is refused" {
   with_server(() => {
-    added = manager().post("/plays", drum)
+    added = manager().post("/plays", solos)
     expect added.int_at("version") == 1
     _ = add_stop("Enugu", saturday)
     reports(signed_in("Ada"), [1, 2, 3], [saturday])
     first = manager().get("/plays/1").body
     expect first == added.body
 
-    slow = manager().put("/plays/1", with_slow_king(first))
-    expect slow.status() == 200 and slow.body == at_version(with_slow_king(first), 2)
+    slow_king = with_change_time(first, "King", 300)
+    slow = manager().put("/plays/1", slow_king)
+    expect slow.status() == 200 and slow.body == at_version(slow_king, 2)
     for version in [1, 3, Int.max_value()] {
-      late = manager().put("/plays/1", at_version(titled(first, "Drum 2"), version))
+      late = manager().put("/plays/1", at_version(titled(first, "Solos 2"), version))
       expect is_conflict("play_changed", late)
     }
 
@@ -385,17 +345,17 @@ test "each edit that's saved adds one to the version, and one with another versi
 
 test "of ten edits of one version that arrive together, just one is saved" {
   with_server(() => {
-    first = manager().post("/plays", drum).body
-    replies = tasks.map_index(10, i => manager().put("/plays/1", titled(first, "Drum {i}")))
+    first = manager().post("/plays", solos).body
+    replies = tasks.map_index(10, i => manager().put("/plays/1", titled(first, "Solos {i}")))
     winner = replies.find_where(reply => reply.status() == 200) else panic("none was saved")
     expect replies.count(reply => is_conflict("play_changed", reply)) == 9
-    expect manager().get("/plays/1").body == at_version(titled(first, "Drum {winner}"), 2)
+    expect manager().get("/plays/1").body == at_version(titled(first, "Solos {winner}"), 2)
   })
 }
 
 test "a version has to be a whole number from 1 up, and a new play can't have one" {
   with_server(() => {
-    first = manager().post("/plays", drum).body
+    first = manager().post("/plays", solos).body
     for bad in ["0", "-1", "1.5", `"1"`, "null", "true", "[1]"] {
       refused = manager().put("/plays/1", with_version(first, bad))
       expect is_refused_at("version", refused)
@@ -413,14 +373,14 @@ test "a version has to be a whole number from 1 up, and a new play can't have on
 
 test "an old version is refused ahead of a slip, a role's id, a taken title or a known role" {
   with_server(() => {
-    _ = set_up_drum([3])
+    _ = set_up_solos([3])
     _ = manager().post("/plays", lion)
-    saved = manager().put("/plays/1", drum).body
+    saved = manager().put("/plays/1", solos).body
     for (edited, status) in [
       (saved.replace(`["King"]`, `["Queen"]`), 400),
       (saved.replace(`"id":4`, `"id":5`), 400),
       (titled(saved, "The Lion and the Jewel"), 409),
-      (drum.replace("Guard", "Sentry"), 409),
+      (solos.replace("Guard", "Sentry"), 409),
     ] {
       current = manager().put("/plays/1", at_version(edited, 2))
       expect current.status() == status and not current.contains("play_changed")
@@ -449,14 +409,6 @@ test "a play that was saved before there were versions has version 1, and keeps 
   })
 }
 
-// The play as it was read, but ending with the King's scene.
-fn without_guard_or_crier(play: Str) -> Text {
-  (head, _) = play.cut_text(`,{"id":3`)
-  (_, scenes) = play.cut_text(`"scenes"`)
-  (kept, _) = (scenes else panic("a play has scenes")).cut_text(`,{"name":"Gate"`)
-  "{head}],\"scenes\"{kept}]}"
-}
-
 // The query that a warning says to add, as in "?forget_parts=3".
 fn advice(warning: Reply) -> Text {
   expect is_conflict("role_is_known", warning)
@@ -471,8 +423,8 @@ fn parts_of(actor: TestClient) -> List<Text> {
 
 test "agreeing to a warning doesn't erase a part that was reported after it" {
   with_server(() => {
-    ada = set_up_drum([1, 2, 3])
-    shorter = without_guard_or_crier(manager().get("/plays/1").body)
+    ada = set_up_solos([1, 2, 3])
+    shorter = without_roles(manager().get("/plays/1").body, ["Guard", "Crier"])
     agreed = advice(manager().put("/plays/1", shorter))
     reports(ada, [4], [])
 
@@ -484,10 +436,10 @@ test "agreeing to a warning doesn't erase a part that was reported after it" {
 
 test "a known role is only cut if it's listed, and listing one that isn't cut does nothing" {
   with_server(() => {
-    ada = set_up_drum([1, 2, 3])
-    for _ in 0..3 { _ = manager().put("/plays/1", drum) }
+    ada = set_up_solos([1, 2, 3])
+    for _ in 0..3 { _ = manager().put("/plays/1", solos) }
     whole = manager().get("/plays/1").body
-    shorter = at_version(without_guard_or_crier(whole), 4)
+    shorter = at_version(without_roles(whole, ["Guard", "Crier"]), 4)
     expect advice(manager().put("/plays/1", shorter)) == "?forget_parts=3"
     expect manager().put("/plays/1?forget_parts=true", shorter).status() == 400
     for path in ["/plays/1", "/plays/1?forget_parts=3", "/plays/1?forget_parts=3,4"] {
@@ -514,9 +466,9 @@ test "a known role is only cut if it's listed, and listing one that isn't cut do
 
 test "forget_parts takes one or more ids between commas, and nothing else" {
   with_server(() => {
-    ada = set_up_drum([3])
+    ada = set_up_solos([3])
     whole = manager().get("/plays/1").body
-    shorter = without_guard_or_crier(whole)
+    shorter = without_roles(whole, ["Guard", "Crier"])
     for bad in [
       "true", "false", "", ",", "3,", ",3", "3,,4", "3,%204", "3,King", "3;4", "3,-4", "%2B3",
       "3,0", "3.0", "3,99999999999999999999", "3&forget_parts=4",
@@ -812,20 +764,6 @@ test "a casting never sees half of an edit" {
 
 // ## Confirmed casts
 
-// Its roles' ids are 1 to 4. The Drummer is on with the King, and then the King with the Guard.
-const royal_drum: Str = `
-  {"title":"Drum","roles":[
-  {"name":"Drummer","languages":[],"change_seconds":60},
-  {"name":"King","languages":[],"change_seconds":60},
-  {"name":"Guard","languages":[],"change_seconds":60},
-  {"name":"Crier","languages":[],"change_seconds":60}],"scenes":[
-  {"name":"Market","seconds":300,"roles":["Drummer","King"]},
-  {"name":"Interval","seconds":120,"roles":[]},
-  {"name":"Gate","seconds":300,"roles":["King","Guard"]},
-  {"name":"Interval","seconds":120,"roles":[]},
-  {"name":"Square","seconds":300,"roles":["Crier"]}]}
-  `
-
 const at_enugu: Str = "/stops/1/plays/1"
 const at_nsukka: Str = "/stops/2/plays/1"
 const enugu_cast: Str = "/stops/1/plays/1/cast"
@@ -841,7 +779,7 @@ data Troupe {
 
 fn with_troupe(scene: fn(Troupe)) {
   with_server(() => {
-    expect manager().post("/plays", royal_drum).status() == 201
+    expect manager().post("/plays", drum).status() == 201
     for place in ["Enugu", "Nsukka"] { _ = add_stop(place, saturday) }
     troupe = Troupe {
       ada: signed_in("Ada"),
@@ -1031,18 +969,6 @@ test "a dropout stays in the confirmed cast, and is replaced with the fewest cha
   })
 }
 
-fn with_crier_seconds(seconds: Int) -> Text {
-  crier: Str = `"Crier","languages":[],"change_seconds":`
-  royal_drum.replace("{crier}60", "{crier}{seconds}")
-}
-
-fn without_crier() -> Text {
-  (head, _) = royal_drum.cut_text(`{"name":"Crier"`)
-  (_, rest) = royal_drum.cut_text(`"scenes"`)
-  (scenes, _) = (rest else panic("a play has scenes")).cut_text(`{"name":"Square"`)
-  "{head.trim().trim_suffix(",")}],\"scenes\"{scenes.trim().trim_suffix(",")}]}"
-}
-
 test "a confirmed cast is judged afresh after each edit, removal and move" {
   with_troupe(troupe => {
     _ = troupe.director.put(enugu_cast, full_cast())
@@ -1054,15 +980,15 @@ test "a confirmed cast is judged afresh after each edit, removal and move" {
     expect roles_of(troupe.ada)
       == ["Drummer", "Guard", "Crier"].map(role => "{saturday} Enugu: {role}")
 
-    expect manager().put("/plays/1", with_crier_seconds(120)).status() == 200
+    expect manager().put("/plays/1", with_change_time(drum, "Crier", 120)).status() == 200
     expect problems_in(enugu()).is_empty()
-    expect manager().put("/plays/1", with_crier_seconds(121)).status() == 200
+    expect manager().put("/plays/1", with_change_time(drum, "Crier", 121)).status() == 200
     expect problems_in(enugu()) == ["no_time_to_change: Ada, Guard, Crier"]
     expect changes_in(enugu()) == ["Crier: Ada to Bola"]
     refused = troupe.director.put(enugu_cast, whole)
     expect is_conflict("no_time_to_change", refused)
 
-    expect manager().put("/plays/1?forget_parts=4", without_crier()).status() == 200
+    expect manager().put("/plays/1?forget_parts=4", without_roles(drum, ["Crier"])).status() == 200
     expect manager().delete("/members/4").status() == 204
     expect pairs(enugu(), "confirmed") == ["Drummer: Ada", "Guard: Ada"]
     expect problems_in(enugu()).is_empty() and changes_in(enugu()) == ["King: open to Bola"]
@@ -1109,7 +1035,7 @@ test "a confirmed cast goes when its last role, its play or its stop does" {
       ("DELETE", "/plays/1"),
       ("DELETE", "/stops/1"),
     )
-    expect manager().call(method, path, without_crier()).status() < 300
+    expect manager().call(method, path, without_roles(drum, ["Crier"])).status() < 300
     expect not manager().get(at_enugu).contains("confirmed")
     expect test_db.rows("select role_id from confirmed_role").is_empty()
   })
@@ -1212,7 +1138,7 @@ test "whatever is removed just as a cast is confirmed is still removed, and leav
     )
     statuses = simulate(only: [], () => tasks.map_index(2, i => {
       if i == 0 { return troupe.director.put(enugu_cast, full_cast()).status() }
-      manager().call(method, path, without_crier()).status()
+      manager().call(method, path, without_roles(drum, ["Crier"])).status()
     }))
 
     expect statuses[1] < 300 and (statuses[0] == 200 or statuses[0] == refusal)
@@ -1439,7 +1365,7 @@ test "one character that shows is enough, and an invisible one beside it makes a
   with_server(() => {
     for shown in ["?", "7", "Ẹlẹ́ṣin Ọba", "🥁", "Ada", "Ada\u{200B}"] {
       expect add_member(shown).status() == 201 and add_stop(shown, saturday).status() == 201
-      expect manager().post("/plays", titled(drum, shown)).status() == 201
+      expect manager().post("/plays", titled(solos, shown)).status() == 201
     }
   })
 }
