@@ -293,18 +293,20 @@ test "if a part is reported just as its role is cut, one of them is refused" {
 
 // ## Two stage managers
 
-// Returns Ada, who knows these roles and is the only traveler to stop 1.
-fn set_up_solos(known: [Int]) -> TestClient {
-  expect manager().post("/plays", solos).status() == 201
-  _ = add_stop("Enugu", saturday)
-  ada = signed_in("Ada")
-  reports(ada, known, [saturday])
-  ada
+// Solos is play 1. The scene is given Ada, who knows these roles and is the only traveler to
+// stop 1.
+fn with_ada_in_solos(known: [Int], scene: fn(TestClient)) {
+  with_server(() => {
+    expect manager().post("/plays", solos).status() == 201
+    _ = add_stop("Enugu", saturday)
+    ada = signed_in("Ada")
+    reports(ada, known, [saturday])
+    scene(ada)
+  })
 }
 
 test "a new title from an old copy doesn't undo a corrected change time" {
-  with_server(() => {
-    _ = set_up_solos([1, 2, 3, 4])
+  with_ada_in_solos([1, 2, 3, 4], _ => {
     sade = signed_in("Sade", "stage_manager")
     first = sade.get("/plays/1").body
     expect manager().put("/plays/1", with_change_time(first, "King", 300)).status() == 200
@@ -372,8 +374,7 @@ test "a version has to be a whole number from 1 up, and a new play can't have on
 }
 
 test "an old version is refused ahead of a slip, a role's id, a taken title or a known role" {
-  with_server(() => {
-    _ = set_up_solos([3])
+  with_ada_in_solos([3], _ => {
     _ = manager().post("/plays", lion)
     saved = manager().put("/plays/1", solos).body
     for (edited, status) in [
@@ -422,8 +423,7 @@ fn parts_of(actor: TestClient) -> List<Text> {
 }
 
 test "agreeing to a warning doesn't erase a part that was reported after it" {
-  with_server(() => {
-    ada = set_up_solos([1, 2, 3])
+  with_ada_in_solos([1, 2, 3], ada => {
     shorter = without_roles(manager().get("/plays/1").body, ["Guard", "Crier"])
     agreed = advice(manager().put("/plays/1", shorter))
     reports(ada, [4], [])
@@ -435,8 +435,7 @@ test "agreeing to a warning doesn't erase a part that was reported after it" {
 }
 
 test "a known role is only cut if it's listed, and listing one that isn't cut does nothing" {
-  with_server(() => {
-    ada = set_up_solos([1, 2, 3])
+  with_ada_in_solos([1, 2, 3], ada => {
     for _ in 0..3 { _ = manager().put("/plays/1", solos) }
     whole = manager().get("/plays/1").body
     shorter = at_version(without_roles(whole, ["Guard", "Crier"]), 4)
@@ -465,8 +464,7 @@ test "a known role is only cut if it's listed, and listing one that isn't cut do
 }
 
 test "forget_parts takes one or more ids between commas, and nothing else" {
-  with_server(() => {
-    ada = set_up_solos([3])
+  with_ada_in_solos([3], ada => {
     whole = manager().get("/plays/1").body
     shorter = without_roles(whole, ["Guard", "Crier"])
     for bad in [
@@ -613,16 +611,31 @@ test "a stop that was saved before there were limits has none" {
 const saturday: Str = "2027-03-06"
 const next_saturday: Str = "2027-03-13"
 
-// Ada (member 2) knows Sidi, Bayo knows Lakunle, and Chidi knows the Drummer and Baroka. All three
-// travel to stop 1.
-fn set_up_troupe() -> List<TestClient> {
-  _ = manager().post("/plays", lion)
-  _ = add_stop("Enugu", saturday)
-  actors = ["Ada", "Bayo", "Chidi"].map(each => signed_in(each))
-  reports(actors[0], [1], [saturday])
-  reports(actors[1], [2], [saturday])
-  reports(actors[2], [3, 4], [saturday])
-  actors
+// These are members 2 to 4.
+data LionTroupe { ada: TestClient, bayo: TestClient, chidi: TestClient }
+
+// Ada knows Sidi, Bayo knows Lakunle, and Chidi knows the Drummer and Baroka. All three travel to
+// stop 1.
+fn with_lion_troupe(scene: fn(LionTroupe)) {
+  with_lion_at_enugu(() => {
+    troupe = LionTroupe {
+      ada: signed_in("Ada"),
+      bayo: signed_in("Bayo"),
+      chidi: signed_in("Chidi"),
+    }
+
+    reports(troupe.ada, [1], [saturday])
+    reports(troupe.bayo, [2], [saturday])
+    reports(troupe.chidi, [3, 4], [saturday])
+    scene(troupe)
+  })
+}
+
+// The first play's verdict at a stop, which both routes have to agree on.
+fn verdict_at(stop_id: Int) -> Reply {
+  shown = manager().get("/stops/{stop_id}/plays/1")
+  expect manager().get("/stops/{stop_id}/plays").json_at("items.0") == shown.body
+  shown
 }
 
 // A list of the reply's roles and actors, as in "Sidi: Ada".
@@ -633,8 +646,7 @@ fn pairs(reply: Reply, path: Str) -> List<Text> {
 }
 
 test "the director sees a play cast, with a role doubled when there's just time to change" {
-  with_server(() => {
-    _ = set_up_troupe()
+  with_lion_troupe(_ => {
     dayo = signed_in("Dayo", "director")
     lineup = dayo.get("/stops/1/plays")
     expect lineup.int_at("travelers.size") == 3 and lineup.text_at("items.0.status") == "can_go_on"
@@ -645,8 +657,7 @@ test "the director sees a play cast, with a role doubled when there's just time 
 }
 
 test "one second too few blocks the play, and a rescue that's learned gets it on" {
-  with_server(() => {
-    actors = set_up_troupe()
+  with_lion_troupe(troupe => {
     _ = manager().put("/plays/1", lion.replace(`"change_seconds":120`, `"change_seconds":121`))
     blocked = manager().get("/stops/1/plays/1")
     expect blocked.text_at("status") == "cannot_go_on" and blocked.int_at("rescues.size") == 0
@@ -663,8 +674,8 @@ test "one second too few blocks the play, and a rescue that's learned gets it on
 
     reports(dayo, [4], [])
     expect pairs(manager().get("/stops/1/plays/1"), "cast").has("Baroka: Dayo")
-    expect actors[0].get("/stops/1/plays/1").status() == 403
-    expect actors[0].get("/stops/1/plays").status() == 403
+    expect troupe.ada.get("/stops/1/plays/1").status() == 403
+    expect troupe.ada.get("/stops/1/plays").status() == 403
   })
 }
 
@@ -692,7 +703,7 @@ test "roles that aren't in the way aren't listed as blocked" {
     reports(signed_in("Ada"), [2, 3, 4, 5], [saturday])
     reports(signed_in("Bola"), [1, 3, 6], [saturday])
     reports(signed_in("Chidi"), [1, 2, 4, 5, 6], [saturday])
-    shown = enugu()
+    shown = verdict_at(1)
     expect pairs(shown, "rescues") == ["Guard: Bola", "Crier: Bola"]
     listed = List.filled_by(
       shown.int_at("blocked_roles.size"),
@@ -703,19 +714,17 @@ test "roles that aren't in the way aren't listed as blocked" {
 }
 
 test "a language counts as known from a part in another play" {
-  with_server(() => {
-    actors = set_up_troupe()
+  with_lion_troupe(troupe => {
     _ = manager().post("/plays", lion.replace("Lion", "Cat").replace("Yoruba", "YORUBA"))
-    _ = actors[2].delete("/me/parts/4")
+    _ = troupe.chidi.delete("/me/parts/4")
     expect manager().get("/stops/1/plays/1").int_at("rescues.0.new_languages.size") == 2
-    reports(actors[2], [8], [])
+    reports(troupe.chidi, [8], [])
     expect manager().get("/stops/1/plays/1").json_at("rescues.0.new_languages") == "[]"
   })
 }
 
 test "a language that a role lists twice is only one to learn" {
-  with_server(() => {
-    _ = set_up_troupe()
+  with_lion_troupe(_ => {
     twice = lion.replace(`["English","Yoruba"]`, `["Yoruba","YORUBA","Yoruba"]`)
     rushed = twice.replace(`[]`, `["Hausa","Igbo"]`).replace(`_seconds":120`, `_seconds":121`)
     expect manager().put("/plays/1", rushed).status() == 200
@@ -728,15 +737,14 @@ test "a language that a role lists twice is only one to learn" {
 }
 
 test "only those who travel on the stop's own day are cast" {
-  with_server(() => {
-    actors = set_up_troupe()
+  with_lion_troupe(troupe => {
     _ = add_stop("Onitsha", "2027-03-07")
-    for actor in actors[..2] { reports(actor, [], ["2027-03-07"]) }
+    for actor in [troupe.ada, troupe.bayo] { reports(actor, [], ["2027-03-07"]) }
     expect manager().get("/stops/2/plays/1").text_at("status") == "cannot_go_on"
-    reports(actors[2], [], ["2027-03-07"])
+    reports(troupe.chidi, [], ["2027-03-07"])
     expect manager().get("/stops/2/plays/1").text_at("status") == "can_go_on"
 
-    _ = actors[0].delete("/me/dates/2027-03-07")
+    _ = troupe.ada.delete("/me/dates/2027-03-07")
     expect manager().get("/stops/2/plays/1").text_at("status") == "cannot_go_on"
     expect manager().get("/stops/1/plays/1").text_at("status") == "can_go_on"
     _ = manager().delete("/members/3")
@@ -748,8 +756,7 @@ test "only those who travel on the stop's own day are cast" {
 
 // Each version can be cast, but a shorter one's scenes can't be with a longer one's costume change.
 test "a casting never sees half of an edit" {
-  with_server(() => {
-    _ = set_up_troupe()
+  with_lion_troupe(_ => {
     longer = lion.replace("120", "300")
     shorter = lion.replace("120", "30")
     next = each(longer, shorter)
@@ -764,12 +771,15 @@ test "a casting never sees half of an edit" {
 
 // ## Confirmed casts
 
-const at_enugu: Str = "/stops/1/plays/1"
-const at_nsukka: Str = "/stops/2/plays/1"
+// The ids of the stops.
+const enugu = 1
+const nsukka = 2
+
 const enugu_cast: Str = "/stops/1/plays/1/cast"
+const nsukka_cast: Str = "/stops/2/plays/1/cast"
 
 // These are members 2 to 6.
-data Troupe {
+data DrumTroupe {
   ada: TestClient,
   bola: TestClient,
   chidi: TestClient,
@@ -777,11 +787,13 @@ data Troupe {
   director: TestClient,
 }
 
-fn with_troupe(scene: fn(Troupe)) {
+// Drum is play 1, and all four actors travel to both stops. Ada knows the Drummer, the Guard and
+// the Crier, Bola the King and the Crier, Chidi the King and the Guard, and Dayo the Drummer.
+fn with_drum_troupe(scene: fn(DrumTroupe)) {
   with_server(() => {
     expect manager().post("/plays", drum).status() == 201
     for place in ["Enugu", "Nsukka"] { _ = add_stop(place, saturday) }
-    troupe = Troupe {
+    troupe = DrumTroupe {
       ada: signed_in("Ada"),
       bola: signed_in("Bola"),
       chidi: signed_in("Chidi"),
@@ -808,35 +820,28 @@ fn full_cast() -> Text { cast_of([(1, 5), (2, 3), (3, 4), (4, 2)]) }
 
 const full_pairs: List<Text> = ["Drummer: Dayo", "King: Bola", "Guard: Chidi", "Crier: Ada"]
 
-// The verdict at Enugu, which both routes have to agree on.
-fn enugu() -> Reply {
-  shown = manager().get(at_enugu)
-  expect manager().get("/stops/1/plays").json_at("items.0") == shown.body
-  shown
-}
-
 test "a confirmed cast is shown as it is, at its own stop, until it's removed" {
-  with_troupe(troupe => {
-    unconfirmed = enugu().body
+  with_drum_troupe(troupe => {
+    unconfirmed = verdict_at(enugu).body
     reply = troupe.director.put(enugu_cast, full_cast())
-    expect reply.status() == 200 and reply.body == enugu().body
+    expect reply.status() == 200 and reply.body == verdict_at(enugu).body
     expect pairs(reply, "cast") == full_pairs
       and reply.json_at("confirmed") == reply.json_at("cast")
     expect reply.json_at("problems") == "[]" and reply.json_at("changes") == "[]"
     expect reply.json_at("has_fewest_changes") == "true"
     expect manager().get("/plays/1").int_at("version") == 1
 
-    nsukka = manager().get(at_nsukka)
-    expect nsukka.body == unconfirmed and not nsukka.contains("confirmed")
-    expect Set.of(List.filled_by(4, i => nsukka.int_at("cast.{i}.actor.id"))).size == 2
+    elsewhere = verdict_at(nsukka)
+    expect elsewhere.body == unconfirmed and not elsewhere.contains("confirmed")
+    expect Set.of(List.filled_by(4, i => elsewhere.int_at("cast.{i}.actor.id"))).size == 2
 
     for _ in 0..2 { expect troupe.director.delete(enugu_cast).status() == 204 }
-    expect enugu().body == unconfirmed
+    expect verdict_at(enugu).body == unconfirmed
   })
 }
 
 test "a cast with a slip or a problem is refused, and changes nothing" {
-  with_troupe(troupe => {
+  with_drum_troupe(troupe => {
     _ = manager().post("/plays", lion)
     saved = manager().put(enugu_cast, full_cast()).body
     for (cast, code) in [
@@ -873,12 +878,12 @@ test "a cast with a slip or a problem is refused, and changes nothing" {
       expect client.delete(enugu_cast).status() == status
     }
 
-    expect enugu().body == saved
+    expect verdict_at(enugu).body == saved
   })
 }
 
 test "a cast is accepted even if its open roles can't be filled around it" {
-  with_troupe(troupe => {
+  with_drum_troupe(troupe => {
     _ = troupe.bola.delete("/me/parts/2")
     reply = troupe.director.put(enugu_cast, cast_of([(3, 4)]))
     expect reply.status() == 200 and reply.json_at("problems") == "[]"
@@ -899,14 +904,14 @@ fn roles_of(actor: TestClient, query: Str = "") -> List<Text> {
 }
 
 test "a member sees their own confirmed roles, by day" {
-  with_troupe(troupe => {
+  with_drum_troupe(troupe => {
     _ = troupe.director.put(enugu_cast, full_cast())
     expect troupe.ada.get("/me/roles").body
       == `{"items":[{"stop_id":1,"place":"Enugu","day":"2027-03-06","play_id":1,"play":"Drum","role_id":4,"role":"Crier"}]}`
     expect roles_of(troupe.ada, "?from=2027-03-07").is_empty()
     expect roles_of(troupe.director).is_empty() and anonymous().get("/me/roles").status() == 401
 
-    _ = troupe.director.put("{at_nsukka}/cast", cast_of([(3, 2), (1, 2)]))
+    _ = troupe.director.put(nsukka_cast, cast_of([(3, 2), (1, 2)]))
     _ = manager().put("/stops/1", stop_at("Enugu", "2027-03-07"))
     all: List<Text> = [
       "2027-03-06 Nsukka: Drummer",
@@ -945,10 +950,10 @@ fn changes_in(reply: Reply) -> List<Text> {
 }
 
 test "a dropout stays in the confirmed cast, and is replaced with the fewest changes" {
-  with_troupe(troupe => {
+  with_drum_troupe(troupe => {
     first = troupe.director.put(enugu_cast, full_cast()).body
     expect troupe.bola.delete("/me/dates/{saturday}").status() == 204
-    mended = enugu()
+    mended = verdict_at(enugu)
     expect problems_in(mended) == ["not_traveling: Bola, King"]
     expect changes_in(mended) == ["King: Bola to Chidi", "Guard: Chidi to Ada"]
     expect pairs(mended, "cast") == ["Drummer: Dayo", "King: Chidi", "Guard: Ada", "Crier: Ada"]
@@ -957,20 +962,20 @@ test "a dropout stays in the confirmed cast, and is replaced with the fewest cha
     expect roles_of(troupe.ada) == ["{saturday} Enugu: Crier"]
 
     expect troupe.chidi.delete("/me/dates/{saturday}").status() == 204
-    (blocked, nsukka) = (enugu(), manager().get(at_nsukka))
+    (blocked, unconfirmed) = (verdict_at(enugu), verdict_at(nsukka))
     expect blocked.text_at("status") == "cannot_go_on" and not blocked.contains("changes")
     expect problems_in(blocked) == ["not_traveling: Bola, King", "not_traveling: Chidi, Guard"]
     for field in ["blocked_roles", "rescues", "has_all_rescues"] {
-      expect blocked.json_at(field) == nsukka.json_at(field)
+      expect blocked.json_at(field) == unconfirmed.json_at(field)
     }
 
     for actor in [troupe.bola, troupe.chidi] { reports(actor, [], [saturday]) }
-    expect enugu().body == first
+    expect verdict_at(enugu).body == first
   })
 }
 
 test "a confirmed cast is judged afresh after each edit, removal and move" {
-  with_troupe(troupe => {
+  with_drum_troupe(troupe => {
     _ = troupe.director.put(enugu_cast, full_cast())
     lead = troupe.director.put(enugu_cast, cast_of([(2, 4)]))
     expect problems_in(lead).is_empty() and roles_of(troupe.ada).is_empty()
@@ -981,34 +986,37 @@ test "a confirmed cast is judged afresh after each edit, removal and move" {
       == ["Drummer", "Guard", "Crier"].map(role => "{saturday} Enugu: {role}")
 
     expect manager().put("/plays/1", with_change_time(drum, "Crier", 120)).status() == 200
-    expect problems_in(enugu()).is_empty()
+    expect problems_in(verdict_at(enugu)).is_empty()
     expect manager().put("/plays/1", with_change_time(drum, "Crier", 121)).status() == 200
-    expect problems_in(enugu()) == ["no_time_to_change: Ada, Guard, Crier"]
-    expect changes_in(enugu()) == ["Crier: Ada to Bola"]
+    expect problems_in(verdict_at(enugu)) == ["no_time_to_change: Ada, Guard, Crier"]
+    expect changes_in(verdict_at(enugu)) == ["Crier: Ada to Bola"]
     refused = troupe.director.put(enugu_cast, whole)
     expect is_conflict("no_time_to_change", refused)
 
     expect manager().put("/plays/1?forget_parts=4", without_roles(drum, ["Crier"])).status() == 200
     expect manager().delete("/members/4").status() == 204
-    expect pairs(enugu(), "confirmed") == ["Drummer: Ada", "Guard: Ada"]
-    expect problems_in(enugu()).is_empty() and changes_in(enugu()) == ["King: open to Bola"]
+    expect pairs(verdict_at(enugu), "confirmed") == ["Drummer: Ada", "Guard: Ada"]
+    expect problems_in(verdict_at(enugu)).is_empty()
+      and changes_in(verdict_at(enugu)) == ["King: open to Bola"]
 
     expect manager().put("/stops/1", stop_at("Enugu", "2027-03-13")).status() == 200
-    moved = enugu()
+    moved = verdict_at(enugu)
     expect moved.text_at("status") == "cannot_go_on"
     expect problems_in(moved) == ["not_traveling: Ada, Drummer", "not_traveling: Ada, Guard"]
     expect roles_of(troupe.ada) == ["2027-03-13 Enugu: Drummer", "2027-03-13 Enugu: Guard"]
 
     restart()
-    expect enugu().body == moved.body and roles_of(troupe.ada, "?from=2027-03-13").size == 2
+    expect verdict_at(enugu).body == moved.body
+      and roles_of(troupe.ada, "?from=2027-03-13").size == 2
     for _ in 0..2 { expect troupe.director.delete(enugu_cast).status() == 204 }
-    expect not enugu().contains("confirmed") and not enugu().contains("problems")
+    expect not verdict_at(enugu).contains("confirmed")
+      and not verdict_at(enugu).contains("problems")
     expect roles_of(troupe.ada).is_empty()
   })
 }
 
 test "a renamed role keeps its confirmed actor, and one that's added is open" {
-  with_troupe(troupe => {
+  with_drum_troupe(troupe => {
     _ = troupe.director.put(enugu_cast, full_cast())
     edited = manager()
       .get("/plays/1").body
@@ -1017,18 +1025,18 @@ test "a renamed role keeps its confirmed actor, and one that's added is open" {
       .replace("Crier", "Herald")
     expect manager().put("/plays/1?forget_parts=4", edited).status() == 200
     reports(troupe.ada, [5], [])
-    expect pairs(enugu(), "confirmed") == ["Drummer: Dayo", "Oba: Bola", "Guard: Chidi"]
-    expect changes_in(enugu()) == ["Herald: open to Ada"]
+    expect pairs(verdict_at(enugu), "confirmed") == ["Drummer: Dayo", "Oba: Bola", "Guard: Chidi"]
+    expect changes_in(verdict_at(enugu)) == ["Herald: open to Ada"]
   })
 }
 
 test "a confirmed cast goes when its last role, its play or its stop does" {
-  with_troupe(troupe => {
+  with_drum_troupe(troupe => {
     _ = troupe.director.put(enugu_cast, cast_of([(4, 2)]))
 
     // A role that nobody knows is cut without consent, even if it's confirmed.
     for actor in [troupe.ada, troupe.bola] { expect actor.delete("/me/parts/4").status() == 204 }
-    expect problems_in(enugu()) == ["does_not_know: Ada, Crier"]
+    expect problems_in(verdict_at(enugu)) == ["does_not_know: Ada, Crier"]
     (method, path) = each(
       ("PUT", "/plays/1"),
       ("DELETE", "/members/2"),
@@ -1036,13 +1044,13 @@ test "a confirmed cast goes when its last role, its play or its stop does" {
       ("DELETE", "/stops/1"),
     )
     expect manager().call(method, path, without_roles(drum, ["Crier"])).status() < 300
-    expect not manager().get(at_enugu).contains("confirmed")
+    expect not manager().get("/stops/1/plays/1").contains("confirmed")
     expect test_db.rows("select role_id from confirmed_role").is_empty()
   })
 }
 
 test "of two casts that are confirmed at once, one is saved whole" {
-  with_troupe(troupe => {
+  with_drum_troupe(troupe => {
     casts = [cast_of([(1, 5), (2, 3)]), cast_of([(2, 4), (4, 2)])]
     replies =
       simulate(only: [], () => tasks.map_index(2, i => troupe.director.put(enugu_cast, casts[i])))
@@ -1051,7 +1059,7 @@ test "of two casts that are confirmed at once, one is saved whole" {
       expect is_conflict("cast_changed", reply) or pairs(reply, "confirmed") == sent[at]
     }
 
-    expect replies.map(reply => reply.body).has(manager().get(at_enugu).body)
+    expect replies.map(reply => reply.body).has(manager().get("/stops/1/plays/1").body)
   })
 }
 
@@ -1066,7 +1074,7 @@ table Wish.drummers(self) -> List<Text> {
   else        => []
 }
 
-fn CastRequest.send(self, troupe: Troupe) -> Reply {
+fn CastRequest.send(self, troupe: DrumTroupe) -> Reply {
   sender = if @is_from_admin { manager() } else { troupe.director }
   client = sender.with_slow_body(1s * @pace)
   match @wish {
@@ -1078,7 +1086,7 @@ fn CastRequest.send(self, troupe: Troupe) -> Reply {
 }
 
 fn confirmed_at_enugu() -> List<Text> {
-  shown = enugu()
+  shown = verdict_at(enugu)
   if shown.contains("confirmed") { pairs(shown, "confirmed") } else { [] }
 }
 
@@ -1086,7 +1094,7 @@ test "however long each request for a cast takes, the last good one to arrive wi
   requests: CastRequests,
 ) {
   set_time_limit(5m)
-  with_troupe(troupe => {
+  with_drum_troupe(troupe => {
     replies = tasks.map_index(requests.size, i => {
       scenarios.wait(50ms * i)
       requests[i].send(troupe)
@@ -1106,16 +1114,16 @@ test "however long each request for a cast takes, the last good one to arrive wi
 }
 
 test "a request for one cast doesn't overtake a slow one for another stop or play" {
-  with_troupe(troupe => {
+  with_drum_troupe(troupe => {
     _ = manager().post("/plays", lion)
-    other = each("{at_nsukka}/cast", "/stops/1/plays/2/cast")
+    other = each(nsukka_cast, "/stops/1/plays/2/cast")
     reply = slowly(troupe.director, "PUT", enugu_cast, full_cast(), () => manager().delete(other))
     expect reply.status() == 200 and confirmed_at_enugu() == full_pairs
   })
 }
 
 test "the later request wins even if the clock is changed between the two" {
-  with_troupe(troupe => {
+  with_drum_troupe(troupe => {
     change = each(-1h, 1h)
     overtaken = slowly(troupe.director, "PUT", enugu_cast, full_cast(), () => {
       scenarios.move_clock(change)
@@ -1130,7 +1138,7 @@ test "the later request wins even if the clock is changed between the two" {
 
 test "whatever is removed just as a cast is confirmed is still removed, and leaves the cast" {
   set_time_limit(5m)
-  with_troupe(troupe => {
+  with_drum_troupe(troupe => {
     (method, path, refusal) = each(
       ("PUT", "/plays/1?forget_parts=4", 400),
       ("DELETE", "/members/2", 400),
@@ -1149,11 +1157,11 @@ test "whatever is removed just as a cast is confirmed is still removed, and leav
 
 test "whatever fails while a cast is confirmed, it's saved whole or not at all" {
   set_time_limit(5m)
-  with_troupe(troupe => {
+  with_drum_troupe(troupe => {
     _ = troupe.director.put(enugu_cast, cast_of([(2, 4)]))
     reply = simulate(() => troupe.director.put(enugu_cast, full_cast()))
 
-    saved = pairs(manager().get(at_enugu), "confirmed")
+    saved = pairs(manager().get("/stops/1/plays/1"), "confirmed")
     expect saved == full_pairs or (saved == ["King: Chidi"] and reply.end is not :status(200))
     expect reply.end is not :status(400..=499)
   })
@@ -1206,7 +1214,8 @@ test "a verdict has the play's running time, whether or not it can go on" {
     expect director.get("/stops/1/plays/1").text_at("status") == "can_go_on"
     expect director.get("/stops/1/plays/2").text_at("status") == "cannot_go_on"
     expect running_times(1) == [2220, 2150]
-    expect director.put(enugu_cast, cast_of([(2, 2)])).int_at("running_seconds") == 2220
+    expect director.put("/stops/1/plays/1/cast", cast_of([(2, 2)])).int_at("running_seconds")
+      == 2220
   })
 }
 
@@ -1221,7 +1230,7 @@ test "a stop's limit cuts each interval there, and changes no play and no other 
     expect manager().post("/stops", limited("Nsukka", saturday, "300")).status() == 201
     expect running_times(2) == [1800, 2050] and running_times(1) == [2220, 2150]
 
-    reply = director.put("{at_nsukka}/cast", cast_of([(2, 2), (1, 3)]))
+    reply = director.put("/stops/2/plays/1/cast", cast_of([(2, 2), (1, 3)]))
     expect reply.status() == 200 and reply.int_at("running_seconds") == 1800
     for (limit, duet_seconds, vigil_seconds) in [
       (720, 2220, 2150),
@@ -1246,13 +1255,6 @@ test "a stop's limit cuts each interval there, and changes no play and no other 
   })
 }
 
-// The verdict at Nsukka, which both routes have to agree on.
-fn nsukka_verdict() -> Reply {
-  shown = manager().get(at_nsukka)
-  expect manager().get("/stops/2/plays").json_at("items.0") == shown.body
-  shown
-}
-
 // Each of Ada's two changes takes 60 seconds, and she has only an interval to make it in.
 fn ada_doubles() -> Text { cast_of([(1, 2), (2, 3), (3, 2), (4, 2)]) }
 
@@ -1262,58 +1264,57 @@ const rushed_changes: List<Text> = [
 ]
 
 test "nobody is cast in two roles across an interval that's been cut too short to change in" {
-  with_troupe(troupe => {
+  with_drum_troupe(troupe => {
     _ = troupe.bola.delete("/me/parts/4")
     _ = troupe.chidi.delete("/me/parts/3")
     set_nsukka_limit("60")
-    expect ["Guard: Ada", "Crier: Ada"].all(part => pairs(nsukka_verdict(), "cast").has(part))
+    expect ["Guard: Ada", "Crier: Ada"].all(part => pairs(verdict_at(nsukka), "cast").has(part))
 
     set_nsukka_limit("59")
-    blocked = nsukka_verdict()
-    expect blocked.text_at("status") == "cannot_go_on" and enugu().text_at("status") == "can_go_on"
+    blocked = verdict_at(nsukka)
+    expect blocked.text_at("status") == "cannot_go_on"
+      and verdict_at(enugu).text_at("status") == "can_go_on"
     expect pairs(blocked, "rescues") == [
       "Guard: Bola", "Guard: Chidi", "Guard: Dayo", "Crier: Bola", "Crier: Chidi", "Crier: Dayo",
     ]
 
     reports(troupe.dayo, [4], [])
-    expect pairs(nsukka_verdict(), "cast").has("Crier: Dayo")
+    expect pairs(verdict_at(nsukka), "cast").has("Crier: Dayo")
   })
 }
 
 test "a limit that leaves a confirmed actor no time to change is a problem, at that stop alone" {
-  with_troupe(troupe => {
+  with_drum_troupe(troupe => {
     set_nsukka_limit("60")
-    confirmed = troupe.director.put("{at_nsukka}/cast", ada_doubles())
+    confirmed = troupe.director.put(nsukka_cast, ada_doubles())
     expect confirmed.status() == 200 and problems_in(confirmed).is_empty()
 
     set_nsukka_limit("59")
-    rushed = nsukka_verdict()
+    rushed = verdict_at(nsukka)
     expect problems_in(rushed) == rushed_changes
     expect changes_in(rushed) == ["Guard: Ada to Chidi"] and roles_of(troupe.ada).size == 3
-    refused = troupe.director.put("{at_nsukka}/cast", ada_doubles())
+    refused = troupe.director.put(nsukka_cast, ada_doubles())
     expect is_conflict("no_time_to_change", refused)
     expect problems_in(troupe.director.put(enugu_cast, ada_doubles())).is_empty()
 
     set_nsukka_limit("60")
-    expect nsukka_verdict().body == confirmed.body
+    expect verdict_at(nsukka).body == confirmed.body
   })
 }
 
 test "a cast that's confirmed just as its interval is cut is refused, or shows its problem" {
   set_time_limit(5m)
-  with_troupe(troupe => {
+  with_drum_troupe(troupe => {
     // A confirmation takes longer, so it needs a head start to be able to win.
     reads_first = each(0..4)
     replies = simulate(only: [], () => tasks.map_index(2, i => {
-      if i == 0 {
-        return troupe.director.put("{at_nsukka}/cast", ada_doubles())
-      }
+      if i == 0 { return troupe.director.put(nsukka_cast, ada_doubles()) }
 
       for _ in 0..reads_first { _ = manager().get("/stops") }
       manager().put("/stops/2", limited("Nsukka", saturday, "59"))
     }))
 
-    shown = manager().get(at_nsukka)
+    shown = manager().get("/stops/2/plays/1")
     expect replies[1].status() == 200 and shown.int_at("running_seconds") == 1018
     if replies[0].status() == 200 {
       expect replies[0].int_at("running_seconds") == 1140
@@ -1337,7 +1338,7 @@ const blank_names: List<Text> = [
 ]
 
 test "a name with nothing that shows is refused, wherever it's sent" {
-  with_play(() => {
+  with_lion_at_enugu(() => {
     paths = ["/members", "/stops", "/plays", "/plays/1"]
     saved = paths.map(path => manager().get(path).body)
     for blank in blank_names {
@@ -1387,13 +1388,13 @@ test "what was saved under a blank name can still be read, cast, renamed and rem
     expect manager().get("/members").text_at("items.1.name") == blank
     expect manager().get("/stops").text_at("items.0.place") == blank
     expect manager().get("/plays").text_at("items.0.title") == blank
-    expect pairs(enugu(), "cast") == ["{blank}: {blank}"]
-    expect manager().put(enugu_cast, cast_of([(1, 2)])).status() == 200
+    expect pairs(verdict_at(1), "cast") == ["{blank}: {blank}"]
+    expect manager().put("/stops/1/plays/1/cast", cast_of([(1, 2)])).status() == 200
 
     expect manager().put("/stops/1", stop_at("Enugu", saturday)).status() == 200
     renamed = manager().get("/plays/1").body.replace(blank, "Solo")
     expect manager().put("/plays/1", renamed).status() == 200
-    expect pairs(enugu(), "confirmed") == ["Solo: {blank}"]
+    expect pairs(verdict_at(1), "confirmed") == ["Solo: {blank}"]
     for path in ["/members/2", "/stops/1", "/plays/1"] {
       expect manager().delete(path).status() == 204
     }
@@ -1435,7 +1436,8 @@ test "whatever fails during an edit, the play is whole and its parts are kept" {
   })
 }
 
-fn with_play(scene: fn()) {
+// The Lion and the Jewel is play 1, and Enugu is stop 1. The troupe has only the admin.
+fn with_lion_at_enugu(scene: fn()) {
   with_server(() => {
     _ = manager().post("/plays", lion)
     _ = add_stop("Enugu", saturday)
@@ -1462,7 +1464,7 @@ fn set_up_actor(name: Str) -> Customer {
 }
 
 test "a request does nothing if its token ends while its body arrives" {
-  with_play(() => {
+  with_lion_at_enugu(() => {
     sade = signed_in("Sade", "stage_manager")
     (method, path, body) = each(
       ("POST", "/members", `{"name":"Bayo","job":"stage_manager"}`),
@@ -1485,7 +1487,7 @@ test "a request does nothing if its token ends while its body arrives" {
 // This finds each route by itself, and fails if one actor can see or change another's reports.
 test "each route keeps actors apart" {
   set_time_limit(5m)
-  access_test.run(with_play, set_up_actor, [
+  access_test.run(with_lion_at_enugu, set_up_actor, [
     :shared("/plays/*"),
     :shared("/stops"),
     :shared("/stops/:id"),
@@ -1498,7 +1500,7 @@ test "each route keeps actors apart" {
 test "an actor can't tell what another has reported" {
   set_time_limit(5m)
   path = each("/me/parts/1", "/me/dates/{saturday}")
-  two_worlds.run(with_play, worlds => {
+  two_worlds.run(with_lion_at_enugu, worlds => {
     (ada, bayo) = (signed_in("Ada"), signed_in("Bayo"))
     reports(bayo, [2], ["2027-03-07"])
     _ = worlds.secretly(owner: ada, outsiders: [bayo, anonymous()], () => ada.put(path, ""))
@@ -1507,7 +1509,7 @@ test "an actor can't tell what another has reported" {
 }
 
 test "a token is shown once, and is never stored or logged" {
-  with_play(() => {
+  with_lion_at_enugu(() => {
     since = scenarios.checkpoint()
     id = add_member("Adaeze", "director").int_at("id")
     token = manager().post("/members/{id}/token", "").text_at("token")
