@@ -1,56 +1,27 @@
 // These tests run the real server beside an empty database, on a simulated network and clock.
-import json
-import keys { FakeKeys }
-import sql
+import sql { Sql }
 import tasks
 import server/access_test { Customer }
-import server/db { Schema }
-import server/scenarios { Reply, TestClient, anonymous, as_user }
+import server/scenarios { Reply, TestClient, anonymous }
 import server/test_db
 import server/two_worlds
-import ./api_tests/sample_plays {
+import ./api_tests/support/drum_troupe {
+  DrumTroupe, enugu, enugu_cast, full_cast, full_pairs, nsukka, nsukka_cast, with_drum_troupe,
+}
+import ./api_tests/support/replies {
+  changes_in, is_conflict, is_refused_at, pairs, parts_of, problems_in, roles_of, verdict_at,
+}
+import ./api_tests/support/requests {
+  add_member, add_stop, cast_of, limited, next_saturday, reports, saturday, signed_in, stop_at,
+  with_ada_in_solos, with_lion_at_enugu,
+}
+import ./api_tests/support/sample_plays {
   at_version, drum, lion, solos, titled, with_change_time, with_version, without_roles,
 }
 
-with scenarios
-
-const admin_token: Str = "the admin's token for tests"
-
-// The test database accepts any client, so its password is empty.
-with Keys, KeyChecks =
-  FakeKeys.with_keys([("DATABASE_URL", "".bytes), ("ADMIN_TOKEN", admin_token.bytes)])
-
-fn with_server(scene: fn()) { test_db.run(main, database.Migrations.steps, scene) }
-
-fn with_token(name: Str, token: Str) -> TestClient {
-  as_user(name).with_header("authorization", "Bearer {token}")
-}
-
-fn manager() -> TestClient { with_token("admin", admin_token) }
-
-fn restart() {
-  scenarios.kill()
-  scenarios.start([])
-}
-
-fn is_refused_at(field: Str, reply: Reply) -> Bool {
-  reply.status() == 400 and reply.text_at("field") == field
-}
-
-fn is_conflict(code: Str, reply: Reply) -> Bool {
-  reply.status() == 409 and reply.text_at("code") == code
-}
+with main
 
 // ## Members
-
-fn add_member(name: Str, job: Str = "actor") -> Reply {
-  manager().post("/members", json.object().text("name", name).text("job", job).finish())
-}
-
-fn signed_in(name: Str, job: Str = "actor") -> TestClient {
-  id = add_member(name, job).int_at("id")
-  with_token(name, manager().post("/members/{id}/token", "").text_at("token"))
-}
 
 test "the stage manager adds members, each with a name of their own" {
   with_server(() => {
@@ -65,7 +36,7 @@ test "members who are added at once can't pass the limit" {
   fill: Sql = """
     insert into member (name, name_key, job) select n, n, 'actor' from generate_series(2, 199) n
     """
-  test_db.run(main, database.Migrations.steps, inserts: [fill], () => {
+  with_saved_rows(fill, () => {
     statuses = tasks.map_index(3, i => add_member("Actor {i}").status())
     expect statuses.sorted() == [201, 409, 409]
   })
@@ -81,25 +52,6 @@ test "a token ends when it's replaced, or its member is removed" {
     expect again.get("/members").status() == 401
     expect manager().delete("/members/2").status() == 404
   })
-}
-
-// Sends a request whose body takes two seconds to arrive, and runs `meanwhile` halfway through. If
-// it took over three, the library would sign its caller in again.
-fn slowly(
-  client: TestClient,
-  method: Str,
-  path: Str,
-  body: Str,
-  meanwhile: fn() -> Reply,
-) -> Reply {
-  replies = tasks.map_index(2, i => {
-    if i == 0 { return client.with_slow_body(2s).call(method, path, body) }
-    scenarios.wait(1s)
-    meanwhile()
-  })
-
-  expect replies[1].status() < 300
-  replies[0]
 }
 
 test "a stage manager who is removed during a slow request doesn't get a token from it" {
@@ -174,11 +126,6 @@ test "only a stage manager changes the plays" {
 }
 
 // ## Reports
-
-fn reports(client: TestClient, role_ids: [Int], days: [Str]) {
-  for id in role_ids { expect client.put("/me/parts/{id}", "").status() == 204 }
-  for day in days { expect client.put("/me/dates/{day}", "").status() == 204 }
-}
 
 test "an actor reports parts and dates, and can take them back" {
   with_server(() => {
@@ -293,18 +240,6 @@ test "if a part is reported just as its role is cut, one of them is refused" {
 
 // ## Two stage managers
 
-// Solos is play 1. The scene is given Ada, who knows these roles and is the only traveler to
-// stop 1.
-fn with_ada_in_solos(known: [Int], scene: fn(TestClient)) {
-  with_server(() => {
-    expect manager().post("/plays", solos).status() == 201
-    _ = add_stop("Enugu", saturday)
-    ada = signed_in("Ada")
-    reports(ada, known, [saturday])
-    scene(ada)
-  })
-}
-
 test "a new title from an old copy doesn't undo a corrected change time" {
   with_ada_in_solos([1, 2, 3, 4], _ => {
     sade = signed_in("Sade", "stage_manager")
@@ -402,7 +337,7 @@ test "a play that was saved before there were versions has version 1, and keeps 
     insert into appearance values (1, 0, 1);
     insert into part values (1, 1)
     """
-  test_db.run(main, database.Migrations.steps[..5], inserts: [old_rows], () => {
+  with_old_rows(old_rows, migrations_run: 5, () => {
     saved = manager().get("/plays/1")
     expect saved.int_at("version") == 1
     expect manager().put("/plays/1", saved.body).body == at_version(saved.body, 2)
@@ -415,11 +350,6 @@ fn advice(warning: Reply) -> Text {
   expect is_conflict("role_is_known", warning)
   message = warning.text_at("error")
   message.words().first_where(word => word.starts_with("?")) else panic("it has no advice")
-}
-
-fn parts_of(actor: TestClient) -> List<Text> {
-  parts = actor.get("/me/parts")
-  List.filled_by(parts.int_at("items.size"), i => parts.text_at("items.{i}.role"))
 }
 
 test "agreeing to a warning doesn't erase a part that was reported after it" {
@@ -485,12 +415,6 @@ test "forget_parts takes one or more ids between commas, and nothing else" {
 
 // ## Stops
 
-fn stop_at(place: Str, day: Str) -> Text {
-  json.object().text("place", place).text("day", day).finish()
-}
-
-fn add_stop(place: Str, day: Str) -> Reply { manager().post("/stops", stop_at(place, day)) }
-
 test "stops are listed by day, and can be moved or removed" {
   with_server(() => {
     expect add_stop("Kano", "2027-03-13").body == `{"id":1,"place":"Kano","day":"2027-03-13"}`
@@ -528,10 +452,6 @@ test "only a stage manager changes the stops" {
       expect client.delete("/stops/1").status() == 403
     }
   })
-}
-
-fn limited(place: Str, day: Str, json_value: Str) -> Text {
-  "{stop_at(place, day).trim_suffix("}")},\"max_interval_seconds\":{json_value}}"
 }
 
 // The only stop, without its id. The list and its page of verdicts have to agree with the reply.
@@ -600,16 +520,13 @@ test "a move doesn't undo a limit that's set at the same moment" {
 
 test "a stop that was saved before there were limits has none" {
   old_rows: Sql = "insert into stop (place, place_key, day) values ('Kano', 'kano', '2027-03-13')"
-  test_db.run(main, database.Migrations.steps[..7], inserts: [old_rows], () => {
+  with_old_rows(old_rows, migrations_run: 7, () => {
     expect manager().get("/stops").json_at("items")
       == `[{"id":1,"place":"Kano","day":"2027-03-13"}]`
   })
 }
 
 // ## Casting
-
-const saturday: Str = "2027-03-06"
-const next_saturday: Str = "2027-03-13"
 
 // These are members 2 to 4.
 data LionTroupe { ada: TestClient, bayo: TestClient, chidi: TestClient }
@@ -628,20 +545,6 @@ fn with_lion_troupe(scene: fn(LionTroupe)) {
     reports(troupe.bayo, [2], [saturday])
     reports(troupe.chidi, [3, 4], [saturday])
     scene(troupe)
-  })
-}
-
-// The first play's verdict at a stop, which both routes have to agree on.
-fn verdict_at(stop_id: Int) -> Reply {
-  shown = manager().get("/stops/{stop_id}/plays/1")
-  expect manager().get("/stops/{stop_id}/plays").json_at("items.0") == shown.body
-  shown
-}
-
-// A list of the reply's roles and actors, as in "Sidi: Ada".
-fn pairs(reply: Reply, path: Str) -> List<Text> {
-  List.filled_by(reply.int_at("{path}.size"), i => {
-    "{reply.text_at("{path}.{i}.role.name")}: {reply.text_at("{path}.{i}.actor.name")}"
   })
 }
 
@@ -771,55 +674,6 @@ test "a casting never sees half of an edit" {
 
 // ## Confirmed casts
 
-// The ids of the stops.
-const enugu = 1
-const nsukka = 2
-
-const enugu_cast: Str = "/stops/1/plays/1/cast"
-const nsukka_cast: Str = "/stops/2/plays/1/cast"
-
-// These are members 2 to 6.
-data DrumTroupe {
-  ada: TestClient,
-  bola: TestClient,
-  chidi: TestClient,
-  dayo: TestClient,
-  director: TestClient,
-}
-
-// Drum is play 1, and all four actors travel to both stops. Ada knows the Drummer, the Guard and
-// the Crier, Bola the King and the Crier, Chidi the King and the Guard, and Dayo the Drummer.
-fn with_drum_troupe(scene: fn(DrumTroupe)) {
-  with_server(() => {
-    expect manager().post("/plays", drum).status() == 201
-    for place in ["Enugu", "Nsukka"] { _ = add_stop(place, saturday) }
-    troupe = DrumTroupe {
-      ada: signed_in("Ada"),
-      bola: signed_in("Bola"),
-      chidi: signed_in("Chidi"),
-      dayo: signed_in("Dayo"),
-      director: signed_in("Efe", "director"),
-    }
-
-    reports(troupe.ada, [1, 3, 4], [saturday])
-    reports(troupe.bola, [2, 4], [saturday])
-    reports(troupe.chidi, [2, 3], [saturday])
-    reports(troupe.dayo, [1], [saturday])
-    scene(troupe)
-  })
-}
-
-// Takes the ids of roles and their actors.
-fn cast_of(parts: [(Int, Int)]) -> Text {
-  items = parts.map(((role, actor)) => "\{\"role_id\":{role},\"actor_id\":{actor}}")
-  "\{\"cast\":[{items.join(",")}]}"
-}
-
-// Dayo, Bola, Chidi and Ada have one role each.
-fn full_cast() -> Text { cast_of([(1, 5), (2, 3), (3, 4), (4, 2)]) }
-
-const full_pairs: List<Text> = ["Drummer: Dayo", "King: Bola", "Guard: Chidi", "Crier: Ada"]
-
 test "a confirmed cast is shown as it is, at its own stop, until it's removed" {
   with_drum_troupe(troupe => {
     unconfirmed = verdict_at(enugu).body
@@ -894,15 +748,6 @@ test "a cast is accepted even if its open roles can't be filled around it" {
   })
 }
 
-// An actor's confirmed roles, as in "2027-03-06 Enugu: Crier".
-fn roles_of(actor: TestClient, query: Str = "") -> List<Text> {
-  page = actor.get("/me/roles{query}")
-  List.filled_by(page.int_at("items.size"), i => {
-    (day, place) = (page.text_at("items.{i}.day"), page.text_at("items.{i}.place"))
-    "{day} {place}: {page.text_at("items.{i}.role")}"
-  })
-}
-
 test "a member sees their own confirmed roles, by day" {
   with_drum_troupe(troupe => {
     _ = troupe.director.put(enugu_cast, full_cast())
@@ -921,31 +766,6 @@ test "a member sees their own confirmed roles, by day" {
     expect roles_of(troupe.ada) == all and roles_of(troupe.ada, "?from=2027-03-07") == all[2..]
     next = troupe.ada.get("/me/roles?limit=1").text_at("next")
     expect roles_of(troupe.ada, "?after={next}") == all[1..]
-  })
-}
-
-// As in "same_scene: Chidi, King, Guard".
-fn problems_in(reply: Reply) -> List<Text> {
-  List.filled_by(reply.int_at("problems.size"), i => {
-    at = "problems.{i}"
-    roles =
-      List.filled_by(reply.int_at("{at}.roles.size"), j => reply.text_at("{at}.roles.{j}.name"))
-    "{reply.text_at("{at}.reason")}: {reply.text_at("{at}.actor.name")}, {roles.join(", ")}"
-  })
-}
-
-// As in "King: Bola to Chidi", or "King: open to Chidi". They have to be the fewest.
-fn changes_in(reply: Reply) -> List<Text> {
-  expect reply.text_at("status") == "can_go_on" and reply.json_at("has_fewest_changes") == "true"
-  List.filled_by(reply.int_at("changes.size"), i => {
-    at = "changes.{i}"
-    from: Text = if reply.json_at(at).contains(`"from"`) {
-      reply.text_at("{at}.from.name")
-    } else {
-      "open"
-    }
-
-    "{reply.text_at("{at}.role.name")}: {from} to {reply.text_at("{at}.to.name")}"
   })
 }
 
@@ -1383,7 +1203,7 @@ test "what was saved under a blank name can still be read, cast, renamed and rem
     insert into part values (2, 1);
     insert into travel_date values (2, '2027-03-06')
     """
-  test_db.run(main, database.Migrations.steps[..8], inserts: [old_rows], () => {
+  with_old_rows(old_rows, migrations_run: 8, () => {
     blank = "\u{200B}"
     expect manager().get("/members").text_at("items.1.name") == blank
     expect manager().get("/stops").text_at("items.0.place") == blank
@@ -1404,7 +1224,7 @@ test "what was saved under a blank name can still be read, cast, renamed and rem
 // ## Limits, faults and access
 
 test "at a quota, what's new is refused and what's there can be repeated" {
-  fill: sql.Sql = """
+  fill: Sql = """
     insert into play (title, title_key) select n, n from generate_series(1, 500) n;
     insert into role (play_id, position, name, languages, change_seconds)
       select 1 + n % 500, n, n, array[]::text[], 0 from generate_series(1, 1001) n;
@@ -1412,7 +1232,7 @@ test "at a quota, what's new is refused and what's there can be repeated" {
     insert into travel_date select 1, date '2030-01-01' + n from generate_series(0, 4999) n;
     insert into stop (place, place_key, day) select n, n, '2030-01-01' from generate_series(1, 10000) n
     """
-  test_db.run(main, database.Migrations.steps, inserts: [fill], () => {
+  with_saved_rows(fill, () => {
     expect is_conflict("too_many_plays", manager().post("/plays", lion))
     expect is_conflict("too_many_stops", add_stop("Kano", saturday))
     expect is_conflict("too_many_parts", manager().put("/me/parts/1001", ""))
@@ -1433,15 +1253,6 @@ test "whatever fails during an edit, the play is whole and its parts are kept" {
     expect saved == at_version(after, 2) or (saved == before and reply.end is not :status(200))
     expect saved == before or reply.end is not :status(400..=499)
     expect manager().get("/me/parts").int_at("items.size") == 1
-  })
-}
-
-// The Lion and the Jewel is play 1, and Enugu is stop 1. The troupe has only the admin.
-fn with_lion_at_enugu(scene: fn()) {
-  with_server(() => {
-    _ = manager().post("/plays", lion)
-    _ = add_stop("Enugu", saturday)
-    scene()
   })
 }
 
