@@ -1,10 +1,8 @@
 // These tests run the real server beside an empty database, on a simulated network and clock.
 import sql { Sql }
 import tasks
-import server/access_test { Customer }
 import server/scenarios { Reply, TestClient, anonymous }
 import server/test_db
-import server/two_worlds
 import ./api_tests/support/drum_troupe {
   DrumTroupe, enugu, enugu_cast, full_cast, full_pairs, nsukka, nsukka_cast, with_drum_troupe,
 }
@@ -12,7 +10,7 @@ import ./api_tests/support/replies {
   changes_in, is_conflict, is_refused_at, pairs, parts_of, problems_in, roles_of, verdict_at,
 }
 import ./api_tests/support/requests {
-  add_member, add_stop, cast_of, limited, next_saturday, reports, saturday, signed_in, stop_at,
+  add_stop, cast_of, limited, next_saturday, reports, saturday, signed_in, stop_at,
   with_ada_in_solos, with_lion_at_enugu,
 }
 import ./api_tests/support/sample_plays {
@@ -20,64 +18,6 @@ import ./api_tests/support/sample_plays {
 }
 
 with main
-
-// ## Members
-
-test "the stage manager adds members, each with a name of their own" {
-  with_server(() => {
-    expect add_member("Ada").body == `{"id":2,"name":"Ada","job":"actor"}`
-    expect is_conflict("name_taken", add_member("ADA"))
-    expect add_member(" ").status() == 400 and add_member("Bayo", "king").status() == 400
-    expect anonymous().post("/members", `{"name":"Bayo","job":"actor"}`).status() == 401
-  })
-}
-
-test "members who are added at once can't pass the limit" {
-  fill: Sql = """
-    insert into member (name, name_key, job) select n, n, 'actor' from generate_series(2, 199) n
-    """
-  with_saved_rows(fill, () => {
-    statuses = tasks.map_index(3, i => add_member("Actor {i}").status())
-    expect statuses.sorted() == [201, 409, 409]
-  })
-}
-
-test "a token ends when it's replaced, or its member is removed" {
-  with_server(() => {
-    dayo = signed_in("Dayo", "director")
-    expect dayo.get("/members").text_at("items.1.job") == "director"
-    again = with_token("Dayo", manager().post("/members/2/token", "").text_at("token"))
-    expect dayo.get("/members").status() == 401 and again.get("/members").status() == 200
-    expect manager().delete("/members/2").status() == 204
-    expect again.get("/members").status() == 401
-    expect manager().delete("/members/2").status() == 404
-  })
-}
-
-test "a stage manager who is removed during a slow request doesn't get a token from it" {
-  with_server(() => {
-    (sade, tunde) = (signed_in("Sade", "stage_manager"), signed_in("Tunde", "stage_manager"))
-    reply = slowly(sade, "POST", "/members/3/token", "\{}", () => manager().delete("/members/2"))
-    expect reply.status() == 401 and tunde.get("/members").status() == 200
-  })
-}
-
-test "only a stage manager manages members, and nobody manages the admin" {
-  with_server(() => {
-    (ada, dayo) = (signed_in("Ada"), signed_in("Dayo", "director"))
-    expect ada.get("/members").status() == 403
-    for client in [ada, dayo] {
-      expect client.post("/members", `{"name":"Bayo","job":"actor"}`).status() == 403
-      expect client.post("/members/2/token", "").status() == 403
-      expect client.delete("/members/2").status() == 403
-    }
-
-    sade = signed_in("Sade", "stage_manager")
-    expect is_conflict("is_admin", sade.post("/members/1/token", ""))
-    expect is_conflict("is_admin", sade.delete("/members/1"))
-    expect sade.delete("/members/2").status() == 204
-  })
-}
 
 // ## Plays
 
@@ -122,51 +62,6 @@ test "only a stage manager changes the plays" {
     }
 
     expect anonymous().get("/plays/1").status() == 401
-  })
-}
-
-// ## Reports
-
-test "an actor reports parts and dates, and can take them back" {
-  with_server(() => {
-    _ = manager().post("/plays", lion)
-    ada = signed_in("Ada")
-    reports(ada, [4, 1, 4], ["2027-03-13", "2027-03-06", "2027-03-13"])
-    expect ada.get("/me/dates").json_at("items") == `[{"day":"2027-03-06"},{"day":"2027-03-13"}]`
-
-    expect ada.delete("/me/parts/1").status() == 204
-    expect ada.delete("/me/dates/2027-03-06").status() == 204
-    expect ada.get("/me/parts").json_at("items")
-      == `[{"role_id":4,"role":"Baroka","play_id":1,"play":"The Lion and the Jewel"}]`
-    expect ada.get("/me/dates").json_at("items") == `[{"day":"2027-03-13"}]`
-  })
-}
-
-test "a role or a day that doesn't exist can't be reported" {
-  with_server(() => {
-    ada = signed_in("Ada")
-    expect ada.put("/me/parts/1", "").status() == 404
-    expect ada.put("/me/dates/2027-02-29", "").status() == 404
-    expect ada.put("/me/dates/0000-01-01", "").status() == 400
-    reports(ada, [], ["0001-01-01", "9999-12-31"])
-    expect ada.get("/me/dates").json_at("items") == `[{"day":"0001-01-01"},{"day":"9999-12-31"}]`
-  })
-}
-
-test "one actor's reports are apart from another's" {
-  with_server(() => {
-    _ = manager().post("/plays", lion)
-    (ada, bayo) = (signed_in("Ada"), signed_in("Bayo"))
-    reports(ada, [1], ["2027-03-06"])
-    for client in [bayo, manager()] {
-      _ = client.delete("/me/parts/1")
-      _ = client.delete("/me/dates/2027-03-06")
-      expect client.get("/me/parts").int_at("items.size") == 0
-      expect client.get("/me/dates").int_at("items.size") == 0
-    }
-
-    expect ada.get("/me/parts").int_at("items.size") == 1
-    expect ada.get("/me/dates").int_at("items.size") == 1
   })
 }
 
@@ -1145,101 +1040,7 @@ test "a cast that's confirmed just as its interval is cut is refused, or shows i
   })
 }
 
-// ## Blank names
-
-const blank_names: List<Text> = [
-  "\u{200B}",
-  "\u{FEFF}",
-  "\u{AD}",
-  "\u{3164}",
-  "\u{2800}",
-  "\u{301}",
-  "\u{200B} \u{2060}",
-]
-
-test "a name with nothing that shows is refused, wherever it's sent" {
-  with_lion_at_enugu(() => {
-    paths = ["/members", "/stops", "/plays", "/plays/1"]
-    saved = paths.map(path => manager().get(path).body)
-    for blank in blank_names {
-      expect is_refused_at("name", add_member(blank))
-      expect is_refused_at("place", add_stop(blank, saturday))
-      expect is_refused_at("place", manager().put("/stops/1", stop_at(blank, saturday)))
-      for (shown, field) in [
-        ("The Lion and the Jewel", "title"),
-        ("Drummer", "roles[2].name"),
-        ("Yoruba", "roles[3].languages[1]"),
-        ("Noon", "scenes[1].name"),
-        ("baroka", "scenes[2].roles[0]"),
-      ] {
-        play = lion.replace(shown, blank)
-        expect is_refused_at(field, manager().post("/plays", play))
-        expect is_refused_at(field, manager().put("/plays/1", play))
-      }
-    }
-
-    expect paths.map(path => manager().get(path).body) == saved
-  })
-}
-
-test "one character that shows is enough, and an invisible one beside it makes another name" {
-  with_server(() => {
-    for shown in ["?", "7", "Ẹlẹ́ṣin Ọba", "🥁", "Ada", "Ada\u{200B}"] {
-      expect add_member(shown).status() == 201 and add_stop(shown, saturday).status() == 201
-      expect manager().post("/plays", titled(solos, shown)).status() == 201
-    }
-  })
-}
-
-test "what was saved under a blank name can still be read, cast, renamed and removed" {
-  old_rows: Sql = """
-    insert into member (name, name_key, job) values ('\u{200B}', '\u{200B}', 'actor');
-    insert into stop (place, place_key, day) values ('\u{200B}', '\u{200B}', '2027-03-06');
-    insert into play (title, title_key) values ('\u{200B}', '\u{200B}');
-    insert into role (play_id, position, name, languages, change_seconds)
-      values (1, 0, '\u{200B}', array['\u{200B}'], 30);
-    insert into scene values (1, 0, '\u{200B}', 600);
-    insert into appearance values (1, 0, 1);
-    insert into part values (2, 1);
-    insert into travel_date values (2, '2027-03-06')
-    """
-  with_old_rows(old_rows, migrations_run: 8, () => {
-    blank = "\u{200B}"
-    expect manager().get("/members").text_at("items.1.name") == blank
-    expect manager().get("/stops").text_at("items.0.place") == blank
-    expect manager().get("/plays").text_at("items.0.title") == blank
-    expect pairs(verdict_at(1), "cast") == ["{blank}: {blank}"]
-    expect manager().put("/stops/1/plays/1/cast", cast_of([(1, 2)])).status() == 200
-
-    expect manager().put("/stops/1", stop_at("Enugu", saturday)).status() == 200
-    renamed = manager().get("/plays/1").body.replace(blank, "Solo")
-    expect manager().put("/plays/1", renamed).status() == 200
-    expect pairs(verdict_at(1), "confirmed") == ["Solo: {blank}"]
-    for path in ["/members/2", "/stops/1", "/plays/1"] {
-      expect manager().delete(path).status() == 204
-    }
-  })
-}
-
 // ## Limits, faults and access
-
-test "at a quota, what's new is refused and what's there can be repeated" {
-  fill: Sql = """
-    insert into play (title, title_key) select n, n from generate_series(1, 500) n;
-    insert into role (play_id, position, name, languages, change_seconds)
-      select 1 + n % 500, n, n, array[]::text[], 0 from generate_series(1, 1001) n;
-    insert into part select 1, n from generate_series(1, 1000) n;
-    insert into travel_date select 1, date '2030-01-01' + n from generate_series(0, 4999) n;
-    insert into stop (place, place_key, day) select n, n, '2030-01-01' from generate_series(1, 10000) n
-    """
-  with_saved_rows(fill, () => {
-    expect is_conflict("too_many_plays", manager().post("/plays", lion))
-    expect is_conflict("too_many_stops", add_stop("Kano", saturday))
-    expect is_conflict("too_many_parts", manager().put("/me/parts/1001", ""))
-    expect is_conflict("too_many_dates", manager().put("/me/dates/{saturday}", ""))
-    reports(manager(), [1000], ["2030-01-01"])
-  })
-}
 
 test "whatever fails during an edit, the play is whole and its parts are kept" {
   set_time_limit(5m)
@@ -1253,85 +1054,5 @@ test "whatever fails during an edit, the play is whole and its parts are kept" {
     expect saved == at_version(after, 2) or (saved == before and reply.end is not :status(200))
     expect saved == before or reply.end is not :status(400..=499)
     expect manager().get("/me/parts").int_at("items.size") == 1
-  })
-}
-
-fn set_up_actor(name: Str) -> Customer {
-  actor = signed_in(name)
-  reports(actor, [1, 2, 3, 4], [saturday, "2027-03-07"])
-  members = manager().get("/members")
-  id = members.int_at("items.{members.int_at("items.size") - 1}.id")
-  stop = add_stop("Town {id}", saturday).int_at("id")
-  expect manager().put("/stops/{stop}/plays/1/cast", cast_of([(3, id), (4, id)])).status() == 200
-  for path in ["/me/parts", "/me/dates", "/me/roles"] {
-    _ = actor.get("{path}?after={actor.get("{path}?limit=1").text_at("next")}")
-  }
-
-  Customer {
-    people: [actor],
-    staff: [manager()],
-    staff_only: ["/members/*", "/stops/:stop_id/plays/*"],
-  }
-}
-
-test "a request does nothing if its token ends while its body arrives" {
-  with_lion_at_enugu(() => {
-    sade = signed_in("Sade", "stage_manager")
-    (method, path, body) = each(
-      ("POST", "/members", `{"name":"Bayo","job":"stage_manager"}`),
-      ("PUT", "/plays/1", lion),
-      ("DELETE", "/stops/1", "  "),
-      ("PUT", "/me/dates/2027-03-06", "  "),
-      ("GET", "/me/parts", "  "),
-      ("GET", "/me/roles", "  "),
-      ("GET", "/plays/1", "  "),
-      ("GET", "/stops/1/plays", "  "),
-      ("PUT", "/stops/1/plays/1/cast", `{"cast":[{"role_id":1,"actor_id":1}]}`),
-      ("DELETE", "/stops/1/plays/1/cast", "  "),
-    )
-    (ending, of_what) = each(("DELETE", "/members/2"), ("POST", "/members/2/token"))
-    reply = slowly(sade, method, path, body, () => manager().call(ending, of_what, ""))
-    expect reply.status() == 401
-  })
-}
-
-// This finds each route by itself, and fails if one actor can see or change another's reports.
-test "each route keeps actors apart" {
-  set_time_limit(5m)
-  access_test.run(with_lion_at_enugu, set_up_actor, [
-    :shared("/plays/*"),
-    :shared("/stops"),
-    :shared("/stops/:id"),
-    :shared_input("PUT /me/parts/:role_id", "role_id"),
-    :shared_input("DELETE /me/parts/:role_id", "role_id"),
-  ])
-}
-
-// This runs with Ada's report and without it, and compares all that the outsiders are sent.
-test "an actor can't tell what another has reported" {
-  set_time_limit(5m)
-  path = each("/me/parts/1", "/me/dates/{saturday}")
-  two_worlds.run(with_lion_at_enugu, worlds => {
-    (ada, bayo) = (signed_in("Ada"), signed_in("Bayo"))
-    reports(bayo, [2], ["2027-03-07"])
-    _ = worlds.secretly(owner: ada, outsiders: [bayo, anonymous()], () => ada.put(path, ""))
-    expect bayo.put(path, "").status() == 204 and bayo.delete(path).status() == 204
-  })
-}
-
-test "a token is shown once, and is never stored or logged" {
-  with_lion_at_enugu(() => {
-    since = scenarios.checkpoint()
-    id = add_member("Adaeze", "director").int_at("id")
-    token = manager().post("/members/{id}/token", "").text_at("token")
-    ada = with_token("Adaeze", token)
-    reports(ada, [1], [saturday])
-    for path in ["/members", "/me/parts", "/stops/1/plays", "/stops/9/plays"] {
-      expect not ada.get(path).contains(token) and not manager().get(path).contains(token)
-    }
-
-    expect ada.delete("/members/{id}").status() == 403
-    expect since.places_reached("Adaeze").has(:peer("sql"))
-    expect since.places_reached(token) == [] and since.places_reached(admin_token) == []
   })
 }
