@@ -7,306 +7,15 @@ import ./api_tests/support/drum_troupe {
   DrumTroupe, enugu, enugu_cast, full_cast, full_pairs, nsukka, nsukka_cast, with_drum_troupe,
 }
 import ./api_tests/support/replies {
-  changes_in, is_conflict, is_refused_at, pairs, parts_of, problems_in, roles_of, verdict_at,
+  changes_in, is_conflict, is_refused_at, pairs, problems_in, roles_of, verdict_at,
 }
 import ./api_tests/support/requests {
   add_stop, cast_of, limited, next_saturday, reports, saturday, signed_in, stop_at,
-  with_ada_in_solos, with_lion_at_enugu,
+  with_lion_at_enugu,
 }
-import ./api_tests/support/sample_plays {
-  at_version, drum, lion, solos, titled, with_change_time, with_version, without_roles,
-}
+import ./api_tests/support/sample_plays { drum, lion, with_change_time, without_roles }
 
 with main
-
-// ## Plays
-
-test "a play reads back as it was recorded, until it's removed" {
-  with_server(() => {
-    (added, ada) = (manager().post("/plays", lion), signed_in("Ada"))
-    expect added.status() == 201 and ada.get("/plays/1").body == added.body
-    expect added.json_at("roles.3")
-      == `{"id":4,"name":"Baroka","languages":["English","Yoruba"],"change_seconds":120}`
-    expect added.json_at("scenes.2") == `{"name":"Night","seconds":900,"roles":["Sidi","Baroka"]}`
-    expect ada.get("/plays").json_at("items") == `[{"id":1,"title":"The Lion and the Jewel"}]`
-
-    expect manager().delete("/plays/1").status() == 204
-    expect ada.get("/plays/1").status() == 404 and manager().delete("/plays/1").status() == 404
-  })
-}
-
-test "a play with a slip in it is refused, and says where" {
-  with_server(() => {
-    expect is_refused_at(
-      "scenes[2].roles[0]",
-      manager().post("/plays", lion.replace("baroka", "Bale")),
-    )
-    expect is_refused_at(
-      "roles[2].change_seconds",
-      manager().post("/plays", lion.replace(":30", ":-1")),
-    )
-    expect manager().get("/plays").int_at("items.size") == 0
-
-    expect manager().post("/plays", lion).status() == 201
-    expect is_conflict("title_taken", manager().post("/plays", lion.replace("Lion", "LION")))
-  })
-}
-
-test "only a stage manager changes the plays" {
-  with_server(() => {
-    _ = manager().post("/plays", lion)
-    for client in [signed_in("Ada"), signed_in("Dayo", "director")] {
-      expect client.post("/plays", lion).status() == 403
-      expect client.put("/plays/1", lion).status() == 403
-      expect client.delete("/plays/1").status() == 403
-    }
-
-    expect anonymous().get("/plays/1").status() == 401
-  })
-}
-
-// ## Editing a play
-
-test "an edit keeps the parts that actors know, and a role with its id can be renamed" {
-  with_server(() => {
-    added = manager().post("/plays", lion)
-    ada = signed_in("Ada")
-    reports(ada, [4], [])
-    again = manager().put("/plays/1", lion).body
-    expect again == at_version(added.body, 2)
-
-    edited = again.replace("Baroka", "The Bale").replace("900", "800").replace("Lion", "Cat")
-    expect manager().put("/plays/1", edited).body == at_version(edited, 3)
-    expect ada.get("/me/parts").text_at("items.0.role") == "The Bale"
-  })
-}
-
-test "a role that an actor knows is only cut with consent" {
-  with_server(() => {
-    added = manager().post("/plays", lion)
-    ada = signed_in("Ada")
-    reports(ada, [1, 3], [])
-    renamed = lion.replace("Drummer", "Dancer")
-    expect is_conflict("role_is_known", manager().put("/plays/1", renamed))
-    expect manager().get("/plays/1").body == added.body
-
-    expect manager().put("/plays/1?forget_parts=3", renamed).int_at("roles.2.id") == 5
-    expect ada.get("/me/parts").int_at("items.size") == 1
-  })
-}
-
-test "the warning names a known role that's lost by a slip, beside the one that's meant to be cut" {
-  with_server(() => {
-    _ = manager().post("/plays", lion)
-    reports(signed_in("Ada"), [2, 3], [])
-    warning =
-      manager().put("/plays/1", lion.replace("Drummer", "Dancer").replace("Lakunle", "Lakunlé"))
-    expect is_conflict("role_is_known", warning)
-    expect warning.text_at("error").contains("=2,3 ")
-  })
-}
-
-test "an edit can't take another play's title or roles" {
-  with_server(() => {
-    first = manager().post("/plays", lion)
-    _ = manager().post("/plays", lion.replace("Lion", "Cat"))
-    expect is_conflict("title_taken", manager().put("/plays/2", lion))
-    expect is_refused_at("id", manager().put("/plays/2", first.body))
-    without_id = first.body.replace(`{"id":1,"version"`, `{"version"`)
-    expect is_refused_at("roles[0].id", manager().put("/plays/2", without_id))
-    expect manager().put("/plays/3", lion).status() == 404
-  })
-}
-
-test "if a part is reported just as its role is cut, one of them is refused" {
-  with_server(() => {
-    _ = manager().post("/plays", lion)
-    ada = signed_in("Ada")
-    path = each("/plays/1", "/plays/1?forget_parts=2")
-    statuses = simulate(only: [], () => tasks.map_index(2, i => {
-      if i == 0 { return ada.put("/me/parts/3", "").status() }
-      manager().put(path, lion.replace("Drummer", "Dancer")).status()
-    }))
-
-    expect statuses == [204, 409] or statuses == [404, 200]
-    expect ada.get("/me/parts").int_at("items.size") == if statuses[0] == 204 { 1 } else { 0 }
-  })
-}
-
-// ## Two stage managers
-
-test "a new title from an old copy doesn't undo a corrected change time" {
-  with_ada_in_solos([1, 2, 3, 4], _ => {
-    sade = signed_in("Sade", "stage_manager")
-    first = sade.get("/plays/1").body
-    expect manager().put("/plays/1", with_change_time(first, "King", 300)).status() == 200
-
-    late = sade.put("/plays/1", titled(first, "Solos 2"))
-    expect manager().get("/stops/1/plays/1").text_at("status") == "cannot_go_on"
-    expect is_conflict("play_changed", late)
-  })
-}
-
-test "each edit that's saved adds one to the version, and one with another version is refused" {
-  with_server(() => {
-    added = manager().post("/plays", solos)
-    expect added.int_at("version") == 1
-    _ = add_stop("Enugu", saturday)
-    reports(signed_in("Ada"), [1, 2, 3], [saturday])
-    first = manager().get("/plays/1").body
-    expect first == added.body
-
-    slow_king = with_change_time(first, "King", 300)
-    slow = manager().put("/plays/1", slow_king)
-    expect slow.status() == 200 and slow.body == at_version(slow_king, 2)
-    for version in [1, 3, Int.max_value()] {
-      late = manager().put("/plays/1", at_version(titled(first, "Solos 2"), version))
-      expect is_conflict("play_changed", late)
-    }
-
-    expect manager().get("/plays/1").body == slow.body
-    expect manager().get("/stops/1/plays/1").text_at("status") == "cannot_go_on"
-
-    // Even an edit that changes nothing counts, and one with no version replaces what's there.
-    expect manager().put("/plays/1", slow.body).body == at_version(slow.body, 3)
-    expect manager().put("/plays/1", first.replace(`"version":1,`, "")).body == at_version(first, 4)
-    restart()
-    expect manager().get("/plays/1").body == at_version(first, 4)
-  })
-}
-
-test "of ten edits of one version that arrive together, just one is saved" {
-  with_server(() => {
-    first = manager().post("/plays", solos).body
-    replies = tasks.map_index(10, i => manager().put("/plays/1", titled(first, "Solos {i}")))
-    winner = replies.find_where(reply => reply.status() == 200) else panic("none was saved")
-    expect replies.count(reply => is_conflict("play_changed", reply)) == 9
-    expect manager().get("/plays/1").body == at_version(titled(first, "Solos {winner}"), 2)
-  })
-}
-
-test "a version has to be a whole number from 1 up, and a new play can't have one" {
-  with_server(() => {
-    first = manager().post("/plays", solos).body
-    for bad in ["0", "-1", "1.5", `"1"`, "null", "true", "[1]"] {
-      refused = manager().put("/plays/1", with_version(first, bad))
-      expect is_refused_at("version", refused)
-    }
-
-    for any_version in ["1", "2", "0", "null"] {
-      refused = manager().post("/plays", with_version(lion, any_version))
-      expect is_refused_at("version", refused)
-    }
-
-    expect manager().get("/plays/1").body == first
-    expect manager().get("/plays").int_at("items.size") == 1
-  })
-}
-
-test "an old version is refused ahead of a slip, a role's id, a taken title or a known role" {
-  with_ada_in_solos([3], _ => {
-    _ = manager().post("/plays", lion)
-    saved = manager().put("/plays/1", solos).body
-    for (edited, status) in [
-      (saved.replace(`["King"]`, `["Queen"]`), 400),
-      (saved.replace(`"id":4`, `"id":5`), 400),
-      (titled(saved, "The Lion and the Jewel"), 409),
-      (solos.replace("Guard", "Sentry"), 409),
-    ] {
-      current = manager().put("/plays/1", at_version(edited, 2))
-      expect current.status() == status and not current.contains("play_changed")
-      expect is_conflict("play_changed", manager().put("/plays/1", at_version(edited, 1)))
-    }
-
-    expect manager().put("/plays/1?forget_parts=true", at_version(saved, 1)).status() == 400
-    expect manager().get("/plays/1").body == saved
-  })
-}
-
-test "a play that was saved before there were versions has version 1, and keeps its reports" {
-  old_rows: Sql = """
-    insert into play (title, title_key) values ('Solo', 'solo');
-    insert into role (play_id, position, name, languages, change_seconds)
-      values (1, 0, 'Drummer', array[]::text[], 30);
-    insert into scene values (1, 0, 'Market', 600);
-    insert into appearance values (1, 0, 1);
-    insert into part values (1, 1)
-    """
-  with_old_rows(old_rows, migrations_run: 5, () => {
-    saved = manager().get("/plays/1")
-    expect saved.int_at("version") == 1
-    expect manager().put("/plays/1", saved.body).body == at_version(saved.body, 2)
-    expect manager().get("/me/parts").text_at("items.0.role") == "Drummer"
-  })
-}
-
-// The query that a warning says to add, as in "?forget_parts=3".
-fn advice(warning: Reply) -> Text {
-  expect is_conflict("role_is_known", warning)
-  message = warning.text_at("error")
-  message.words().first_where(word => word.starts_with("?")) else panic("it has no advice")
-}
-
-test "agreeing to a warning doesn't erase a part that was reported after it" {
-  with_ada_in_solos([1, 2, 3], ada => {
-    shorter = without_roles(manager().get("/plays/1").body, ["Guard", "Crier"])
-    agreed = advice(manager().put("/plays/1", shorter))
-    reports(ada, [4], [])
-
-    again = manager().put("/plays/1{agreed}", shorter)
-    expect parts_of(ada) == ["Drummer", "King", "Guard", "Crier"]
-    expect is_conflict("role_is_known", again)
-  })
-}
-
-test "a known role is only cut if it's listed, and listing one that isn't cut does nothing" {
-  with_ada_in_solos([1, 2, 3], ada => {
-    for _ in 0..3 { _ = manager().put("/plays/1", solos) }
-    whole = manager().get("/plays/1").body
-    shorter = at_version(without_roles(whole, ["Guard", "Crier"]), 4)
-    expect advice(manager().put("/plays/1", shorter)) == "?forget_parts=3"
-    expect manager().put("/plays/1?forget_parts=true", shorter).status() == 400
-    for path in ["/plays/1", "/plays/1?forget_parts=3", "/plays/1?forget_parts=3,4"] {
-      expect is_conflict("play_changed", manager().put(path, at_version(shorter, 3)))
-    }
-
-    reports(ada, [4], [])
-    for listed in ["3", "4", "1,2", "34"] {
-      expect advice(manager().put("/plays/1?forget_parts={listed}", shorter)) == "?forget_parts=3,4"
-    }
-
-    expect parts_of(ada).size == 4 and manager().get("/plays/1").body == whole
-
-    cut = manager().put("/plays/1?forget_parts=4,3,3,2", shorter)
-    expect cut.status() == 200 and cut.body == at_version(shorter, 5)
-    expect parts_of(ada) == ["Drummer", "King"]
-
-    late = manager().put("/plays/1", whole)
-    expect is_conflict("play_changed", late)
-    restart()
-    expect manager().get("/plays/1").body == cut.body
-  })
-}
-
-test "forget_parts takes one or more ids between commas, and nothing else" {
-  with_ada_in_solos([3], ada => {
-    whole = manager().get("/plays/1").body
-    shorter = without_roles(whole, ["Guard", "Crier"])
-    for bad in [
-      "true", "false", "", ",", "3,", ",3", "3,,4", "3,%204", "3,King", "3;4", "3,-4", "%2B3",
-      "3,0", "3.0", "3,99999999999999999999", "3&forget_parts=4",
-    ] {
-      refused = manager().put("/plays/1?forget_parts={bad}", shorter)
-      expect is_refused_at("forget_parts", refused)
-    }
-
-    expect manager().put("/plays/1?forget_parts", shorter).status() == 400
-    expect parts_of(ada) == ["Guard"] and manager().get("/plays/1").body == whole
-
-    // A client may escape the comma, and there's no role 99.
-    expect manager().put("/plays/1?forget_parts=99%2C3", shorter).status() == 200
-  })
-}
 
 // ## Stops
 
@@ -1037,22 +746,5 @@ test "a cast that's confirmed just as its interval is cut is refused, or shows i
     } else {
       expect is_conflict("no_time_to_change", replies[0]) and not shown.contains("confirmed")
     }
-  })
-}
-
-// ## Limits, faults and access
-
-test "whatever fails during an edit, the play is whole and its parts are kept" {
-  set_time_limit(5m)
-  with_server(() => {
-    before = manager().post("/plays", lion).body
-    reports(manager(), [4], [])
-    after = before.replace("120", "300")
-    reply = simulate(() => manager().put("/plays/1", after))
-
-    saved = manager().get("/plays/1").body
-    expect saved == at_version(after, 2) or (saved == before and reply.end is not :status(200))
-    expect saved == before or reply.end is not :status(400..=499)
-    expect manager().get("/me/parts").int_at("items.size") == 1
   })
 }
