@@ -1,3 +1,11 @@
+// A play with no costume changes, whose roles clash only if they're in one of these scenes.
+pub fn of_scenes(role_count: Size, scenes: [List<Size>]) -> Clashes {
+  of_play(Play {
+    roles: List.filled_by(role_count, id => Role { id, change_seconds: 0 }),
+    scenes: scenes.map(ids => Scene { seconds: 60, role_ids: Set.of(ids.map(id => Int(id))) }),
+  })
+}
+
 // Whether roles 0 and 1 clash, given their change times, and each scene's seconds and roles.
 fn clash(
   into_0: rules.Seconds,

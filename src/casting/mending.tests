@@ -1,18 +1,9 @@
 import random
-import ./rules { Play, Role, Scene }
 
 const plenty = 20_000_000
 
-// A play with no costume changes, whose roles clash only if they're in one of these scenes.
-fn clashes_of(role_count: Size, scenes: [List<Size>]) -> Clashes {
-  clashes.of_play(Play {
-    roles: List.filled_by(role_count, id => Role { id, change_seconds: 0 }),
-    scenes: scenes.map(ids => Scene { seconds: 60, role_ids: Set.of(ids.map(id => Int(id))) }),
-  })
-}
-
 fn mended(options: Options, scenes: [List<Size>], confirmed: Pins, steps: Int = plenty) -> Mended? {
-  mend(clashes_of(options.size, scenes), options, confirmed, steps)
+  mend(clashes.of_scenes(options.size, scenes), options, confirmed, steps)
 }
 
 test "a role is only moved to make room for another" {
@@ -125,7 +116,8 @@ test "trial and error finds a small play's closest cast, from the confirmed one 
     casts = every_cast(options, scenes)
     fewest = casts.map(cast => changes(confirmed, cast)).min()
     for known in [none, rng.choice(casts).map(cast => copy cast)] {
-      close = close_cast(clashes_of(options.size, scenes), options, confirmed, known, 100_000)
+      close =
+        close_cast(clashes.of_scenes(options.size, scenes), options, confirmed, known, 100_000)
       expect close.map(cast => changes(confirmed, cast)) == fewest
       if close is some(cast) { expect casts.has(cast) }
     }

@@ -1,16 +1,6 @@
-import ./rules { Play, Role, Scene }
-
-// A play with no costume changes, whose roles clash only if they're in one of these scenes.
-fn clashes_of(role_count: Size, scenes: [List<Size>]) -> Clashes {
-  clashes.of_play(Play {
-    roles: List.filled_by(role_count, id => Role { id, change_seconds: 0 }),
-    scenes: scenes.map(ids => Scene { seconds: 60, role_ids: Set.of(ids.map(id => Int(id))) }),
-  })
-}
-
 fn solved(options: Options, scenes: [List<Size>], steps: Int = 1_000_000) -> Outcome {
   var budget = Budget { steps }
-  match solve_all(clashes_of(options.size, scenes), options, edit budget) {
+  match solve_all(clashes.of_scenes(options.size, scenes), options, edit budget) {
     :stuck(roles) => :stuck(roles.sorted())
     other => other
   }
