@@ -25,6 +25,16 @@ test "a token ends when it's replaced, or its member is removed" {
   })
 }
 
+test "a token outlasts the stage manager who made it" {
+  with_server(() => {
+    sade = signed_in("Sade", "stage_manager")
+    id = sade.post("/members", `{"name":"Ada","job":"actor"}`).int_at("id")
+    ada = with_token("Ada", sade.post("/members/{id}/token", "").text_at("token"))
+    expect manager().delete("/members/2").status() == 204
+    expect sade.get("/me/parts").status() == 401 and ada.get("/me/parts").status() == 200
+  })
+}
+
 test "a stage manager who is removed during a slow request doesn't get a token from it" {
   with_server(() => {
     (sade, tunde) = (signed_in("Sade", "stage_manager"), signed_in("Tunde", "stage_manager"))

@@ -1,15 +1,17 @@
 // Confirming a cast, and what becomes of it as the troupe and the play change.
 import server/scenarios { anonymous }
 import server/test_db
-import ../main { manager, restart }
+import ../main { manager, restart, with_server }
 import ./support/drum_troupe {
   enugu, enugu_cast, full_cast, full_pairs, nsukka, nsukka_cast, with_drum_troupe,
 }
 import ./support/replies {
-  changes_in, is_conflict, is_refused_at, pairs, problems_in, roles_of, verdict_at,
+  changes_in, is_conflict, is_refused_at, pairs, parts_of, problems_in, roles_of, verdict_at,
 }
-import ./support/requests { cast_of, reports, saturday, stop_at }
-import ./support/sample_plays { drum, lion, with_change_time, without_roles }
+import ./support/requests { add_stop, cast_of, reports, saturday, signed_in, stop_at }
+import ./support/sample_plays {
+  drum, edited, lion, one_after_another, with_change_time, without_roles,
+}
 
 with main
 
@@ -105,6 +107,33 @@ test "a member sees their own confirmed roles, by day" {
     expect roles_of(troupe.ada) == all and roles_of(troupe.ada, "?from=2027-03-07") == all[2..]
     next = troupe.ada.get("/me/roles?limit=1").text_at("next")
     expect roles_of(troupe.ada, "?after={next}") == all[1..]
+  })
+}
+
+test "one day's roles are listed by stop and then by play, and go with their play" {
+  with_server(() => {
+    for place in ["Enugu", "Nsukka"] { expect add_stop(place, "2020-01-04").status() == 201 }
+    _ = manager().post("/plays", one_after_another("Dusk", ["Watcher"]))
+    _ = manager().post("/plays", one_after_another("Dawn", ["Singer"]))
+    efe = signed_in("Efe", "director")
+    reports(efe, [1, 2], ["2020-01-04"])
+
+    // Each play's one role has the same id as the play.
+    for (stop, play) in [(2, 2), (2, 1), (1, 2), (1, 1)] {
+      reply = efe.put("/stops/{stop}/plays/{play}/cast", cast_of([(play, 2)]))
+      expect reply.status() == 200 and problems_in(reply).is_empty()
+    }
+
+    expect roles_of(efe) == [
+      "2020-01-04 Enugu: Watcher",
+      "2020-01-04 Enugu: Singer",
+      "2020-01-04 Nsukka: Watcher",
+      "2020-01-04 Nsukka: Singer",
+    ]
+
+    expect manager().delete("/plays/1").status() == 204
+    expect roles_of(efe) == ["2020-01-04 Enugu: Singer", "2020-01-04 Nsukka: Singer"]
+    expect parts_of(efe) == ["Singer"]
   })
 }
 

@@ -4,7 +4,7 @@ import server/scenarios { Reply }
 import ../main { manager, restart, with_server }
 import ./support/replies { is_conflict, is_refused_at, parts_of }
 import ./support/requests { reports, signed_in, with_ada_in_solos }
-import ./support/sample_plays { at_version, lion, solos, without_roles }
+import ./support/sample_plays { at_version, edited, lion, solos, without_roles }
 
 with main
 

@@ -1,11 +1,21 @@
 // Which names are accepted, wherever they're sent.
 import sql { Sql }
 import ../main { manager, with_old_rows, with_server }
-import ./support/replies { is_refused_at, pairs, verdict_at }
+import ./support/replies { is_conflict, is_refused_at, pairs, verdict_at }
 import ./support/requests { add_member, add_stop, cast_of, saturday, stop_at, with_lion_at_enugu }
 import ./support/sample_plays { lion, solos, titled }
 
 with main
+
+test "a name is the same in any case, however its accents were typed, but not without them" {
+  with_server(() => {
+    expect add_member("\u{1ECC}ba").status() == 201
+    expect is_conflict("name_taken", add_member("o\u{323}BA"))
+    expect add_member("Oba").status() == 201
+  })
+}
+
+// ## Blank names
 
 const blank_names: List<Text> = [
   "\u{200B}",

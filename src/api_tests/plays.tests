@@ -3,7 +3,7 @@ import server/scenarios { anonymous }
 import ../main { manager, with_server }
 import ./support/replies { is_conflict, is_refused_at }
 import ./support/requests { signed_in }
-import ./support/sample_plays { lion }
+import ./support/sample_plays { Role, edited, lion, one_after_another, with_change_time }
 
 with main
 
@@ -35,6 +35,29 @@ test "a play with a slip in it is refused, and says where" {
 
     expect manager().post("/plays", lion).status() == 201
     expect is_conflict("title_taken", manager().post("/plays", lion.replace("Lion", "LION")))
+  })
+}
+
+fn with_role_count(count: Size) -> Text {
+  one_after_another("Parade", List.filled_by(count, n => "Role {n}"))
+}
+
+test "a play that's past a limit is refused, and says where" {
+  with_server(() => {
+    languages = List.filled_by(11, n => "Language {n}")
+    for (field, past_limit) in [
+      ("roles", edited(lion, play => play.roles.clear())),
+      ("roles", edited(with_role_count(101), play => play.scenes.truncate(100))),
+      ("scenes", edited(lion, play => play.scenes.grow_to(101, play.scenes[0]))),
+      ("roles[0].languages", edited(lion, play => play.roles[0].languages = languages)),
+      ("scenes[0].seconds", edited(lion, play => play.scenes[0].seconds = 86_401)),
+      ("roles[0].change_seconds", with_change_time(lion, "Sidi", 86_401)),
+    ] {
+      expect is_refused_at(field, manager().post("/plays", past_limit))
+    }
+
+    expect manager().get("/plays").int_at("items.size") == 0
+    expect manager().post("/plays", with_role_count(100)).status() == 201
   })
 }
 

@@ -1,10 +1,10 @@
 // What the director is told about a play that has no confirmed cast.
 import tasks
-import server/scenarios { TestClient }
+import server/scenarios { Reply, TestClient }
 import ../main { manager, with_server }
 import ./support/replies { pairs, verdict_at }
 import ./support/requests { add_stop, reports, saturday, signed_in, with_lion_at_enugu }
-import ./support/sample_plays { lion }
+import ./support/sample_plays { lion, one_after_another }
 
 with main
 
@@ -62,6 +62,14 @@ test "one second too few blocks the play, and a rescue that's learned gets it on
   })
 }
 
+fn blocked_roles_in(reply: Reply) -> List<Text> {
+  expect reply.text_at("status") == "cannot_go_on"
+  List.filled_by(
+    reply.int_at("blocked_roles.size"),
+    i => reply.text_at("blocked_roles.{i}.role.name"),
+  )
+}
+
 // Only Ada and Chidi know the Crier, the Guard and the Drummer, who are all in the last scene.
 const shrine: Str = `
   {"title":"Shrine","roles":[
@@ -88,11 +96,25 @@ test "roles that aren't in the way aren't listed as blocked" {
     reports(signed_in("Chidi"), [1, 2, 4, 5, 6], [saturday])
     shown = verdict_at(1)
     expect pairs(shown, "rescues") == ["Guard: Bola", "Crier: Bola"]
-    listed = List.filled_by(
-      shown.int_at("blocked_roles.size"),
-      i => shown.text_at("blocked_roles.{i}.role.name"),
-    )
-    expect listed == ["Drummer", "Guard", "Crier"]
+    expect blocked_roles_in(shown) == ["Drummer", "Guard", "Crier"]
+  })
+}
+
+test "of several roles that nobody knows, just one is listed as blocked" {
+  with_server(() => {
+    _ = manager().post("/plays", one_after_another("Watch", ["King", "Guard", "Crier"]))
+    _ = add_stop("Enugu", saturday)
+    ada = signed_in("Ada")
+    reports(ada, [1], [saturday])
+    two_short = verdict_at(1)
+    expect blocked_roles_in(two_short) == ["Crier"]
+    expect two_short.json_at("blocked_roles.0.known_by") == "[]"
+    expect two_short.json_at("rescues") == "[]" and two_short.json_at("has_all_rescues") == "true"
+
+    reports(ada, [3], [])
+    one_short = verdict_at(1)
+    expect blocked_roles_in(one_short) == ["Guard"]
+      and pairs(one_short, "rescues") == ["Guard: Ada"]
   })
 }
 

@@ -4,7 +4,9 @@ import tasks
 import ../main { manager, restart, with_old_rows, with_server }
 import ./support/replies { is_conflict, is_refused_at }
 import ./support/requests { add_stop, reports, saturday, signed_in, with_ada_in_solos }
-import ./support/sample_plays { at_version, lion, solos, titled, with_change_time, with_version }
+import ./support/sample_plays {
+  at_version, edited, lion, solos, titled, with_change_time, with_version,
+}
 
 with main
 
@@ -61,7 +63,7 @@ test "of ten edits of one version that arrive together, just one is saved" {
 test "a version has to be a whole number from 1 up, and a new play can't have one" {
   with_server(() => {
     first = manager().post("/plays", solos).body
-    for bad in ["0", "-1", "1.5", `"1"`, "null", "true", "[1]"] {
+    for bad in ["0", "-1", "1.5", `"1"`, "null", "true", "[1]", "1e0", "9223372036854775808"] {
       refused = manager().put("/plays/1", with_version(first, bad))
       expect is_refused_at("version", refused)
     }

@@ -44,11 +44,22 @@ pub const drum: Str = `
   {"name":"Square","seconds":300,"roles":["Crier"]}]}
   `
 
+// Each role is alone in a scene of 300 seconds, and no costume takes any time to change.
+pub fn one_after_another(title: Str, role_names: [Text]) -> Text {
+  json.encode(Play {
+    id: none,
+    version: none,
+    title,
+    roles: role_names.map(name => Role { id: none, name, languages: [], change_seconds: 0 }),
+    scenes: role_names.map(name => Scene { name, seconds: 300, roles: [name] }),
+  })
+}
+
 // ## Editing
 // Each of these takes one of the plays above, or a play as the server sent it. It writes the result
 // just as the server would, so that can be compared with a reply.
 
-data Play is Json {
+pub data Play is Json {
   id: Int?,
   version: RawJson?,
   title: Text,
@@ -56,10 +67,10 @@ data Play is Json {
   scenes: List<Scene>,
 }
 
-data Role is Json { id: Int?, name: Text, languages: List<Text>, change_seconds: Int }
-data Scene is Json { name: Text, seconds: Int, roles: List<Text> }
+pub data Role is Json { id: Int?, name: Text, languages: List<Text>, change_seconds: Int }
+pub data Scene is Json { name: Text, seconds: Int, roles: List<Text> }
 
-fn edited(play_json: Str, change: fn(edit Play)) -> Text {
+pub fn edited(play_json: Str, change: fn(edit Play)) -> Text {
   var play = json.decode_strict<Play>(play_json)
   change(edit play)
   json.encode(play)
