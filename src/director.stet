@@ -7,6 +7,7 @@ import server/http
 import server/owned
 import server/verbs { Verbs }
 import ./access { Login, Staff }
+import ./casting/allowances
 import ./confirmations { NewCast }
 import ./plays
 import ./promises
@@ -22,8 +23,8 @@ pub fn add_routes(edit router: http.Router<Login>) {
   })
 }
 
-// A step takes up to about 10 ns. These keep the hardest page, or play, to a few seconds.
-const steps_in_a_page = 20_000_000
+// The steps for deciding each play. These keep the hardest page, or play, to a few seconds.
+const steps_in_a_page = allowances.fewest_steps
 const steps_alone = 400_000_000
 
 data Lineup is Json { stop: Stop, travelers: List<Named>, items: List<Verdict>, next: Text? }

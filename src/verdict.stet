@@ -4,6 +4,7 @@ part verdict_problems, verdict_proofs
 import format
 import json { Json }
 import sql { Row }
+import ./casting/allowances
 import ./casting/casting
 import ./casting/clashes
 import ./casting/effort
@@ -51,7 +52,7 @@ pub data Rescue { role: Named, actor: Named, new_languages: List<Text> }
 // `play` is as it's performed at the stop, with its intervals already cut.
 pub fn of_play(play: Play, travelers: [Traveler], confirmed: Confirmed, steps: Int) -> Verdict {
   require has_unique_ids(play, travelers)
-  proved require steps >= 20_000_000  // The claims about small plays need this many.
+  proved require steps >= allowances.fewest_steps
   claim result.play_id == play.id and result.title == play.title
   claim result.running_seconds == promises.running_seconds(play)
   claim if result.outcome.value is :can_go_on(staged) {

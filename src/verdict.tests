@@ -54,7 +54,7 @@ test "a change that has just enough time is no problem, and nor is an open role"
 
 test "a verdict lists its changes in the play's order, and an open role has no `from`" {
   confirmed = all_by(ada(), [11, 12])
-  shown = of_play(drum(120), [bola(), ada()], confirmed, 20_000_000)
+  shown = of_play(drum(120), [bola(), ada()], confirmed, allowances.fewest_steps)
   expect shown.confirmed is some(listed)
     and listed.map(part => part.role.name) == ["Guard", "Crier"]
   expect shown.outcome.value is :can_go_on(staged)
@@ -66,7 +66,7 @@ test "a verdict lists its changes in the play's order, and an open role has no `
 }
 
 test "a verdict with no confirmed cast says nothing of one" {
-  text = json.encode(of_play(drum(120), [bola(), ada()], Map(), 20_000_000))
+  text = json.encode(of_play(drum(120), [bola(), ada()], Map(), allowances.fewest_steps))
   expect text.contains("can_go_on")
   expect not ["confirmed", "problems", "changes"].any(word => text.contains(word))
 }

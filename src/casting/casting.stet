@@ -1,4 +1,5 @@
 // Casts one play from one day's travelers.
+import ./allowances
 import ./blame { Blame }
 import ./clashes { Clashes }
 import ./doubling
@@ -19,10 +20,6 @@ pub data Blocked {
   has_no_blameless_roles: Bool,  // It's false if the search for those ran out.
   rescues: Rescues,
 }
-
-// This is fixed, so that a proposal doesn't depend on which route asks for it. Trial and error may
-// take half as many again.
-const steps_to_mend = 50_000_000
 
 // `confirmed` has each role's confirmed actor, if it has one who is traveling.
 //
@@ -108,7 +105,8 @@ pub fn cast_play(play: Play, travelers: [Traveler], confirmed: Pins, steps: Int)
   // Mending is usually much quicker than casting afresh. It only ever finds a cast, so whether and
   // why a play is blocked has nothing to do with what was confirmed.
   is_fresh = confirmed.all(actor => actor is none)
-  if not is_fresh and mending.mend(conflicts, options, confirmed, steps_to_mend) is some(mended) {
+  if not is_fresh
+      and mending.mend(conflicts, options, confirmed, allowances.mending) is some(mended) {
     smallest = doubling.smallest_cast(conflicts, options, confirmed, mended.cast)
     proof stand_ins_could_add(play, travelers, conflicts, options, confirmed, smallest)
     return :goes_on(smallest, mended.has_fewest_changes)
@@ -120,7 +118,7 @@ pub fn cast_play(play: Play, travelers: [Traveler], confirmed: Pins, steps: Int)
       close = if is_fresh {
         none
       } else {
-        mending.close_cast(conflicts, options, confirmed, cast, steps_to_mend)
+        mending.close_cast(conflicts, options, confirmed, cast, allowances.mending.trial_and_error)
       }
 
       smallest = doubling.smallest_cast(conflicts, options, confirmed, close else cast)

@@ -205,20 +205,22 @@ test "plays of 30 roles are decided quickly, with all of their rescues" {
   var rng = random.new(2027)
   play = random_play(edit rng, 30, 20, each(10, 30))
   travelers = random_travelers(edit rng, play, each(8, 14, 20), each(15, 60))
-  expect is_finished(cast_afresh(play, travelers, 20_000_000))
+  expect is_finished(cast_afresh(play, travelers, allowances.fewest_steps))
 }
 
 test "a crowded play of 100 roles, with too few travelers, is decided quickly" {
   var rng = random.new(2027)
   play = random_play(edit rng, 100, 100, 40)
-  expect is_finished(cast_afresh(play, random_travelers(edit rng, play, 90, 90), 20_000_000))
+  expect is_finished(
+    cast_afresh(play, random_travelers(edit rng, play, 90, 90), allowances.fewest_steps)
+  )
 }
 
 test "each of 100 roles in one scene, with 99 travelers, is seen to be in the way" {
   roles = List.filled_by(100, id => Role { id, change_seconds: 0 })
   all = Set.of(roles.map(role => role.id))
   play = Play { roles, scenes: [Scene { seconds: 60, role_ids: all }] }
-  expect cast_afresh(play, List.filled(99, Traveler { parts: all }), 20_000_000)
+  expect cast_afresh(play, List.filled(99, Traveler { parts: all }), allowances.fewest_steps)
       is :blocked(blocked)
     and blocked.roles.size == 100
     and blocked.has_no_blameless_roles
@@ -228,7 +230,8 @@ test "each of 100 roles in one scene, with 99 travelers, is seen to be in the wa
 test "a play of 20 roles that needs 11 actors is seen to be blocked with 10" {
   var rng = random.new(43)
   play = random_play(edit rng, 20, 12, 30)
-  expect cast_afresh(play, random_travelers(edit rng, play, 10, 80), 20_000_000) is :blocked(_)
+  expect cast_afresh(play, random_travelers(edit rng, play, 10, 80), allowances.fewest_steps)
+    is :blocked(_)
 }
 
 // The most of these roles that all need different actors, found by trying every way to pick them.
@@ -253,7 +256,7 @@ test "a play with more clashing roles than there are travelers is blocked, and h
     play = random_play(edit rng, role_count, 12, percent_on)
     needed = most_apart(clashes.of_play(play), search.up_to(role_count))
     travelers = random_travelers(edit rng, play, needed - 1, 50 + rng.below(40))
-    expect cast_afresh(play, travelers, 20_000_000) is :blocked(blocked)
+    expect cast_afresh(play, travelers, allowances.fewest_steps) is :blocked(blocked)
       and blocked.rescues == Rescues { found: [], is_complete: true }
   }
 }
@@ -355,7 +358,7 @@ test "a dropout or two from a play of 20 roles, each known by four, gets the few
 
     for dropout in 0..1 + rng.below(2) { travelers[dropout].parts = Set() }
     confirmed: Pins = cast.map(actor => some(actor))
-    match cast_play(play, travelers, confirmed, 20_000_000) {
+    match cast_play(play, travelers, confirmed, allowances.fewest_steps) {
       :goes_on(mended, has_fewest_changes) => {
         expect has_fewest_changes and obeys_spec(play, travelers, mended)
         most_changes = max(most_changes, cost(confirmed, mended).0)

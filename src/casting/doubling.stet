@@ -1,13 +1,10 @@
 // Doubles roles, so that a cast needs as few actors as it can.
+import ./allowances
 import ./clashes { Clashes }
 import ./mending
 import ./pins { Pins }
 import ./rules
 import ./search { Budget, Options }
-
-// This is fixed, so that a play's cast doesn't depend on how long the search for a first one may
-// take.
-const steps = 20_000_000
 
 // Someone else in the cast could add this role to their own.
 pub spec fn is_stand_in(
@@ -65,8 +62,8 @@ pub spec fn needs_everyone(
   }
 }
 
-// Returns a cast with the fewest actors, or the best that was found within `steps`. It keeps at
-// least as many of the confirmed roles as `first` does, though perhaps not the same ones.
+// Returns a cast with the fewest actors, or the best that was found within its allowance. It keeps
+// at least as many of the confirmed roles as `first` does, though perhaps not the same ones.
 pub fn smallest_cast(
   clashes: Clashes,
   options: Options,
@@ -80,7 +77,7 @@ pub fn smallest_cast(
   claim needs_everyone(clashes, options, confirmed, result)
   claim has_no_needless_changes(clashes, options, confirmed, result)
 
-  var best = copy first, budget = Budget { steps }
+  var best = copy first, budget = Budget { steps: allowances.doubling }
 
   // Start with those who are already in the cast. That's quick, and gives the full search a lower
   // number to beat.

@@ -1,6 +1,7 @@
 // The most steps that the search can take, so that it can't give up on a play for no reason. These
 // are worst cases, for `roles` roles that each have at most `choices` actors. Real plays take far
 // fewer.
+import ./allowances
 
 pub spec fn has_at_most(options: [List<Size>], choices: Int) -> Bool {
   every actors in options { actors.size <= choices }
@@ -83,9 +84,11 @@ pub spec fn to_list_rescues(roles: Int, travelers: Int) -> Int {
 
 // What those bounds come to, for the fewest steps that a route allows.
 pub proof fn small_plays_are_quick(roles: Size, travelers: Size) {
-  claim if roles <= 10 { to_decide(roles, 2) < 20_000_000 }
-  claim if roles <= 7 { to_decide(roles, 3) < 20_000_000 }
-  claim if roles <= 8 { to_narrow(roles, 2) < 20_000_000 }
-  claim if roles <= 6 { to_narrow(roles, 3) < 20_000_000 }
-  claim if roles <= 4 and travelers <= 4 { to_list_rescues(roles, travelers) < 20_000_000 }
+  claim if roles <= 10 { to_decide(roles, 2) < allowances.fewest_steps }
+  claim if roles <= 7 { to_decide(roles, 3) < allowances.fewest_steps }
+  claim if roles <= 8 { to_narrow(roles, 2) < allowances.fewest_steps }
+  claim if roles <= 6 { to_narrow(roles, 3) < allowances.fewest_steps }
+  claim if roles <= 4 and travelers <= 4 {
+    to_list_rescues(roles, travelers) < allowances.fewest_steps
+  }
 }

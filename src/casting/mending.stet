@@ -6,6 +6,7 @@
 // anywhere near the confirmed cast, so nearby.stet gives it a close one to beat.
 part mending_proofs
 
+import ./allowances
 import ./clashes { Clashes }
 import ./nearby
 import ./pins { Pins }
@@ -29,7 +30,12 @@ pub fn kept(pinned: Pins, cast: [Size]) -> Size {
 }
 
 // Returns none if the play can't be cast, or if the steps ran out before any cast was found.
-pub fn mend(clashes: Clashes, options: Options, confirmed: Pins, steps: Int) -> Mended? {
+pub fn mend(
+  clashes: Clashes,
+  options: Options,
+  confirmed: Pins,
+  steps: allowances.Mending,
+) -> Mended? {
   proved require confirmed.size == options.size
   claim if result is some(mended) { search.fits_all(clashes, options, mended.cast) }
   claim if result is some(mended) and mended.has_fewest_changes {
@@ -40,7 +46,7 @@ pub fn mend(clashes: Clashes, options: Options, confirmed: Pins, steps: Int) -> 
     }
   }
 
-  claim if steps > 0
+  claim if steps.first_search > 0
       and pins.are_possible(options, confirmed)
       and pins.is_whole(clashes, confirmed) {
     result is some(mended) and mended.has_fewest_changes and rules.keeps_all(confirmed, mended.cast)
@@ -51,20 +57,22 @@ pub fn mend(clashes: Clashes, options: Options, confirmed: Pins, steps: Int) -> 
   proof only_possible_are_kept(clashes, options, confirmed, pinned)
 
   // A short search settles most plays. The rest of it is of most use against a cast that's close.
-  first_steps = steps.ceil_div(10)
-  if improve(clashes, options, pinned, first_steps, edit best, edit knots) {
+  if improve(clashes, options, pinned, steps.first_search, edit best, edit knots) {
     return Mended { cast: try best, has_fewest_changes: true }
   }
 
-  if close_cast(clashes, options, confirmed, best, steps) is some(close) { best = close }
+  if close_cast(clashes, options, confirmed, best, steps.trial_and_error) is some(close) {
+    best = close
+  }
+
   if best is none { return none }
 
-  has_fewest_changes = improve(clashes, options, pinned, steps - first_steps, edit best, edit knots)
+  has_fewest_changes = improve(clashes, options, pinned, steps.last_search, edit best, edit knots)
   Mended { cast: try best, has_fewest_changes }
 }
 
 // Looks for a cast that's close to the confirmed one, starting from one that's `known` if there is
-// one. It may not be the closest. This takes half of `steps`.
+// one. It may not be the closest.
 pub fn close_cast(
   clashes: Clashes,
   options: Options,
@@ -77,7 +85,7 @@ pub fn close_cast(
 
   pinned = possible(options, confirmed)
   start: Pins = if known is some(cast) { cast.map(actor => some(actor)) } else { copy pinned }
-  suggested = try nearby.suggest(clashes, options, pinned, start, steps / 2)
+  suggested = try nearby.suggest(clashes, options, pinned, start, steps)
 
   // With no open roles to search, this only checks it.
   var budget = Budget { steps: 0 }

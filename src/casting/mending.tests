@@ -2,8 +2,16 @@ import random
 
 const plenty = 20_000_000
 
+// The steps are shared among the stages in the same proportions as in allowances.stet.
 fn mended(options: Options, scenes: [List<Size>], confirmed: Pins, steps: Int = plenty) -> Mended? {
-  mend(clashes.of_scenes(options.size, scenes), options, confirmed, steps)
+  first_search = steps.ceil_div(10)
+  stages = allowances.Mending {
+    first_search,
+    trial_and_error: steps / 2,
+    last_search: steps - first_search,
+  }
+
+  mend(clashes.of_scenes(options.size, scenes), options, confirmed, stages)
 }
 
 test "a role is only moved to make room for another" {
@@ -116,8 +124,7 @@ test "trial and error finds a small play's closest cast, from the confirmed one 
     casts = every_cast(options, scenes)
     fewest = casts.map(cast => changes(confirmed, cast)).min()
     for known in [none, rng.choice(casts).map(cast => copy cast)] {
-      close =
-        close_cast(clashes.of_scenes(options.size, scenes), options, confirmed, known, 100_000)
+      close = close_cast(clashes.of_scenes(options.size, scenes), options, confirmed, known, 50_000)
       expect close.map(cast => changes(confirmed, cast)) == fewest
       if close is some(cast) { expect casts.has(cast) }
     }
