@@ -4,7 +4,7 @@ import ./blame { Blame }
 import ./clashes { Clashes }
 import ./doubling
 import ./effort
-import ./mending
+import ./mending { Proposal }
 import ./pins { Pins }
 import ./rescues { Rescues }
 import ./rules { Play, Traveler }
@@ -24,7 +24,7 @@ pub data Blocked {
 // `confirmed` has each role's confirmed actor, if it has one who is traveling.
 //
 // Deciding whether the play can go on may take `steps`. So may narrowing down its blocked roles,
-// and so may finding its rescues.
+// and so may finding its rescues. allowances.stet says what a proposal may take.
 pub fn cast_play(play: Play, travelers: [Traveler], confirmed: Pins, steps: Int) -> Casting {
   proved require confirmed.size == play.roles.size
   claim if result is :goes_on(cast, _) { rules.is_valid(play, travelers, cast) }
@@ -104,36 +104,60 @@ pub fn cast_play(play: Play, travelers: [Traveler], confirmed: Pins, steps: Int)
 
   // Mending is usually much quicker than casting afresh. It only ever finds a cast, so whether and
   // why a play is blocked has nothing to do with what was confirmed.
-  is_fresh = confirmed.all(actor => actor is none)
-  if not is_fresh
-      and mending.mend(conflicts, options, confirmed, allowances.mending) is some(mended) {
-    smallest = doubling.smallest_cast(conflicts, options, confirmed, mended.cast)
-    proof stand_ins_could_add(play, travelers, conflicts, options, confirmed, smallest)
-    return :goes_on(smallest, mended.has_fewest_changes)
+  mended = if confirmed.any(actor => actor is not none) {
+    mending.mend(conflicts, options, confirmed, allowances.mending)
+  } else {
+    none
   }
 
   var budget = Budget { steps }
-  match search.solve_all(conflicts, options, edit budget) {
-    :found(cast) => {
-      close = if is_fresh {
-        none
-      } else {
-        mending.close_cast(conflicts, options, confirmed, cast, allowances.mending.trial_and_error)
-      }
+  proposal = mended else match search.solve_all(conflicts, options, edit budget) {
+    :found(fresh) => from_fresh_cast(conflicts, options, confirmed, fresh)
+    :stuck(stuck) => return :blocked(explained(conflicts, options, stuck, travelers.size, steps))
+    :gave_up => return :undecided
+  }
 
-      smallest = doubling.smallest_cast(conflicts, options, confirmed, close else cast)
-      proof stand_ins_could_add(play, travelers, conflicts, options, confirmed, smallest)
-      :goes_on(smallest, is_fresh)
-    }
-    :stuck(stuck) => {
-      Blame { roles, is_complete } = blame.narrow(conflicts, options, stuck, steps)
-      :blocked(Blocked {
-        roles,
-        has_no_blameless_roles: is_complete,
-        rescues: rescues.find(conflicts, options, roles, travelers.size, steps),
-      })
-    }
-    :gave_up => :undecided
+  cast = doubling.smallest_cast(conflicts, options, confirmed, proposal.cast)
+  proof stand_ins_could_add(play, travelers, conflicts, options, confirmed, cast)
+  :goes_on(cast, proposal.has_fewest_changes)
+}
+
+// What to propose, given a cast that was found without looking at the confirmed one.
+fn from_fresh_cast(
+  conflicts: Clashes,
+  options: Options,
+  confirmed: Pins,
+  fresh: [Size],
+) -> Proposal {
+  proved require confirmed.size == options.size
+
+  // With nothing confirmed, no cast has fewer changes than another.
+  if confirmed.all(actor => actor is none) {
+    return Proposal { cast: copy fresh, has_fewest_changes: true }
+  }
+
+  // Mending has already used trial and error, but it had to start from the confirmed roles, and
+  // never completed a cast. Starting from a whole one, it can only get closer.
+  steps = allowances.mending.trial_and_error
+  close = mending.close_cast(conflicts, options, confirmed, copy fresh, steps)
+  Proposal { cast: close else copy fresh, has_fewest_changes: false }
+}
+
+fn explained(
+  conflicts: Clashes,
+  options: Options,
+  stuck: [Size],
+  actor_count: Size,
+  steps: Int,
+) -> Blocked {
+  proved require search.are_roles(stuck, options.size),
+    search.is_hopeless(conflicts, options, stuck)
+
+  Blame { roles, is_complete } = blame.narrow(conflicts, options, stuck, steps)
+  Blocked {
+    roles,
+    has_no_blameless_roles: is_complete,
+    rescues: rescues.find(conflicts, options, roles, actor_count, steps),
   }
 }
 

@@ -13,7 +13,7 @@ import ./pins { Pins }
 import ./rules
 import ./search { Budget, Options }
 
-pub data Mended { cast: List<Size>, has_fewest_changes: Bool }
+pub data Proposal { cast: List<Size>, has_fewest_changes: Bool }
 
 type Answer = found(List<Size>) | impossible | gave_up
 
@@ -35,7 +35,7 @@ pub fn mend(
   options: Options,
   confirmed: Pins,
   steps: allowances.Mending,
-) -> Mended? {
+) -> Proposal? {
   proved require confirmed.size == options.size
   claim if result is some(mended) { search.fits_all(clashes, options, mended.cast) }
   claim if result is some(mended) and mended.has_fewest_changes {
@@ -58,7 +58,7 @@ pub fn mend(
 
   // A short search settles most plays. The rest of it is of most use against a cast that's close.
   if improve(clashes, options, pinned, steps.first_search, edit best, edit knots) {
-    return Mended { cast: try best, has_fewest_changes: true }
+    return Proposal { cast: try best, has_fewest_changes: true }
   }
 
   if close_cast(clashes, options, confirmed, best, steps.trial_and_error) is some(close) {
@@ -68,7 +68,7 @@ pub fn mend(
   if best is none { return none }
 
   has_fewest_changes = improve(clashes, options, pinned, steps.last_search, edit best, edit knots)
-  Mended { cast: try best, has_fewest_changes }
+  Proposal { cast: try best, has_fewest_changes }
 }
 
 // Looks for a cast that's close to the confirmed one, starting from one that's `known` if there is

@@ -3,7 +3,12 @@ import random
 const plenty = 20_000_000
 
 // The steps are shared among the stages in the same proportions as in allowances.stet.
-fn mended(options: Options, scenes: [List<Size>], confirmed: Pins, steps: Int = plenty) -> Mended? {
+fn mended(
+  options: Options,
+  scenes: [List<Size>],
+  confirmed: Pins,
+  steps: Int = plenty,
+) -> Proposal? {
   first_search = steps.ceil_div(10)
   stages = allowances.Mending {
     first_search,
@@ -16,12 +21,12 @@ fn mended(options: Options, scenes: [List<Size>], confirmed: Pins, steps: Int = 
 
 test "a role is only moved to make room for another" {
   expect mended([[0, 3], [2], [0, 2]], [[0, 1], [1, 2]], [3, 1, 2])
-    == Mended { cast: [3, 2, 0], has_fewest_changes: true }
+    == Proposal { cast: [3, 2, 0], has_fewest_changes: true }
 }
 
 test "one role is given up to keep two" {
   expect mended([[0, 1], [0, 1], [0, 1]], [[0, 1], [0, 2]], [0, 0, 0])
-    == Mended { cast: [1, 0, 0], has_fewest_changes: true }
+    == Proposal { cast: [1, 0, 0], has_fewest_changes: true }
 }
 
 test "a play that can't be cast isn't mended" {
@@ -31,7 +36,7 @@ test "a play that can't be cast isn't mended" {
 test "a whole cast that still fits is kept, however few the steps" {
   everyone = search.up_to(100)
   expect mended(List.filled(100, everyone), [everyone], everyone.map(actor => some(actor)), 1)
-    == Mended { cast: everyone, has_fewest_changes: true }
+    == Proposal { cast: everyone, has_fewest_changes: true }
 }
 
 // Everyone is on stage at once, and only knows the roles that are just before their own. So the
