@@ -6,11 +6,18 @@ import ./search { Budget, Options, Outcome }
 // The actor that each role is pinned to, or none if it's open.
 pub type Pins = List<Size?>
 
+pub spec fn count(pins: Pins) -> Int { pins.count(pin => pin is not none) }
+
 // Each role is pinned to one of its own options, if at all.
 pub spec fn are_possible(options: Options, pins: Pins) -> Bool {
   pins.size == options.size and every role, pin in pins {
     if pin is some(actor) { options[role].has(actor) }
   }
+}
+
+// These are some of `all`.
+pub spec fn are_within(pins: Pins, all: Pins) -> Bool {
+  pins.size == all.size and every role, pin in pins { pin is none or pin == all[role] }
 }
 
 pub spec fn breaks(pins: Pins, roles: [Size], cast: [Size]) -> Bool {

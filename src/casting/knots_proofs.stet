@@ -1,22 +1,4 @@
-part of mending
-
-spec fn pin_count(pinned: Pins) -> Int { pinned.count(pin => pin is not none) }
-
-spec fn is_within(pinned: Pins, all: Pins) -> Bool {
-  pinned.size == all.size and every role, pin in pinned { pin is none or pin == all[role] }
-}
-
-spec fn is_possible_part(options: Options, confirmed: Pins, pinned: Pins) -> Bool {
-  pins.are_possible(options, pinned)
-    and is_within(pinned, confirmed)
-    and every role, pin in confirmed {
-      if pin is some(actor) and options[role].has(actor) { pinned[role] == actor }
-    }
-}
-
-spec fn are_knots(clashes: Clashes, options: Options, pinned: Pins, knots: [List<Size>]) -> Bool {
-  every knot in knots { pins.is_knot(clashes, options, pinned, knot) }
-}
+part of knots
 
 spec fn holds(pinned: Pins, held: [Bool], cast: [Size]) -> Bool {
   held.size == pinned.size == cast.size and every role, is_held in held {
@@ -57,19 +39,6 @@ spec fn lost_among(pinned: Pins, is_counted: [Bool], cast: [Size]) -> Int {
 }
 
 // ## Counting
-
-proof fn only_possible_are_kept(clashes: Clashes, options: Options, confirmed: Pins, pinned: Pins) {
-  require is_possible_part(options, confirmed, pinned)
-  claim every cast: List<Size> {
-    if search.fits_all(clashes, options, cast) {
-      rules.kept(pinned, cast) == rules.kept(confirmed, cast)
-    }
-  }
-}
-
-proof fn keeps_every_pin(pinned: Pins, cast: [Size]) {
-  claim if rules.keeps_all(pinned, cast) { rules.kept(pinned, cast) == pin_count(pinned) }
-}
 
 proof fn knot_costs_a_pin(pinned: Pins, knot: [Size], before: [Bool], after: [Bool]) {
   require before.size == after.size == pinned.size
