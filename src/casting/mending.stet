@@ -148,7 +148,7 @@ pub fn keeping(
   }
 
   // No role has to be kept, as when nothing is confirmed, so any cast will do. The plain search
-  // finds one without paying to pin roles and then unpin them.
+  // finds one without spending any of the budget on pins.
   if goal == 0 {
     :found(cast) = search.solve_all(clashes, options, edit budget) else return none
     return cast

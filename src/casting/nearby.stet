@@ -51,6 +51,18 @@ type Trial {
 // This is added to the cost of undoing a recent move, so it's only done if there's no other.
 const barred = 1 << 40
 
+// A move counts as recent for this many turns, and for a few more by chance, which breaks cycles.
+const fewest_turns_barred = 3
+const most_extra_turns_barred = 2
+
+// What each open role's weight grows by, whenever another role is filled.
+const weight_for_waiting = 2
+
+// Every so often each weight is halved, so that old trouble is forgotten. A little is added back,
+// so that none falls to nothing.
+const turns_between_halvings = 1000
+const weight_added_back = 2
+
 fn Trial.new(clashes: Clashes, options: Options, pinned: Pins, steps: Int) -> Trial {
   roles = search.up_to(options.size)
   actor_count = options.flat_map(actors => actors.map(actor => actor + 1)).max() else 0
@@ -81,7 +93,8 @@ fn Trial.give(edit self, role: Size, actor: Size) {
   for other in @neighbors[role].filter(other => @cast[other] == actor) {
     @set(other, none)
     @open.push(other)
-    @barred_until[other][actor] = @turn + 3 + @rng.below(3)
+    @barred_until[other][actor] =
+      @turn + fewest_turns_barred + @rng.below(most_extra_turns_barred + 1)
   }
 
   @set(role, actor)
@@ -110,12 +123,14 @@ fn Trial.pick(edit self, choices: [Size], costs: [Int]) -> Size {
 fn Trial.fill_one(edit self, options: Options) {
   role = @open.swap_remove(@rng.below(@open.size))
   var costs = @costs(role)
+
+  // The role leans toward its confirmed actor, by half of its own weight.
   if @pinned[role] is some(actor) { costs[actor] -= @weights[role] / 2 }
   @give(role, @pick(options[role], options[role].map(actor => costs[actor])))
 
-  for each in @open { @weights[each] += 2 }
-  if @turn % 1000 == 0 {
-    for edit weight in @weights { weight = weight / 2 + 2 }
+  for each in @open { @weights[each] += weight_for_waiting }
+  if @turn % turns_between_halvings == 0 {
+    for edit weight in @weights { weight = weight / 2 + weight_added_back }
   }
 }
 
