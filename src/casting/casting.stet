@@ -5,6 +5,7 @@ import ./clashes { Clashes }
 import ./doubling
 import ./effort
 import ./mending { Proposal }
+import ./needless
 import ./pins { Pins }
 import ./rescues { Rescues }
 import ./rules { Play, Traveler }
@@ -117,8 +118,9 @@ pub fn cast_play(play: Play, travelers: [Traveler], confirmed: Pins, steps: Int)
     :gave_up => return :undecided
   }
 
-  cast = doubling.smallest_cast(conflicts, options, confirmed, proposal.cast)
-  proof stand_ins_could_add(play, travelers, conflicts, options, confirmed, cast)
+  doubled = doubling.smallest_cast(conflicts, options, confirmed, proposal.cast)
+  cast = needless.drop_changes_and_actors(conflicts, options, confirmed, doubled)
+  proof nothing_is_needless_by_the_rules(play, travelers, conflicts, options, confirmed, cast)
   :goes_on(cast, proposal.has_fewest_changes)
 }
 
@@ -181,8 +183,8 @@ pub proof fn only_settles_undecided(
   }
 }
 
-// Whoever could add a role, by the rules, is a stand-in for it, or could have it back.
-proof fn stand_ins_could_add(
+// needless.stet goes by clashes and options. This says the same of the play and its travelers.
+proof fn nothing_is_needless_by_the_rules(
   play: Play,
   travelers: [Traveler],
   conflicts: Clashes,
@@ -201,8 +203,8 @@ proof fn stand_ins_could_add(
     every actor, traveler in travelers { options[at].has(actor) == traveler.parts.has(role.id) }
   }
 
-  require doubling.needs_everyone(conflicts, options, confirmed, cast)
-  require doubling.has_no_needless_changes(conflicts, options, confirmed, cast)
+  require needless.needs_everyone(conflicts, options, confirmed, cast)
+  require needless.has_no_needless_changes(conflicts, options, confirmed, cast)
   claim rules.needs_everyone(play, travelers, confirmed, cast)
   claim rules.has_no_needless_changes(play, travelers, confirmed, cast)
 }
