@@ -402,18 +402,23 @@ pub spec fn has_easiest_first(rescues: [Rescue]) -> Bool {
   }
 }
 
-// ## Plays that are always decided
+// ## Plays so small that a search never runs out
 
-// So small that even trying every cast is quick.
-pub spec fn is_small(play: Play, travelers: [Traveler]) -> Bool {
+// Even trying every cast is quick.
+pub spec fn is_small_enough_to_decide(play: Play, travelers: [Traveler]) -> Bool {
   (play.roles.size <= 10 and is_known_by_at_most(play, travelers, 2))
     or (play.roles.size <= 7 and is_known_by_at_most(play, travelers, 3))
 }
 
-// So small that it's quick to do that once for each role.
-pub spec fn is_very_small(play: Play, travelers: [Traveler]) -> Bool {
+// It's quick to do that once for each role, to find which are in the way.
+pub spec fn is_small_enough_to_narrow(play: Play, travelers: [Traveler]) -> Bool {
   (play.roles.size <= 8 and is_known_by_at_most(play, travelers, 2))
     or (play.roles.size <= 6 and is_known_by_at_most(play, travelers, 3))
+}
+
+// It's quick to do that once for each role and each traveler who could learn it.
+pub spec fn is_small_enough_to_list_rescues(play: Play, travelers: [Traveler]) -> Bool {
+  play.roles.size <= 4 and travelers.size <= 4
 }
 
 pub spec fn is_known_by_at_most(play: Play, travelers: [Traveler], limit: Int) -> Bool {

@@ -125,15 +125,17 @@ pub fn of_play(play: Play, travelers: [Traveler], confirmed: Confirmed, steps: I
       and every rescue in blocked.rescues { promises.has_its_languages(play, travelers, rescue) }
   }
 
-  claim if promises.is_small(play, travelers) { result.outcome.value is not :undecided }
+  claim if promises.is_small_enough_to_decide(play, travelers) {
+    result.outcome.value is not :undecided
+  }
+
   claim if result.outcome.value is :cannot_go_on(blocked)
-      and promises.is_very_small(play, travelers) {
+      and promises.is_small_enough_to_narrow(play, travelers) {
     promises.has_no_blameless_roles(play, travelers, blocked.blocked_roles)
   }
 
   claim if result.outcome.value is :cannot_go_on(blocked)
-      and play.roles.size <= 4
-      and travelers.size <= 4 {
+      and promises.is_small_enough_to_list_rescues(play, travelers) {
     blocked.has_all_rescues
   }
 
