@@ -1,5 +1,5 @@
 // What the director is told about one play at one stop, with names in place of positions.
-part verdict_problems, verdict_proofs, verdict_rescues
+part verdict_problems, verdict_proofs, verdict_rescues, verdict_translation
 
 import format
 import json { Json }
@@ -139,21 +139,21 @@ pub fn of_play(play: Play, travelers: [Traveler], confirmed: Confirmed, steps: I
     blocked.has_all_rescues
   }
 
-  timed = timings(play)
-  company = travelers.map(traveler => rules.Traveler { parts: traveler.parts })
-  pinned = pins_of(play, travelers, confirmed)
-  proof same_doubles(play, timed)
-  proof stays_whole(play, travelers, timed, company, confirmed, pinned)
-  proof stays_small(play, travelers, timed, company)
+  translation = Translation(play, travelers, confirmed)
+  proof same_doubles(play, translation.timed)
+  proof translation.sound_cast_carries_back()
+  proof translation.small_size_carries_back()
   proof effort.small_plays_are_quick(play.roles.size, travelers.size)
 
-  outcome: Outcome = match casting.cast_play(timed, company, pinned, steps) {
+  outcome: Outcome = match casting.cast_play(
+    translation.timed, translation.company, translation.pinned, steps,
+  ) {
     :goes_on(cast, has_fewest_changes) => {
       shown = parts_of(play, travelers, cast)
       spec actors = shown.map(part => part.actor.id)
-      proof stays_needed(play, travelers, timed, company, confirmed, pinned, cast, actors)
-      proof stays_moved(play, travelers, timed, company, confirmed, pinned, cast, actors)
-      proof stays_fewest(play, travelers, timed, company, confirmed, pinned, cast, actors)
+      proof translation.need_for_everyone_carries_over(cast, actors)
+      proof translation.lack_of_needless_changes_carries_over(cast, actors)
+      proof translation.fewest_changes_carry_over(cast, actors)
       prove if promises.has_no_open_roles(play, confirmed)
           and promises.is_sound(play, travelers, confirmed) {
         every part in shown {
@@ -165,16 +165,10 @@ pub fn of_play(play: Play, travelers: [Traveler], confirmed: Confirmed, steps: I
     }
     :blocked(blocked) => {
       explanation = explained(play, travelers, blocked)
-      proof stays_blocked(play, travelers, timed, company, blocked.roles, explanation.blocked_roles)
-      proof stays_in_the_way(
-        play, travelers, timed, company, blocked.roles, explanation.blocked_roles,
-      )
-      proof rescues_work(
-        play, travelers, timed, company, blocked.rescues.found, explanation.rescues,
-      )
-      proof none_is_missing(
-        play, travelers, timed, company, blocked.rescues.found, explanation.rescues,
-      )
+      proof translation.blockage_carries_over(blocked.roles, explanation.blocked_roles)
+      proof translation.blame_carries_over(blocked.roles, explanation.blocked_roles)
+      proof translation.working_rescues_carry_over(blocked.rescues.found, explanation.rescues)
+      proof translation.complete_rescues_carry_over(blocked.rescues.found, explanation.rescues)
       :cannot_go_on(explanation)
     }
     :undecided => :undecided
@@ -188,29 +182,6 @@ pub fn of_play(play: Play, travelers: [Traveler], confirmed: Confirmed, steps: I
     confirmed: if confirmed.is_empty() { none } else { confirmed_parts(play, confirmed) },
     problems: if confirmed.is_empty() { none } else { problems(play, travelers, confirmed) },
   }
-}
-
-fn timings(play: Play) -> rules.Play {
-  claim is_copy(play, result)
-
-  rules.Play {
-    roles: play.roles.map(role => rules.Role { id: role.id, change_seconds: role.change_seconds }),
-    scenes: play.scenes.map(scene => rules.Scene {
-      seconds: scene.seconds,
-      role_ids: scene.role_ids,
-    }),
-  }
-}
-
-// Each role's confirmed actor, by their position among the travelers.
-fn pins_of(play: Play, travelers: [Traveler], confirmed: Confirmed) -> Pins {
-  proved require promises.has_unique_ids(play, travelers)
-  claim is_pinned(play, travelers, confirmed, result)
-
-  play.roles.map(role => {
-    actor = try confirmed.get(role.id)
-    travelers.find_where(traveler => traveler.id == actor.id)
-  })
 }
 
 fn confirmed_parts(play: Play, confirmed: Confirmed) -> List<Part> {

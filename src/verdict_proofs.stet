@@ -1,17 +1,6 @@
-// Carries what casting/ proves, about positions in a copy of the play, over to promises.stet.
+// What casting/ proves is about positions in a copy of the play. These carry that over to the play
+// itself, in the words of promises.stet, or carry a fact about the play back to the copy.
 part of verdict
-
-spec fn is_copy(play: Play, timed: rules.Play) -> Bool {
-  timed.roles.size == play.roles.size
-    and every at, role in play.roles {
-      timed.roles[at].id == role.id and timed.roles[at].change_seconds == role.change_seconds
-    }
-    and timed.scenes.size == play.scenes.size
-    and every at, scene in play.scenes {
-      timed.scenes[at].seconds == scene.seconds
-        and identical(timed.scenes[at].role_ids, scene.role_ids)
-    }
-}
 
 // Two roles can have one actor in the copy just when they can in the performed play.
 proof fn same_doubles(play: Play, timed: rules.Play) {
@@ -43,23 +32,9 @@ spec fn reports_pairs_before(play: Play, confirmed: Confirmed, found: [Problem],
   }
 }
 
-// Each role is pinned to a traveler just if that's its confirmed actor.
-spec fn is_pinned(play: Play, travelers: [Traveler], confirmed: Confirmed, pinned: Pins) -> Bool {
-  pinned.size == play.roles.size and every at, role in play.roles {
-    every position, traveler in travelers {
-      (pinned[at] == position) == promises.is_confirmed(confirmed, role.id, traveler.id)
-    }
-  }
-}
-
 spec fn is_same_cast(travelers: [Traveler], cast: [Size], actors: [Int]) -> Bool {
   actors.size == cast.size
     and every at, actor in cast { actor < travelers.size and actors[at] == travelers[actor].id }
-}
-
-spec fn is_company(travelers: [Traveler], company: [rules.Traveler]) -> Bool {
-  company.size == travelers.size <= 1 << 48
-    and every at, traveler in travelers { identical(company[at].parts, traveler.parts) }
 }
 
 // The same cast, with each actor's position among the travelers in place of their id.
@@ -78,219 +53,131 @@ spec fn positions_of(travelers: [Traveler], actors: [Int]) -> [Size] {
 }
 
 // Whoever could add a role in the performed play could add it in the copy too.
-proof fn stays_needed(
-  play: Play,
-  travelers: [Traveler],
-  timed: rules.Play,
-  company: [rules.Traveler],
-  confirmed: Confirmed,
-  pinned: Pins,
-  cast: [Size],
-  actors: [Int],
-) {
-  require promises.has_unique_ids(play, travelers),
-    is_copy(play, timed),
-    is_company(travelers, company)
-  require is_pinned(play, travelers, confirmed, pinned), is_same_cast(travelers, cast, actors)
-  require rules.needs_everyone(timed, company, pinned, cast)
-  claim promises.needs_everyone(play, travelers, confirmed, actors)
+proof fn Translation.need_for_everyone_carries_over(self, cast: [Size], actors: [Int]) {
+  require is_same_cast(@travelers, cast, actors)
+  require rules.needs_everyone(@timed, @company, @pinned, cast)
+  claim promises.needs_everyone(@play, @travelers, @confirmed, actors)
 
-  same_doubles(play, timed)
-  prove every at, role in play.roles {
+  same_doubles(@play, @timed)
+  prove every at, role in @play.roles {
     every other in 0..cast.size {
-      if promises.could_add(play, travelers, actors, actors[other], role) {
-        rules.could_add(timed, company, cast, cast[other], timed.roles[at])
+      if promises.could_add(@play, @travelers, actors, actors[other], role) {
+        rules.could_add(@timed, @company, cast, cast[other], @timed.roles[at])
       }
     }
   }
 }
 
 // A role that could go back in the performed play could go back in the copy too.
-proof fn stays_moved(
-  play: Play,
-  travelers: [Traveler],
-  timed: rules.Play,
-  company: [rules.Traveler],
-  confirmed: Confirmed,
-  pinned: Pins,
-  cast: [Size],
-  actors: [Int],
-) {
-  require promises.has_unique_ids(play, travelers),
-    is_copy(play, timed),
-    is_company(travelers, company)
-  require is_pinned(play, travelers, confirmed, pinned), is_same_cast(travelers, cast, actors)
-  require rules.has_no_needless_changes(timed, company, pinned, cast)
-  claim promises.has_no_needless_changes(play, travelers, confirmed, actors)
+proof fn Translation.lack_of_needless_changes_carries_over(self, cast: [Size], actors: [Int]) {
+  require is_same_cast(@travelers, cast, actors)
+  require rules.has_no_needless_changes(@timed, @company, @pinned, cast)
+  claim promises.has_no_needless_changes(@play, @travelers, @confirmed, actors)
 
-  same_doubles(play, timed)
+  same_doubles(@play, @timed)
 }
 
-proof fn keeps_as_many(
-  play: Play,
-  travelers: [Traveler],
-  confirmed: Confirmed,
-  pinned: Pins,
-  cast: [Size],
-  actors: [Int],
-) {
-  require is_pinned(play, travelers, confirmed, pinned), is_same_cast(travelers, cast, actors)
-  claim promises.kept(play, confirmed, actors) == rules.kept(pinned, cast)
+proof fn Translation.keeps_as_many(self, cast: [Size], actors: [Int]) {
+  require is_same_cast(@travelers, cast, actors)
+  claim promises.kept(@play, @confirmed, actors) == rules.kept(@pinned, cast)
 }
 
-proof fn stays_valid(
-  play: Play,
-  travelers: [Traveler],
-  timed: rules.Play,
-  company: [rules.Traveler],
-  actors: [Int],
-) {
-  require promises.has_unique_ids(play, travelers),
-    is_copy(play, timed),
-    is_company(travelers, company)
-  require promises.is_valid(play, travelers, actors)
-  claim rules.is_valid(timed, company, positions_of(travelers, actors))
-  claim is_same_cast(travelers, positions_of(travelers, actors), actors)
+proof fn Translation.valid_cast_carries_back(self, actors: [Int]) {
+  require promises.is_valid(@play, @travelers, actors)
+  claim rules.is_valid(@timed, @company, positions_of(@travelers, actors))
+  claim is_same_cast(@travelers, positions_of(@travelers, actors), actors)
 
-  same_doubles(play, timed)
+  same_doubles(@play, @timed)
 }
 
 // A cast that kept more of the performed play's confirmed roles would keep more in the copy too.
-proof fn stays_fewest(
-  play: Play,
-  travelers: [Traveler],
-  timed: rules.Play,
-  company: [rules.Traveler],
-  confirmed: Confirmed,
-  pinned: Pins,
-  cast: [Size],
-  actors: [Int],
-) {
-  require promises.has_unique_ids(play, travelers),
-    is_copy(play, timed),
-    is_company(travelers, company)
-  require is_pinned(play, travelers, confirmed, pinned), is_same_cast(travelers, cast, actors)
+proof fn Translation.fewest_changes_carry_over(self, cast: [Size], actors: [Int]) {
+  require is_same_cast(@travelers, cast, actors)
   claim if every other: List<Size> {
-    if rules.is_valid(timed, company, other) {
-      rules.kept(pinned, other) <= rules.kept(pinned, cast)
+    if rules.is_valid(@timed, @company, other) {
+      rules.kept(@pinned, other) <= rules.kept(@pinned, cast)
     }
   } {
-    promises.has_fewest_changes(play, travelers, confirmed, actors)
+    promises.has_fewest_changes(@play, @travelers, @confirmed, actors)
   }
 
-  keeps_as_many(play, travelers, confirmed, pinned, cast, actors)
+  @keeps_as_many(cast, actors)
   prove every other: List<Int> {
-    if promises.is_valid(play, travelers, other) {
-      rules.is_valid(timed, company, positions_of(travelers, other))
-        and promises.kept(play, confirmed, other)
-          == rules.kept(pinned, positions_of(travelers, other))
+    if promises.is_valid(@play, @travelers, other) {
+      rules.is_valid(@timed, @company, positions_of(@travelers, other))
+        and promises.kept(@play, @confirmed, other)
+          == rules.kept(@pinned, positions_of(@travelers, other))
     }
   } by {
-    if promises.is_valid(play, travelers, other) {
-      stays_valid(play, travelers, timed, company, other)
-      keeps_as_many(play, travelers, confirmed, pinned, positions_of(travelers, other), other)
+    if promises.is_valid(@play, @travelers, other) {
+      @valid_cast_carries_back(other)
+      @keeps_as_many(positions_of(@travelers, other), other)
     }
   }
 }
 
 // A whole confirmed cast with no problems is a valid cast of the copy.
-proof fn stays_whole(
-  play: Play,
-  travelers: [Traveler],
-  timed: rules.Play,
-  company: [rules.Traveler],
-  confirmed: Confirmed,
-  pinned: Pins,
-) {
-  require promises.has_unique_ids(play, travelers),
-    is_copy(play, timed),
-    is_company(travelers, company)
-  require is_pinned(play, travelers, confirmed, pinned)
-  claim if promises.has_no_open_roles(play, confirmed)
-      and promises.is_sound(play, travelers, confirmed) {
+proof fn Translation.sound_cast_carries_back(self) {
+  claim if promises.has_no_open_roles(@play, @confirmed)
+      and promises.is_sound(@play, @travelers, @confirmed) {
     any cast: List<Size> {
-      rules.is_valid(timed, company, cast) and rules.keeps_all(pinned, cast)
+      rules.is_valid(@timed, @company, cast) and rules.keeps_all(@pinned, cast)
     }
   }
 
-  if promises.has_no_open_roles(play, confirmed) and promises.is_sound(play, travelers, confirmed) {
-    actors = play.roles.map(role => confirmed.get(role.id)?.id else 0)
-    stays_valid(play, travelers, timed, company, actors)
+  if promises.has_no_open_roles(@play, @confirmed)
+      and promises.is_sound(@play, @travelers, @confirmed) {
+    actors = @play.roles.map(role => @confirmed.get(role.id)?.id else 0)
+    @valid_cast_carries_back(actors)
   }
 }
 
-proof fn stays_small(
-  play: Play,
-  travelers: [Traveler],
-  timed: rules.Play,
-  company: [rules.Traveler],
-) {
-  require is_copy(play, timed), is_company(travelers, company)
-  claim if promises.is_known_by_at_most(play, travelers, 2) {
-    rules.is_known_by_at_most(timed, company, 2)
+proof fn Translation.small_size_carries_back(self) {
+  claim if promises.is_known_by_at_most(@play, @travelers, 2) {
+    rules.is_known_by_at_most(@timed, @company, 2)
   }
 
-  claim if promises.is_known_by_at_most(play, travelers, 3) {
-    rules.is_known_by_at_most(timed, company, 3)
+  claim if promises.is_known_by_at_most(@play, @travelers, 3) {
+    rules.is_known_by_at_most(@timed, @company, 3)
   }
 }
 
 // A cast of the listed roles would also be one in the copy, which has none.
-proof fn stays_blocked(
-  play: Play,
-  travelers: [Traveler],
-  timed: rules.Play,
-  company: [rules.Traveler],
-  positions: [Size],
-  listed: [BlockedRole],
-) {
-  require promises.has_unique_ids(play, travelers),
-    is_copy(play, timed),
-    is_company(travelers, company)
+proof fn Translation.blockage_carries_over(self, positions: [Size], listed: [BlockedRole]) {
   require every at in positions {
-    at < play.roles.size and promises.is_listed(listed, play.roles[at])
+    at < @play.roles.size and promises.is_listed(listed, @play.roles[at])
   }
 
-  require every cast: List<Size> { not rules.covers(timed, company, cast, positions) }
-  claim every actors: List<Int> { not promises.covers(play, travelers, actors, listed) } by {
-    same_doubles(play, timed)
-    prove if promises.covers(play, travelers, actors, listed) {
-      rules.covers(timed, company, positions_of(travelers, actors), positions)
+  require every cast: List<Size> { not rules.covers(@timed, @company, cast, positions) }
+  claim every actors: List<Int> { not promises.covers(@play, @travelers, actors, listed) } by {
+    same_doubles(@play, @timed)
+    prove if promises.covers(@play, @travelers, actors, listed) {
+      rules.covers(@timed, @company, positions_of(@travelers, actors), positions)
     }
   }
 }
 
 // A cast of the rest in the copy is also one in the performed play.
-proof fn stays_in_the_way(
-  play: Play,
-  travelers: [Traveler],
-  timed: rules.Play,
-  company: [rules.Traveler],
-  positions: [Size],
-  listed: [BlockedRole],
-) {
-  require promises.has_unique_ids(play, travelers),
-    is_copy(play, timed),
-    is_company(travelers, company)
+proof fn Translation.blame_carries_over(self, positions: [Size], listed: [BlockedRole]) {
   require every each in listed {
-    any at in positions { at < play.roles.size and play.roles[at].id == each.role.id }
+    any at in positions { at < @play.roles.size and @play.roles[at].id == each.role.id }
   }
 
-  claim if every at in positions { rules.is_in_the_way(timed, company, positions, at) } {
-    promises.has_no_blameless_roles(play, travelers, listed)
+  claim if every at in positions { rules.is_in_the_way(@timed, @company, positions, at) } {
+    promises.has_no_blameless_roles(@play, @travelers, listed)
   }
 
-  same_doubles(play, timed)
+  same_doubles(@play, @timed)
   prove every left_out in listed {
     every at in positions {
       every cast: List<Size> {
-        if at < play.roles.size
-            and play.roles[at].id == left_out.role.id
-            and rules.covers(timed, company, cast, positions.filter(other => other != at)) {
+        if at < @play.roles.size
+            and @play.roles[at].id == left_out.role.id
+            and rules.covers(@timed, @company, cast, positions.filter(other => other != at)) {
           promises.covers(
-            play,
-            travelers,
-            cast.map(actor => travelers.get(actor)?.id else 0),
+            @play,
+            @travelers,
+            cast.map(actor => @travelers.get(actor)?.id else 0),
             listed.filter(each => each.role.id != left_out.role.id),
           )
         }
@@ -326,60 +213,40 @@ spec fn are_same_rescues(
 }
 
 // The cast that the search found for a rescue is the one that shows it works.
-proof fn rescues_work(
-  play: Play,
-  travelers: [Traveler],
-  timed: rules.Play,
-  company: [rules.Traveler],
-  found: [rescues.Rescue],
-  listed: [Rescue],
-) {
-  require promises.has_unique_ids(play, travelers),
-    is_copy(play, timed),
-    is_company(travelers, company)
-  require are_same_rescues(play, travelers, found, listed)
+proof fn Translation.working_rescues_carry_over(self, found: [rescues.Rescue], listed: [Rescue]) {
+  require are_same_rescues(@play, @travelers, found, listed)
   require every each in found {
-    rules.is_valid_once_learned(timed, company, each.cast, each.role)
+    rules.is_valid_once_learned(@timed, @company, each.cast, each.role)
   }
 
-  claim every rescue in listed { promises.works(play, travelers, rescue) } by {
-    if found.first_where(each => is_same_rescue(play, travelers, each, rescue)) is some(each) {
-      same_doubles(play, timed)
-      actors = each.cast.map(at => travelers.get(at)?.id else 0)
-      prove promises.is_valid_once_learned(play, travelers, actors, each.role)
+  claim every rescue in listed { promises.works(@play, @travelers, rescue) } by {
+    if found.first_where(each => is_same_rescue(@play, @travelers, each, rescue)) is some(each) {
+      same_doubles(@play, @timed)
+      actors = each.cast.map(at => @travelers.get(at)?.id else 0)
+      prove promises.is_valid_once_learned(@play, @travelers, actors, each.role)
       prove actors[each.role] == rescue.actor.id
     }
   }
 }
 
 // Any rescue of the performed play is also one of the copy, so a complete search has found it.
-proof fn none_is_missing(
-  play: Play,
-  travelers: [Traveler],
-  timed: rules.Play,
-  company: [rules.Traveler],
-  found: [rescues.Rescue],
-  listed: [Rescue],
-) {
-  require promises.has_unique_ids(play, travelers),
-    is_copy(play, timed),
-    is_company(travelers, company)
-  require are_same_rescues(play, travelers, found, listed)
+proof fn Translation.complete_rescues_carry_over(self, found: [rescues.Rescue], listed: [Rescue]) {
+  require are_same_rescues(@play, @travelers, found, listed)
   claim if every cast: List<Size> {
-    every role in 0..timed.roles.size {
-      if rules.is_valid_once_learned(timed, company, cast, role) {
+    every role in 0..@timed.roles.size {
+      if rules.is_valid_once_learned(@timed, @company, cast, role) {
         rescues.lists(found, role, cast[role])
       }
     }
   } {
-    promises.has_every_rescue(play, travelers, listed)
+    promises.has_every_rescue(@play, @travelers, listed)
   }
 
-  same_doubles(play, timed)
+  same_doubles(@play, @timed)
   prove every actors: List<Int> {
-    every at in 0..play.roles.size {
-      if promises.is_valid_once_learned(play, travelers, actors, at) {
-        rules.is_valid_once_learned(timed, company, positions_of(travelers, actors), at)
+    every at in 0..@play.roles.size {
+      if promises.is_valid_once_learned(@play, @travelers, actors, at) {
+        rules.is_valid_once_learned(@timed, @company, positions_of(@travelers, actors), at)
       }
     }
   }
