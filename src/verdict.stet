@@ -1,5 +1,5 @@
 // What the director is told about one play at one stop, with names in place of positions.
-part verdict_problems, verdict_proofs, verdict_rescues, verdict_translation
+part verdict_outcomes, verdict_problems, verdict_proofs, verdict_rescues, verdict_translation
 
 import format
 import json { Json }
@@ -140,37 +140,14 @@ pub fn of_play(play: Play, travelers: [Traveler], confirmed: Confirmed, steps: I
   }
 
   translation = Translation(play, travelers, confirmed)
-  proof same_doubles(play, translation.timed)
   proof translation.sound_cast_carries_back()
   proof translation.small_size_carries_back()
   proof effort.small_plays_are_quick(play.roles.size, travelers.size)
 
-  outcome: Outcome = match casting.cast_play(
-    translation.timed, translation.company, translation.pinned, steps,
-  ) {
-    :goes_on(cast, has_fewest_changes) => {
-      shown = parts_of(play, travelers, cast)
-      spec actors = shown.map(part => part.actor.id)
-      proof translation.need_for_everyone_carries_over(cast, actors)
-      proof translation.lack_of_needless_changes_carries_over(cast, actors)
-      proof translation.fewest_changes_carry_over(cast, actors)
-      prove if promises.has_no_open_roles(play, confirmed)
-          and promises.is_sound(play, travelers, confirmed) {
-        every part in shown {
-          promises.is_confirmed(confirmed, part.role.id, part.actor.id)
-        }
-      }
-
-      :can_go_on(staged(shown, confirmed, has_fewest_changes))
-    }
-    :blocked(blocked) => {
-      explanation = explained(play, travelers, blocked)
-      proof translation.blockage_carries_over(blocked.roles, explanation.blocked_roles)
-      proof translation.blame_carries_over(blocked.roles, explanation.blocked_roles)
-      proof translation.working_rescues_carry_over(blocked.rescues.found, explanation.rescues)
-      proof translation.complete_rescues_carry_over(blocked.rescues.found, explanation.rescues)
-      :cannot_go_on(explanation)
-    }
+  found = casting.cast_play(translation.timed, translation.company, translation.pinned, steps)
+  outcome: Outcome = match found {
+    :goes_on(cast, has_fewest_changes) => :can_go_on(translation.staged(cast, has_fewest_changes))
+    :blocked(blocked) => :cannot_go_on(translation.explained(blocked))
     :undecided => :undecided
   }
 
@@ -203,66 +180,6 @@ fn are_distinct(ids: [Int]) -> Bool {
   }
 
   true
-}
-
-fn parts_of(play: Play, travelers: [Traveler], cast: [Size]) -> List<Part> {
-  List.filled_by(cast.size, at => Part {
-    role: named(play.roles[at]),
-    actor: travelers[cast[at]].named(),
-  })
-}
-
-fn staged(take cast: List<Part>, confirmed: Confirmed, has_fewest_changes: Bool) -> Staged {
-  claim result.cast == cast
-  claim result.has_fewest_changes
-    == if confirmed.is_empty() { none } else { some(has_fewest_changes) }
-  claim if every part in cast {
-    promises.is_confirmed(confirmed, part.role.id, part.actor.id)
-  } {
-    result.changes is none or (result.changes is some(changes) and changes.is_empty())
-  }
-
-  claim confirmed.is_empty()
-    or (result.changes is some(changes) and promises.lists_changes(confirmed, cast, changes))
-
-  if confirmed.is_empty() {
-    return Staged { cast, changes: none, has_fewest_changes: none }
-  }
-
-  changes = cast
-    .filter(part => confirmed.get(part.role.id)?.id != part.actor.id)
-    .map(part => Change { role: part.role, from: confirmed.get(part.role.id), to: part.actor })
-  Staged { cast, changes, has_fewest_changes }
-}
-
-fn explained(play: Play, travelers: [Traveler], blocked: casting.Blocked) -> Blocked {
-  proved require promises.has_unique_ids(play, travelers),
-    search.are_roles(blocked.roles, play.roles.size)
-
-  Blocked {
-    blocked_roles: blocked_roles(play, travelers, blocked.roles),
-    rescues: ranked_rescues(play, travelers, blocked.rescues.found),
-    has_all_rescues: blocked.rescues.is_complete,
-  }
-}
-
-fn blocked_roles(play: Play, travelers: [Traveler], positions: [Size]) -> List<BlockedRole> {
-  proved require promises.has_unique_ids(play, travelers),
-    search.are_roles(positions, play.roles.size)
-  claim every at in positions { promises.is_listed(result, play.roles[at]) }
-  claim every each in result {
-    any at in positions { play.roles[at].id == each.role.id }
-  }
-
-  claim result.all_distinct(each => each.role.id)
-  claim every each in result { promises.is_described(play, travelers, each) }
-
-  positions.sorted().map(at => {
-    role = play.roles[at]
-    known_by =
-      travelers.filter_map(each => if each.parts.has(role.id) { each.named() } else { none })
-    BlockedRole { role: named(role), known_by }
-  })
 }
 
 fn named(role: plays.Role) -> Named { Named { id: role.id, name: role.name } }
