@@ -12,6 +12,7 @@ import server/verbs { Verbs }
 import ./access { AnyMember, Login, Staff }
 import ./plays { Play }
 import ./promises
+import ./refusals { invalid }
 import ./stops
 import ./verdict { Confirmed, Named, Traveler }
 
@@ -98,10 +99,6 @@ spec fn are_same(parts: [NewPart], confirmed: Confirmed) -> Bool {
     }
 }
 
-fn invalid(field: Str, take reason: error.Sentence) -> error.Error {
-  error.with_field(error.bad_request(reason), field)
-}
-
 // The message is logged, so it has ids and no names.
 fn refusal(problem: verdict.Problem) -> error.Error {
   (actor, role) = (problem.actor.id, problem.roles[0].id)
@@ -156,12 +153,16 @@ pub fn take_turn(staff: Staff, edit tx: Tx, stop_id: Int, play_id: Int) {
   }
 }
 
-// That's the one clock that all copies of the server share. Its reading is as uncertain as the
-// statement is slow, so this machine's own is used as far as the two agree.
+// When `past` was by the database's clock, which is the one that all copies of the server share.
 fn by_database_clock(edit tx: Tx, past: MonotonicTime) -> Moment {
   asked = Clock.monotonic()
   reading = row.required(tx.one<Moment>("select clock_timestamp()"))
   (answered, own) = (Clock.monotonic(), Clock.now())
-  now = min(max(own, reading), reading + (answered - asked))
+
+  // The database read its clock at some point between `asked` and `answered`. So by now that clock
+  // says anything from `reading` to `latest`, and a slow statement makes that a wide range. This
+  // machine's own clock picks a time within it, or the nearer end if the two clocks disagree.
+  latest = reading + (answered - asked)
+  now = min(max(own, reading), latest)
   now - (answered - past)
 }

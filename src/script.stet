@@ -3,6 +3,7 @@ import error
 import json { Json }
 import ./casting/rules { Seconds }
 import ./name { Name }
+import ./refusals { invalid }
 
 // The ids and the version are those of a play that was read, so that it can be edited and sent
 // back.
@@ -213,8 +214,4 @@ pub fn Script.kept_ids(self, play_id: Int?, saved: [SavedRole]) -> List<Int?> {
   }
 
   @roles.map(role => role.id else by_name.get(name.key(role.name)))
-}
-
-fn invalid(field: Str, take reason: error.Sentence) -> error.Error {
-  error.with_field(error.bad_request(reason), field)
 }

@@ -15,7 +15,7 @@ import ./name { Name }
 pub fn add_routes(edit router: http.Router<Login>) {
   router.read("GET /stops", list_stops)
   router.change("POST /stops", add_stop)
-  router.change("PUT /stops/:id", move_stop)
+  router.change("PUT /stops/:id", change_stop)
   router.change("DELETE /stops/:id", remove_stop)
 }
 
@@ -51,7 +51,8 @@ fn add_stop(manager: StageManager, edit tx: Tx, new: NewStop) -> Created<Stop> {
   )
 }
 
-fn move_stop(manager: StageManager, edit tx: Tx, id: Int, new: NewStop) -> Stop {
+// Sets the stop's place and day, and its limit if one was sent.
+fn change_stop(manager: StageManager, edit tx: Tx, id: Int, new: NewStop) -> Stop {
   stops = access.stops_to_change(manager)
   saved = error.found(tx.find<Stop>(stops, id))
   key = name.key(new.place)
