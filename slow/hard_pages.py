@@ -1,13 +1,16 @@
 """Times pages of 20 plays whose confirmed casts are hard to mend. slow/run.sh runs it."""
-from numbered import Play, drop_out, near_a_cast, one_crowd, start_troupe, statuses_in_time
+from draws import near_a_cast, one_crowd
 from service import running
+from stopwatch import statuses_in_time
+from troupe import Play, drop_out, start_troupe
 
 with running() as server:
     # Each kind of play spends its steps in a different part of the search.
     for roles, actors, on_stage, known_by, distance in [(40, 14, 7, 6, 20), (60, 43, 11, 4, 50), (100, 64, 64, 3, 40)]:
         start_troupe(actors)
         for number in range(20):
-            near_a_cast(number, roles, actors, on_stage, known_by, distance)
+            scenes, knows, confirmed = near_a_cast(number, roles, actors, on_stage, known_by, distance)
+            Play(number, scenes, knows).save_confirmed(confirmed)
         assert "cannot_go_on" not in statuses_in_time(server, f"{distance} wrong actors in {roles} roles")
 
         drop_out([0])

@@ -1,7 +1,8 @@
 #!/usr/bin/env python3
 """Checks that a proposal stays close to the confirmed cast, in plays too hard to find the closest."""
-from numbered import PAGE, Play, actors_of, drawn, drop_out, near_a_cast, start_troupe
+from draws import forty_roles, near_a_cast
 from service import call, running
+from troupe import PAGE, Play, actors_of, drop_out, start_troupe
 
 
 def count_changes(verdict, play, confirmed, dropouts):
@@ -17,10 +18,9 @@ def count_changes(verdict, play, confirmed, dropouts):
 
 
 def changes_to_forty_roles(dropout):
-    confirmed = [6, 15, 7, 10, 3, 11, 0, 10, 10, 13, 9, 11, 4, 6, 11, 5, 1, 3, 3, 2]
-    confirmed += [1, 14, 15, 7, 4, 5, 14, 4, 15, 5, 2, 13, 8, 0, 9, 7, 2, 0, 13, 8]
+    scenes, knows, confirmed = forty_roles()
     start_troupe(16)
-    play = Play(0, *drawn(0, roles=40, scenes=30, on_stage=8, actors=16, known_by=6))
+    play = Play(0, scenes, knows)
     call("PUT", play.path + "/cast", play.body(confirmed))
     drop_out([dropout])
     return count_changes(call("GET", play.path), play, confirmed, [dropout])
@@ -29,7 +29,13 @@ def changes_to_forty_roles(dropout):
 with running():
     for roles, actors, on_stage, known_by, distance in [(40, 14, 7, 6, 20), (60, 20, 9, 8, 25), (100, 30, 11, 12, 40)]:
         start_troupe(actors)
-        plays = [near_a_cast(number, roles, actors, on_stage, known_by, distance) for number in range(8)]
+        plays = []
+        for number in range(8):
+            scenes, knows, confirmed = near_a_cast(number, roles, actors, on_stage, known_by, distance)
+            play = Play(number, scenes, knows)
+            play.save_confirmed(confirmed)
+            plays.append((play, confirmed))
+
         verdicts = call("GET", PAGE)["items"]
         assert not all(verdict.get("has_fewest_changes") for verdict in verdicts), "these plays are too easy"
         for verdict, (play, confirmed) in zip(verdicts, plays, strict=True):

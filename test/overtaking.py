@@ -5,8 +5,9 @@ import itertools
 import time
 from concurrent.futures import ThreadPoolExecutor
 
-from numbered import Play, actors_of, drawn, member_id, start_troupe
+from draws import at_random
 from service import call, refusal, running
+from troupe import Play, actors_of, member_id, start_troupe
 
 
 def confirm_one_role(waits):
@@ -20,7 +21,7 @@ def confirm_one_role(waits):
 
 with running(), ThreadPoolExecutor() as director:
     start_troupe(14)
-    play = Play(0, *drawn(5, roles=40, scenes=30, on_stage=8, actors=14, known_by=8))
+    play = Play(0, *at_random(5, roles=40, scenes=30, on_stage=8, actors=14, known_by=8))
     whole = actors_of(call("GET", play.path)["cast"])
     token = call("POST", f"/members/{member_id(6)}/token")["token"]
     for method, waits in itertools.product(["PUT", "DELETE"], [True, False]):

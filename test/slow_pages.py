@@ -1,7 +1,9 @@
 #!/usr/bin/env python3
 """Times pages of 20 large confirmed casts after ten dropouts. slow/hard_pages.py has other kinds."""
-from numbered import Play, drop_out, one_crowd, start_troupe, statuses_in_time
+from draws import one_crowd
 from service import running
+from stopwatch import statuses_in_time
+from troupe import Play, drop_out, start_troupe
 
 with running() as server:
     for seeds in [range(20), [4] * 20]:
