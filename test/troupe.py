@@ -41,8 +41,9 @@ class Play:
         sql("insert into part values " + ",".join(parts))
 
     def body(self, cast):
-        """What to send to confirm the first roles for these actors."""
-        return {"cast": [{"role_id": role, "actor_id": member_id(actor)} for role, actor in zip(self.role_ids, cast)]}
+        """What to send to confirm these actors, one for each role. A role that has None is left open."""
+        parts = [(role, actor) for role, actor in zip(self.role_ids, cast, strict=True) if actor is not None]
+        return {"cast": [{"role_id": role, "actor_id": member_id(actor)} for role, actor in parts]}
 
     def save_confirmed(self, cast):
         """Skips the route, with its checks and the search for its reply."""
