@@ -1,8 +1,17 @@
 """Times the server's replies."""
 import os
+import time
 
 from service import call
 from troupe import PAGE
+
+
+def timed(method, path, body=None):
+    """Makes a call, and prints how long it took."""
+    start = time.monotonic()
+    reply = call(method, path, body)
+    print(f"{method} {path[:40]}: {time.monotonic() - start:.2f} s")
+    return reply
 
 
 def processor_seconds(server):
