@@ -15,7 +15,9 @@ import model
 from model import key
 from service import add_actor, call, refusal, running
 
-rng = random.Random(int(os.environ.get("SEED", 2027)))
+USUAL_SEED = 2027
+SEED = int(os.environ.get("SEED", USUAL_SEED))
+rng = random.Random(SEED)
 DAYS = ["2027-03-06", "2027-03-07", "2027-03-13", "2027-03-20", "2027-03-27"]
 
 
@@ -394,4 +396,9 @@ expected |= {"several known roles were at stake", "a role was reported after the
 expected |= {"a cast was refused", "not_traveling", "does_not_know", "same_scene", "no_time_to_change"}
 expected |= {"kept whole", "an open role was filled", "recast", "moved over"}
 expected |= {"a limit stopped a play", "a limit rushed a confirmed actor", "a limit got a cast refused"}
-assert seen >= expected, expected - seen
+
+# The gate's tour has to meet every kind of case. Any other may miss some by chance.
+missed = sorted(expected - seen)
+if missed:
+    print("These kinds of case didn't come up:", ", ".join(missed))
+assert not missed or SEED != USUAL_SEED, missed
