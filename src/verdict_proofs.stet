@@ -109,10 +109,7 @@ proof fn Translation.fewest_changes_carry_over(self, cast: [Size], actors: [Int]
           == rules.kept(@pinned, positions_of(@travelers, other))
     }
   } by {
-    if promises.is_valid(@play, @travelers, other) {
-      @valid_cast_carries_back(other)
-      @keeps_as_many(positions_of(@travelers, other), other)
-    }
+    if promises.is_valid(@play, @travelers, other) { @valid_cast_carries_back(other) }
   }
 }
 
